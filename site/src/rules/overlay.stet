@@ -1,0 +1,24 @@
+// The overlay: every position and wind that the logbook leaves possible.
+import ./chart { Chart }
+import ./grid { Fix, Square, Weather }
+import ./logbook { Logbook, explains, sailed }
+
+pub fn matches(ground: Chart, weather: Weather, log: Logbook) -> List<Fix> {
+  // A fix is kept exactly when some voyage in this weather ends there, with these soundings.
+  claim every fix: Fix {
+    result.has(fix)
+      == (weather.allows(fix.wind) and any start: Square {
+        explains(ground, log, start, fix.wind)
+          and sailed(start, fix.wind, log.headings) == fix.square
+      })
+  }
+
+  all_fixes(weather).filter(fix => log.fits(ground, fix))
+}
+
+fn all_fixes(weather: Weather) -> List<Fix> {
+  claim every fix: Fix { result.has(fix) == weather.allows(fix.wind) }
+
+  winds = weather.winds()
+  grid.all_squares().flat_map(square => winds.map(wind => Fix { square, wind }))
+}
