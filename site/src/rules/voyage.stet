@@ -1,0 +1,109 @@
+// One day's voyage. The whale's true position and the wind are private to this file until the mail
+// has been dropped.
+import ./chart { Chart }
+import ./grid { Fix, Heading, Square, Weather }
+import ./logbook { Logbook, explains, sailed }
+import ./overlay
+
+pub const hours_of_daylight = 12
+pub const soundings_allowed = 8
+
+// The first sounding matches at least this many squares.
+pub const many_matches = 90
+
+pub type Order = sound | steer(Heading) | drop_mail(Fix)
+
+// What the navigator named when the mail was dropped, beside what was so.
+pub data Verdict { named: Fix, truth: Fix }
+
+pub fn Verdict.is_delivered(self) -> Bool {
+  claim result == (@named.square == @truth.square and @named.wind == @truth.wind)
+
+  @named == @truth
+}
+
+pub type Voyage {
+  pub readonly ground: Chart,
+  pub readonly weather: Weather,
+  pub readonly log: Logbook,
+  pub readonly verdict: Verdict?,
+  start: Square,
+  truth: Fix,
+}
+  // One wind has added to every move, and every sounding told the truth.
+  claim @weather.allows(@truth.wind)
+  claim @truth.square == sailed(@start, @truth.wind, @log.headings)
+  claim explains(@ground, @log, @start, @truth.wind)
+  // The first sounding is taken at the start, where it has many matches.
+  claim @ground.squares_at(@ground.height(@start)).size >= many_matches
+  claim if @log.soundings.is_empty() { @log.hour() == 0 } else { @log.soundings[0].hour == 0 }
+  // Neither the day nor the line can be overspent.
+  claim @log.hour() <= hours_of_daylight and @log.soundings.size <= soundings_allowed
+  claim if @verdict is some(verdict) { verdict.truth == @truth }
+
+// Returns none if the start is too easy to recognize, or the wind is too strong for the weather.
+pub fn Voyage.begin(ground: Chart, weather: Weather, start: Fix) -> Voyage? {
+  claim (result is not none)
+    == (weather.allows(start.wind)
+      and ground.squares_at(ground.height(start.square)).size >= many_matches)
+
+  if not weather.allows(start.wind) { return none }
+  if ground.squares_at(ground.height(start.square)).size < many_matches { return none }
+  Voyage { ground, weather, log: Logbook(), verdict: none, start: start.square, truth: start }
+}
+
+pub fn Voyage.hours_left(self) -> Int { hours_of_daylight - @log.hour() }
+
+pub fn Voyage.soundings_left(self) -> Int { soundings_allowed - @log.soundings.size }
+
+pub fn Voyage.has_begun(self) -> Bool { not @log.soundings.is_empty() }
+
+pub fn Voyage.has_sounded_here(self) -> Bool {
+  @log.soundings.last() is some(latest) and latest.hour == @log.hour()
+}
+
+pub fn Voyage.allows(self, order: Order) -> Bool {
+  if @verdict is not none { return false }
+  match order {
+    :sound => @soundings_left() > 0 and not @has_sounded_here()
+    :steer(_) => @has_begun() and @hours_left() > 0
+    :drop_mail(_) => @has_begun()
+  }
+}
+
+// Returns false, and changes nothing, if the order isn't allowed now.
+pub fn Voyage.obey(edit self, order: Order) -> ignorable Bool {
+  claim result == old @allows(order)
+  claim if not result or (old @verdict) is not none { identical(self, old self) }
+  claim @truth.wind == old @truth.wind and @start == old @start and @ground == old @ground
+  claim if result and order is :steer(heading) { @truth == (old @truth).after(heading) }
+  claim if order is not :steer(_) { @truth == old @truth }
+  claim if result and order is :drop_mail(named) { @verdict == Verdict { named, truth: @truth } }
+  claim if order is not :drop_mail(_) { @verdict == old @verdict }
+
+  if not @allows(order) { return false }
+  match order {
+    :sound => @log.note_sounding(@ground.height(@truth.square))
+    :steer(heading) => {
+      @truth = @truth.after(heading)
+      @log.note_move(heading)
+    }
+    :drop_mail(named) => @verdict = Verdict { named, truth: @truth }
+  }
+
+  true
+}
+
+// What the overlay shows.
+pub fn Voyage.matches(self) -> List<Fix> {
+  // It never rules out the truth, so a navigator who trusts its last match is never let down.
+  claim result.has(@truth)
+  claim if result.size == 1 { result[0] == @truth }
+
+  overlay.matches(@ground, @weather, @log)
+}
+
+// However the day has been spent, it can still be ended.
+pub proof fn never_stuck(voyage: Voyage, fix: Fix) {
+  claim voyage.verdict is not none or voyage.allows(:sound) or voyage.allows(:drop_mail(fix))
+}

@@ -1,0 +1,62 @@
+import ./grid { Wind, calm, square }
+import ./terrain
+
+const wind = Wind { east: 1, south: -1 }
+
+// The ground rises by one for every four columns, to 8. The square A1 is a lone summit.
+fn slope() -> Chart {
+  Chart.of(place => if place == square(0, 0) { 9 } else { place.column / 4 })
+}
+
+fn fresh() -> Voyage {
+  Voyage.begin(slope(), :breeze, Fix { square: square(6, 10), wind }) else panic("96 squares match")
+}
+
+fn after(orders: [Order]) -> Voyage {
+  var voyage = fresh()
+  for order in orders { expect voyage.obey(order) }
+  voyage
+}
+
+test "a voyage can't start where one sounding would give it away, or in too strong a wind" {
+  expect Voyage.begin(slope(), :gale, Fix { square: square(0, 0), wind: calm }) is none
+  strong = Fix { square: square(6, 10), wind: Wind { east: 2, south: 0 } }
+  expect Voyage.begin(slope(), :breeze, strong) is none
+  expect Voyage.begin(slope(), :gale, strong) is not none
+}
+
+test "the line measures the ground that the stroke and the wind have led to" {
+  voyage = after([:sound, :steer(:east), :sound, :steer(:drift), :steer(:east), :sound])
+  expect voyage.log.soundings.map(it => (it.hour, it.height)) == [(0, 1), (1, 2), (3, 3)]
+  expect voyage.truth == Fix { square: square(13, 7), wind }
+}
+
+test "the day begins with a sounding, and no hour has two" {
+  expect not fresh().allows(:steer(:north))
+  expect not fresh().allows(:drop_mail(fresh().truth))
+  expect not after([:sound]).allows(:sound)
+}
+
+test "there are eight soundings and twelve hours" {
+  var voyage = fresh()
+  for _ in 0..20 {
+    voyage.obey(:sound)
+    voyage.obey(:steer(:west))
+  }
+
+  expect (voyage.log.soundings.size, voyage.log.hour()) == (8, 12)
+}
+
+fn is_delivered_by(named: Fix) -> Bool? {
+  after([:sound, :steer(:south), :drop_mail(named)]).verdict?.is_delivered()
+}
+
+test "the mail arrives only if both the position and the wind are right" {
+  expect is_delivered_by(Fix { square: square(7, 11), wind }) == true
+  expect is_delivered_by(Fix { square: square(7, 11), wind: calm }) == false
+  expect is_delivered_by(Fix { square: square(6, 10), wind }) == false
+}
+
+test "nothing more can be done once the mail has gone" (order: Order) {
+  expect not after([:sound, :steer(:south), :drop_mail(fresh().truth)]).allows(order)
+}
