@@ -1,0 +1,30 @@
+// The old pilot, whose score is each voyage's par. She knows only what the logbook says, and always
+// steers for the country where the next sounding will tell her the most.
+import ./chart { Chart, highest }
+import ./grid { Fix, Heading }
+import ./voyage { Order, Voyage }
+
+// Her orders for a voyage that hasn't begun, or none if she runs out of soundings.
+pub fn sail(take voyage: Voyage) -> List<Order>? {
+  var orders: List<Order> = [:sound]
+  voyage.obey(:sound)
+  loop {
+    matches = voyage.matches()
+    if matches is [only] { return orders + [:drop_mail(only)] }
+    for order in [Order.steer(best_heading(voyage.ground, matches)), :sound] {
+      if not voyage.obey(order) { return none }
+      orders.push(order)
+    }
+  }
+}
+
+fn best_heading(ground: Chart, matches: [Fix]) -> Heading {
+  Heading.all.min_by(heading => confusion(ground, matches, heading)) else :drift
+}
+
+// How many pairs of matches would still look alike, after this move and a sounding.
+fn confusion(ground: Chart, matches: [Fix], heading: Heading) -> Int {
+  var counts = List.filled(highest + 1, 0)
+  for fix in matches { counts[ground.height(fix.after(heading).square)] += 1 }
+  counts.sum(count => count * count)
+}
