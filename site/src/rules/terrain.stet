@@ -19,7 +19,7 @@ pub fn chart_for(seed: u64) -> Chart {
 
 // Broad continents, with ridges where a second noise crosses zero.
 fn elevation(seed: u64, square: Square) -> F64 {
-  land = wrapped(perlin.Noise { grid_spacing: 17.0, seed, octaves: 3, gain: 0.42 }, square)
+  land = wrapped(perlin.Noise { grid_spacing: 17.0, seed, octaves: 3, gain: 0.52 }, square)
   ridge = 1.0 - wrapped(perlin.Noise { grid_spacing: 15.0, seed: ~seed }, square).abs()
   land + 0.3 * ridge * ridge
 }

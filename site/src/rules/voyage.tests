@@ -1,5 +1,4 @@
 import ./grid { Wind, calm, square }
-import ./terrain
 
 const wind = Wind { east: 1, south: -1 }
 

@@ -1,0 +1,147 @@
+// Paints the chart itself: terraces of tinted paper, the grid, the towns and the lettered border.
+import browser
+import ../rules/chart { Chart, Height, highest }
+import ../rules/grid { Square, columns, rows }
+import ../rules/towns { Town }
+import ./contours { Relief }
+import ./inks { ink, paper }
+import ./strokes { Pen, apart, disc, line, write }
+import ./sheet { Point, center_of, corner, map_height, map_width, margin }
+
+pub fn paint(pen: Pen, ground: Chart, towns: [Town], shows_heights: Bool) {
+  pen.fill_style = paper
+  pen.fill_rect(0, 0, sheet.width, sheet.height)
+  apart(pen, () => {
+    clip_to_map(pen)
+    paint_terraces(pen, Relief(ground))
+    paint_grid(pen)
+  })
+
+  // A town's name would hide the heights under it, so the chart has one or the other.
+  if shows_heights {
+    paint_heights(pen, ground)
+  } else {
+    for town in towns { paint_town(pen, town) }
+  }
+
+  paint_border(pen)
+}
+
+pub fn clip_to_map(pen: Pen) {
+  pen.begin_path()
+  pen.rect(margin, margin, map_width, map_height)
+  pen.clip()
+}
+
+fn paint_terraces(pen: Pen, relief: Relief) {
+  pen.fill_style = inks.tint(0)
+  pen.fill_rect(margin, margin, map_width, map_height)
+  pen.line_join = :round
+  for height in 1..=highest {
+    outline = path_of(relief.outlines(height))
+    if height == 1 { paint_shallows(pen, outline) }
+    paint_terrace(pen, outline, height)
+  }
+}
+
+fn path_of(outlines: [List<Point>]) -> Path2D {
+  path = Path2D()
+  for outline in outlines {
+    for i, point in outline {
+      if i == 0 { path.move_to(point.x, point.y) } else { path.line_to(point.x, point.y) }
+    }
+
+    path.close_path()
+  }
+
+  path
+}
+
+fn paint_shallows(pen: Pen, coast: Path2D) {
+  pen.stroke_style = "rgb(255 255 255 / 0.16)"
+  for width in [14, 28, 42] {
+    pen.line_width = width
+    pen.stroke(coast)
+  }
+}
+
+// The light comes from the northwest, so each terrace has a bright edge there and a shadow
+// opposite.
+fn paint_terrace(pen: Pen, outline: Path2D, height: Height) {
+  fill_shifted(pen, outline, 6.0, "rgb(50 40 60 / 0.1)")
+  fill_shifted(pen, outline, 3.0, "rgb(50 40 60 / 0.2)")
+  fill_shifted(pen, outline, -2.0, "rgb(255 255 255 / 0.4)")
+  fill_shifted(pen, outline, 0.0, inks.tint(height))
+  pen.stroke_style = if height == 1 { "rgb(35 70 85 / 0.8)" } else { "rgb(85 60 35 / 0.4)" }
+  pen.line_width = if height == 1 { 2.0 } else { 1.2 }
+  pen.stroke(outline)
+}
+
+fn fill_shifted(pen: Pen, outline: Path2D, shift: F64, color: Str) {
+  apart(pen, () => {
+    pen.translate(shift, shift)
+    pen.fill_style = color
+    pen.fill(outline, :evenodd)
+  })
+}
+
+fn paint_grid(pen: Pen) {
+  color = "rgb(43 42 51 / 0.13)"
+  for column in 1..columns {
+    top = corner.shifted(F64(column), 0.0)
+    line(pen, top, top.shifted(0.0, F64(rows)), color, 1.5)
+  }
+
+  for row in 1..rows {
+    left = corner.shifted(0.0, F64(row))
+    line(pen, left, left.shifted(F64(columns), 0.0), color, 1.5)
+  }
+}
+
+fn paint_heights(pen: Pen, ground: Chart) {
+  apart(pen, () => {
+    pen.global_alpha = 0.75
+    for square in grid.all_squares() {
+      height = ground.height(square)
+      if height > 0 {
+        write(pen, "{height}", center_of(square), "25px", inks.ink_on(height))
+      }
+    }
+  })
+}
+
+// A town's dot is off the middle of its square, to leave the tint there readable.
+fn paint_town(pen: Pen, town: Town) {
+  dot = town_dot(town)
+  disc(pen, dot, 9.0, paper)
+  disc(pen, dot, 6.0, "#9c2f2a")
+  write(
+    pen,
+    town.name,
+    dot.shifted(0.0, -0.45),
+    "italic bold 27px",
+    ink,
+    halo: "rgb(246 238 219 / 0.8)",
+  )
+}
+
+pub fn town_dot(town: Town) -> Point { center_of(town.square).shifted(0.33, -0.1) }
+
+fn paint_border(pen: Pen) {
+  pen.stroke_style = ink
+  pen.line_width = 3
+  pen.stroke_rect(margin, margin, map_width, map_height)
+  for column in 0..columns {
+    x = center_of(Square { column, row: 0 }).x
+    for y in [0.5 * margin, sheet.height - 0.45 * margin] {
+      write(pen, "{column + 1}", Point { x, y }, "24px", ink)
+    }
+  }
+
+  for row in 0..rows {
+    y = center_of(Square { column: 0, row }).y
+    for x in [0.5 * margin, sheet.width - 0.5 * margin] {
+      write(pen, grid.row_letter(row), Point { x, y }, "24px", ink)
+    }
+  }
+}

@@ -1,0 +1,60 @@
+// The chart, with its legend and switches.
+import browser
+import extra/zoomable { Zoomable }
+import ../game
+import ../paint/country
+import ../paint/inks
+import ../paint/sheet
+import ../rules/chart { Height, highest }
+
+pub view ChartTable() {
+  <section class="chart-table" aria-label="Chart">
+    <Zoomable label="Chart" most={4.0}>
+      <div class="sheet"><Country/></div>
+    </Zoomable>
+    <div class="chart-tools">
+      <Legend/>
+      <label>
+        <input
+          type="checkbox"
+          role="switch"
+          checked={game.shows_heights}
+          on.change={game.show_heights(checked)}
+        />
+        "Spot heights"
+      </label>
+    </div>
+  </section>
+}
+
+view Country() {
+  task paint {
+    restart on game.plan, game.shows_heights
+
+    await next_draw()
+    pen = document.element("canvas#country").get_context("2d") else return
+    country.paint(pen, game.plan.voyage.ground, game.plan.towns, game.shows_heights)
+  }
+
+  <canvas
+    id="country"
+    width={sheet.width}
+    height={sheet.height}
+    role="img"
+    aria-label="A terrain map"
+  ></canvas>
+}
+
+view Legend() {
+  <div class="legend" role="group" aria-label="Heights">
+    <span>"Sea"</span>
+    for height in 0..=highest { <HeightChip height={height}/> }
+    <span>"Summit"</span>
+  </div>
+}
+
+pub view HeightChip(height: Height) {
+  <span class="height" style.background-color={inks.tint(height)} style.color={inks.ink_on(height)}>
+    "{height}"
+  </span>
+}
