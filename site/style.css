@@ -1,6 +1,95 @@
 @import "stet/look";
 
-@palette { color: #24476b; gray: warm }
+@palette { color: #f2c14e; gray: cool }
 
+:root {
+  --night: #131c33;
+  --panel: #1d2947;
+  --raised: #2b3a61;
+  --edge: #41527f;
+  --cream: #f6eedb;
+  --mist: #b4c0dc;
+  --gold: #f2c14e;
+  --good: #8fdca4;
+  --bad: #ff9d8c;
+  --font-heading: "Iowan Old Style", "Palatino Linotype", Palatino, Georgia, "Liberation Serif", serif;
+}
+
+body {
+  min-height: 100dvh;
+  color: var(--cream);
+  background: radial-gradient(120% 90% at 20% 0%, #223256, var(--night) 70%) var(--night);
+}
+
+/* The frame. The chart is as large as the window's height allows. */
+
+.game {
+  display: grid;
+  grid-template:
+    "masthead masthead" auto
+    "bridge desk" auto
+    / clamp(21rem, 25vw, 27rem) minmax(0, max(44rem, (100dvh - 12.5rem) * 1.464));
+  gap: 0.6rem 1.1rem;
+  justify-content: center;
+  padding: 0.6rem 1.1rem;
+}
+
+.masthead { grid-area: masthead; display: flex; flex-wrap: wrap; align-items: center; gap: 0.4rem 0.6rem; }
+.masthead h1 { margin-inline-end: auto; font-size: 1.75rem; font-style: italic; font-weight: 500; letter-spacing: 0; }
+.bridge { grid-area: bridge; display: flex; flex-direction: column; gap: 0.6rem; }
+.desk { grid-area: desk; display: flex; flex-direction: column; gap: 0.6rem; }
+
+button.primary { color: var(--night); background: var(--gold); font-weight: 600; }
+button.primary:disabled { color: var(--mist); background: var(--raised); opacity: 0.6; }
+
+/* The bridge. */
+
+.report { min-height: 2.9em; margin: 0; font-size: 0.875rem; color: var(--mist); }
+.report strong { display: block; color: var(--cream); font: 500 1.08rem/1.3 var(--font-heading); }
+
+.station { display: grid; grid-template-columns: 8.5rem 1fr; gap: 0.9rem; padding: 0.7rem; border-radius: 0.75rem; background: var(--panel); }
+.station h2 { font-size: 1.08rem; font-weight: 600; letter-spacing: 0; line-height: 1.2; }
+.station-side { display: flex; flex-direction: column; justify-content: space-between; gap: 0.35rem; min-width: 0; }
+
+.compass { display: grid; grid-template-columns: repeat(3, 1fr); gap: 3px; aspect-ratio: 1; }
+.compass button { min-width: 0; height: auto; min-height: 0; padding: 0; border: 0; color: var(--cream); background: var(--raised); }
+.compass button:hover:enabled { background: var(--edge); }
+.arrow { width: 1.35rem; height: 1.35rem; fill: none; stroke: currentColor; stroke-width: 1.7; stroke-linecap: round; stroke-linejoin: round; }
+
+.stores { display: grid; gap: 0.1rem; margin: 0; }
+.stores div { display: flex; align-items: baseline; justify-content: space-between; }
+.stores dt { color: var(--mist); font-size: 0.875rem; font-weight: 400; }
+.stores dd { margin: 0; font-size: 1.05rem; font-weight: 600; font-variant-numeric: tabular-nums; }
+
+/* The chart. Its zoom buttons sit below it, where they hide no country. */
+
+.chart-table { position: relative; }
+.chart-table .zoomable { position: static; }
+.chart-table .zoomable-frame { border-radius: 0.5rem; box-shadow: 0 0.4rem 1.6rem rgb(0 0 0 / 0.4); }
+.chart-table .zoomable-buttons { inset: auto 0 0 auto; }
+.chart-table .zoomable-buttons button { color: var(--cream); background: var(--raised); }
 .sheet { position: relative; width: 100%; }
 .sheet canvas { display: block; width: 100%; }
+
+.chart-tools { display: flex; flex-wrap: wrap; align-items: center; gap: 0.4rem 1.1rem; min-height: 2.6rem; padding: 0.5rem 7.5rem 0 0; font-size: 0.875rem; }
+.legend { display: flex; align-items: center; margin-inline-end: auto; color: var(--mist); }
+.legend > :first-child { margin-inline-end: 0.4rem; }
+.legend > :last-child { margin-inline-start: 0.4rem; }
+.height { display: grid; place-items: center; width: 1.35rem; height: 1.35rem; font-weight: 600; }
+
+/* The logbook. */
+
+.log { display: flex; flex-wrap: wrap; align-items: center; gap: 0.25rem; margin: 0; padding: 0; list-style: none; }
+.log li { margin: 0; }
+.log .move { display: grid; color: var(--mist); }
+.log .arrow { width: 1.05rem; }
+.sounding, .unspent { width: 4.9rem; height: 3rem; border-radius: 0.5rem; }
+.unspent { border: 1px dashed var(--edge); }
+.sounding { display: grid; grid-template-columns: auto 1fr; align-content: center; align-items: center; gap: 0 0.3rem; padding: 0 0.3rem; background: var(--panel); font-size: 0.72rem; line-height: 1.3; text-align: start; }
+.sounding .height { grid-row: span 2; width: 1.6rem; height: 2.3rem; border-radius: 0.3rem; font-size: 1.15rem; }
+.sounding time { color: var(--mist); }
+
+@media (max-width: 60rem) {
+  .game { display: flex; flex-direction: column; justify-content: start; max-width: 46rem; margin-inline: auto; padding-inline: 0.6rem; }
+  .masthead h1 { font-size: 1.45rem; }
+}

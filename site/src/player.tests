@@ -15,3 +15,13 @@ pub fn color_on(tab: BrowserTab, canvas: Str, point: Point) -> Text {
   color = tab.color_at(css(canvas), point.x * scale, point.y * scale)
   if color.a == 0 { "clear" } else { "#{color.r.hex(2)}{color.g.hex(2)}{color.b.hex(2)}" }
 }
+
+// The first voyage starts at X11, in a wind of 1 east. These moves lead by V10, X13, V16 and V15 to
+// T14, and the chart has the heights 2, 1, 3, 0, 1 and 1 at those six squares.
+pub fn sail_like_the_pilot(tab: BrowserTab) {
+  tab.click("Lower the line")
+  for heading in ["northwest", "southeast", "northeast", "west", "northwest"] {
+    tab.click("Swim {heading}")
+    tab.click("Lower the line")
+  }
+}

@@ -1,0 +1,66 @@
+// The controls for sounding and steering.
+import icons { Icon }
+import ../game
+import ../rules/grid { Heading }
+import ../words
+
+pub view Report() {
+  <p class="report" role="status">
+    <strong>{words.news(game.voyage)}</strong>
+    " "
+    <span>{words.advice(game.voyage)}</span>
+  </p>
+}
+
+pub view Helm() {
+  <section class="station" aria-label="Sound and steer">
+    <div class="compass" role="group" aria-label="Helm">
+      for heading in Heading.all {
+        <button
+          aria-label={order_name(heading)}
+          title={order_name(heading)}
+          disabled={not game.voyage.allows(:steer(heading))}
+          on.click={game.give(:steer(heading))}
+        >
+          <Arrow east={heading.eastward} south={heading.southward}/>
+        </button>
+      }
+    </div>
+    <div class="station-side">
+      <h2>"Sound and steer"</h2>
+      <dl class="stores">
+        <div>
+          <dt>"Soundings left"</dt><dd id="soundings-left">"{game.voyage.soundings_left()}"</dd>
+        </div>
+        <div><dt>"Hours to dusk"</dt><dd id="hours-left">"{game.voyage.hours_left()}"</dd></div>
+      </dl>
+      <button
+        class="primary"
+        disabled={not game.voyage.allows(:sound)}
+        on.click={game.give(:sound)}
+      >
+        <Icon name={icons.anchor}/>
+        "Lower the line"
+      </button>
+    </div>
+  </section>
+}
+
+pub fn order_name(heading: Heading) -> Text {
+  if heading == :drift { "Drift" } else { "Swim {heading.label}" }
+}
+
+// An arrow that points so far east and south, or a ring if that's nowhere.
+pub view Arrow(east: Int, south: Int) {
+  <svg class="arrow" viewBox="-10 -10 20 20" aria-hidden="true">
+    if east == 0 and south == 0 {
+      <circle r="3.5"/>
+    } else {
+      reach = 2.5 + 2.0 * F64(east).hypot(F64(south))
+      <path
+        d="M {-reach} 0 H {reach} m -4 -3.5 l 4 3.5 l -4 3.5"
+        transform="rotate({F64(south).atan2(F64(east)).to_degrees()})"
+      />
+    }
+  </svg>
+}

@@ -1,0 +1,38 @@
+import test_tabs { css }
+import ../player { open_game }
+
+with test_tabs
+
+test "the whale can't be steered until the first sounding, and no hour has two" {
+  tab = open_game()
+  expect tab.is_disabled("Swim north")
+    and tab.is_visible("Lower the line to measure the ground below.")
+  tab.click("Lower the line")
+  expect tab.is_disabled("Lower the line") and tab.is_enabled("Swim north")
+  tab.click("Swim north")
+  expect tab.is_visible("We swam north, and the wind had its say.")
+  expect tab.is_enabled("Lower the line")
+  expect tab.texts(css(".stores dd")) == ["7", "11"]
+}
+
+test "the line runs out after eight soundings" {
+  tab = open_game()
+  for _ in 0..8 {
+    tab.click("Lower the line")
+    tab.click("Drift")
+  }
+
+  expect tab.texts(css(".stores dd")) == ["0", "4"] and tab.is_disabled("Lower the line")
+  expect tab.is_visible("That was the last of the line. Name your fix.")
+}
+
+test "the whale stops at dusk, where one more sounding can be taken" {
+  tab = open_game()
+  tab.click("Lower the line")
+  for _ in 0..12 { tab.click("Swim east") }
+  expect tab.is_disabled("Swim east")
+    and tab.is_visible("It's dusk. Sound once more, and name your fix.")
+  tab.click("Lower the line")
+  expect tab.texts(css(".log time")) == ["06:00", "18:00"]
+  expect tab.is_visible("It's dusk. Name your fix.")
+}

@@ -1,0 +1,61 @@
+// How the page words times, winds and advice.
+import ./rules/chart { Height }
+import ./rules/grid { Wind }
+import ./rules/voyage { Voyage }
+
+const hour_of_dawn = 6
+
+pub fn clock(hour: Int) -> Text { "{(hour_of_dawn + hour).zero_pad(2)}:00" }
+
+// A wind is named by where it carries the whale, as in "1 east, 2 north".
+pub fn wind_name(wind: Wind) -> Text {
+  var parts = List<Text>()
+  if wind.east != 0 { parts.push(push_name(wind.east, "east", "west")) }
+  if wind.south != 0 { parts.push(push_name(wind.south, "south", "north")) }
+  if parts.is_empty() { "calm" } else { parts.join(", ") }
+}
+
+fn push_name(push: Int, forward: Str, backward: Str) -> Text {
+  "{push.abs()} {if push > 0 { forward } else { backward }}"
+}
+
+table country(height: Height) -> Str {
+  0     => "salt water"
+  1     => "reeds and marsh mud"
+  2..=3 => "meadow grass"
+  4..=5 => "heather"
+  6..=8 => "bare rock"
+  9     => "snow"
+}
+
+// What has just happened.
+pub fn news(voyage: Voyage) -> Text {
+  latest = voyage.log.soundings.last() else return "Cloud all round, and we've lost our place."
+  if voyage.has_sounded_here() {
+    return "Height {latest.height}. There's {country(latest.height)} on the lead."
+  }
+
+  match voyage.log.headings.last() {
+    some(:drift) | none => "We drifted for an hour on the wind."
+    some(heading) => "We swam {heading.label}, and the wind had its say."
+  }
+}
+
+// What to do next.
+pub fn advice(voyage: Voyage) -> Str {
+  if not voyage.has_begun() { return "Lower the line to measure the ground below." }
+  if voyage.soundings_left() == 0 { return "That was the last of the line. Name your fix." }
+  if voyage.hours_left() == 0 {
+    return if voyage.allows(:sound) {
+      "It's dusk. Sound once more, and name your fix."
+    } else {
+      "It's dusk. Name your fix."
+    }
+  }
+
+  if voyage.has_sounded_here() {
+    "Steer for distinctive country, and sound again."
+  } else {
+    "Sound here, or save the line and steer on."
+  }
+}
