@@ -70,6 +70,7 @@ button.primary:disabled { color: var(--mist); background: var(--raised); opacity
 .chart-table .zoomable-buttons button { color: var(--cream); background: var(--raised); }
 .sheet { position: relative; width: 100%; }
 .sheet canvas { display: block; width: 100%; }
+.sheet canvas + canvas { position: absolute; inset: 0; }
 
 .chart-tools { display: flex; flex-wrap: wrap; align-items: center; gap: 0.4rem 1.1rem; min-height: 2.6rem; padding: 0.5rem 7.5rem 0 0; font-size: 0.875rem; }
 .legend { display: flex; align-items: center; margin-inline-end: auto; color: var(--mist); }

@@ -6,7 +6,7 @@ import ./views/log_strip { LogStrip }
 const config = site.Config { base: "./", render: :in_browser }
 
 view Page() {
-  <main class="game dark">
+  <main class="game">
     <header class="masthead"><h1>"Where Has the Whale Drifted?"</h1></header>
     <div class="bridge">
       <Report/>

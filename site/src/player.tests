@@ -2,18 +2,25 @@
 import test_tabs { BrowserTab, css, open_blank_tab }
 import ./paint/sheet { Point }
 
-pub fn open_game(address: Str = "/") -> BrowserTab {
-  tab = open_blank_tab()
+pub fn open_game(address: Str = "/", browser: Str = "tab") -> BrowserTab {
+  tab = open_blank_tab(browser: browser)
   tab.resize(1400, 900)
+  tab.set_frame_rate(10)
   tab.visit(address)
   tab
 }
 
-// The color at a point of one of the chart's canvases, as #rrggbb, or "clear".
-pub fn color_on(tab: BrowserTab, canvas: Str, point: Point) -> Text {
+// The colors at points of one of the chart's canvases, each as #rrggbb, or "clear".
+pub fn colors_on(tab: BrowserTab, canvas: Str, points: [Point]) -> List<Text> {
   scale = tab.bounding_box(css(canvas)).width / sheet.width
-  color = tab.color_at(css(canvas), point.x * scale, point.y * scale)
-  if color.a == 0 { "clear" } else { "#{color.r.hex(2)}{color.g.hex(2)}{color.b.hex(2)}" }
+  points.map(point => {
+    color = tab.color_at(css(canvas), point.x * scale, point.y * scale)
+    if color.a == 0 { "clear" } else { "#{color.r.hex(2)}{color.g.hex(2)}{color.b.hex(2)}" }
+  })
+}
+
+pub fn color_on(tab: BrowserTab, canvas: Str, point: Point) -> Text {
+  colors_on(tab, canvas, [point])[0]
 }
 
 // The first voyage starts at X11, in a wind of 1 east. These moves lead by V10, X13, V16 and V15 to

@@ -1,6 +1,7 @@
 // How the page words times, winds and advice.
 import ./rules/chart { Height }
-import ./rules/grid { Wind }
+import ./rules/grid { Fix, Wind }
+import ./rules/overlay
 import ./rules/voyage { Voyage }
 
 const hour_of_dawn = 6
@@ -41,8 +42,16 @@ pub fn news(voyage: Voyage) -> Text {
   }
 }
 
-// What to do next.
-pub fn advice(voyage: Voyage) -> Str {
+// What the overlay has left.
+pub fn tally(matches: [Fix]) -> Text {
+  places = overlay.places(matches).size.with_noun("place", "places")
+  winds = overlay.winds(matches).size.with_noun("wind", "winds")
+  "{places} and {winds} fit."
+}
+
+// What to do next. There are no matches to go by unless the overlay is showing.
+pub fn advice(voyage: Voyage, matches: [Fix]) -> Text {
+  if matches is [only] { return "Pin {only.square.name()}, and name that wind." }
   if not voyage.has_begun() { return "Lower the line to measure the ground below." }
   if voyage.soundings_left() == 0 { return "That was the last of the line. Name your fix." }
   if voyage.hours_left() == 0 {

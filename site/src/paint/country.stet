@@ -27,7 +27,16 @@ pub fn paint(pen: Pen, ground: Chart, towns: [Town], shows_heights: Bool) {
   paint_border(pen)
 }
 
-pub fn clip_to_map(pen: Pen) {
+// Wipes one of the clear sheets that lie over the chart, and draws on it inside the border.
+pub fn over_map(pen: Pen, draw: fn()) {
+  pen.clear_rect(0, 0, sheet.width, sheet.height)
+  apart(pen, () => {
+    clip_to_map(pen)
+    draw()
+  })
+}
+
+fn clip_to_map(pen: Pen) {
   pen.begin_path()
   pen.rect(margin, margin, map_width, map_height)
   pen.clip()

@@ -4,6 +4,9 @@ import ../rules/chart { Height }
 pub const ink = "#2b2a33"
 pub const paper = "#f6eedb"
 
+pub const night = "#131c33"
+pub const gold = "#ffd24d"
+
 pub const serif =
   `"Iowan Old Style", "Palatino Linotype", Palatino, Georgia, "Liberation Serif", serif`
 

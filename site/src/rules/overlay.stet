@@ -1,6 +1,6 @@
 // The overlay: every position and wind that the logbook leaves possible.
 import ./chart { Chart }
-import ./grid { Fix, Square, Weather }
+import ./grid { Fix, Square, Weather, Wind }
 import ./logbook { Logbook, explains, sailed }
 
 pub fn matches(ground: Chart, weather: Weather, log: Logbook) -> List<Fix> {
@@ -21,4 +21,20 @@ fn all_fixes(weather: Weather) -> List<Fix> {
 
   winds = weather.winds()
   grid.all_squares().flat_map(square => winds.map(wind => Fix { square, wind }))
+}
+
+// The squares where the whale may be.
+pub fn places(matches: [Fix]) -> Set<Square> {
+  claim every square: Square {
+    result.has(square) == matches.any(fix => fix.square == square)
+  }
+
+  Set.of(matches.map(fix => fix.square))
+}
+
+// The winds that may be blowing.
+pub fn winds(matches: [Fix]) -> Set<Wind> {
+  claim every wind: Wind { result.has(wind) == matches.any(fix => fix.wind == wind) }
+
+  Set.of(matches.map(fix => fix.wind))
 }

@@ -1,4 +1,4 @@
-import ./grid { Heading, Wind, square }
+import ./grid { Heading, square }
 import ./terrain
 
 // Flat sea, but for a summit of 9 at F11, and a hill of 4 three squares east and one south of it.

@@ -4,16 +4,27 @@ import extra/zoomable { Zoomable }
 import ../game
 import ../paint/country
 import ../paint/inks
+import ../paint/lanterns
+import ../paint/motion
 import ../paint/sheet
 import ../rules/chart { Height, highest }
 
 pub view ChartTable() {
   <section class="chart-table" aria-label="Chart">
     <Zoomable label="Chart" most={4.0}>
-      <div class="sheet"><Country/></div>
+      <div class="sheet"><Country/><Lanterns/></div>
     </Zoomable>
     <div class="chart-tools">
       <Legend/>
+      <label>
+        <input
+          type="checkbox"
+          role="switch"
+          checked={game.shows_overlay}
+          on.change={game.show_overlay(checked)}
+        />
+        "Overlay"
+      </label>
       <label>
         <input
           type="checkbox"
@@ -43,6 +54,20 @@ view Country() {
     role="img"
     aria-label="A terrain map"
   ></canvas>
+}
+
+view Lanterns() {
+  task paint {
+    restart on game.lanterns
+
+    await next_draw()
+    pen = document.element("canvas#lanterns").get_context("2d") else return
+    await motion.play(900ms, progress => {
+      country.over_map(pen, () => lanterns.paint(pen, game.lanterns, game.change, progress))
+    })
+  }
+
+  <canvas id="lanterns" width={sheet.width} height={sheet.height} aria-hidden="true"></canvas>
 }
 
 view Legend() {

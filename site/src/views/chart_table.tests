@@ -1,5 +1,6 @@
-import test_tabs { css }
-import ../player { color_on, open_game }
+import test_tabs { BrowserTab, css, wait }
+import ../player { color_on, open_game, sail_like_the_pilot }
+import ../rules/grid { square }
 import ../rules/plan { Plan }
 
 with test_tabs
@@ -12,4 +13,51 @@ test "the map paints each height in the legend's color" {
     square = ground.squares_at(height)[3]
     expect color_on(tab, "#country", sheet.center_of(square)) == inks.tint(height)
   }
+}
+
+// The names of the squares that have a lantern in the middle.
+fn lit_squares(tab: BrowserTab) -> List<Text> {
+  wait(1s)
+  points = grid.all_squares().map(place => sheet.center_of(place))
+  colors = player.colors_on(tab, "#lanterns", points)
+  grid.all_squares().filter(place => colors[place.index()] == inks.gold).map(place => place.name())
+}
+
+test "the overlay lights what fits, and narrows to the truth" {
+  set_time_limit(120s)
+  tab = open_game()
+  tab.click("Lower the line")
+  expect tab.texts(css("#tally")) == ["130 places and 9 winds fit."]
+  ground = Plan(1, :breeze).voyage.ground
+  expect lit_squares(tab) == ground.squares_at(2).map(place => place.name())
+
+  finish = open_game(browser: "another")
+  sail_like_the_pilot(finish)
+  expect finish.texts(css("#tally")) == ["1 place and 1 wind fit."]
+  expect lit_squares(finish) == ["T14"]
+  finish.click("Swim north")
+  expect lit_squares(finish) == ["R15"]
+}
+
+test "a spark's place in its square tells its wind" {
+  tab = open_game()
+  tab.click("Lower the line")
+  tab.click("Drift")
+  wait(1s)
+
+  // F28 is 2 high and H28 isn't, so a wind to the south leads to G28, and one to the north doesn't.
+  middle = sheet.center_of(square(27, 6))
+  expect color_on(tab, "#lanterns", middle.shifted(0.0, 0.25)) == inks.gold
+  expect color_on(tab, "#lanterns", middle.shifted(0.0, -0.25)) == "clear"
+}
+
+test "with the overlay off, nothing on the page tells what fits" {
+  tab = open_game()
+  sail_like_the_pilot(tab)
+  expect tab.is_visible("Pin T14, and name that wind.")
+  tab.click("Overlay")
+  wait(1s)
+  expect tab.count(css("#tally")) == 0 and not tab.screen().contains("T14")
+  expect color_on(tab, "#lanterns", sheet.center_of(square(13, 19))) == "clear"
+  expect color_on(tab, "#lanterns", sheet.center_of(square(3, 3))) == "clear"
 }

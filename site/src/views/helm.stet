@@ -8,7 +8,8 @@ pub view Report() {
   <p class="report" role="status">
     <strong>{words.news(game.voyage)}</strong>
     " "
-    <span>{words.advice(game.voyage)}</span>
+    if not game.lanterns.is_empty() { <span id="tally">{words.tally(game.lanterns)}</span> " " }
+    <span>{words.advice(game.voyage, game.lanterns)}</span>
   </p>
 }
 

@@ -17,6 +17,7 @@ test "the whale can't be steered until the first sounding, and no hour has two" 
 
 test "the line runs out after eight soundings" {
   tab = open_game()
+  tab.click("Overlay")
   for _ in 0..8 {
     tab.click("Lower the line")
     tab.click("Drift")
