@@ -54,12 +54,51 @@ button.primary:disabled { color: var(--mist); background: var(--raised); opacity
 .compass { display: grid; grid-template-columns: repeat(3, 1fr); gap: 3px; aspect-ratio: 1; }
 .compass button { min-width: 0; height: auto; min-height: 0; padding: 0; border: 0; color: var(--cream); background: var(--raised); }
 .compass button:hover:enabled { background: var(--edge); }
+.compass.rose-gale { grid-template-columns: repeat(5, 1fr); gap: 2px; }
+.compass.rose-gale button { border-radius: 0.3rem; }
+.compass button.fits { color: var(--gold); box-shadow: inset 0 0 0 1px rgb(242 193 78 / 0.55); }
+.compass button.ruled-out { color: #7483a8; background: var(--night); }
+.compass button[aria-pressed="true"]:is(:enabled, :hover) { color: var(--night); background: var(--cream); }
 .arrow { width: 1.35rem; height: 1.35rem; fill: none; stroke: currentColor; stroke-width: 1.7; stroke-linecap: round; stroke-linejoin: round; }
 
 .stores { display: grid; gap: 0.1rem; margin: 0; }
 .stores div { display: flex; align-items: baseline; justify-content: space-between; }
 .stores dt { color: var(--mist); font-size: 0.875rem; font-weight: 400; }
 .stores dd { margin: 0; font-size: 1.05rem; font-weight: 600; font-variant-numeric: tabular-nums; }
+
+.stores dd.blank { color: var(--mist); font: italic 1rem var(--font-heading); }
+
+/* The postcard that ends a voyage, with an airmail border. */
+
+.postcard {
+  display: grid;
+  gap: 0.55rem;
+  padding: 0.9rem 1rem;
+  border: 0.45rem solid transparent;
+  border-radius: 0.5rem;
+  outline: none;
+  color: #2b2a33;
+  background:
+    linear-gradient(var(--cream), var(--cream)) padding-box,
+    repeating-linear-gradient(-45deg, #b5372e 0 0.8rem, var(--cream) 0 1.3rem, #2d4a8f 0 2.1rem, var(--cream) 0 2.6rem) border-box;
+  font-size: 0.92rem;
+}
+.postcard.lost { border-color: #9aa3b8; }
+.postcard h2 { font: italic 600 1.45rem/1.15 var(--font-heading); letter-spacing: 0; }
+.postcard p { margin: 0; }
+
+.seals { display: flex; justify-content: space-around; margin: 0.3rem 0; padding: 0; list-style: none; }
+.seals li { display: grid; place-content: center; justify-items: center; gap: 0.2rem; width: 5.4rem; height: 5.4rem; margin: 0; border: 1px dashed; border-radius: 50%; color: #756e5f; font-size: 0.75rem; }
+.seals svg { width: 1.5rem; height: 1.5rem; }
+.seals .earned { border: 4px double; color: #a12a25; font-weight: 700; rotate: -9deg; }
+.seals .earned:nth-child(2) { color: #24418a; rotate: 6deg; animation-delay: 0.6s; }
+.seals .earned:nth-child(3) { color: #17663a; rotate: -4deg; animation-delay: 0.9s; }
+
+@media (prefers-reduced-motion: no-preference) {
+  .earned { animation: stamp 0.3s 0.3s ease-in backwards; }
+}
+
+@keyframes stamp { from { scale: 1.9; opacity: 0; } }
 
 /* The chart. Its zoom buttons sit below it, where they hide no country. */
 
@@ -71,6 +110,8 @@ button.primary:disabled { color: var(--mist); background: var(--raised); opacity
 .sheet { position: relative; width: 100%; }
 .sheet canvas { display: block; width: 100%; }
 .sheet canvas + canvas { position: absolute; inset: 0; }
+
+#tracing { cursor: crosshair; }
 
 .chart-tools { display: flex; flex-wrap: wrap; align-items: center; gap: 0.4rem 1.1rem; min-height: 2.6rem; padding: 0.5rem 7.5rem 0 0; font-size: 0.875rem; }
 .legend { display: flex; align-items: center; margin-inline-end: auto; color: var(--mist); }
@@ -89,6 +130,12 @@ button.primary:disabled { color: var(--mist); background: var(--raised); opacity
 .sounding { display: grid; grid-template-columns: auto 1fr; align-content: center; align-items: center; gap: 0 0.3rem; padding: 0 0.3rem; background: var(--panel); font-size: 0.72rem; line-height: 1.3; text-align: start; }
 .sounding .height { grid-row: span 2; width: 1.6rem; height: 2.3rem; border-radius: 0.3rem; font-size: 1.15rem; }
 .sounding time { color: var(--mist); }
+.sounding:hover:enabled { background: var(--raised); }
+.sounding:disabled { opacity: 1; }
+.sounding[aria-pressed="true"] { background: var(--raised); box-shadow: 0 0 0 2px var(--cream); }
+.check { font-weight: 600; white-space: nowrap; }
+.agrees { color: var(--good); }
+.differs { color: var(--bad); }
 
 @media (max-width: 60rem) {
   .game { display: flex; flex-direction: column; justify-content: start; max-width: 46rem; margin-inline: auto; padding-inline: 0.6rem; }

@@ -1,7 +1,10 @@
 import site
+import ./game
 import ./views/chart_table { ChartTable }
+import ./views/fix_form { FixForm }
 import ./views/helm { Helm, Report }
 import ./views/log_strip { LogStrip }
+import ./views/outcome { Outcome }
 
 const config = site.Config { base: "./", render: :in_browser }
 
@@ -9,8 +12,13 @@ view Page() {
   <main class="game">
     <header class="masthead"><h1>"Where Has the Whale Drifted?"</h1></header>
     <div class="bridge">
-      <Report/>
-      <Helm/>
+      if game.voyage.verdict is some(verdict) {
+        <Outcome verdict={verdict}/>
+      } else {
+        <Report/>
+        <Helm/>
+        <FixForm/>
+      }
     </div>
     <div class="desk">
       <ChartTable/>

@@ -1,11 +1,14 @@
 // What the page tests share.
 import test_tabs { BrowserTab, css, open_blank_tab }
 import ./paint/sheet { Point }
+import ./rules/grid { Square }
 
-pub fn open_game(address: Str = "/", browser: Str = "tab") -> BrowserTab {
+// The pictures jump to their last frames unless `moves` is set, which keeps most tests quick.
+pub fn open_game(address: Str = "/", browser: Str = "tab", moves: Bool = false) -> BrowserTab {
   tab = open_blank_tab(browser: browser)
   tab.resize(1400, 900)
   tab.set_frame_rate(10)
+  tab.set_reduced_motion(not moves)
   tab.visit(address)
   tab
 }
@@ -31,4 +34,23 @@ pub fn sail_like_the_pilot(tab: BrowserTab) {
     tab.click("Swim {heading}")
     tab.click("Lower the line")
   }
+}
+
+pub fn point_at_square(tab: BrowserTab, square: Square) {
+  scale = tab.bounding_box(css("#tracing")).width / sheet.width
+  middle = sheet.center_of(square)
+  tab.point_at(css("#tracing"), middle.x * scale, middle.y * scale)
+}
+
+pub fn click_square(tab: BrowserTab, square: Square) {
+  point_at_square(tab, square)
+  tab.pointer_down()
+  tab.pointer_up()
+}
+
+// Names the truth, as it is after `sail_like_the_pilot`.
+pub fn deliver(tab: BrowserTab) {
+  click_square(tab, Square { column: 13, row: 19 })
+  tab.click("Wind: 1 east")
+  tab.click("Drop the mail")
 }

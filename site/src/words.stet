@@ -1,8 +1,9 @@
 // How the page words times, winds and advice.
 import ./rules/chart { Height }
 import ./rules/grid { Fix, Wind }
+import ./rules/logbook { Sounding }
 import ./rules/overlay
-import ./rules/voyage { Voyage }
+import ./rules/voyage { Verdict, Voyage }
 
 const hour_of_dawn = 6
 
@@ -49,6 +50,10 @@ pub fn tally(matches: [Fix]) -> Text {
   "{places} and {winds} fit."
 }
 
+pub fn holding(sounding: Sounding) -> Text {
+  "Pin where we were at {clock(sounding.hour)}. Height {sounding.height} is outlined."
+}
+
 // What to do next. There are no matches to go by unless the overlay is showing.
 pub fn advice(voyage: Voyage, matches: [Fix]) -> Text {
   if matches is [only] { return "Pin {only.square.name()}, and name that wind." }
@@ -66,5 +71,22 @@ pub fn advice(voyage: Voyage, matches: [Fix]) -> Text {
     "Steer for distinctive country, and sound again."
   } else {
     "Sound here, or save the line and steer on."
+  }
+}
+
+// Where the whale really was, and which part of the navigator's answer was wrong.
+pub fn truth(verdict: Verdict) -> Text {
+  (named, actual) = (verdict.named, verdict.truth)
+  place = if named.square == actual.square { "as you said" } else { "not {named.square.name()}" }
+  wind = if named.wind == actual.wind { "as you said" } else { "not {wind_name(named.wind)}" }
+  "We were over {actual.square.name()} ({place}), and the wind was {wind_name(actual.wind)} ({wind})."
+}
+
+// How much the soundings had left to luck.
+pub fn doubt(match_count: Int) -> Text {
+  if match_count == 1 {
+    "Only one answer fit the logbook."
+  } else {
+    "{match_count.with_commas()} answers still fit the logbook."
   }
 }

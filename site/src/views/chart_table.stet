@@ -3,16 +3,27 @@ import browser
 import extra/zoomable { Zoomable }
 import ../game
 import ../paint/country
+import ../paint/ending
 import ../paint/inks
 import ../paint/lanterns
 import ../paint/motion
 import ../paint/sheet
 import ../rules/chart { Height, highest }
+import ../rules/voyage { Verdict }
+import ./tracing_paper { TracingPaper }
 
 pub view ChartTable() {
   <section class="chart-table" aria-label="Chart">
     <Zoomable label="Chart" most={4.0}>
-      <div class="sheet"><Country/><Lanterns/></div>
+      <div class="sheet">
+        <Country/>
+        <Lanterns/>
+        if game.voyage.verdict is some(verdict) {
+          <Reveal verdict={verdict}/>
+        } else {
+          <TracingPaper/>
+        }
+      </div>
     </Zoomable>
     <div class="chart-tools">
       <Legend/>
@@ -21,6 +32,7 @@ pub view ChartTable() {
           type="checkbox"
           role="switch"
           checked={game.shows_overlay}
+          disabled={game.voyage.verdict is not none}
           on.change={game.show_overlay(checked)}
         />
         "Overlay"
@@ -68,6 +80,25 @@ view Lanterns() {
   }
 
   <canvas id="lanterns" width={sheet.width} height={sheet.height} aria-hidden="true"></canvas>
+}
+
+view Reveal(verdict: Verdict) {
+  fn paint(canvas: HTMLCanvasElement) {
+    pen = canvas.get_context("2d") else return
+    town = game.plan.town_nearest(verdict.truth.square)
+    await motion.play(2500ms, progress => {
+      country.over_map(pen, () => ending.paint(pen, game.voyage, verdict, town, progress))
+    })
+  }
+
+  <canvas
+    id="reveal"
+    width={sheet.width}
+    height={sheet.height}
+    role="img"
+    aria-label="The whale's true track"
+    on.mount={await paint(element)}
+  ></canvas>
 }
 
 view Legend() {

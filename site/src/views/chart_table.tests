@@ -31,7 +31,7 @@ test "the overlay lights what fits, and narrows to the truth" {
   ground = Plan(1, :breeze).voyage.ground
   expect lit_squares(tab) == ground.squares_at(2).map(place => place.name())
 
-  finish = open_game(browser: "another")
+  finish = open_game(browser: "another", moves: true)
   sail_like_the_pilot(finish)
   expect finish.texts(css("#tally")) == ["1 place and 1 wind fit."]
   expect lit_squares(finish) == ["T14"]

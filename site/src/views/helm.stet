@@ -9,7 +9,11 @@ pub view Report() {
     <strong>{words.news(game.voyage)}</strong>
     " "
     if not game.lanterns.is_empty() { <span id="tally">{words.tally(game.lanterns)}</span> " " }
-    <span>{words.advice(game.voyage, game.lanterns)}</span>
+    if game.held is some(sounding) {
+      <span>{words.holding(sounding)}</span>
+    } else {
+      <span>{words.advice(game.voyage, game.lanterns)}</span>
+    }
   </p>
 }
 

@@ -12,7 +12,7 @@ test "the whale can't be steered until the first sounding, and no hour has two" 
   tab.click("Swim north")
   expect tab.is_visible("We swam north, and the wind had its say.")
   expect tab.is_enabled("Lower the line")
-  expect tab.texts(css(".stores dd")) == ["7", "11"]
+  expect tab.texts(css("#soundings-left, #hours-left")) == ["7", "11"]
 }
 
 test "the line runs out after eight soundings" {
@@ -23,7 +23,8 @@ test "the line runs out after eight soundings" {
     tab.click("Drift")
   }
 
-  expect tab.texts(css(".stores dd")) == ["0", "4"] and tab.is_disabled("Lower the line")
+  expect tab.texts(css("#soundings-left, #hours-left")) == ["0", "4"]
+    and tab.is_disabled("Lower the line")
   expect tab.is_visible("That was the last of the line. Name your fix.")
 }
 

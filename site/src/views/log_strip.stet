@@ -24,9 +24,24 @@ pub view LogStrip() {
   </ol>
 }
 
+// Once the track is pinned, each card also says whether the chart agrees with it there.
 view SoundingCard(sounding: Sounding) {
-  <div class="sounding">
+  <button
+    class="sounding plain"
+    title="Pin the track by this sounding"
+    aria-pressed={game.held == sounding}
+    disabled={not game.can_trace}
+    on.click={game.toggle_hold(sounding)}
+  >
     <HeightChip height={sounding.height}/>
     <time>{words.clock(sounding.hour)}</time>
-  </div>
+    if game.sketch is some(fix) {
+      charted = game.voyage.ground.height(game.voyage.log.square_at(sounding.hour, fix))
+      if charted == sounding.height {
+        <span class="check agrees">"fits"</span>
+      } else {
+        <span class="check differs">"map {charted}"</span>
+      }
+    }
+  </button>
 }

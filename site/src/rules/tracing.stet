@@ -1,0 +1,29 @@
+// The navigator's tracing paper: the day's track, laid over the chart by one pin and a guess at
+// the wind.
+import ./grid { Fix, Square, Wind }
+import ./logbook { Logbook }
+
+// "At this hour, we were over this square."
+pub data Pin { hour: Size, square: Square }
+
+pub data Tracing { pin: Pin? = none, wind: Wind? = none }
+
+// Where the traced track ends. Until a wind is named, it's drawn as if in a calm.
+pub fn Tracing.sketch(self, log: Logbook) -> Fix? {
+  claim (result is not none) == (@pin is some(pin) and pin.hour <= log.hour())
+  claim if result is some(fix) and @pin is some(pin) {
+    log.square_at(pin.hour, fix) == pin.square and fix.wind == (@wind else grid.calm)
+  }
+
+  pin = try @pin
+  if pin.hour > log.hour() { return none }
+  wind = @wind else grid.calm
+  Fix { square: log.reckon_from(pin.hour, pin.square, wind), wind }
+}
+
+// The navigator's answer, once both its parts have been named.
+pub fn Tracing.fix(self, log: Logbook) -> Fix? {
+  claim if result is some(fix) { @wind == fix.wind and @sketch(log) == fix }
+
+  if @wind is none { none } else { @sketch(log) }
+}

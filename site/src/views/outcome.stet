@@ -1,0 +1,49 @@
+// The postcard that ends a voyage.
+import icons { Icon }
+import ../game
+import ../rules/seals { Seal }
+import ../rules/voyage { Verdict }
+import ../words
+
+pub view Outcome(verdict: Verdict) {
+  live town = game.plan.town_nearest(verdict.truth.square)
+  live soundings = game.voyage.log.soundings.size
+
+  <section
+    class="postcard"
+    class.lost={not verdict.is_delivered()}
+    aria-label="Outcome"
+    tabindex="-1"
+    autofocus
+  >
+    <h2>
+      if verdict.is_delivered() {
+        "Delivered to {@town.name}"
+      } else {
+        "No post for {@town.name} today"
+      }
+    </h2>
+    <p id="truth">{words.truth(verdict)}</p>
+    <p id="score">
+      "You took {@soundings.with_noun("sounding", "soundings")}, and par is {game.plan.par}. "
+      {words.doubt(game.voyage.matches().size)}
+    </p>
+    <ul class="seals">
+      for seal in Seal.all { <SealStamp seal={seal}/> }
+    </ul>
+  </section>
+}
+
+view SealStamp(seal: Seal) {
+  live is_earned = seal.is_earned(game.voyage, game.plan.par, game.has_seen_overlay)
+
+  <li class.earned={@is_earned}>
+    match seal {
+      :delivered => <Icon name={icons.mail_check}/>
+      :thrifty => <Icon name={icons.anchor}/>
+      :by_eye => <Icon name={icons.eye}/>
+    }
+    <span>{seal.label}</span>
+    if not @is_earned { <span class="sr-only">" (not earned)"</span> }
+  </li>
+}

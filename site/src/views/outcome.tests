@@ -1,0 +1,79 @@
+import test_tabs { BrowserTab, css, wait }
+import ../paint/sheet
+import ../paint/tracks
+import ../player { click_square, color_on, deliver, open_game, sail_like_the_pilot }
+import ../rules/grid { square }
+
+with test_tabs
+
+fn seals_earned(tab: BrowserTab) -> List<Text> { tab.texts(css(".earned")) }
+
+test "the right position and wind deliver the mail to the nearest town" {
+  tab = open_game(moves: true)
+  sail_like_the_pilot(tab)
+  deliver(tab)
+  wait(3s)
+  expect tab.is_visible("Delivered to Heathergate")
+  expect tab.is_visible("We were over T14 (as you said), and the wind was 1 east (as you said).")
+  expect tab.is_visible("You took 6 soundings, and par is 6. Only one answer fit the logbook.")
+  expect seals_earned(tab) == ["Delivered", "Within par"]
+  expect color_on(tab, "#reveal", sheet.center_of(square(14, 16)).shifted(-0.3, 0.25)) == "#ffffff"
+  expect not tab.is_visible("Drop the mail") and not tab.is_visible("Lower the line")
+}
+
+test "the right position with the wrong wind loses the mail" {
+  tab = open_game()
+  sail_like_the_pilot(tab)
+  click_square(tab, square(13, 19))
+  tab.click("Wind: calm")
+  tab.click("Drop the mail")
+  expect tab.is_visible("No post for Heathergate today")
+  expect tab.is_visible("We were over T14 (as you said), and the wind was 1 east (not calm).")
+  expect seals_earned(tab).is_empty()
+}
+
+test "a wild guess is answered with the true track" {
+  tab = open_game()
+  tab.click("Lower the line")
+  click_square(tab, square(20, 9))
+  tab.click("Wind: 1 east")
+  tab.click("Drop the mail")
+  expect tab.is_visible("We were over X11 (not J21), and the wind was 1 east (as you said).")
+  expect tab.is_visible("You took 1 sounding, and par is 6. 1,170 answers still fit the logbook.")
+  expect color_on(tab, "#reveal", sheet.center_of(square(10, 23)).shifted(-0.4, 0.0))
+    == tracks.agrees
+}
+
+test "the mail can't be dropped until both the position and the wind are named" {
+  tab = open_game()
+  tab.click("Lower the line")
+  click_square(tab, square(20, 9))
+  expect tab.is_disabled("Drop the mail")
+  tab.click("Wind: calm")
+  expect tab.is_enabled("Drop the mail")
+}
+
+test "one glimpse of the overlay costs its seal" {
+  peeks = each(false, true)
+  tab = open_game()
+  tab.click("Overlay")
+  sail_like_the_pilot(tab)
+  if peeks {
+    tab.click("Overlay")
+    tab.click("Overlay")
+  }
+
+  deliver(tab)
+  expect seals_earned(tab).has("No overlay") == not peeks
+}
+
+test "one sounding over par costs its seal" {
+  tab = open_game()
+  sail_like_the_pilot(tab)
+  click_square(tab, square(13, 19))
+  tab.click("Wind: 1 east")
+  tab.click("Drift")
+  tab.click("Lower the line")
+  tab.click("Drop the mail")
+  expect seals_earned(tab) == ["Delivered"]
+}

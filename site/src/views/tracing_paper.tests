@@ -1,0 +1,102 @@
+import test_tabs { BrowserTab, css, wait }
+import ../player { click_square, color_on, open_game, point_at_square, sail_like_the_pilot }
+import ../rules/grid { square }
+
+with test_tabs
+
+fn position(tab: BrowserTab) -> Text { tab.texts(css("#position")).join("") }
+
+// The color of the ring round a bead.
+fn ring_at(tab: BrowserTab, place: Square) -> Text {
+  color_on(tab, "#tracing", sheet.center_of(place).shifted(-0.4, 0.0))
+}
+
+test "the true position and wind make every sounding fit" {
+  tab = open_game()
+  sail_like_the_pilot(tab)
+  click_square(tab, square(13, 19))
+  tab.click("Wind: 1 east")
+  expect position(tab) == "T14" and tab.texts(css("#wind")) == ["1 east"]
+  expect tab.texts(css(".check")) == List.filled(6, "fits")
+  for place in [square(10, 23), square(9, 21), square(12, 23), square(15, 21), square(13, 19)] {
+    expect ring_at(tab, place) == tracks.agrees
+  }
+}
+
+test "with the wrong wind, each card gives the chart's height under its bead" {
+  tab = open_game()
+  sail_like_the_pilot(tab)
+  click_square(tab, square(13, 19))
+
+  // In a calm the track runs X16, V14, X16, V18, V16 and T14.
+  expect tab.texts(css(".check")) == ["map 1", "map 2", "map 1", "fits", "map 0", "fits"]
+  tab.hover("Drift")
+  expect ring_at(tab, square(15, 23)) == tracks.differs
+  expect ring_at(tab, square(17, 21)) == tracks.agrees
+}
+
+test "a pin for an earlier sounding is reckoned forward, in whichever wind is named" {
+  tab = open_game()
+  sail_like_the_pilot(tab)
+  tab.click(css(".log > :first-child button"))
+  expect tab.is_visible("Pin where we were at 06:00. Height 2 is outlined.")
+  click_square(tab, square(10, 23))
+  expect position(tab) == "T9"
+  tab.click("Wind: 1 east")
+  expect position(tab) == "T14"
+
+  // A second press lets go, and pins are for the present again.
+  tab.click(css(".log > :first-child button"))
+  click_square(tab, square(3, 3))
+  expect position(tab) == "D4"
+}
+
+test "the named position moves on with the whale, and a move lets go of the sounding" {
+  tab = open_game()
+  tab.click("Lower the line")
+  tab.click(css(".sounding"))
+  click_square(tab, square(0, 0))
+  tab.click("Wind: 1 west, 1 south")
+  tab.click("Swim north")
+  expect position(tab) == "X36"
+  click_square(tab, square(5, 5))
+  expect position(tab) == "F6"
+}
+
+test "pointing only previews, and nothing is pinned before the first sounding or in the margin" {
+  tab = open_game()
+  click_square(tab, square(5, 5))
+  tab.click("Lower the line")
+  point_at_square(tab, square(20, 9))
+  expect ring_at(tab, square(20, 9)) != "clear"
+  tab.point_at(css("#tracing"), 4.0, 200.0)
+  tab.pointer_down()
+  tab.pointer_up()
+  expect ring_at(tab, square(20, 9)) == "clear" and position(tab) == "pin the chart"
+}
+
+test "on a zoomed chart a click pins the square under it, and a drag only pans" {
+  tab = open_game()
+  tab.click("Lower the line")
+  tab.click("Zoom in")
+  wait(1s)
+  click_square(tab, square(20, 9))
+  expect position(tab) == "J21"
+  wait(1s)
+  point_at_square(tab, square(15, 12))
+  tab.pointer_down()
+  point_at_square(tab, square(18, 13))
+  tab.pointer_up()
+  expect position(tab) == "J21"
+}
+
+test "the wind rose lights just the winds that fit, and only with the overlay" {
+  tab = open_game()
+  tab.click("Lower the line")
+  expect tab.count(css(".fits")) == 9
+  finish = open_game(browser: "another")
+  sail_like_the_pilot(finish)
+  expect finish.name_of(css(".fits")) == "Wind: 1 east" and finish.count(css(".ruled-out")) == 8
+  finish.click("Overlay")
+  expect finish.count(css(".fits, .ruled-out")) == 0
+}
