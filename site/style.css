@@ -28,7 +28,7 @@ body {
   grid-template:
     "masthead masthead" auto
     "bridge desk" auto
-    / clamp(21rem, 25vw, 27rem) minmax(0, max(44rem, (100dvh - 12.5rem) * 1.464));
+    / clamp(21rem, 27vw, 28rem) minmax(0, max(44rem, (100dvh - 12.5rem) * 1.464));
   gap: 0.6rem 1.1rem;
   justify-content: center;
   padding: 0.6rem 1.1rem;
@@ -44,18 +44,22 @@ button.primary:disabled { color: var(--mist); background: var(--raised); opacity
 
 /* The bridge. */
 
-.report { min-height: 2.9em; margin: 0; font-size: 0.875rem; color: var(--mist); }
+.lookout { position: relative; flex: 1; min-height: 13.5rem; max-height: 28rem; overflow: hidden; border-radius: 0.75rem; }
+.lookout canvas { position: absolute; width: 100%; height: 100%; object-fit: cover; }
+.lookout time { position: absolute; inset: 0.5rem auto auto 0.5rem; padding: 0.1rem 0.55rem; border-radius: 1rem; background: rgb(19 28 51 / 0.6); font-size: 0.85rem; font-variant-numeric: tabular-nums; }
+
+.report { min-height: 4.1rem; margin: 0; font-size: 0.875rem; color: var(--mist); }
 .report strong { display: block; color: var(--cream); font: 500 1.08rem/1.3 var(--font-heading); }
 
 .station { display: grid; grid-template-columns: 8.5rem 1fr; gap: 0.9rem; padding: 0.7rem; border-radius: 0.75rem; background: var(--panel); }
-.station h2 { font-size: 1.08rem; font-weight: 600; letter-spacing: 0; line-height: 1.2; }
+.station h2 { font: 500 1.15rem/1.2 var(--font-heading); letter-spacing: 0; }
 .station-side { display: flex; flex-direction: column; justify-content: space-between; gap: 0.35rem; min-width: 0; }
 
 .compass { display: grid; grid-template-columns: repeat(3, 1fr); gap: 3px; aspect-ratio: 1; }
 .compass button { min-width: 0; height: auto; min-height: 0; padding: 0; border: 0; color: var(--cream); background: var(--raised); }
 .compass button:hover:enabled { background: var(--edge); }
 .compass.rose-gale { grid-template-columns: repeat(5, 1fr); gap: 2px; }
-.compass.rose-gale button { border-radius: 0.3rem; }
+.compass.rose button { border-radius: 50%; }
 .compass button.fits { color: var(--gold); box-shadow: inset 0 0 0 1px rgb(242 193 78 / 0.55); }
 .compass button.ruled-out { color: #7483a8; background: var(--night); }
 .compass button[aria-pressed="true"]:is(:enabled, :hover) { color: var(--night); background: var(--cream); }

@@ -13,13 +13,16 @@ pub fn open_game(address: Str = "/", browser: Str = "tab", moves: Bool = false) 
   tab
 }
 
-// The colors at points of one of the chart's canvases, each as #rrggbb, or "clear".
+// A canvas's color so many screen pixels from its corner, as #rrggbb, or "clear".
+pub fn color_at(tab: BrowserTab, canvas: Str, x: F64, y: F64) -> Text {
+  color = tab.color_at(css(canvas), x, y)
+  if color.a == 0 { "clear" } else { "#{color.r.hex(2)}{color.g.hex(2)}{color.b.hex(2)}" }
+}
+
+// The colors at points of one of the chart's canvases.
 pub fn colors_on(tab: BrowserTab, canvas: Str, points: [Point]) -> List<Text> {
   scale = tab.bounding_box(css(canvas)).width / sheet.width
-  points.map(point => {
-    color = tab.color_at(css(canvas), point.x * scale, point.y * scale)
-    if color.a == 0 { "clear" } else { "#{color.r.hex(2)}{color.g.hex(2)}{color.b.hex(2)}" }
-  })
+  points.map(point => color_at(tab, canvas, point.x * scale, point.y * scale))
 }
 
 pub fn color_on(tab: BrowserTab, canvas: Str, point: Point) -> Text {

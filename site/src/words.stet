@@ -22,19 +22,19 @@ fn push_name(push: Int, forward: Str, backward: Str) -> Text {
 }
 
 table country(height: Height) -> Str {
-  0     => "salt water"
-  1     => "reeds and marsh mud"
-  2..=3 => "meadow grass"
-  4..=5 => "heather"
-  6..=8 => "bare rock"
-  9     => "snow"
+  0     => "dripping"
+  1     => "muddy"
+  2..=3 => "grassy"
+  4..=5 => "with heather"
+  6..=8 => "gritty"
+  9     => "with snow"
 }
 
 // What has just happened.
 pub fn news(voyage: Voyage) -> Text {
   latest = voyage.log.soundings.last() else return "Cloud all round, and we've lost our place."
   if voyage.has_sounded_here() {
-    return "Height {latest.height}. There's {country(latest.height)} on the lead."
+    return "Height {latest.height}. The line comes up {country(latest.height)}."
   }
 
   match voyage.log.headings.last() {

@@ -1,8 +1,8 @@
 // Paints a day's track over the chart, with a bead for each sounding.
 import browser
-import ../rules/chart { Chart }
+import ../rules/chart { Chart, Height }
 import ../rules/grid { Fix, Square }
-import ../rules/logbook { Logbook, Sounding }
+import ../rules/logbook { Logbook }
 import ./inks { night, paper }
 import ./sheet { Point, center_of }
 import ./strokes { Pen, apart, disc, line, ring, write }
@@ -17,8 +17,11 @@ pub fn paint(pen: Pen, ground: Chart, log: Logbook, fix: Fix, color: Str) {
   paint_legs(pen, log, fix, color, 5.0)
   for hour in 0..=log.hour() { disc(pen, center_of(log.square_at(hour, fix)), 7.0, color) }
   paint_reticle(pen, center_of(fix.square), color)
-  for sounding in log.soundings {
-    paint_bead(pen, ground, sounding, log.square_at(sounding.hour, fix))
+
+  // Where the track crosses itself, a bead that agrees mustn't hide one that doesn't.
+  beads = log.soundings.map(sounding => (sounding.height, log.square_at(sounding.hour, fix)))
+  for (height, square) in beads.sorted_by(((sounded, under)) => ground.height(under) != sounded) {
+    paint_bead(pen, center_of(square), height, ground.height(square) == height)
   }
 }
 
@@ -44,13 +47,11 @@ pub fn paint_reticle(pen: Pen, at: Point, color: Str) {
   }
 }
 
-fn paint_bead(pen: Pen, ground: Chart, sounding: Sounding, square: Square) {
-  at = center_of(square)
-  is_agreed = ground.height(square) == sounding.height
+fn paint_bead(pen: Pen, at: Point, height: Height, is_agreed: Bool) {
   disc(pen, at, 25.0, paper)
   disc(pen, at, 23.0, if is_agreed { agrees } else { differs })
-  disc(pen, at, 15.5, inks.tint(sounding.height))
-  write(pen, "{sounding.height}", at.shifted(0.0, 0.03), "bold 27px", inks.ink_on(sounding.height))
+  disc(pen, at, 15.5, inks.tint(height))
+  write(pen, "{height}", at.shifted(0.0, 0.03), "bold 27px", inks.ink_on(height))
 
   // The cross is for those who can't tell the rings' colors apart.
   if not is_agreed {

@@ -40,7 +40,7 @@ pub view FixForm() {
 view WindRose() {
   live fitting = overlay.winds(game.lanterns)
 
-  <div class="compass rose-{game.voyage.weather.name}" role="group" aria-label="Wind">
+  <div class="compass rose rose-{game.voyage.weather.name}" role="group" aria-label="Wind">
     for wind in game.voyage.weather.winds() key (wind.east, wind.south) {
       <button
         aria-label="Wind: {words.wind_name(wind)}"
