@@ -36,11 +36,16 @@ body {
 
 .masthead { grid-area: masthead; display: flex; flex-wrap: wrap; align-items: center; gap: 0.4rem 0.6rem; }
 .masthead h1 { margin-inline-end: auto; font-size: 1.75rem; font-style: italic; font-weight: 500; letter-spacing: 0; }
+.masthead > p { margin: 0 0.5rem 0 0; color: var(--mist); font-size: 0.9rem; }
+.masthead > button { border-color: var(--edge); background: var(--panel); }
 .bridge { grid-area: bridge; display: flex; flex-direction: column; gap: 0.6rem; }
 .desk { grid-area: desk; display: flex; flex-direction: column; gap: 0.6rem; }
 
 button.primary { color: var(--night); background: var(--gold); font-weight: 600; }
 button.primary:disabled { color: var(--mist); background: var(--raised); opacity: 0.6; }
+
+dialog { border-color: var(--edge); color: var(--cream); background: var(--panel); }
+dialog h2 { font: 500 1.5rem var(--font-heading); letter-spacing: 0; }
 
 /* The bridge. */
 
@@ -90,6 +95,8 @@ button.primary:disabled { color: var(--mist); background: var(--raised); opacity
 .postcard.lost { border-color: #9aa3b8; }
 .postcard h2 { font: italic 600 1.45rem/1.15 var(--font-heading); letter-spacing: 0; }
 .postcard p { margin: 0; }
+.postcard footer { display: grid; grid-template-columns: 1fr 1fr; gap: 0.5rem; }
+.postcard button:not(.primary) { border-color: #8d8471; color: inherit; background: none; }
 
 .seals { display: flex; justify-content: space-around; margin: 0.3rem 0; padding: 0; list-style: none; }
 .seals li { display: grid; place-content: center; justify-items: center; gap: 0.2rem; width: 5.4rem; height: 5.4rem; margin: 0; border: 1px dashed; border-radius: 50%; color: #756e5f; font-size: 0.75rem; }

@@ -1,0 +1,87 @@
+import test_tabs { BrowserTab, css }
+import ./player { click_square, deliver, open_game, sail_like_the_pilot }
+import ./rules/grid { square }
+
+with test_tabs
+
+fn heights(tab: BrowserTab) -> List<Text> { tab.texts(css(".log .height")) }
+
+fn voyage_line(tab: BrowserTab) -> Text { tab.texts(css("#voyage")).join("") }
+
+test "a reload keeps the logbook, the tracing and the switches" {
+  tab = open_game()
+  tab.click("Lower the line")
+  tab.click("Swim northwest")
+  tab.click("Lower the line")
+  click_square(tab, square(3, 3))
+  tab.click("Wind: 1 west")
+  tab.click("Overlay")
+  tab.reload()
+  expect heights(tab) == ["2", "1"] and not tab.is_checked("Overlay")
+  expect tab.texts(css("#position, #wind")) == ["D4", "1 west"]
+}
+
+test "a delivery is counted once, and the next voyage starts clean" {
+  tab = open_game()
+  sail_like_the_pilot(tab)
+  deliver(tab)
+  tab.reload()
+  expect voyage_line(tab) == "Voyage 1 · Breeze · Par 6 · 1 delivered"
+  expect tab.texts(css(".earned")) == ["Delivered", "Within par"]
+  tab.click("Copy link")
+  expect (tab.copied() else "").ends_with("/?voyage=1&weather=breeze")
+  tab.click("Next voyage")
+  expect voyage_line(tab).starts_with("Voyage 2 · Breeze") and heights(tab).is_empty()
+  expect tab.texts(css("#position, #wind")) == ["pin the chart", "pick an arrow"]
+}
+
+test "a chosen voyage goes in the address, and the one that was left is kept" {
+  tab = open_game()
+  tab.click("Lower the line")
+  tab.click("Voyages")
+  tab.type(css("dialog input[inputmode]"), "77")
+  tab.click("Gale: one of 25 winds")
+  tab.click("Set sail")
+  expect tab.address() == "/?voyage=77&weather=gale" and tab.count(css(".rose button")) == 25
+  tab.visit("/")
+  expect voyage_line(tab).starts_with("Voyage 77 · Gale") and heights(tab).is_empty()
+  tab.visit("/?voyage=1")
+  expect heights(tab) == ["2"]
+}
+
+test "a number that's no voyage can't be chosen" {
+  tab = open_game()
+  tab.click("Voyages")
+  tab.type(css("dialog input[inputmode]"), each("", "0", "10000", "whale"))
+  expect tab.is_disabled("Set sail")
+  tab.click("Cancel")
+  expect voyage_line(tab) == "Voyage 1 · Breeze · Par 6"
+}
+
+test "a garbled address or a damaged journal gives the first voyage" {
+  tab = open_game("/?voyage=-3&weather=fog")
+  expect voyage_line(tab) == "Voyage 1 · Breeze · Par 6"
+  tab.store(:local, "whale.journal", `{"entries": [{"ticket": {"number": 0}}]}`)
+  tab.reload()
+  tab.click("Lower the line")
+  expect heights(tab) == ["2"]
+}
+
+test "two tabs on one voyage share its soundings, and a third voyage disturbs neither" {
+  (first, second, third) = (open_game(), open_game(), open_game("/?voyage=5"))
+  first.click("Lower the line")
+  third.click("Lower the line")
+  second.click("Swim northwest")
+  first.click("Lower the line")
+  expect heights(first) == ["2", "1"] and heights(second) == ["2", "1"]
+  expect heights(third).size == 1
+}
+
+test "the game goes on when nothing can be saved" {
+  tab = open_game()
+  tab.set_storage_full(true)
+  tab.click("Lower the line")
+  tab.click("Swim northwest")
+  tab.click("Lower the line")
+  expect heights(tab) == ["2", "1"]
+}

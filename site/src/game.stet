@@ -1,53 +1,94 @@
-// The page's state, and all the ways to change it.
+// The page's state, and all the ways to change it. Nearly all of it is worked out from the saved
+// journal, so a reload or a second tab always agrees.
+import json { Json }
+import router
+import storage
 import ./paint/lanterns { Change }
-import ./rules/grid { Fix, Square, Wind }
+import ./rules/grid { Fix, Square, Weather, Wind }
+import ./rules/journal { Entry, Journal }
 import ./rules/logbook { Sounding }
-import ./rules/plan { Plan }
+import ./rules/plan { Plan, Ticket, VoyageNumber }
 import ./rules/tracing { Pin, Tracing }
 import ./rules/voyage { Order }
 
-pub var plan = Plan(1, :breeze)
-pub var voyage = @plan.voyage
-pub var tracing = Tracing {}
+data Switches { shows_overlay: Bool = true, shows_heights: Bool = false }
+Switches is Json
+
+live saved_journal = storage.slot("whale.journal", Journal {})
+live saved_switches = storage.slot("whale.switches", Switches {})
+
+pub var ticket = ticket_in_address() else @saved_journal.value.latest()
 
 // The sounding that the next pin is for. With none, a pin marks where the whale is now.
 pub var held: Sounding? = none
 
-pub var has_seen_overlay = false
-pub var shows_overlay = true
-pub var shows_heights = false
 pub var change = Change.settled
 
+pub live journal = @saved_journal.value
+pub live shows_overlay = @saved_switches.value.shows_overlay
+pub live shows_heights = @saved_switches.value.shows_heights
+
+pub live entry = @journal.entry(@ticket)
+pub live plan = Plan(@ticket)
+pub live voyage = @entry.replay(@plan.voyage)
 pub live can_trace = @voyage.has_begun() and @voyage.verdict is none
+pub live pin_hour: Size = @held?.hour else @voyage.log.hour()
+pub live tracing = @entry.tracing
+pub live sketch = @tracing.sketch(@voyage.log)
 
 // The matches that are on show. Before the first sounding everything fits, and that isn't drawn.
 pub live lanterns: List<Fix> = if @shows_overlay and @can_trace { @voyage.matches() } else { [] }
 
-pub live pin_hour: Size = @held?.hour else @voyage.log.hour()
-pub live sketch = @tracing.sketch(@voyage.log)
+fn ticket_in_address() -> Ticket? {
+  number = try VoyageNumber.of(try (try router.query("voyage")).to_int())
+  Ticket { number, weather: Weather.from_name(router.query("weather") else "") else :breeze }
+}
+
+// The address always names the voyage, so it can be sent to a friend.
+task keep_address {
+  restart on @ticket
+
+  router.replace("?voyage={@ticket.number}&weather={@ticket.weather.name}")
+}
+
+task note_overlay {
+  run while not @lanterns.is_empty() and not @entry.has_seen_overlay
+
+  save(Entry { ..@entry, has_seen_overlay: true })
+}
+
+fn save(entry: Entry) { @saved_journal.change(journal => journal.write(entry)) }
+
+pub fn embark(ticket: Ticket) {
+  @ticket = ticket
+  @held = none
+  @change = :settled
+  save(@entry)
+}
 
 pub fn give(order: Order) {
-  before = @lanterns
-  if not @voyage.obey(order) { return }
+  var after = copy @voyage
+  if not after.obey(order) { return }
   @held = none
-  @change = if order is :steer(heading) { :moved(heading) } else { :sifted(before) }
-  note_overlay()
+  @change = if order is :steer(heading) { :moved(heading) } else { :sifted(@lanterns) }
+  is_delivered = after.verdict?.is_delivered() else false
+  save(Entry { ..@entry, orders: @entry.orders + [order], is_delivered })
 }
 
 pub fn drop_mail() {
   if @tracing.fix(@voyage.log) is some(fix) { give(:drop_mail(fix)) }
 }
 
-fn note_overlay() {
-  if not @lanterns.is_empty() { @has_seen_overlay = true }
-}
-
 pub fn pin(square: Square) {
-  if @can_trace { @tracing.pin = Pin { hour: @pin_hour, square } }
+  if @can_trace {
+    save(Entry { ..@entry, tracing: Tracing { ..@tracing, pin: Pin { hour: @pin_hour, square } } })
+  }
 }
 
 pub fn name_wind(wind: Wind) {
-  if @can_trace { @tracing.wind = wind }
+  if @can_trace {
+    save(Entry { ..@entry, tracing: Tracing { ..@tracing, wind } })
+  }
 }
 
 // Takes hold of a sounding, or lets go of it if it's held already.
@@ -59,8 +100,9 @@ pub fn toggle_hold(sounding: Sounding) {
 
 pub fn show_overlay(is_shown: Bool) {
   @change = :sifted(@lanterns)
-  @shows_overlay = is_shown
-  note_overlay()
+  @saved_switches.change(switches => switches.shows_overlay = is_shown)
 }
 
-pub fn show_heights(is_shown: Bool) { @shows_heights = is_shown }
+pub fn show_heights(is_shown: Bool) {
+  @saved_switches.change(switches => switches.shows_heights = is_shown)
+}

@@ -1,6 +1,8 @@
 // Squares, winds and headings, all in whole grid units. The world is round both ways, so whatever
 // leaves by one edge of the chart comes back by the opposite one.
 
+import json { Json }
+
 pub const columns = 36
 pub const rows = 24
 
@@ -9,6 +11,7 @@ pub type Row = Int where 0 <= it < rows
 
 // Columns count from the west, and rows from the north.
 pub data Square { column: Column, row: Row }
+pub Square is Json
 
 pub fn all_squares() -> List<Square> {
   claim every square: Square { result.has(square) }
@@ -60,10 +63,13 @@ pub table Heading | eastward: Int | southward: Int | label: Str {
   southeast       | 2             | 2              | "southeast"
 }
 
+pub Heading is Json
+
 pub type Push = Int where -2 <= it <= 2
 
 // How far the wind carries the whale in an hour.
 pub data Wind { east: Push, south: Push }
+pub Wind is Json
 
 pub const calm = Wind { east: 0, south: 0 }
 
@@ -71,6 +77,8 @@ pub table Weather | strongest: Push | label: Str {
   breeze          | 1               | "Breeze"
   gale            | 2               | "Gale"
 }
+
+pub Weather is Json
 
 pub fn Weather.allows(self, wind: Wind) -> Bool {
   wind.east.abs() <= @strongest and wind.south.abs() <= @strongest
@@ -85,6 +93,7 @@ pub fn Weather.winds(self) -> List<Wind> {
 
 // An answer to both of the navigator's questions: where the whale is, and what the wind is.
 pub data Fix { square: Square, wind: Wind }
+pub Fix is Json
 
 // Where the whale is an hour later.
 pub fn Fix.after(self, heading: Heading) -> Fix {

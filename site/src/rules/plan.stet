@@ -1,4 +1,5 @@
-// Turns a voyage's number into its chart, its towns, its hidden start and its par.
+// Turns a ticket into its chart, its towns, its hidden start and its par.
+import json { Json }
 import random
 import ./grid { Fix, Square, Weather }
 import ./pilot
@@ -10,14 +11,23 @@ pub const last_number = 9999
 
 pub type VoyageNumber = Int where 1 <= it <= last_number, "Choose a number from 1 to 9999."
 
+// All that's needed to sail the same voyage again.
+pub data Ticket { number: VoyageNumber, weather: Weather }
+pub Ticket is Json
+
+pub const first_ticket = Ticket { number: 1, weather: :breeze }
+
+pub fn Ticket.next(self) -> Ticket { Ticket { ..self, number: @number % last_number + 1 } }
+
 // With fewer than five the start was merely lucky, and more than six leaves no room for mistakes.
 pub type Par = Int where 5 <= it <= 6
 
-pub data Plan { number: VoyageNumber, voyage: Voyage, towns: List<Town>, par: Par }
+pub data Plan { voyage: Voyage, towns: List<Town>, par: Par }
 
 // Tries starts over land, in a shuffled order, until the pilot has shown that one can be solved.
-pub fn Plan.new(number: VoyageNumber, weather: Weather) -> Plan {
-  seed = number * Weather.all.size + Int(weather)
+pub fn Plan.new(ticket: Ticket) -> Plan {
+  weather = ticket.weather
+  seed = ticket.number * Weather.all.size + Int(weather)
   var rng = random.new(seed)
   ground = terrain.chart_for(u64(seed))
   settled = towns.settle(ground, edit rng)
@@ -29,7 +39,7 @@ pub fn Plan.new(number: VoyageNumber, weather: Weather) -> Plan {
     voyage = Voyage.begin(ground, weather, start) else continue
     orders = pilot.sail(voyage) else continue
     par = Par.of(orders.count(order => order is :sound)) else continue
-    return Plan { number, voyage, towns: settled, par }
+    return Plan { voyage, towns: settled, par }
   }
 
   panic("every chart has hundreds of starts, and about half of them are fair")

@@ -1,12 +1,15 @@
 // The navigator's tracing paper: the day's track, laid over the chart by one pin and a guess at
 // the wind.
+import json { Json }
 import ./grid { Fix, Square, Wind }
 import ./logbook { Logbook }
 
 // "At this hour, we were over this square."
 pub data Pin { hour: Size, square: Square }
+pub Pin is Json
 
 pub data Tracing { pin: Pin? = none, wind: Wind? = none }
+pub Tracing is Json
 
 // Where the traced track ends. Until a wind is named, it's drawn as if in a calm.
 pub fn Tracing.sketch(self, log: Logbook) -> Fix? {

@@ -1,5 +1,6 @@
 // One day's voyage. The whale's true position and the wind are private to this file until the mail
 // has been dropped.
+import json { Json }
 import ./chart { Chart }
 import ./grid { Fix, Heading, Square, Weather }
 import ./logbook { Logbook, explains, sailed }
@@ -12,6 +13,7 @@ pub const soundings_allowed = 8
 pub const many_matches = 90
 
 pub type Order = sound | steer(Heading) | drop_mail(Fix)
+pub Order is Json
 
 // What the navigator named when the mail was dropped, beside what was so.
 pub data Verdict { named: Fix, truth: Fix }

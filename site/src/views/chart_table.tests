@@ -1,13 +1,13 @@
 import test_tabs { BrowserTab, css, wait }
 import ../player { color_on, open_game, sail_like_the_pilot }
 import ../rules/grid { square }
-import ../rules/plan { Plan }
+import ../rules/plan { Plan, first_ticket }
 
 with test_tabs
 
 test "the map paints each height in the legend's color" {
   tab = open_game()
-  ground = Plan(1, :breeze).voyage.ground
+  ground = Plan(first_ticket).voyage.ground
   expect tab.texts(css(".legend .height")) == ["0", "1", "2", "3", "4", "5", "6", "7", "8", "9"]
   for height in 0..=highest {
     square = ground.squares_at(height)[3]
@@ -28,7 +28,7 @@ test "the overlay lights what fits, and narrows to the truth" {
   tab = open_game()
   tab.click("Lower the line")
   expect tab.texts(css("#tally")) == ["130 places and 9 winds fit."]
-  ground = Plan(1, :breeze).voyage.ground
+  ground = Plan(first_ticket).voyage.ground
   expect lit_squares(tab) == ground.squares_at(2).map(place => place.name())
 
   finish = open_game(browser: "another", moves: true)

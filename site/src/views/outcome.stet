@@ -1,5 +1,7 @@
 // The postcard that ends a voyage.
+import browser
 import icons { Icon }
+import widgets/toasts
 import ../game
 import ../rules/seals { Seal }
 import ../rules/voyage { Verdict }
@@ -31,11 +33,25 @@ pub view Outcome(verdict: Verdict) {
     <ul class="seals">
       for seal in Seal.all { <SealStamp seal={seal}/> }
     </ul>
+    <footer>
+      <button on.click={await copy_link()}><Icon name={icons.link}/>"Copy link"</button>
+      <button class="primary" on.click={game.embark(game.journal.next_after(game.ticket))}>
+        "Next voyage"
+      </button>
+    </footer>
   </section>
 }
 
+fn copy_link() {
+  if await Clipboard.write(window.location.href) {
+    toasts.show("Copied. A friend who opens it gets this same voyage.")
+  } else {
+    toasts.show("This browser wouldn't copy it. The page's address is the link.", kind: :error)
+  }
+}
+
 view SealStamp(seal: Seal) {
-  live is_earned = seal.is_earned(game.voyage, game.plan.par, game.has_seen_overlay)
+  live is_earned = seal.is_earned(game.voyage, game.plan.par, game.entry.has_seen_overlay)
 
   <li class.earned={@is_earned}>
     match seal {

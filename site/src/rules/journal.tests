@@ -1,0 +1,25 @@
+import ./plan { Plan, VoyageNumber, first_ticket }
+
+fn begun(number: VoyageNumber) -> Entry {
+  Entry { ticket: Ticket { number, weather: :breeze }, orders: [:sound] }
+}
+
+test "writing a voyage replaces its entry, and leaves the others" {
+  var journal = Journal { entries: [begun(1), begun(2)] }
+  journal.write(Entry { ..begun(1), is_delivered: true })
+  expect journal.entries == [begun(2), Entry { ..begun(1), is_delivered: true }]
+  expect journal.latest() == first_ticket and journal.deliveries() == 1
+  expect journal.entry(Ticket { number: 1, weather: :gale }).orders.is_empty()
+}
+
+test "the next voyage skips those already begun, and goes round after the last" {
+  journal = Journal { entries: [begun(1), begun(2), begun(4)] }
+  expect journal.next_after(first_ticket).number == 3
+  expect journal.next_after(begun(9999).ticket).number == 3
+}
+
+test "saved orders that aren't allowed are ignored" {
+  entry = Entry { ticket: first_ticket, orders: [:steer(:north), :sound, :sound, :steer(:west)] }
+  log = entry.replay(Plan(first_ticket).voyage).log
+  expect log.headings == [:west] and log.soundings.size == 1
+}
