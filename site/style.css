@@ -47,6 +47,12 @@ button.primary:disabled { color: var(--mist); background: var(--raised); opacity
 dialog { border-color: var(--edge); color: var(--cream); background: var(--panel); }
 dialog h2 { font: 500 1.5rem var(--font-heading); letter-spacing: 0; }
 
+dialog.help { width: 42rem; }
+.help h2 { outline: none; }
+.help :is(p, ol) { margin: 0; line-height: 1.45; }
+.help li + li { margin-top: 0.4rem; }
+.help strong { color: var(--gold); }
+
 /* The bridge. */
 
 .lookout { position: relative; flex: 1; min-height: 13.5rem; max-height: 28rem; overflow: hidden; border-radius: 0.75rem; }
@@ -137,7 +143,7 @@ dialog h2 { font: 500 1.5rem var(--font-heading); letter-spacing: 0; }
 .log .move { display: grid; color: var(--mist); }
 .log .arrow { width: 1.05rem; }
 .sounding, .unspent { width: 4.9rem; height: 3rem; border-radius: 0.5rem; }
-.unspent { border: 1px dashed var(--edge); }
+.unspent { display: grid; place-items: center; border: 1px dashed var(--edge); color: var(--mist); font: italic 1rem var(--font-heading); }
 .sounding { display: grid; grid-template-columns: auto 1fr; align-content: center; align-items: center; gap: 0 0.3rem; padding: 0 0.3rem; background: var(--panel); font-size: 0.72rem; line-height: 1.3; text-align: start; }
 .sounding .height { grid-row: span 2; width: 1.6rem; height: 2.3rem; border-radius: 0.3rem; font-size: 1.15rem; }
 .sounding time { color: var(--mist); }

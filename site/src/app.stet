@@ -1,9 +1,12 @@
 import site
+import widgets/shortcuts
 import widgets/toasts
 import ./game
+import ./keys
 import ./views/chart_table { ChartTable }
 import ./views/fix_form { FixForm }
 import ./views/helm { Helm, Report }
+import ./views/help { Help }
 import ./views/log_strip { LogStrip }
 import ./views/lookout { Lookout }
 import ./views/masthead { Masthead }
@@ -12,9 +15,12 @@ import ./views/outcome { Outcome }
 const config = site.Config { base: "./", render: :in_browser }
 
 view Page() {
-  <main class="game">
+  var listener = shortcuts.Listener()
+
+  <main class="game" on.keydown={if @listener.press(event, keys.commands()) is some(action) { keys.run(action) }}>
     <Masthead/>
     <Deck key="{game.ticket.number} {game.ticket.weather.name}"/>
+    <Help/>
     <toasts.ToastList/>
   </main>
 }

@@ -14,7 +14,7 @@ import ./rules/voyage { Order }
 data Switches { shows_overlay: Bool = true, shows_heights: Bool = false }
 Switches is Json
 
-live saved_journal = storage.slot("whale.journal", Journal {})
+live saved_journal = storage.slot("whale.journal", Journal {}, on.outside_change: @held = none)
 live saved_switches = storage.slot("whale.switches", Switches {})
 
 pub var ticket = ticket_in_address() else @saved_journal.value.latest()
@@ -83,6 +83,21 @@ pub fn pin(square: Square) {
   if @can_trace {
     save(Entry { ..@entry, tracing: Tracing { ..@tracing, pin: Pin { hour: @pin_hour, square } } })
   }
+}
+
+// The first press of an arrow key puts the pin in the middle of the chart.
+pub fn move_pin(east: Int, south: Int) {
+  fix = @sketch else return pin(Square { column: grid.columns / 2, row: grid.rows / 2 })
+  pin(@voyage.log.square_at(@pin_hour, fix).moved(east, south))
+}
+
+pub fn turn_wind(east: Int, south: Int) {
+  wind = @tracing.wind else grid.calm
+  strongest = Int(@ticket.weather.strongest)
+  name_wind(Wind {
+    east: (wind.east + east).clamp(-strongest, strongest),
+    south: (wind.south + south).clamp(-strongest, strongest),
+  })
 }
 
 pub fn name_wind(wind: Wind) {

@@ -10,7 +10,7 @@ pub view FixForm() {
     <WindRose/>
     <div class="station-side">
       <h2>"Name your fix"</h2>
-      <dl class="stores">
+      <dl class="stores" aria-live="polite">
         <div>
           <dt>"Position"</dt>
           <dd id="position" class.blank={game.sketch is none}>

@@ -6,7 +6,7 @@ with test_tabs
 test "the whale can't be steered until the first sounding, and no hour has two" {
   tab = open_game()
   expect tab.is_disabled("Swim north")
-    and tab.is_visible("Lower the line to measure the ground below.")
+    and tab.is_visible("Cloud all round, and we've lost our place.")
   tab.click("Lower the line")
   expect tab.is_disabled("Lower the line") and tab.is_enabled("Swim north")
   tab.click("Swim north")

@@ -1,6 +1,7 @@
 // The logbook, as a strip of soundings with the moves between them.
 import ../game
 import ../rules/logbook { Sounding }
+import ../rules/voyage { soundings_allowed }
 import ../words
 import ./chart_table { HeightChip }
 import ./helm { Arrow }
@@ -20,7 +21,11 @@ pub view LogStrip() {
         <li><SoundingCard sounding={sounding}/></li>
       }
     }
-    for _ in 0..game.voyage.soundings_left() { <li class="unspent" aria-hidden="true"></li> }
+    for spent in @log.soundings.size..soundings_allowed {
+      <li class="unspent" aria-hidden="true">
+        if spent + 1 == game.plan.par { "par" }
+      </li>
+    }
   </ol>
 }
 

@@ -4,6 +4,7 @@ import widgets/dialog
 import ../game
 import ../rules/grid { Weather }
 import ../rules/plan { Ticket, VoyageNumber }
+import ./help
 
 pub view Masthead() {
   var is_choosing = false
@@ -16,6 +17,7 @@ pub view Masthead() {
       if @deliveries > 0 { " · {@deliveries} delivered" }
     </p>
     <button on.click={@is_choosing = true}><Icon name={icons.map}/>"Voyages"</button>
+    <button on.click={help.open()}><Icon name={icons.compass}/>"How to play"</button>
     if @is_choosing { <VoyageChooser on.close={@is_choosing = false}/> }
   </header>
 }

@@ -1,0 +1,61 @@
+// The keyboard. One list feeds both the keys and the help sheet.
+import widgets/shortcuts { Command }
+import ./game
+import ./rules/grid { Heading }
+import ./views/helm
+import ./views/help
+
+pub type Action =
+  | sound
+  | steer(Heading)
+  | move_pin(Int, Int)
+  | turn_wind(Int, Int)
+  | overlay
+  | heights
+  | help
+
+// The helm's keys lie on the keyboard as its buttons do on the page.
+const helm_keys: List<Text> = ["q", "w", "e", "a", "s", "d", "z", "x", "c"]
+
+table Arrow | key: Str | toward: Str | east: Int | south: Int {
+  up        | "up"     | "north"     | 0         | -1
+  down      | "down"   | "south"     | 0         | 1
+  left      | "left"   | "west"      | -1        | 0
+  right     | "right"  | "east"      | 1         | 0
+}
+
+// Dropping the mail can't be undone, so it has no key to hit by mistake.
+pub fn commands() -> List<Command<Action>> {
+  var all: List<Command<Action>> = [Command { id: :sound, label: "Lower the line", keys: "l" }]
+  for i, heading in Heading.all {
+    all.push(Command { id: :steer(heading), label: helm.order_name(heading), keys: helm_keys[i] })
+  }
+
+  for arrow in Arrow.all {
+    id = Action.move_pin(arrow.east, arrow.south)
+    all.push(Command { id, label: "Move the pin {arrow.toward}", keys: arrow.key })
+  }
+
+  for arrow in Arrow.all {
+    id = Action.turn_wind(arrow.east, arrow.south)
+    all.push(Command { id, label: "More wind {arrow.toward}", keys: "shift+{arrow.key}" })
+  }
+
+  all + [
+    Command { id: :overlay, label: "Overlay", keys: "o" },
+    Command { id: :heights, label: "Spot heights", keys: "h" },
+    Command { id: :help, label: "How to play", keys: "?" },
+  ]
+}
+
+pub fn run(action: Action) {
+  match action {
+    :sound => game.give(:sound)
+    :steer(heading) => game.give(:steer(heading))
+    :move_pin(east, south) => game.move_pin(east, south)
+    :turn_wind(east, south) => game.turn_wind(east, south)
+    :overlay => game.show_overlay(not game.shows_overlay)
+    :heights => game.show_heights(not game.shows_heights)
+    :help => help.open()
+  }
+}

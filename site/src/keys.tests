@@ -1,0 +1,45 @@
+import test_tabs { css }
+import ./player { click_square, open_game }
+import ./rules/grid { square }
+
+with test_tabs
+
+test "a whole voyage can be sailed from the keyboard" {
+  tab = open_game()
+  for key in ["l", "q", "l", "c", "l", "e", "l", "a", "l", "q", "l", "up"] { tab.press(key) }
+  expect tab.texts(css(".log .height")) == ["2", "1", "3", "0", "1", "1"]
+  expect tab.texts(css("#position")) == ["M19"]
+  for _ in 0..7 { tab.press("down") }
+  for _ in 0..5 { tab.press("left") }
+
+  // The second press would be too strong for a breeze.
+  tab.press("shift+right")
+  tab.press("shift+right")
+  tab.press_in("Drop the mail", "enter")
+  expect tab.is_visible("Delivered to Heathergate")
+}
+
+test "the arrow keys move a pin that was placed by a click" {
+  tab = open_game()
+  tab.press("l")
+  click_square(tab, square(0, 5))
+  tab.press("left")
+  expect tab.texts(css("#position")) == ["F36"]
+}
+
+test "a key for an order that isn't allowed spends nothing" {
+  tab = open_game()
+  for key in ["w", "l", "l", "l"] { tab.press(key) }
+  expect tab.texts(css("#soundings-left, #hours-left")) == ["7", "12"]
+}
+
+test "the switches have keys, and no key reaches the game through the help" {
+  tab = open_game()
+  tab.press("o")
+  tab.press("h")
+  expect not tab.is_checked("Overlay") and tab.is_checked("Spot heights")
+  tab.press("?")
+  tab.press("l")
+  tab.click("Back to the chart")
+  expect tab.texts(css("#soundings-left")) == ["8"]
+}
