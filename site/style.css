@@ -28,16 +28,16 @@ body {
   grid-template:
     "masthead masthead" auto
     "bridge desk" auto
-    / clamp(21rem, 27vw, 28rem) minmax(0, max(44rem, (100dvh - 12.5rem) * 1.464));
+    / clamp(21rem, 27vw, 28rem) minmax(0, max(44rem, (100dvh - 11.5rem) * 1.464));
   gap: 0.6rem 1.1rem;
   justify-content: center;
   padding: 0.6rem 1.1rem;
 }
 
 .masthead { grid-area: masthead; display: flex; flex-wrap: wrap; align-items: center; gap: 0.4rem 0.6rem; }
-.masthead h1 { margin-inline-end: auto; font-size: 1.75rem; font-style: italic; font-weight: 500; letter-spacing: 0; }
+.masthead h1 { margin: 0 auto 0 0; font-size: 1.75rem; font-style: italic; font-weight: 500; letter-spacing: 0; }
 .masthead > p { margin: 0 0.5rem 0 0; color: var(--mist); font-size: 0.9rem; }
-.masthead > button { border-color: var(--edge); background: var(--panel); }
+.masthead > button { background: var(--raised); }
 .bridge { grid-area: bridge; display: flex; flex-direction: column; gap: 0.6rem; }
 .desk { grid-area: desk; display: flex; flex-direction: column; gap: 0.6rem; }
 
@@ -47,22 +47,24 @@ button.primary:disabled { color: var(--mist); background: var(--raised); opacity
 dialog { border-color: var(--edge); color: var(--cream); background: var(--panel); }
 dialog h2 { font: 500 1.5rem var(--font-heading); letter-spacing: 0; }
 
+dialog input:not([type]) { background: var(--night); }
+dialog button:not(.primary) { background: var(--raised); }
 dialog.help { width: 42rem; }
 .help h2 { outline: none; }
-.help :is(p, ol) { margin: 0; line-height: 1.45; }
+.help :is(p, ol) { margin: 0.7rem 0; color: inherit; line-height: 1.45; }
 .help li + li { margin-top: 0.4rem; }
 .help strong { color: var(--gold); }
 
 /* The bridge. */
 
-.lookout { position: relative; flex: 1; min-height: 13.5rem; max-height: 28rem; overflow: hidden; border-radius: 0.75rem; }
-.lookout canvas { position: absolute; width: 100%; height: 100%; object-fit: cover; }
+.lookout { position: relative; flex: 1; min-height: 13rem; max-height: 28rem; overflow: hidden; border-radius: 0.75rem; }
+.lookout canvas { position: absolute; width: 100%; height: 100%; object-fit: cover; object-position: 50% 70%; }
 .lookout time { position: absolute; inset: 0.5rem auto auto 0.5rem; padding: 0.1rem 0.55rem; border-radius: 1rem; background: rgb(19 28 51 / 0.6); font-size: 0.85rem; font-variant-numeric: tabular-nums; }
 
 .report { min-height: 4.1rem; margin: 0; font-size: 0.875rem; color: var(--mist); }
 .report strong { display: block; color: var(--cream); font: 500 1.08rem/1.3 var(--font-heading); }
 
-.station { display: grid; grid-template-columns: 8.5rem 1fr; gap: 0.9rem; padding: 0.7rem; border-radius: 0.75rem; background: var(--panel); }
+.station { display: grid; grid-template-columns: min(42%, 11rem) 1fr; gap: 0.9rem; padding: 0.7rem; border-radius: 0.75rem; background: var(--panel); }
 .station h2 { font: 500 1.15rem/1.2 var(--font-heading); letter-spacing: 0; }
 .station-side { display: flex; flex-direction: column; justify-content: space-between; gap: 0.35rem; min-width: 0; }
 
@@ -102,7 +104,7 @@ dialog.help { width: 42rem; }
 .postcard h2 { font: italic 600 1.45rem/1.15 var(--font-heading); letter-spacing: 0; }
 .postcard p { margin: 0; }
 .postcard footer { display: grid; grid-template-columns: 1fr 1fr; gap: 0.5rem; }
-.postcard button:not(.primary) { border-color: #8d8471; color: inherit; background: none; }
+.postcard button:not(.primary) { border: 1px solid #8d8471; color: inherit; background: none; }
 
 .seals { display: flex; justify-content: space-around; margin: 0.3rem 0; padding: 0; list-style: none; }
 .seals li { display: grid; place-content: center; justify-items: center; gap: 0.2rem; width: 5.4rem; height: 5.4rem; margin: 0; border: 1px dashed; border-radius: 50%; color: #756e5f; font-size: 0.75rem; }
@@ -138,14 +140,15 @@ dialog.help { width: 42rem; }
 
 /* The logbook. */
 
-.log { display: flex; flex-wrap: wrap; align-items: center; gap: 0.25rem; margin: 0; padding: 0; list-style: none; }
-.log li { margin: 0; }
+.log { display: flex; align-items: center; gap: 2px; margin: -4px; padding: 4px; overflow-x: auto; scrollbar-width: thin; list-style: none; }
+.log li { flex: none; margin: 0; }
+.log .unspent { flex: 0 1 auto; min-width: 1.6rem; margin-inline-start: 2px; }
 .log .move { display: grid; color: var(--mist); }
-.log .arrow { width: 1.05rem; }
-.sounding, .unspent { width: 4.9rem; height: 3rem; border-radius: 0.5rem; }
+.log .arrow { width: 0.85rem; }
+.sounding, .unspent { width: 4.5rem; height: 3rem; border-radius: 0.5rem; }
 .unspent { display: grid; place-items: center; border: 1px dashed var(--edge); color: var(--mist); font: italic 1rem var(--font-heading); }
 .sounding { display: grid; grid-template-columns: auto 1fr; align-content: center; align-items: center; gap: 0 0.3rem; padding: 0 0.3rem; background: var(--panel); font-size: 0.72rem; line-height: 1.3; text-align: start; }
-.sounding .height { grid-row: span 2; width: 1.6rem; height: 2.3rem; border-radius: 0.3rem; font-size: 1.15rem; }
+.sounding .height { grid-row: span 2; width: 1.4rem; height: 2.3rem; border-radius: 0.3rem; font-size: 1.15rem; }
 .sounding time { color: var(--mist); }
 .sounding:hover:enabled { background: var(--raised); }
 .sounding:disabled { opacity: 1; }
@@ -154,7 +157,21 @@ dialog.help { width: 42rem; }
 .agrees { color: var(--good); }
 .differs { color: var(--bad); }
 
+/* In one column, the chart comes between the helm and the fix, since both are used with it. */
+
 @media (max-width: 60rem) {
-  .game { display: flex; flex-direction: column; justify-content: start; max-width: 46rem; margin-inline: auto; padding-inline: 0.6rem; }
-  .masthead h1 { font-size: 1.45rem; }
+  .game { display: flex; flex-direction: column; justify-content: start; max-width: 40rem; margin-inline: auto; padding-inline: 0.6rem; }
+  .masthead h1 { width: 100%; font-size: 1.45rem; }
+  .masthead > p { flex: 1; margin: 0; }
+  .bridge, .desk { display: contents; }
+  .lookout { flex: none; min-height: 0; aspect-ratio: 1120 / 720; }
+  .fix { order: 1; }
+  .chart-tools { padding-inline-end: 0; }
+  .legend { width: 100%; justify-content: center; }
+  .chart-tools label { min-height: 2.2rem; }
+  .log { flex-wrap: wrap; row-gap: 4px; }
+}
+
+@media (max-width: 32rem) {
+  .masthead > button span { position: absolute; width: 1px; height: 1px; overflow: hidden; clip-path: inset(50%); }
 }

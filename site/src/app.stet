@@ -17,7 +17,10 @@ const config = site.Config { base: "./", render: :in_browser }
 view Page() {
   var listener = shortcuts.Listener()
 
-  <main class="game" on.keydown={if @listener.press(event, keys.commands()) is some(action) { keys.run(action) }}>
+  <main
+    class="game"
+    on.keydown={if @listener.press(event, keys.commands()) is some(action) { keys.run(action) }}
+  >
     <Masthead/>
     <Deck key="{game.ticket.number} {game.ticket.weather.name}"/>
     <Help/>

@@ -85,3 +85,34 @@ test "the game goes on when nothing can be saved" {
   tab.click("Lower the line")
   expect heights(tab) == ["2", "1"]
 }
+
+test "on a phone the page fits the screen, and a tap pins the chart" {
+  tab = test_tabs.open_blank_tab()
+  tab.add_touch_screen()
+  tab.resize(360, 1400)
+  tab.set_reduced_motion(true)
+  tab.visit("/")
+  tab.tap("Lower the line")
+  chart = tab.bounding_box(css("#tracing"))
+  tab.finger_down(css("#tracing"), chart.width * 0.51, chart.height * 0.52)
+  tab.finger_up()
+  expect tab.texts(css("#position")) == ["M19"]
+  expect not tab.overflows_horizontally(css("html"))
+}
+
+test "the controls stay in a laptop's window, however long the logbook grows" {
+  tab = open_game()
+  tab.resize(1280, 720)
+  before = tab.bounding_box("Drop the mail")
+  for _ in 0..12 {
+    tab.press("l")
+    tab.press("d")
+  }
+
+  expect tab.bounding_box("Drop the mail") == before and before.y + before.height < 720.0
+}
+
+test "random play never breaks the page" {
+  set_time_limit(120s)
+  open_game().run_random_steps(80)
+}

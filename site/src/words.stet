@@ -85,8 +85,8 @@ pub fn truth(verdict: Verdict) -> Text {
 // How much the soundings had left to luck.
 pub fn doubt(match_count: Int) -> Text {
   if match_count == 1 {
-    "Only one answer fit the logbook."
+    "Your logbook left no doubt."
   } else {
-    "{match_count.with_commas()} answers still fit the logbook."
+    "Your logbook still allowed {match_count.with_commas()} answers."
   }
 }

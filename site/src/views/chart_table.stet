@@ -32,7 +32,6 @@ pub view ChartTable() {
           type="checkbox"
           role="switch"
           checked={game.shows_overlay}
-          disabled={game.voyage.verdict is not none}
           on.change={game.show_overlay(checked)}
         />
         "Overlay"

@@ -6,7 +6,7 @@ import ../words
 import ./helm { Arrow }
 
 pub view FixForm() {
-  <section class="station" aria-label="Name your fix">
+  <section class="station fix" aria-label="Name your fix">
     <WindRose/>
     <div class="station-side">
       <h2>"Name your fix"</h2>

@@ -16,8 +16,8 @@ pub view Masthead() {
       "Voyage {game.ticket.number} · {game.ticket.weather.label} · Par {game.plan.par}"
       if @deliveries > 0 { " · {@deliveries} delivered" }
     </p>
-    <button on.click={@is_choosing = true}><Icon name={icons.map}/>"Voyages"</button>
-    <button on.click={help.open()}><Icon name={icons.compass}/>"How to play"</button>
+    <button on.click={@is_choosing = true}><Icon name={icons.map}/><span>"Voyages"</span></button>
+    <button on.click={help.open()}><Icon name={icons.compass}/><span>"How to play"</span></button>
     if @is_choosing { <VoyageChooser on.close={@is_choosing = false}/> }
   </header>
 }

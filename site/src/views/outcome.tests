@@ -15,7 +15,7 @@ test "the right position and wind deliver the mail to the nearest town" {
   wait(3s)
   expect tab.is_visible("Delivered to Heathergate")
   expect tab.is_visible("We were over T14 (as you said), and the wind was 1 east (as you said).")
-  expect tab.is_visible("You took 6 soundings, and par is 6. Only one answer fit the logbook.")
+  expect tab.is_visible("You took 6 soundings, and par is 6. Your logbook left no doubt.")
   expect seals_earned(tab) == ["Delivered", "Within par"]
   expect color_on(tab, "#reveal", sheet.center_of(square(14, 16)).shifted(-0.3, 0.25)) == "#ffffff"
   expect not tab.is_visible("Drop the mail") and not tab.is_visible("Lower the line")
@@ -39,7 +39,9 @@ test "a wild guess is answered with the true track" {
   tab.click("Wind: 1 east")
   tab.click("Drop the mail")
   expect tab.is_visible("We were over X11 (not J21), and the wind was 1 east (as you said).")
-  expect tab.is_visible("You took 1 sounding, and par is 6. 1,170 answers still fit the logbook.")
+  expect tab.is_visible(
+    "You took 1 sounding, and par is 6. Your logbook still allowed 1,170 answers."
+  )
   expect color_on(tab, "#reveal", sheet.center_of(square(10, 23)).shifted(-0.4, 0.0))
     == tracks.agrees
 }
