@@ -53,11 +53,14 @@ dialog.help { width: 42rem; }
 .help h2 { outline: none; }
 .help :is(p, ol) { margin: 0.7rem 0; color: inherit; line-height: 1.45; }
 .help li + li { margin-top: 0.4rem; }
+.help .shortcuts { display: block; columns: 14rem; column-gap: 2rem; }
+.help .shortcuts > * { break-inside: avoid; }
+.help kbd { color: var(--cream); }
 .help strong { color: var(--gold); }
 
 /* The bridge. */
 
-.lookout { position: relative; flex: 1; min-height: 13rem; max-height: 28rem; overflow: hidden; border-radius: 0.75rem; }
+.lookout { position: relative; flex: 1; min-height: 13rem; max-height: 32rem; overflow: hidden; border-radius: 0.75rem; }
 .lookout canvas { position: absolute; width: 100%; height: 100%; object-fit: cover; object-position: 50% 70%; }
 .lookout time { position: absolute; inset: 0.5rem auto auto 0.5rem; padding: 0.1rem 0.55rem; border-radius: 1rem; background: rgb(19 28 51 / 0.6); font-size: 0.85rem; font-variant-numeric: tabular-nums; }
 
@@ -127,8 +130,10 @@ dialog.help { width: 42rem; }
 .chart-table .zoomable-buttons { inset: auto 0 0 auto; }
 .chart-table .zoomable-buttons button { color: var(--cream); background: var(--raised); }
 .sheet { position: relative; width: 100%; }
-.sheet canvas { display: block; width: 100%; }
-.sheet canvas + canvas { position: absolute; inset: 0; }
+.sheet canvas { position: absolute; inset: 0; width: 100%; height: 100%; }
+
+/* This one of the stacked canvases gives the others their size. */
+.sheet #lanterns { position: relative; display: block; height: auto; }
 
 #tracing { cursor: crosshair; }
 
@@ -168,7 +173,7 @@ dialog.help { width: 42rem; }
   .fix { order: 1; }
   .chart-tools { padding-inline-end: 0; }
   .legend { width: 100%; justify-content: center; }
-  .chart-tools label { min-height: 2.2rem; }
+  .chart-tools label { align-items: center; min-height: 2.2rem; }
   .log { flex-wrap: wrap; row-gap: 4px; }
 }
 

@@ -48,7 +48,16 @@ fn smooth_height(ground: Chart, x: F64, y: F64) -> F64 {
     }
   }
 
-  total
+  // The blend overshoots beside a cliff, which would draw a summit or a pond that no square has.
+  (low, high) = height_range(ground, origin.moved(column, row))
+  total.clamp(F64(low) - wobble, F64(high) + wobble)
+}
+
+// The lowest and the highest of the four squares that meet at this one's southeast corner.
+fn height_range(ground: Chart, square: Square) -> (Height, Height) {
+  (a, b) = (ground.height(square), ground.height(square.moved(1, 0)))
+  (c, d) = (ground.height(square.moved(0, 1)), ground.height(square.moved(1, 1)))
+  (min(min(a, b), min(c, d)), max(max(a, b), max(c, d)))
 }
 
 // The Catmull-Rom filter, which is 1 at a square's own middle and 0 at every other's.

@@ -40,3 +40,9 @@ test "that holds where summits and sea meet in a checkerboard" {
     0
   }))
 }
+
+test "no summit is drawn between squares that are all lower" {
+  ground = Chart.of(square => if 5 <= square.column <= 6 and 5 <= square.row <= 6 { 8 } else { 0 })
+  expect Relief(ground).outlines(8).size == 1
+  expect Relief(ground).outlines(9).is_empty()
+}

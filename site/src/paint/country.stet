@@ -113,7 +113,7 @@ fn paint_heights(pen: Pen, ground: Chart) {
     for square in grid.all_squares() {
       height = ground.height(square)
       if height > 0 {
-        write(pen, "{height}", center_of(square), "25px", inks.ink_on(height))
+        write(pen, "{height}", center_of(square), "27px", inks.ink_on(height))
       }
     }
   })
@@ -143,14 +143,14 @@ fn paint_border(pen: Pen) {
   for column in 0..columns {
     x = center_of(Square { column, row: 0 }).x
     for y in [0.5 * margin, sheet.height - 0.45 * margin] {
-      write(pen, "{column + 1}", Point { x, y }, "24px", ink)
+      write(pen, "{column + 1}", Point { x, y }, "27px", ink)
     }
   }
 
   for row in 0..rows {
     y = center_of(Square { column: 0, row }).y
     for x in [0.5 * margin, sheet.width - 0.5 * margin] {
-      write(pen, grid.row_letter(row), Point { x, y }, "24px", ink)
+      write(pen, grid.row_letter(row), Point { x, y }, "27px", ink)
     }
   }
 }

@@ -24,8 +24,8 @@ pub fn paint_gloom(pen: Pen, scene: Scene) {
     pen.fill_rect(0, horizon, air.width, air.height - horizon)
     for height in 0..=highest by 3 {
       level = Point { x: middle - 262.0, y: ground_level(height) }
-      line(pen, level, Point { ..level, x: middle + 290.0 }, "rgb(255 255 255 / 0.14)", 2.0)
-      write(pen, "{height}", Point { ..level, x: middle - 282.0 }, "26px", "#b4c0dc")
+      line(pen, level, Point { ..level, x: middle + 290.0 }, "rgb(255 255 255 / 0.12)", 4.0)
+      write(pen, "{height}", Point { ..level, x: middle - 282.0 }, "bold 32px", "#b4c0dc")
     }
   })
 }

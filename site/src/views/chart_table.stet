@@ -12,11 +12,15 @@ import ../rules/chart { Height, highest }
 import ../rules/voyage { Verdict }
 import ./tracing_paper { TracingPaper }
 
+const zoomed_scale = 1.5
+
 pub view ChartTable() {
+  var zoom = zoomable.Zoom.new()
+
   <section class="chart-table" aria-label="Chart">
-    <Zoomable label="Chart" most={4.0}>
+    <Zoomable label="Chart" most={4.0} zoom={edit @zoom}>
       <div class="sheet">
-        <Country/>
+        <Country is_zoomed={@zoom.scale > 1.0}/>
         <Lanterns/>
         if game.voyage.verdict is some(verdict) {
           <Reveal verdict={verdict}/>
@@ -49,21 +53,39 @@ pub view ChartTable() {
   </section>
 }
 
-view Country() {
+// This canvas has small lettering, so it has just as many pixels as the screen gives it.
+view Country(is_zoomed: Bool) {
+  var screen_width = sheet.width
+  live scale = if is_zoomed {
+    zoomed_scale
+  } else {
+    (@screen_width / sheet.width).clamp(0.25, zoomed_scale)
+  }
+
+  fn measure(canvas: HTMLCanvasElement) {
+    @screen_width = F64(canvas.client_width) * window.device_pixel_ratio
+  }
+
   task paint {
-    restart on game.plan, game.shows_heights
+    restart on game.shows_heights, @scale
 
     await next_draw()
-    pen = document.element("canvas#country").get_context("2d") else return
+    canvas = document.element("canvas#country")
+    canvas.width = (sheet.width * @scale).round()
+    canvas.height = (sheet.height * @scale).round()
+    pen = canvas.get_context("2d") else return
+    pen.scale(@scale, @scale)
     country.paint(pen, game.plan.voyage.ground, game.plan.towns, game.shows_heights)
   }
 
   <canvas
     id="country"
-    width={sheet.width}
-    height={sheet.height}
     role="img"
     aria-label="A terrain map"
+    on.mount={
+      measure(element)
+      ResizeObserver(_ => measure(element)).observe(element)
+    }
   ></canvas>
 }
 

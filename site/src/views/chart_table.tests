@@ -61,3 +61,12 @@ test "with the overlay off, nothing on the page tells what fits" {
   expect color_on(tab, "#lanterns", sheet.center_of(square(13, 19))) == "clear"
   expect color_on(tab, "#lanterns", sheet.center_of(square(3, 3))) == "clear"
 }
+
+test "another voyage draws its own country" {
+  tab = open_game()
+  tab.click("Voyages")
+  tab.click("Set sail")
+  summit = Plan(first_ticket.next()).voyage.ground.squares_at(9)[0]
+  expect Plan(first_ticket).voyage.ground.height(summit) != 9
+  expect color_on(tab, "#country", sheet.center_of(summit)) == inks.tint(9)
+}
