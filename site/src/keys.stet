@@ -48,7 +48,9 @@ pub fn commands() -> List<Command<Action>> {
   ]
 }
 
-pub fn run(action: Action) {
+pub fn run(action: Action, is_repeat: Bool) {
+  // A key that's held down a moment too long mustn't spend the whole day.
+  if is_repeat and action is not :move_pin(_, _) { return }
   match action {
     :sound => game.give(:sound)
     :steer(heading) => game.give(:steer(heading))

@@ -43,3 +43,16 @@ test "the switches have keys, and no key reaches the game through the help" {
   tab.click("Back to the chart")
   expect tab.texts(css("#soundings-left")) == ["8"]
 }
+
+test "a held key steers only once, but keeps moving the pin" {
+  tab = open_game()
+  tab.press("l")
+  for key in ["d", "right"] {
+    tab.key_down(key)
+    tab.key_repeat(key)
+    tab.key_repeat(key)
+    tab.key_up(key)
+  }
+
+  expect tab.texts(css("#hours-left, #position")) == ["11", "M21"]
+}
