@@ -19,7 +19,9 @@ view Page() {
 
   <main
     class="game"
-    on.keydown={if @listener.press(event, keys.commands()) is some(action) { keys.run(action, event.repeat) }}
+    on.keydown={
+      if @listener.press(event, keys.commands()) is some(action) { keys.run(action, event.repeat) }
+    }
   >
     <Masthead/>
     <Deck key="{game.ticket.number} {game.ticket.weather.name}"/>

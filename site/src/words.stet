@@ -57,7 +57,10 @@ pub fn holding(sounding: Sounding) -> Text {
 // What to do next. There are no matches to go by unless the overlay is showing.
 pub fn advice(voyage: Voyage, matches: [Fix]) -> Text {
   if matches is [only] { return "Pin {only.square.name()}, and name that wind." }
-  if not voyage.has_begun() { return "Find our square and the hidden wind by dusk. First, lower the line to measure the ground." }
+  if not voyage.has_begun() {
+    return "Find our square and the hidden wind by dusk. First, lower the line to measure the ground."
+  }
+
   if voyage.soundings_left() == 0 { return "That was the last of the line. Name your fix." }
   if voyage.hours_left() == 0 {
     return if voyage.allows(:sound) {

@@ -15,6 +15,7 @@ pub Square is Json
 
 pub fn all_squares() -> List<Square> {
   claim every square: Square { result.has(square) }
+  claim every i, square in result { square.index() == i }
 
   squares = List.filled_by(columns * rows, i => Square { column: i % columns, row: i / columns })
   prove every square: Square { squares[square.index()] == square }

@@ -3,7 +3,7 @@
 import json { Json }
 import ./chart { Chart }
 import ./grid { Fix, Heading, Square, Weather }
-import ./logbook { Logbook, explains, sailed }
+import ./logbook { Logbook, Sounding, explains, sailed }
 import ./overlay
 
 pub const hours_of_daylight = 12
@@ -77,9 +77,20 @@ pub fn Voyage.allows(self, order: Order) -> Bool {
 pub fn Voyage.obey(edit self, order: Order) -> ignorable Bool {
   claim result == old @allows(order)
   claim if not result or (old @verdict) is not none { identical(self, old self) }
-  claim @truth.wind == old @truth.wind and @start == old @start and @ground == old @ground
-  claim if result and order is :steer(heading) { @truth == (old @truth).after(heading) }
-  claim if order is not :steer(_) { @truth == old @truth }
+
+  // No order changes the wind, the weather, the ground or where the day began.
+  claim @truth.wind == old @truth.wind and @weather == old @weather
+  claim @ground == old @ground and @start == old @start
+
+  // Each order does its own job, and no other's.
+  spec measured = old Sounding { hour: @log.hour(), height: @ground.height(@truth.square) }
+  claim if result and order is :sound { @log.soundings == old @log.soundings + [measured] }
+  claim if order is not :sound { @log.soundings == old @log.soundings }
+  claim if result and order is :steer(heading) {
+    @truth == (old @truth).after(heading) and @log.headings == old @log.headings + [heading]
+  }
+
+  claim if order is not :steer(_) { @truth == old @truth and @log.headings == old @log.headings }
   claim if result and order is :drop_mail(named) { @verdict == Verdict { named, truth: @truth } }
   claim if order is not :drop_mail(_) { @verdict == old @verdict }
 
@@ -103,6 +114,15 @@ pub fn Voyage.matches(self) -> List<Fix> {
   claim if result.size == 1 { result[0] == @truth }
 
   overlay.matches(@ground, @weather, @log)
+}
+
+// The first sounding leaves every square of its height open, in every wind, and those are many.
+pub proof fn first_sounding_settles_nothing(voyage: Voyage, fix: Fix) {
+  require voyage.log.hour() == 0 and voyage.log.soundings.size == 1
+
+  spec alike = voyage.ground.squares_at(voyage.log.soundings[0].height)
+  claim alike.size >= 90
+  claim voyage.matches().has(fix) == (alike.has(fix.square) and voyage.weather.allows(fix.wind))
 }
 
 // However the day has been spent, it can still be ended.

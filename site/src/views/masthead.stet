@@ -17,7 +17,9 @@ pub view Masthead() {
       if @deliveries > 0 { " · {@deliveries} delivered" }
     </p>
     <button on.click={@is_choosing = true}><Icon name={icons.map}/><span>"Voyages"</span></button>
-    <button on.click={help.open()}><Icon name={icons.circle_question_mark}/><span>"How to play"</span></button>
+    <button on.click={help.open()}>
+      <Icon name={icons.circle_question_mark}/><span>"How to play"</span>
+    </button>
     if @is_choosing { <VoyageChooser on.close={@is_choosing = false}/> }
   </header>
 }
