@@ -58,6 +58,9 @@ dialog.help { width: 42rem; }
 .help kbd { color: var(--cream); }
 .help strong { color: var(--gold); }
 
+/* A tip lies over the next button of a compass, which must still take a click. */
+.tip { pointer-events: none; }
+
 /* The bridge. */
 
 .lookout { position: relative; flex: 1; min-height: 13rem; max-height: 32rem; overflow: hidden; border-radius: 0.75rem; }

@@ -1,6 +1,7 @@
 import site
 import widgets/shortcuts
 import widgets/toasts
+import widgets/tooltips
 import ./game
 import ./keys
 import ./views/chart_table { ChartTable }
@@ -27,6 +28,7 @@ view Page() {
     <Deck key="{game.ticket.number} {game.ticket.weather.name}"/>
     <Help/>
     <toasts.ToastList/>
+    <tooltips.Tooltips popup_class="tip" delay={600ms}/>
   </main>
 }
 

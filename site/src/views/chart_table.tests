@@ -70,3 +70,11 @@ test "another voyage draws its own country" {
   expect Plan(first_ticket).voyage.ground.height(summit) != 9
   expect color_on(tab, "#country", sheet.center_of(summit)) == inks.tint(9)
 }
+
+test "spot heights take the place of the towns" {
+  tab = open_game()
+  dot = country.town_dot(Plan(first_ticket).towns[0])
+  expect color_on(tab, "#country", dot) == "#9c2f2a"
+  tab.click("Spot heights")
+  expect color_on(tab, "#country", dot) != "#9c2f2a"
+}

@@ -44,7 +44,7 @@ view WindRose() {
     for wind in game.voyage.weather.winds() key (wind.east, wind.south) {
       <button
         aria-label="Wind: {words.wind_name(wind)}"
-        title={words.wind_name(wind)}
+        data-tip={words.wind_name(wind)}
         aria-pressed={game.tracing.wind == wind}
         aria-description={if @fitting.has(wind) { "fits the soundings" }}
         class.fits={@fitting.has(wind)}

@@ -23,7 +23,7 @@ pub view Helm() {
       for heading in Heading.all {
         <button
           aria-label={order_name(heading)}
-          title={order_name(heading)}
+          data-tip={order_name(heading)}
           disabled={not game.voyage.allows(:steer(heading))}
           on.click={game.give(:steer(heading))}
         >

@@ -1,4 +1,4 @@
-import test_tabs { css }
+import test_tabs { css, role, wait }
 import ../player { open_game }
 
 with test_tabs
@@ -37,4 +37,14 @@ test "the whale stops at dusk, where one more sounding can be taken" {
   tab.click("Lower the line")
   expect tab.texts(css(".log time")) == ["06:00", "18:00"]
   expect tab.is_visible("It's dusk. Name your fix.")
+}
+
+test "an arrow's tip names it, and doesn't get in the way of its neighbor" {
+  tab = open_game()
+  tab.click("Lower the line")
+  tab.hover("Drift")
+  wait(1s)
+  expect tab.texts(role(:tooltip)) == ["Drift"]
+  tab.click(each("Swim south", "Swim north"))
+  expect tab.texts(css("#hours-left")) == ["11"]
 }

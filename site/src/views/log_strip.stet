@@ -33,7 +33,7 @@ pub view LogStrip() {
 view SoundingCard(sounding: Sounding) {
   <button
     class="sounding plain"
-    title="Pin the track by this sounding"
+    data-tip="Pin the track by this sounding"
     aria-pressed={game.held == sounding}
     disabled={not game.can_trace}
     on.click={game.toggle_hold(sounding)}
