@@ -78,3 +78,11 @@ test "spot heights take the place of the towns" {
   tab.click("Spot heights")
   expect color_on(tab, "#country", dot) != "#9c2f2a"
 }
+
+test "a lone lantern's arrow points the way that its wind blows" {
+  tab = open_game()
+  sail_like_the_pilot(tab)
+  middle = sheet.center_of(square(13, 19))
+  expect color_on(tab, "#lanterns", middle.shifted(0.4, 0.0)) == inks.gold
+  expect color_on(tab, "#lanterns", middle.shifted(-0.4, 0.0)) == "clear"
+}

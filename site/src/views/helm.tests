@@ -48,3 +48,10 @@ test "an arrow's tip names it, and doesn't get in the way of its neighbor" {
   tab.click(each("Swim south", "Swim north"))
   expect tab.texts(css("#hours-left")) == ["11"]
 }
+
+test "the arrows point the way that their names say" {
+  tab = open_game()
+  for (name, turn) in [("Swim north", -90), ("Swim east", 0), ("Wind: 1 west, 1 south", 135)] {
+    expect tab.attribute(css("[aria-label='{name}'] path"), "transform") == "rotate({turn})"
+  }
+}

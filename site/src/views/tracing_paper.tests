@@ -21,6 +21,10 @@ test "the true position and wind make every sounding fit" {
   for place in [square(10, 23), square(9, 21), square(12, 23), square(15, 21), square(13, 19)] {
     expect ring_at(tab, place) == tracks.agrees
   }
+
+  // This is halfway along the leg from X13 to V16.
+  expect color_on(tab, "#tracing", sheet.center_of(square(13, 22)).shifted(0.5, 0.0))
+    == tracks.pencil
 }
 
 test "with the wrong wind, each card gives the chart's height under its bead" {
@@ -40,6 +44,11 @@ test "a pin for an earlier sounding is reckoned forward, in whichever wind is na
   sail_like_the_pilot(tab)
   tab.click(css(".log > :first-child button"))
   expect tab.is_visible("Pin where we were at 06:00. Height 2 is outlined.")
+
+  // F28 is 2 high. So is the square north of it, but not the one to its south.
+  middle = sheet.center_of(square(27, 5))
+  expect color_on(tab, "#tracing", middle.shifted(0.0, 0.5)) == tracks.pencil
+  expect color_on(tab, "#tracing", middle.shifted(0.0, -0.5)) == "clear"
   click_square(tab, square(10, 23))
   expect position(tab) == "T9"
   tab.click("Wind: 1 east")
