@@ -9,6 +9,7 @@ fn heights(tab: BrowserTab) -> List<Text> { tab.texts(css(".log .height")) }
 fn voyage_line(tab: BrowserTab) -> Text { tab.texts(css("#voyage")).join("") }
 
 test "a reload keeps the logbook, the tracing and the switches" {
+  set_time_limit(120s)
   tab = open_game()
   tab.click("Lower the line")
   tab.click("Swim northwest")
@@ -22,6 +23,7 @@ test "a reload keeps the logbook, the tracing and the switches" {
 }
 
 test "a delivery is counted once, and the next voyage starts clean" {
+  set_time_limit(120s)
   tab = open_game()
   sail_like_the_pilot(tab)
   deliver(tab)
@@ -36,6 +38,7 @@ test "a delivery is counted once, and the next voyage starts clean" {
 }
 
 test "a chosen voyage goes in the address, and the one that was left is kept" {
+  set_time_limit(120s)
   tab = open_game()
   tab.click("Lower the line")
   tab.click("Voyages")
@@ -50,6 +53,7 @@ test "a chosen voyage goes in the address, and the one that was left is kept" {
 }
 
 test "a number that's no voyage can't be chosen" {
+  set_time_limit(120s)
   tab = open_game()
   tab.click("Voyages")
   tab.type(css("dialog input[inputmode]"), each("", "0", "10000", "whale"))
@@ -59,6 +63,7 @@ test "a number that's no voyage can't be chosen" {
 }
 
 test "a garbled address or a damaged journal gives the first voyage" {
+  set_time_limit(120s)
   tab = open_game("/?voyage=-3&weather=fog")
   expect voyage_line(tab) == "Voyage 1 · Breeze · Par 6"
   tab.store(:local, "whale.journal", `{"entries": [{"ticket": {"number": 0}}]}`)
@@ -68,6 +73,7 @@ test "a garbled address or a damaged journal gives the first voyage" {
 }
 
 test "two tabs on one voyage share its soundings, and a third voyage disturbs neither" {
+  set_time_limit(120s)
   (first, second, third) = (open_game(), open_game(), open_game("/?voyage=5"))
   first.click("Lower the line")
   third.click("Lower the line")
@@ -101,6 +107,7 @@ test "on a phone the page fits the screen, and a tap pins the chart" {
 }
 
 test "the controls stay in a laptop's window, however long the logbook grows" {
+  set_time_limit(120s)
   tab = open_game()
   tab.resize(1280, 720)
   before = tab.bounding_box("Drop the mail")

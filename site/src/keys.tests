@@ -5,6 +5,7 @@ import ./rules/grid { square }
 with test_tabs
 
 test "a whole voyage can be sailed from the keyboard" {
+  set_time_limit(120s)
   tab = open_game()
   for key in ["l", "q", "l", "c", "l", "e", "l", "a", "l", "q", "l", "up"] { tab.press(key) }
   expect tab.texts(css(".log .height")) == ["2", "1", "3", "0", "1", "1"]

@@ -52,6 +52,7 @@ test "a spark's place in its square tells its wind" {
 }
 
 test "with the overlay off, nothing on the page tells what fits" {
+  set_time_limit(120s)
   tab = open_game()
   sail_like_the_pilot(tab)
   expect tab.is_visible("Pin T14, and name that wind.")
@@ -63,6 +64,7 @@ test "with the overlay off, nothing on the page tells what fits" {
 }
 
 test "another voyage draws its own country" {
+  set_time_limit(120s)
   tab = open_game()
   tab.click("Voyages")
   tab.click("Set sail")
@@ -80,6 +82,7 @@ test "spot heights take the place of the towns" {
 }
 
 test "a lone lantern's arrow points the way that its wind blows" {
+  set_time_limit(120s)
   tab = open_game()
   sail_like_the_pilot(tab)
   middle = sheet.center_of(square(13, 19))

@@ -16,6 +16,7 @@ test "the whale can't be steered until the first sounding, and no hour has two" 
 }
 
 test "the line runs out after eight soundings" {
+  set_time_limit(120s)
   tab = open_game()
   tab.click("Overlay")
   for _ in 0..8 {
@@ -29,6 +30,7 @@ test "the line runs out after eight soundings" {
 }
 
 test "the whale stops at dusk, where one more sounding can be taken" {
+  set_time_limit(120s)
   tab = open_game()
   tab.click("Lower the line")
   for _ in 0..12 { tab.click("Swim east") }

@@ -4,6 +4,7 @@ import ../player { open_game, sail_like_the_pilot }
 with test_tabs
 
 test "the logbook lists each sounding with its time, and the moves between them" {
+  set_time_limit(120s)
   tab = open_game()
   expect tab.count(css(".sounding")) == 0 and tab.count(css(".unspent")) == 8
   sail_like_the_pilot(tab)

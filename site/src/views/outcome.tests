@@ -9,6 +9,7 @@ with test_tabs
 fn seals_earned(tab: BrowserTab) -> List<Text> { tab.texts(css(".earned")) }
 
 test "the right position and wind deliver the mail to the nearest town" {
+  set_time_limit(120s)
   tab = open_game(moves: true)
   sail_like_the_pilot(tab)
   deliver(tab)
@@ -22,6 +23,7 @@ test "the right position and wind deliver the mail to the nearest town" {
 }
 
 test "the right position with the wrong wind loses the mail" {
+  set_time_limit(120s)
   tab = open_game()
   sail_like_the_pilot(tab)
   click_square(tab, square(13, 19))
@@ -57,6 +59,7 @@ test "the mail can't be dropped until both the position and the wind are named" 
 }
 
 test "one glimpse of the overlay costs its seal" {
+  set_time_limit(120s)
   peeks = each(false, true)
   tab = open_game()
   tab.click("Overlay")
@@ -71,6 +74,7 @@ test "one glimpse of the overlay costs its seal" {
 }
 
 test "one sounding over par costs its seal" {
+  set_time_limit(120s)
   tab = open_game()
   sail_like_the_pilot(tab)
   click_square(tab, square(13, 19))

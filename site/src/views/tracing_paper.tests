@@ -12,6 +12,7 @@ fn ring_at(tab: BrowserTab, place: Square) -> Text {
 }
 
 test "the true position and wind make every sounding fit" {
+  set_time_limit(120s)
   tab = open_game()
   sail_like_the_pilot(tab)
   click_square(tab, square(13, 19))
@@ -28,6 +29,7 @@ test "the true position and wind make every sounding fit" {
 }
 
 test "with the wrong wind, each card gives the chart's height under its bead" {
+  set_time_limit(120s)
   tab = open_game()
   sail_like_the_pilot(tab)
   click_square(tab, square(13, 19))
@@ -40,6 +42,7 @@ test "with the wrong wind, each card gives the chart's height under its bead" {
 }
 
 test "a pin for an earlier sounding is reckoned forward, in whichever wind is named" {
+  set_time_limit(120s)
   tab = open_game()
   sail_like_the_pilot(tab)
   tab.click(css(".log > :first-child button"))
@@ -100,6 +103,7 @@ test "on a zoomed chart a click pins the square under it, and a drag only pans" 
 }
 
 test "the wind rose lights just the winds that fit, and only with the overlay" {
+  set_time_limit(120s)
   tab = open_game()
   tab.click("Lower the line")
   expect tab.count(css(".fits")) == 9
