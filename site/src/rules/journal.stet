@@ -1,5 +1,5 @@
 // What's kept between visits. A voyage is saved as its orders and sailed again when it's opened, so
-// no saved text can make one that breaks the rules, or holds the answer.
+// no saved text can make one that breaks the rules.
 import json { Json }
 import ./plan { Ticket }
 import ./tracing { Tracing }
