@@ -1,6 +1,9 @@
+import random
 import test_tabs { BrowserTab, css }
 import ../player { open_game }
-import ../rules/grid { Weather, square }
+import ../rules/grid { Weather, Wind, square }
+import ../rules/plan { Plan, Ticket, last_number }
+import ../rules/voyage { Voyage }
 import ../views/helm { order_name }
 
 with test_tabs
@@ -58,4 +61,59 @@ test "a wind looks the same beside a lit square as alone at the edge, and stays 
   alone = sail(53, :gale, [:northwest, :east, :south, :north, :north])
   expect difference(picture(pair, square(1, 1)), picture(alone, square(25, 0))) == 0
   expect difference(picture(pair, square(1, 0)), picture(pair, square(20, 12))) == 0
+}
+
+// Reads a square as the help says to: a wind fits if there's a spark where it sits on the wind
+// rose.
+fn winds_shown(tab: BrowserTab, weather: Weather, place: Square) -> List<Wind> {
+  step = if weather == :gale { 0.18 } else { 0.28 }
+  winds = weather.winds()
+  points =
+    winds.map(wind => center_of(place).shifted(step * F64(wind.east), step * F64(wind.south)))
+  var shown = List<Wind>()
+  for i, color in player.colors_on(tab, "#lanterns", points) {
+    if color == inks.gold { shown.push(winds[i]) }
+  }
+
+  shown
+}
+
+// A pixel is slow to read, so this is some lit squares, one at an edge if there is one, and the
+// four neighbors of the first.
+fn squares_to_read(matches: [Fix], edit rng: random.Rng) -> Set<Square> {
+  var lit = matches.map(fix => fix.square)
+  rng.shuffle(edit lit)
+  var chosen = Set.of(lit[..min(lit.size, 5)])
+  if lit.first_where(place => place.row is 0 | 23 or place.column is 0 | 35) is some(at_edge) {
+    chosen.add(at_edge)
+  }
+
+  for (east, south) in [(1, 0), (0, 1), (-1, 0), (0, -1)] { chosen.add(lit[0].moved(east, south)) }
+  chosen
+}
+
+// The cases come from seeds, since a test with parameters would open hundreds of browsers.
+test "all through a random voyage, each square shows just the winds that fit there" {
+  set_time_limit(120s)
+  weather = each(Weather.breeze, Weather.gale)
+  var rng = random.new(2 * each(0..4) + Int(weather))
+  number = 1 + rng.below(last_number)
+  var voyage = Plan(Ticket { number, weather }).voyage
+  tab = sail(number, weather, [])
+  voyage.obey(:sound)
+  for _ in 0..7 {
+    heading = Heading.all[rng.below(Heading.all.size)]
+    voyage.obey(:steer(heading))
+    tab.click(order_name(heading))
+    if rng.below(5) > 0 {
+      voyage.obey(:sound)
+      tab.click("Lower the line")
+    }
+
+    matches = voyage.matches()
+    for place in squares_to_read(matches, edit rng) {
+      fitting = matches.filter(fix => fix.square == place).map(fix => fix.wind)
+      expect (place, winds_shown(tab, weather, place)) == (place, fitting)
+    }
+  }
 }
