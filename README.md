@@ -22,6 +22,10 @@ The overlay lights every place and wind that still fits. Turn it off before the 
 the real puzzle. A delivery earns one seal, keeping within par a second, and never seeing the overlay
 a third. Press `?` for the keys.
 
+Each lit square is a little wind rose, with a spark for every wind that fits there. The calm is in
+the middle, and any other wind lies the way that it blows, a step out for each square that it pushes.
+With 40 answers or fewer, the lit squares are dark lanterns with gold frames.
+
 There are 9,999 voyages in a breeze, and as many in a gale. Each is kept in the browser as you leave
 it, and the page's address gives a friend the same one.
 
@@ -40,13 +44,16 @@ Decided here, where the brief is silent:
 - A voyage has 8 soundings and 12 moves. It begins with a sounding, and has at most one between moves.
 - A move is two squares, straight or diagonal, or none. The wind adds up to 1 along each axis in a
   breeze, and up to 2 in a gale. It may be calm.
+- The chart shows every position and wind that fits, and none that doesn't. Two different sets of
+  answers never look the same on it.
 - The mail arrives only if both the position and the wind are right.
 - Par is how many soundings a built-in pilot takes, going by the logbook alone. A start is used only
   if she solves it in 5 or 6. She's good but not perfect, so par can be beaten.
 
 ## What's proved
 
-`stet prove` checks these for every chart, start and list of orders. They're in site/src/rules/.
+`stet prove` checks these for every chart, start and list of orders. They're in site/src/rules/ and
+site/src/paint/sparks.stet.
 
 - No order changes the wind. The whale is always at its start plus all its strokes plus that wind
   once for each move. Whole units are kept by the types.
@@ -58,11 +65,15 @@ Decided here, where the brief is silent:
 - A voyage never goes over 8 soundings or 12 moves, can always be ended, and can't change once the
   mail has gone. It's delivered exactly when both answers are right, and lost mail earns no seal.
 - The traced track passes through its pin, at the pin's hour.
+- In either weather, each position and wind has a place of its own for its spark. That's wholly inside
+  its square, and overlaps no other's. Painting the sparks there is only tested.
 
 ## What's only tested
 
 - All that's drawn or worded. Page tests read back the map's tints, the lanterns, the track's rings,
   the line, the logbook and the postcard. The digits and letters on the canvases were only looked at.
+- That the chart shows just the winds that fit. Tests read them back off the canvas, for chosen
+  voyages and at sample squares all through eight random ones.
 - That the middle of each square lies in the contour band of its own height.
 - Which winds each weather allows, which orders are allowed when, and the other two seals.
 - Saving, links, two tabs at once, the keys, and the layout on a phone.

@@ -1,5 +1,5 @@
 // What the page tests share.
-import test_tabs { BrowserTab, css, open_blank_tab }
+import test_tabs { BrowserTab, css, open_blank_tab, wait }
 import ./paint/sheet { Point }
 import ./rules/grid { Square }
 
@@ -27,6 +27,17 @@ pub fn colors_on(tab: BrowserTab, canvas: Str, points: [Point]) -> List<Text> {
 
 pub fn color_on(tab: BrowserTab, canvas: Str, point: Point) -> Text {
   colors_on(tab, canvas, [point])[0]
+}
+
+// The squares that the overlay has framed, once it has come to rest.
+pub fn lit_squares(tab: BrowserTab) -> List<Square> {
+  wait(1s)
+  scale = tab.bounding_box(css("#lanterns")).width / sheet.width
+  grid.all_squares().filter(place => {
+    // This pixel is inside the square, where a neighbor's outline only half covers it.
+    frame = sheet.center_of(place).shifted(-0.47, 0.15)
+    tab.color_at(css("#lanterns"), frame.x * scale, frame.y * scale).a == 255
+  })
 }
 
 // The first voyage starts at X11, in a wind of 1 east. These moves lead by V10, X13, V16 and V15 to

@@ -1,38 +1,45 @@
-// Paints the overlay. Each match is a lantern over its square, and the rest of the chart is dimmed.
+// Paints the overlay. Each lit square is a little wind rose, with a spark for every wind that fits
+// there, and the rest of the chart is dimmed.
 import browser
-import ../rules/grid { Fix, Heading, Square }
+import ../rules/grid { Fix, Heading, Square, Weather, Wind }
 import ../rules/overlay
 import ./inks { gold, night }
-import ./sheet { Point, center_of, square_size }
-import ./strokes { Pen, apart, arrow, disc, stroke }
+import ./sheet { center_of, square_size }
+import ./sparks { spark_for }
+import ./strokes { Pen, apart, disc, stroke }
 
-// With no more matches than this, there's room to draw each one's wind as an arrow.
+// With no more matches than this, each rose is a dark lantern, which is easy to find but hides the
+// ground.
 const few = 40
+
+const candlelight = "#fff6d6"
 
 // How the matches came to be as they are, so that the change can be shown.
 pub type Change = settled | moved(Heading) | sifted(from: List<Fix>)
 
 // `progress` runs from 0 to 1 while the change plays out.
-pub fn paint(pen: Pen, matches: [Fix], change: Change, progress: F64) {
+pub fn paint(pen: Pen, weather: Weather, matches: [Fix], change: Change, progress: F64) {
   match change {
     :moved(heading) if progress < 1.0 => {
       paint_veil(pen, matches)
-      paint_lanterns(pen, matches, heading, 1.0 - progress)
+      paint_roses(pen, weather, matches)
+      paint_sparks(pen, weather, matches, heading, 1.0 - progress)
     }
     :sifted(from) if progress < 1.0 => {
-      paint_faded(pen, from, 1.0 - progress)
-      paint_faded(pen, matches, progress)
+      paint_faded(pen, weather, from, 1.0 - progress)
+      paint_faded(pen, weather, matches, progress)
     }
-    else => paint_faded(pen, matches, 1.0)
+    else => paint_faded(pen, weather, matches, 1.0)
   }
 }
 
-fn paint_faded(pen: Pen, matches: [Fix], opacity: F64) {
+fn paint_faded(pen: Pen, weather: Weather, matches: [Fix], opacity: F64) {
   if matches.is_empty() { return }
   apart(pen, () => {
     pen.global_alpha = opacity
     paint_veil(pen, matches)
-    paint_lanterns(pen, matches, :drift, 0.0)
+    paint_roses(pen, weather, matches)
+    paint_sparks(pen, weather, matches, :drift, 0.0)
   })
 }
 
@@ -47,7 +54,7 @@ fn paint_veil(pen: Pen, matches: [Fix]) {
 
   pen.fill_style = "rgb(19 28 61 / 0.26)"
   pen.fill()
-  outline_region(pen, lit, "#fff6d6")
+  outline_region(pen, lit, candlelight)
 }
 
 // Draws round the edge of a set of squares.
@@ -66,34 +73,37 @@ pub fn outline_region(pen: Pen, region: Set<Square>, color: Str) {
   stroke(pen, color, 3.0)
 }
 
-// Each lantern is `lag` of an hour short of its square, on its own way there.
-fn paint_lanterns(pen: Pen, matches: [Fix], heading: Heading, lag: F64) {
-  points = matches.map(fix => {
-    east = F64(heading.eastward + fix.wind.east)
-    south = F64(heading.southward + fix.wind.south)
-    center_of(fix.square).shifted(-lag * east, -lag * south)
-  })
+// What the sparks are read against: each lit square's frame, and dots where sparks could be. In a
+// crowd only the middle has a dot, since more would blur the ground and slow the drawing.
+fn paint_roses(pen: Pen, weather: Weather, matches: [Fix]) {
+  is_few = matches.size <= few
+  dotted: List<Wind> = if is_few { weather.winds() } else { [grid.calm] }
+  pen.stroke_style = if is_few { gold } else { candlelight }
+  pen.line_width = 2
+  for square in overlay.places(matches) {
+    top_left = center_of(square).shifted(-0.5, -0.5)
+    pen.fill_style = night
+    if is_few {
+      pen.fill_rect(top_left.x, top_left.y, square_size, square_size)
+      pen.fill_style = "#7483a8"
+    }
 
-  if matches.size > few { return paint_sparks(pen, matches, points) }
-  for i, fix in matches {
-    tip = points[i].shifted(0.8 * F64(fix.wind.east), 0.8 * F64(fix.wind.south))
-    arrow(pen, points[i], tip, night, 9.0)
-    arrow(pen, points[i], tip, gold, 4.0)
-  }
-
-  for point in points {
-    disc(pen, point, 13.0, night)
-    disc(pen, point, 10.0, gold)
+    pen.stroke_rect(top_left.x + 1.0, top_left.y + 1.0, square_size - 2.0, square_size - 2.0)
+    for wind in dotted {
+      dot = spark_for(weather, Fix { square, wind }).middle()
+      pen.fill_rect(dot.x - 1.0, dot.y - 1.0, 2.0, 2.0)
+    }
   }
 }
 
-// In a crowd, each square is a little wind rose, with a spark for every wind that still fits there.
-fn paint_sparks(pen: Pen, matches: [Fix], points: [Point]) {
-  is_gale = matches.any(fix => max(fix.wind.east.abs(), fix.wind.south.abs()) > 1)
-  (spacing, radius) = if is_gale { (0.165, 3.2) } else { (0.25, 4.6) }
-  for i, fix in matches {
-    spark = points[i].shifted(spacing * F64(fix.wind.east), spacing * F64(fix.wind.south))
-    disc(pen, spark, radius + 1.3, night)
-    disc(pen, spark, radius, gold)
+// Each spark is `lag` of an hour short of its place, on its own way there.
+fn paint_sparks(pen: Pen, weather: Weather, matches: [Fix], heading: Heading, lag: F64) {
+  for fix in matches {
+    spark = spark_for(weather, fix)
+    east = F64(heading.eastward + fix.wind.east)
+    south = F64(heading.southward + fix.wind.south)
+    at = spark.middle().shifted(-lag * east, -lag * south)
+    disc(pen, at, 0.5 * F64(spark.width), night)
+    disc(pen, at, 0.4 * F64(spark.width), gold)
   }
 }

@@ -1,10 +1,10 @@
 import random
 import test_tabs { BrowserTab, css }
-import ../player { open_game }
+import ../player { click_square, lit_squares, open_game }
 import ../rules/grid { Weather, Wind, square }
 import ../rules/plan { Plan, Ticket, last_number }
-import ../rules/voyage { Voyage }
 import ../views/helm { order_name }
+import ../words
 
 with test_tabs
 
@@ -26,7 +26,7 @@ fn sail(number: Int, weather: Weather, headings: [Heading]) -> BrowserTab {
 fn picture(tab: BrowserTab, place: Square) -> List<Bool> {
   top_left = center_of(place).shifted(-0.5, -0.5)
   points = List.filled_by(22 * 22, i => {
-    Point { x: top_left.x + 2.5 + 2.0 * F64(i % 22), y: top_left.y + 2.5 + 2.0 * F64(i / 22) }
+    sheet.Point { x: top_left.x + 2.5 + 2.0 * F64(i % 22), y: top_left.y + 2.5 + 2.0 * F64(i / 22) }
   })
 
   scale = tab.bounding_box(css("#lanterns")).width / sheet.width
@@ -116,4 +116,70 @@ test "all through a random voyage, each square shows just the winds that fit the
       expect (place, winds_shown(tab, weather, place)) == (place, fitting)
     }
   }
+}
+
+// All that the chart shows, in words.
+fn answers_shown(tab: BrowserTab, weather: Weather) -> List<Text> {
+  lit_squares(tab).map(place => {
+    names = winds_shown(tab, weather, place).map(wind => words.wind_name(wind))
+    "{place.name()}: {names.join("; ")}"
+  })
+}
+
+fn heights(tab: BrowserTab) -> Text { tab.texts(css(".log .height")).join(" ") }
+
+test "a calm shows beside another wind, and naming it delivers the mail" {
+  set_time_limit(120s)
+  tab = sail(75, :breeze, [:north, :north, :north, :drift, :east])
+  expect heights(tab) == "2 2 3 3 3 2"
+  expect answers_shown(tab, :breeze) == ["T23: calm; 1 east, 1 south"]
+  click_square(tab, square(22, 19))
+  tab.click("Wind: calm")
+  tab.click("Drop the mail")
+  expect tab.texts(css(".earned")).has("Delivered")
+}
+
+test "a calm shows alone and among others, and not where it doesn't fit" {
+  set_time_limit(120s)
+  tab = sail(75, :breeze, [:east])
+  expect heights(tab) == "2 8" and tab.texts(css("#tally")) == ["3 places and 4 winds fit."]
+  expect answers_shown(tab, :breeze)
+    == ["B23: calm; 1 east; 1 south", "P31: 1 east, 1 south", "W7: calm"]
+}
+
+test "a calm shows in a gale" {
+  set_time_limit(120s)
+  tab = sail(68, :gale, [:southwest, :north, :northwest, :north, :north])
+  expect heights(tab) == "3 1 2 1 1 1"
+  expect answers_shown(tab, :gale) == ["K28: calm; 1 west, 2 south"]
+}
+
+test "a wind's strength shows at the chart's edge" {
+  set_time_limit(120s)
+  strong = sail(53, :gale, [:northwest, :east, :south, :north, :north])
+  expect heights(strong) == "1 0 1 1 4 5" and answers_shown(strong, :gale) == ["A26: 2 north"]
+  weak = sail(100, :gale, [:southwest, :north, :west, :northeast])
+  expect heights(weak) == "1 3 1 5 3" and answers_shown(weak, :gale) == ["A32: 1 north"]
+}
+
+test "squares side by side keep their own winds, which differ only in strength" {
+  set_time_limit(120s)
+  tab = sail(100, :gale, [:south, :east, :drift, :northeast])
+  expect heights(tab) == "1 1 2 2 8"
+  expect answers_shown(tab, :gale) == ["B2: 2 north", "C2: 2 north; 1 north"]
+}
+
+test "a calm shows at the edge, with a wind that blows off the chart" {
+  set_time_limit(120s)
+  tab = sail(29, :breeze, [:southwest, :west, :southeast, :northwest])
+  expect heights(tab) == "1 1 0 5 0"
+  expect answers_shown(tab, :breeze) == ["A17: 1 east, 1 north; calm", "C16: 1 south"]
+}
+
+test "after the first sounding, each square of its height shows all nine winds" {
+  set_time_limit(120s)
+  tab = sail(1, :breeze, [])
+  lit = lit_squares(tab)
+  expect heights(tab) == "2" and lit.size == 130
+  for place in lit { expect winds_shown(tab, :breeze, place).size == 9 }
 }

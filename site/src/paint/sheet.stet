@@ -1,7 +1,8 @@
 // Where things are on the chart's canvas, in its own pixels.
 import ../rules/grid { Column, Row, Square, columns, rows }
 
-pub const square_size = 48.0
+pub const square_pixels = 48
+pub const square_size = F64(square_pixels)
 pub const margin = 44.0
 pub const map_width = F64(columns) * square_size
 pub const map_height = F64(rows) * square_size

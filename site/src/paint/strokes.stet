@@ -26,16 +26,6 @@ pub fn line(pen: Pen, from: Point, to: Point, color: Str, width: F64) {
   stroke(pen, color, width)
 }
 
-// Draws nothing if the arrow has no length.
-pub fn arrow(pen: Pen, from: Point, to: Point, color: Str, width: F64) {
-  if from == to { return }
-  angle = (to.y - from.y).atan2(to.x - from.x)
-  line(pen, from, to, color, width)
-  for barb in [angle - 0.55, angle + 0.55] {
-    line(pen, to, Point { x: to.x - 14.0 * barb.cos(), y: to.y - 14.0 * barb.sin() }, color, width)
-  }
-}
-
 pub fn stroke(pen: Pen, color: Str, width: F64) {
   pen.stroke_style = color
   pen.line_width = width

@@ -96,7 +96,10 @@ view Lanterns() {
     await next_draw()
     pen = document.element("canvas#lanterns").get_context("2d") else return
     await motion.play(900ms, progress => {
-      country.over_map(pen, () => lanterns.paint(pen, game.lanterns, game.change, progress))
+      country.over_map(
+        pen,
+        () => lanterns.paint(pen, game.voyage.weather, game.lanterns, game.change, progress),
+      )
     })
   }
 

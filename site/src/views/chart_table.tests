@@ -1,5 +1,5 @@
 import test_tabs { BrowserTab, css, wait }
-import ../player { color_on, open_game, sail_like_the_pilot }
+import ../player { color_on, lit_squares, open_game, sail_like_the_pilot }
 import ../rules/grid { square }
 import ../rules/plan { Plan, first_ticket }
 
@@ -15,28 +15,22 @@ test "the map paints each height in the legend's color" {
   }
 }
 
-// The names of the squares that have a lantern in the middle.
-fn lit_squares(tab: BrowserTab) -> List<Text> {
-  wait(1s)
-  points = grid.all_squares().map(place => sheet.center_of(place))
-  colors = player.colors_on(tab, "#lanterns", points)
-  grid.all_squares().filter(place => colors[place.index()] == inks.gold).map(place => place.name())
-}
-
 test "the overlay lights what fits, and narrows to the truth" {
   set_time_limit(120s)
   tab = open_game()
   tab.click("Lower the line")
   expect tab.texts(css("#tally")) == ["130 places and 9 winds fit."]
   ground = Plan(first_ticket).voyage.ground
-  expect lit_squares(tab) == ground.squares_at(2).map(place => place.name())
+  expect lit_squares(tab) == ground.squares_at(2)
 
   finish = open_game(browser: "another", moves: true)
   sail_like_the_pilot(finish)
   expect finish.texts(css("#tally")) == ["1 place and 1 wind fit."]
-  expect lit_squares(finish) == ["T14"]
+  expect lit_squares(finish) == [square(13, 19)]
   finish.click("Swim north")
-  expect lit_squares(finish) == ["R15"]
+  expect lit_squares(finish) == [square(14, 17)]
+  expect color_on(finish, "#lanterns", sheet.center_of(square(14, 17)).shifted(0.3, 0.0))
+    == inks.gold
 }
 
 test "a spark's place in its square tells its wind" {
@@ -81,11 +75,12 @@ test "spot heights take the place of the towns" {
   expect color_on(tab, "#country", dot) != "#9c2f2a"
 }
 
-test "a lone lantern's arrow points the way that its wind blows" {
+test "a last match is a dark lantern in a gold frame, with its spark on the side that its wind blows to" {
   set_time_limit(120s)
   tab = open_game()
   sail_like_the_pilot(tab)
   middle = sheet.center_of(square(13, 19))
-  expect color_on(tab, "#lanterns", middle.shifted(0.4, 0.0)) == inks.gold
-  expect color_on(tab, "#lanterns", middle.shifted(-0.4, 0.0)) == "clear"
+  expect color_on(tab, "#lanterns", middle.shifted(0.35, 0.0)) == inks.gold
+  expect color_on(tab, "#lanterns", middle.shifted(-0.35, 0.0)) == inks.night
+  expect color_on(tab, "#lanterns", middle.shifted(-0.48, 0.0)) == inks.gold
 }

@@ -20,8 +20,14 @@ pub view Help() {
       <p>
         <strong>"The overlay"</strong>
         " lights exactly the places and winds that fit all your soundings. "
-        "In a crowd, each spark stands for a wind, and sits in its square as that wind does on the wind rose. "
         "For the real puzzle, turn it off before your first sounding, and climb toward the rare heights."
+      </p>
+      <p id="marks">
+        <strong>"Each lit square"</strong>
+        " is a little wind rose, with a spark for every wind that fits there. "
+        "A spark in the middle is the calm. Any other lies the way that its wind blows, one step from the middle for each square that it pushes. "
+        "A faint dot is only a guide, and no wind. "
+        "When few answers are left, their squares become dark lanterns with gold frames, and are read in the same way. Zoom in for a closer look."
       </p>
       <p>
         <strong>"Par"</strong>
