@@ -22,9 +22,10 @@ The overlay lights every place and wind that still fits. Turn it off before the 
 the real puzzle. A delivery earns one seal, keeping within par a second, and never seeing the overlay
 a third. Press `?` for the keys.
 
-Each lit square is a little wind rose, with a spark for every wind that fits there. The calm is in
-the middle, and any other wind lies the way that it blows, a step out for each square that it pushes.
-With 40 answers or fewer, the lit squares are dark lanterns with gold frames.
+Each lit square is a little wind rose, with a spark for every wind that fits there. The calm is white,
+and in the middle. Any other wind lies the way that it blows, a step out for each square that it
+pushes, and is gold, or blue if it pushes 2. With 40 answers or fewer, the lit squares are dark
+lanterns with gold frames.
 
 There are 9,999 voyages in a breeze, and as many in a gale. Each is kept in the browser as you leave
 it, and the page's address gives a friend the same one.

@@ -104,6 +104,15 @@ fn paint_sparks(pen: Pen, weather: Weather, matches: [Fix], heading: Heading, la
     south = F64(heading.southward + fix.wind.south)
     at = spark.middle().shifted(-lag * east, -lag * south)
     disc(pen, at, 0.5 * F64(spark.width), night)
-    disc(pen, at, 0.4 * F64(spark.width), gold)
+    disc(pen, at, 0.4 * F64(spark.width), spark_ink(fix.wind))
+  }
+}
+
+// A gale's steps are only a few pixels apart on the screen, so the color tells the strength too.
+fn spark_ink(wind: Wind) -> Str {
+  match max(wind.east.abs(), wind.south.abs()) {
+    0 => "#ffffff"
+    1 => gold
+    else => "#5fd4ff"
   }
 }

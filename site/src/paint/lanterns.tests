@@ -63,6 +63,9 @@ test "a wind looks the same beside a lit square as alone at the edge, and stays 
   expect difference(picture(pair, square(1, 0)), picture(pair, square(20, 12))) == 0
 }
 
+const white = "#ffffff"
+const blue = "#5fd4ff"
+
 // Reads a square as the help says to: a wind fits if there's a spark where it sits on the wind
 // rose.
 fn winds_shown(tab: BrowserTab, weather: Weather, place: Square) -> List<Wind> {
@@ -72,7 +75,10 @@ fn winds_shown(tab: BrowserTab, weather: Weather, place: Square) -> List<Wind> {
     winds.map(wind => center_of(place).shifted(step * F64(wind.east), step * F64(wind.south)))
   var shown = List<Wind>()
   for i, color in player.colors_on(tab, "#lanterns", points) {
-    if color == inks.gold { shown.push(winds[i]) }
+    if not [white, gold, blue].has(color) { continue }
+    is_strong = winds[i].east.abs() == 2 or winds[i].south.abs() == 2
+    expect color == if winds[i] == grid.calm { white } else if is_strong { blue } else { gold }
+    shown.push(winds[i])
   }
 
   shown

@@ -25,7 +25,9 @@ pub view Help() {
       <p id="marks">
         <strong>"Each lit square"</strong>
         " is a little wind rose, with a spark for every wind that fits there. "
-        "A spark in the middle is the calm. Any other lies the way that its wind blows, one step from the middle for each square that it pushes. "
+        "A white spark in the middle is the calm. Any other lies the way that its wind blows: "
+        "gold and one step out for a push of 1, or blue and two steps out for a gale's push of 2. "
+        "So a blue spark two steps up and one to the right is 1 east, 2 north. "
         "A faint dot is only a guide, and no wind. "
         "When few answers are left, their squares become dark lanterns with gold frames, and are read in the same way. Zoom in for a closer look."
       </p>
