@@ -63,25 +63,30 @@ test "a wind looks the same beside a lit square as alone at the edge, and stays 
   expect difference(picture(pair, square(1, 0)), picture(pair, square(20, 12))) == 0
 }
 
-const white = "#ffffff"
-const blue = "#5fd4ff"
+// The overlay's color at a point, as it's seen through whatever is on the tracing paper.
+fn color_seen(tab: BrowserTab, x: F64, y: F64) -> List<Int> {
+  (over, under) = (tab.color_at(css("#tracing"), x, y), tab.color_at(css("#lanterns"), x, y))
+  [(over.r, under.r), (over.g, under.g), (over.b, under.b)].map(((top, bottom)) => {
+    (top * over.a + bottom * (255 - over.a)) / 255
+  })
+}
 
-// Reads a square as the help says to: a wind fits if there's a spark where it sits on the wind
-// rose.
+// White for the calm, blue for a push of 2, and otherwise gold.
+fn color_for(wind: Wind) -> List<Int> {
+  if wind == grid.calm { return [255, 255, 255] }
+  if wind.east.abs() == 2 or wind.south.abs() == 2 { [95, 212, 255] } else { [255, 210, 77] }
+}
+
+// Reads a square as the help says to: a wind fits if there's a spark of its color where it sits on
+// the wind rose. Blending two sheets may round a color by a little.
 fn winds_shown(tab: BrowserTab, weather: Weather, place: Square) -> List<Wind> {
-  step = if weather == :gale { 0.18 } else { 0.28 }
-  winds = weather.winds()
-  points =
-    winds.map(wind => center_of(place).shifted(step * F64(wind.east), step * F64(wind.south)))
-  var shown = List<Wind>()
-  for i, color in player.colors_on(tab, "#lanterns", points) {
-    if not [white, gold, blue].has(color) { continue }
-    is_strong = winds[i].east.abs() == 2 or winds[i].south.abs() == 2
-    expect color == if winds[i] == grid.calm { white } else if is_strong { blue } else { gold }
-    shown.push(winds[i])
-  }
-
-  shown
+  scale = tab.bounding_box(css("#lanterns")).width / sheet.width
+  step = if weather == :gale { 0.19 } else { 0.29 }
+  weather.winds().filter(wind => {
+    at = center_of(place).shifted(step * F64(wind.east), step * F64(wind.south))
+    (seen, color) = (color_seen(tab, at.x * scale, at.y * scale), color_for(wind))
+    [0, 1, 2].all(i => (seen[i] - color[i]).abs() <= 2)
+  })
 }
 
 // A pixel is slow to read, so this is some lit squares, one at an edge if there is one, and the
@@ -188,4 +193,20 @@ test "after the first sounding, each square of its height shows all nine winds" 
   lit = lit_squares(tab)
   expect heights(tab) == "2" and lit.size == 130
   for place in lit { expect winds_shown(tab, :breeze, place).size == 9 }
+}
+
+test "a square's winds still show once it's pinned, and go with the overlay" {
+  set_time_limit(120s)
+  tab = sail(75, :breeze, [:north, :north, :north, :drift, :east])
+  click_square(tab, square(22, 19))
+  expect winds_shown(tab, :breeze, square(22, 19)) == [grid.calm, Wind { east: 1, south: 1 }]
+  tab.click("Overlay")
+  expect winds_shown(tab, :breeze, square(22, 19)).is_empty()
+}
+
+test "the label for a square that's pointed at hides no wind" {
+  set_time_limit(120s)
+  tab = sail(100, :gale, [:south, :east, :drift, :northeast])
+  player.point_at_square(tab, square(1, 2))
+  expect winds_shown(tab, :gale, square(1, 1)) == [Wind { east: 0, south: -2 }]
 }
