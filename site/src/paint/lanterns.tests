@@ -210,3 +210,34 @@ test "the label for a square that's pointed at hides no wind" {
   player.point_at_square(tab, square(1, 2))
   expect winds_shown(tab, :gale, square(1, 1)) == [Wind { east: 0, south: -2 }]
 }
+
+test "no track, preview, outline or label changes the winds that a square shows" {
+  set_time_limit(120s)
+  weather = each(Weather.breeze, Weather.gale)
+  var rng = random.new(100 + 2 * each(0..3) + Int(weather))
+  number = 1 + rng.below(last_number)
+  var voyage = Plan(Ticket { number, weather }).voyage
+  tab = sail(number, weather, [])
+  voyage.obey(:sound)
+  for _ in 0..4 {
+    heading = Heading.all[rng.below(Heading.all.size)]
+    voyage.obey(:steer(heading))
+    voyage.obey(:sound)
+    tab.click(order_name(heading))
+    tab.click("Lower the line")
+
+    matches = voyage.matches()
+    pin = matches[rng.below(matches.size)].square
+    winds = weather.winds()
+    tab.click("Wind: {words.wind_name(winds[rng.below(winds.size)])}")
+    click_square(tab, pin)
+    if rng.below(2) == 0 { tab.click(css(".log > :first-child button")) }
+    player.point_at_square(tab, pin.moved(rng.below(5) - 2, rng.below(5) - 2))
+
+    nearest = overlay.places(matches).keys().sorted_by(place => place.distance_to(pin))
+    for place in nearest[..min(nearest.size, 12)] {
+      fitting = matches.filter(fix => fix.square == place).map(fix => fix.wind)
+      expect (place, winds_shown(tab, weather, place)) == (place, fitting)
+    }
+  }
+}
