@@ -25,7 +25,8 @@ a third. Press `?` for the keys.
 Each lit square is a little wind rose, with a spark for every wind that fits there. The calm is white,
 and in the middle. Any other wind lies the way that it blows, a step out for each square that it
 pushes, and is gold, or blue if it pushes 2. With 40 answers or fewer, the lit squares are dark
-lanterns with gold frames.
+lanterns with gold frames. The sparks show through your track, whose beads have no digit on a lit
+square. The pointer's label moves off the lit squares, into the border if it has to.
 
 There are 9,999 voyages in a breeze, and as many in a gale. Each is kept in the browser as you leave
 it, and the page's address gives a friend the same one.
@@ -74,7 +75,7 @@ site/src/paint/sparks.stet.
 - All that's drawn or worded. Page tests read back the map's tints, the lanterns, the track's rings,
   the line, the logbook and the postcard. The digits and letters on the canvases were only looked at.
 - That the chart shows just the winds that fit. Tests read them back off the canvas, for chosen
-  voyages and at sample squares all through eight random ones.
+  voyages and at sample squares all through random ones, with and without a track over them.
 - That the middle of each square lies in the contour band of its own height.
 - Which winds each weather allows, which orders are allowed when, and the other two seals.
 - Saving, links, two tabs at once, the keys, and the layout on a phone.

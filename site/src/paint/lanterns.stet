@@ -4,7 +4,7 @@ import browser
 import ../rules/grid { Fix, Heading, Square, Weather, Wind }
 import ../rules/overlay
 import ./inks { gold, night }
-import ./sheet { center_of, square_size }
+import ./sheet { Point, center_of, square_size }
 import ./sparks { spark_for }
 import ./strokes { Pen, apart, disc, stroke }
 
@@ -102,10 +102,27 @@ fn paint_sparks(pen: Pen, weather: Weather, matches: [Fix], heading: Heading, la
     spark = spark_for(weather, fix)
     east = F64(heading.eastward + fix.wind.east)
     south = F64(heading.southward + fix.wind.south)
-    at = spark.middle().shifted(-lag * east, -lag * south)
-    disc(pen, at, 0.5 * F64(spark.width), night)
-    disc(pen, at, 0.4 * F64(spark.width), spark_ink(fix.wind))
+    paint_spark(pen, spark.middle().shifted(-lag * east, -lag * south), F64(spark.width), fix.wind)
   }
+}
+
+// Paints the sparks again wherever a higher sheet has ink over them, in the squares that it may.
+// A crowd's are smaller there, or they would bury the track.
+pub fn paint_through(pen: Pen, weather: Weather, matches: [Fix], may_be_inked: fn(Square) -> Bool) {
+  scale = if matches.size <= few { 1.0 } else { 0.7 }
+  apart(pen, () => {
+    pen.global_composite_operation = :source_atop
+    for fix in matches {
+      if not may_be_inked(fix.square) { continue }
+      spark = spark_for(weather, fix)
+      paint_spark(pen, spark.middle(), scale * F64(spark.width), fix.wind)
+    }
+  })
+}
+
+fn paint_spark(pen: Pen, at: Point, width: F64, wind: Wind) {
+  disc(pen, at, 0.5 * width, night)
+  disc(pen, at, 0.4 * width, spark_ink(wind))
 }
 
 // A gale's steps are only a few pixels apart on the screen, so the color tells the strength too.

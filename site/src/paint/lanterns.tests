@@ -204,6 +204,14 @@ test "a square's winds still show once it's pinned, and go with the overlay" {
   expect winds_shown(tab, :breeze, square(22, 19)).is_empty()
 }
 
+// The digit 8 is white, like a calm.
+test "a bead on a lit square adds nothing that looks like a wind" {
+  set_time_limit(120s)
+  tab = sail(75, :breeze, [:east])
+  click_square(tab, square(30, 15))
+  expect winds_shown(tab, :breeze, square(30, 15)) == [Wind { east: 1, south: 1 }]
+}
+
 test "the label for a square that's pointed at hides no wind" {
   set_time_limit(120s)
   tab = sail(100, :gale, [:south, :east, :drift, :northeast])

@@ -4,7 +4,7 @@ import ../rules/chart { Chart, Height }
 import ../rules/grid { Fix, Square }
 import ../rules/logbook { Logbook }
 import ./inks { night, paper }
-import ./sheet { Point, center_of }
+import ./sheet { Point, center_of, square_size }
 import ./strokes { Pen, apart, disc, line, ring, write }
 
 pub const pencil = "#24357a"
@@ -12,17 +12,40 @@ pub const agrees = "#12813f"
 pub const differs = "#d1281c"
 
 // The track that ends at `fix`. A bead's ring tells whether its sounding agrees with the chart.
-pub fn paint(pen: Pen, ground: Chart, log: Logbook, fix: Fix, color: Str) {
+// On a `lit` square it has no digit, which could be mistaken for a spark.
+pub fn paint(
+  pen: Pen,
+  ground: Chart,
+  log: Logbook,
+  fix: Fix,
+  color: Str,
+  lit: Set<Square> = Set(),
+) {
   paint_legs(pen, log, fix, paper, 11.0)
   paint_legs(pen, log, fix, color, 5.0)
-  for hour in 0..=log.hour() { disc(pen, center_of(log.square_at(hour, fix)), 7.0, color) }
+  for stop in stops(log, fix) { disc(pen, center_of(stop), 7.0, color) }
   paint_reticle(pen, center_of(fix.square), color)
 
   // Where the track crosses itself, a bead that agrees mustn't hide one that doesn't.
   beads = log.soundings.map(sounding => (sounding.height, log.square_at(sounding.hour, fix)))
   for (height, square) in beads.sorted_by(((sounded, under)) => ground.height(under) != sounded) {
-    paint_bead(pen, center_of(square), height, ground.height(square) == height)
+    paint_bead(
+      pen,
+      center_of(square),
+      height,
+      ground.height(square) == height,
+      has_digit: not lit.has(square),
+    )
   }
+}
+
+// No leg is over four squares long, so all of a track's ink is within this many of one of its
+// stops.
+pub const reach = 2
+
+// Where the track that ends at `fix` is at each hour.
+pub fn stops(log: Logbook, fix: Fix) -> List<Square> {
+  List.filled_by(log.hour() + 1, hour => log.square_at(hour, fix))
 }
 
 // A leg may cross the chart's edge, so it's drawn both from its start and to its end.
@@ -47,11 +70,13 @@ pub fn paint_reticle(pen: Pen, at: Point, color: Str) {
   }
 }
 
-fn paint_bead(pen: Pen, at: Point, height: Height, is_agreed: Bool) {
+fn paint_bead(pen: Pen, at: Point, height: Height, is_agreed: Bool, has_digit: Bool) {
   disc(pen, at, 25.0, paper)
   disc(pen, at, 23.0, if is_agreed { agrees } else { differs })
   disc(pen, at, 15.5, inks.tint(height))
-  write(pen, "{height}", at.shifted(0.0, 0.03), "bold 27px", inks.ink_on(height))
+  if has_digit {
+    write(pen, "{height}", at.shifted(0.0, 0.03), "bold 27px", inks.ink_on(height))
+  }
 
   // The cross is for those who can't tell the rings' colors apart.
   if not is_agreed {
@@ -59,15 +84,41 @@ fn paint_bead(pen: Pen, at: Point, height: Height, is_agreed: Bool) {
   }
 }
 
-// Names a square and its height, on a label that stays inside the chart.
-pub fn paint_label(pen: Pen, square: Square, text: Str) {
-  beside = center_of(square).shifted(0.0, if square.row < 2 { 1.5 } else { -1.5 })
+// Names a square and its height, on a label that stays inside the chart and off the `lit` squares.
+pub fn paint_label(pen: Pen, square: Square, text: Str, lit: Set<Square> = Set()) {
   pen.font = "bold 26px {inks.serif}"
   half = pen.measure_text(text).width / 2.0 + 14.0
-  at = Point { ..beside, x: beside.x.clamp(sheet.margin + half, sheet.width - sheet.margin - half) }
+  at = label_middle(square, half, lit)
   pen.begin_path()
   pen.round_rect(at.x - half, at.y - 21.0, 2.0 * half, 40.0, 10.0)
   pen.fill_style = night
   pen.fill()
   write(pen, text, at, "bold 26px", paper)
+}
+
+// Just above or below the square if there's room, or else on the nearest row that has some. The
+// border always has.
+fn label_middle(square: Square, half_width: F64, lit: Set<Square>) -> Point {
+  middle = center_of(square)
+  x = middle.x.clamp(sheet.margin + half_width, sheet.width - sheet.margin - half_width)
+  in_line =
+    lit.keys().map(center_of).filter(other => (other.x - x).abs() < half_width + square_size / 2.0)
+  for gap in 1..=grid.rows {
+    for side in [-1.0, 1.0] {
+      y = middle.shifted(0.0, side * max(1.5, F64(gap))).y
+      is_on_map = sheet.margin < y < sheet.height - sheet.margin
+      if is_on_map and in_line.all(other => (other.y - y).abs() >= square_size) {
+        return Point { x, y }
+      }
+    }
+  }
+
+  Point {
+    x,
+    y: if square.row < grid.rows / 2 {
+      0.5 * sheet.margin
+    } else {
+      sheet.height - 0.5 * sheet.margin
+    },
+  }
 }

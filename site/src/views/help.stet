@@ -29,7 +29,7 @@ pub view Help() {
         "gold and one step out for a push of 1, or blue and two steps out for a gale's push of 2. "
         "So a blue spark two steps up and one to the right is 1 east, 2 north. "
         "A faint dot is only a guide, and no wind. "
-        "When few answers are left, their squares become dark lanterns with gold frames, and are read in the same way. Zoom in for a closer look."
+        "When few answers are left, their squares become dark lanterns with gold frames, and are read in the same way. The sparks show through your track. Zoom in for a closer look."
       </p>
       <p>
         <strong>"Par"</strong>

@@ -6,18 +6,19 @@ import ../paint/lanterns
 import ../paint/sheet { Point }
 import ../paint/strokes { Pen, apart }
 import ../paint/tracks
-import ../rules/grid { Square }
+import ../rules/grid { Fix, Square }
+import ../rules/overlay
 import ../rules/tracing { Pin, Tracing }
 
 pub view TracingPaper() {
   var pointed: Square? = none
 
   task repaint {
-    restart on game.voyage, game.tracing, game.held, @pointed
+    restart on game.voyage, game.lanterns, game.tracing, game.held, @pointed
 
     await next_draw()
     pen = document.element("canvas#tracing").get_context("2d") else return
-    country.over_map(pen, () => paint(pen, @pointed))
+    paint(pen, @pointed)
   }
 
   <canvas
@@ -36,24 +37,37 @@ fn square_of(event: PointerEvent) -> Square? {
   sheet.square_under(Point { x: event.x * scale, y: event.y * scale })
 }
 
+// Nothing here may hide a spark of the overlay, which lies under this sheet.
 fn paint(pen: Pen, pointed: Square?) {
-  (ground, log) = (game.voyage.ground, game.voyage.log)
-  if game.held is some(sounding) {
-    lanterns.outline_region(pen, Set.of(ground.squares_at(sounding.height)), tracks.pencil)
-  }
+  ground = game.voyage.ground
+  lit = overlay.places(game.lanterns)
+  country.over_map(pen, () => {
+    if game.held is some(sounding) {
+      lanterns.outline_region(pen, Set.of(ground.squares_at(sounding.height)), tracks.pencil)
+    }
 
-  if game.sketch is some(fix) { tracks.paint(pen, ground, log, fix, tracks.pencil) }
+    if game.sketch is some(fix) { paint_track(pen, fix, lit, 1.0) }
+    if game.can_trace and pointed is some(square) { paint_preview(pen, square, lit) }
+  })
+
   square = pointed else return
-  if game.can_trace { paint_preview(pen, square) }
-  tracks.paint_label(pen, square, "{square.name()} · height {ground.height(square)}")
+  tracks.paint_label(pen, square, "{square.name()} · height {ground.height(square)}", lit: lit)
 }
 
 // How the track would lie if it were pinned here.
-fn paint_preview(pen: Pen, square: Square) {
+fn paint_preview(pen: Pen, square: Square, lit: Set<Square>) {
   trial = Tracing { ..game.tracing, pin: Pin { hour: game.pin_hour, square } }
-  fix = trial.sketch(game.voyage.log) else return
+  if trial.sketch(game.voyage.log) is some(fix) { paint_track(pen, fix, lit, 0.7) }
+}
+
+fn paint_track(pen: Pen, fix: Fix, lit: Set<Square>, opacity: F64) {
   apart(pen, () => {
-    pen.global_alpha = 0.7
-    tracks.paint(pen, game.voyage.ground, game.voyage.log, fix, tracks.pencil)
+    pen.global_alpha = opacity
+    tracks.paint(pen, game.voyage.ground, game.voyage.log, fix, tracks.pencil, lit: lit)
+  })
+
+  stops = tracks.stops(game.voyage.log, fix)
+  lanterns.paint_through(pen, game.voyage.weather, game.lanterns, square => {
+    stops.any(stop => stop.distance_to(square) <= tracks.reach)
   })
 }

@@ -1,0 +1,20 @@
+import ../rules/grid { square }
+
+test "a label sits above its square, or below it at the top of the chart" {
+  expect label_middle(square(9, 2), 100.0, Set()) == center_of(square(9, 2)).shifted(0.0, -1.5)
+  expect label_middle(square(9, 1), 100.0, Set()) == center_of(square(9, 1)).shifted(0.0, 1.5)
+}
+
+test "a label is on the sheet and covers no lit square" (
+  pointed: Square,
+  few_lit: List<Square>,
+  dark_row: grid.Row,
+) {
+  crowd = grid.all_squares().filter(place => place.row != dark_row)
+  for lit in [few_lit, crowd, grid.all_squares()] {
+    at = label_middle(pointed, 100.0, Set.of(lit))
+    expect 100.0 <= at.x <= sheet.width - 100.0 and 21.0 <= at.y <= sheet.height - 19.0
+    expect lit.map(center_of)
+      .all(other => (other.x - at.x).abs() >= 124.0 or (other.y - at.y).abs() >= 45.0)
+  }
+}
