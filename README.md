@@ -22,11 +22,12 @@ The overlay lights every place and wind that still fits. Turn it off before the 
 the real puzzle. A delivery earns one seal, keeping within par a second, and never seeing the overlay
 a third. Press `?` for the keys.
 
-Each lit square is a little wind rose, with a spark for every wind that fits there. The calm is white,
-and in the middle. Any other wind lies the way that it blows, a step out for each square that it
-pushes, and is gold, or blue if it pushes 2. With 40 answers or fewer, the lit squares are dark
-lanterns with gold frames. The sparks show through your track, whose beads have no digit on a lit
-square. The pointer's label moves off the lit squares, into the border if it has to.
+Each lit square is a little wind rose, with a spark for every wind that fits there. The calm is
+white, and in the middle. Any other wind lies the way that it blows, a step out for each square that
+it pushes, and is gold, or blue if it pushes 2. With 40 answers or fewer, the lit squares are dark
+lanterns with gold frames, which cover the ground. The sparks show through your track, whose beads
+have no digit on a lit square. The pointer's label moves off the lit squares, into the border if it
+has to.
 
 There are 9,999 voyages in a breeze, and as many in a gale. Each is kept in the browser as you leave
 it, and the page's address gives a friend the same one.

@@ -51,7 +51,7 @@ dialog input:not([type]) { background: var(--night); }
 dialog button:not(.primary) { background: var(--raised); }
 dialog.help { width: 42rem; }
 .help h2 { outline: none; }
-.help :is(p, ol) { margin: 0.7rem 0; color: inherit; line-height: 1.45; }
+.help :is(p, ol, ul) { margin: 0.7rem 0; color: inherit; line-height: 1.45; }
 .help li + li { margin-top: 0.4rem; }
 .help .shortcuts { display: block; columns: 14rem; column-gap: 2rem; }
 .help .shortcuts > * { break-inside: avoid; }

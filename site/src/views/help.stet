@@ -22,15 +22,7 @@ pub view Help() {
         " lights exactly the places and winds that fit all your soundings. "
         "For the real puzzle, turn it off before your first sounding, and climb toward the rare heights."
       </p>
-      <p id="marks">
-        <strong>"Each lit square"</strong>
-        " is a little wind rose, with a spark for every wind that fits there. "
-        "A white spark in the middle is the calm. Any other lies the way that its wind blows: "
-        "gold and one step out for a push of 1, or blue and two steps out for a gale's push of 2. "
-        "So a blue spark two steps up and one to the right is 1 east, 2 north. "
-        "A faint dot is only a guide, and no wind. "
-        "When few answers are left, their squares become dark lanterns with gold frames, and are read in the same way. The sparks show through your track. Zoom in for a closer look."
-      </p>
+      <Marks/>
       <p>
         <strong>"Par"</strong>
         " is how many soundings the old pilot needed on this voyage, knowing no more than you."
@@ -65,4 +57,20 @@ view Steps() {
       " You have one try, and both your position and the wind must be right."
     </li>
   </ol>
+}
+
+view Marks() {
+  <p>
+    <strong>"Each lit square"</strong>
+    " is a little wind rose, with a spark for every wind that fits there. The sparks show through your track, and you can zoom in for a closer look."
+  </p>
+  <ul id="marks">
+    <li>"A white spark in the middle is the calm."</li>
+    <li>"A gold spark is one step out, the way that its wind blows, and pushes 1."</li>
+    <li>
+      "A blue spark is two steps out, and pushes 2. Two steps up and one to the right is 1 east, 2 north."
+    </li>
+    <li>"A faint dot only marks a place on the rose. That wind doesn't fit."</li>
+    <li>"A dark square in a gold frame is one of the last few, and is read in the same way."</li>
+  </ul>
 }
