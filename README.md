@@ -80,8 +80,8 @@ site/src/paint/sparks.stet.
 - That the middle of each square lies in the contour band of its own height.
 - Which winds each weather allows, which orders are allowed when, and the other two seals.
 - Saving, links, two tabs at once, the keys, and the layout on a phone.
-- That every voyage can be solved. The pilot checks that each time one is planned, and
-  `slow/every_voyage.sh` plans all 19,998, in about a minute.
+- That every voyage can be solved, and that its number always gives the same chart, towns, start,
+  wind and par. test/every_voyage.stet plans all 19,998, and compares them with the published ones.
 
 The answer follows from the voyage's number, so the page is no defense against someone who reads its
 code. A change to terrain.stet, towns.stet, plan.stet or pilot.stet may change the numbered voyages,

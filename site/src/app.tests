@@ -1,6 +1,9 @@
 import test_tabs { BrowserTab, css }
 import ./player { click_square, deliver, open_game, sail_like_the_pilot }
-import ./rules/grid { square }
+import ./rules/grid { Fix, Weather, calm, square }
+import ./rules/plan { Plan, Ticket }
+import ./rules/voyage { Order }
+import ./words
 
 with test_tabs
 
@@ -50,6 +53,30 @@ test "a chosen voyage goes in the address, and the one that was left is kept" {
   expect voyage_line(tab).starts_with("Voyage 77 · Gale") and heights(tab).is_empty()
   tab.visit("/?voyage=1")
   expect heights(tab) == ["2"]
+}
+
+// The page plans a voyage in JavaScript, while the tests that pin the voyages run as native code.
+test "a link opens the very voyage that its number was published with" {
+  set_time_limit(120s)
+  weather = each(Weather.breeze, Weather.gale)
+  number = each(2, 4321, 9999)
+  tab = open_game("/?voyage={number}&weather={weather.name}")
+  planned = Plan(Ticket { number, weather })
+  var voyage = copy planned.voyage
+  for order in [Order.sound, :steer(:east), :sound, :steer(:south), :sound] { voyage.obey(order) }
+  answers = voyage.matches().size
+  voyage.obey(:drop_mail(Fix { square: square(0, 0), wind: calm }))
+  verdict = voyage.verdict else panic("the mail has gone")
+
+  for key in ["l", "d", "l", "x", "l"] { tab.press(key) }
+  click_square(tab, square(0, 0))
+  tab.click("Wind: calm")
+  tab.click("Drop the mail")
+  expect voyage_line(tab) == "Voyage {number} · {weather.label} · Par {planned.par}"
+  expect heights(tab) == voyage.log.soundings.map(sounding => "{sounding.height}")
+  expect tab.texts(css("#truth")) == [words.truth(verdict)]
+  expect tab.has_text(css("#score"), words.doubt(answers))
+  expect tab.is_visible("No post for {planned.town_nearest(verdict.truth.square).name} today")
 }
 
 test "a number that's no voyage can't be chosen" {

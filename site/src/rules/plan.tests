@@ -11,7 +11,29 @@ test "every voyage starts among many matches, and can be won at par" {
   expect voyage.log.soundings.size == plan.par
 }
 
-test "a number always gives the same voyage" {
+// A voyage's start, wind east and south, par and first town, and the heights along its row M.
+fn summary(number: VoyageNumber, weather: Weather) -> Text {
+  plan = plan_for(number, weather)
+  var voyage = copy plan.voyage
+  voyage.obey(:sound)
+  voyage.obey(:drop_mail(Fix { square: grid.square(0, 0), wind: grid.calm }))
+  Fix { square, wind } = voyage.verdict?.truth else panic("the mail has gone")
+  row = List.filled_by(36, column => "{voyage.ground.height(grid.square(column, 12))}").join("")
+  "{square.name()} {wind.east} {wind.south}, par {plan.par}, {plan.towns[0].name}, {row}"
+}
+
+// People have saved and shared these, so they must never change. test/every_voyage.stet has them
+// all.
+test summary {
+  1, :breeze    => "X11 1 0, par 6, Wrencombe, 222110000122211111224688888777653322"
+  1, :gale      => "O15 0 2, par 6, Ivyford, 210000011122455432223444455678899864"
+  2, :breeze    => "W13 -1 0, par 5, Eldermere, 334567874310001133345554333211111112"
+  75, :gale     => "A22 -2 -2, par 6, Alderwick, 333332234444431000000000000011222332"
+  4321, :breeze => "G8 -1 -1, par 5, Ploverstead, 544445432100000111111124543211001245"
+  9999, :gale   => "P11 -2 0, par 6, Wrenstead, 112332222334665567899864322211111221"
+}
+
+test "planning a voyage twice gives the same one, and the next number another" {
   expect plan_for(12, :gale) == plan_for(12, :gale)
   expect plan_for(12, :gale).voyage.ground != plan_for(13, :gale).voyage.ground
 }
