@@ -16,6 +16,7 @@ pub Square is Json
 pub fn all_squares() -> List<Square> {
   claim every square: Square { result.has(square) }
   claim every i, square in result { square.index() == i }
+  claim result.size == 864
 
   squares = List.filled_by(columns * rows, i => Square { column: i % columns, row: i / columns })
   prove every square: Square { squares[square.index()] == square }
@@ -88,6 +89,7 @@ pub fn Weather.allows(self, wind: Wind) -> Bool {
 // Every wind that may blow in this weather, from the northwest corner of the wind rose.
 pub fn Weather.winds(self) -> List<Wind> {
   claim every wind: Wind { result.has(wind) == @allows(wind) }
+  claim result.all_distinct(wind => wind)
 
   List.filled_by(25, i => Wind { east: i % 5 - 2, south: i / 5 - 2 }).filter(wind => @allows(wind))
 }

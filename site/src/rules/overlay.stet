@@ -13,14 +13,33 @@ pub fn matches(ground: Chart, weather: Weather, log: Logbook) -> List<Fix> {
       })
   }
 
+  // No answer comes twice, so the list's size is how many there are.
+  claim result.all_distinct(fix => fix)
+
   all_fixes(weather).filter(fix => log.fits(ground, fix))
 }
 
 fn all_fixes(weather: Weather) -> List<Fix> {
   claim every fix: Fix { result.has(fix) == weather.allows(fix.wind) }
+  claim result.all_distinct(fix => fix)
 
   winds = weather.winds()
-  grid.all_squares().flat_map(square => winds.map(wind => Fix { square, wind }))
+  squares = grid.all_squares()
+  proof pairs_each_once(squares, winds)
+  squares.flat_map(square => winds.map(wind => Fix { square, wind }))
+}
+
+proof fn pairs_each_once(squares: [Square], winds: [Wind]) {
+  require squares.all_distinct(square => square) and winds.all_distinct(wind => wind)
+
+  spec pairs = squares.flat_map(square => winds.map(wind => Fix { square, wind }))
+  claim every fix: Fix {
+    pairs.has(fix) == (squares.has(fix.square) and winds.has(fix.wind))
+  }
+
+  claim pairs.all_distinct(fix => fix)
+
+  if squares.size > 0 { pairs_each_once(squares[..squares.size - 1], winds) }
 }
 
 // The squares where the whale may be.

@@ -109,9 +109,19 @@ pub fn Voyage.obey(edit self, order: Order) -> ignorable Bool {
 
 // What the overlay shows.
 pub fn Voyage.matches(self) -> List<Fix> {
+  // It's each answer that fits this voyage's own chart, weather and logbook, once.
+  claim every fix: Fix {
+    result.has(fix) == (@weather.allows(fix.wind) and @log.fits(@ground, fix))
+  }
+
+  claim result.all_distinct(fix => fix)
+
   // It never rules out the truth, so a navigator who trusts its last match is never let down.
   claim result.has(@truth)
   claim if result.size == 1 { result[0] == @truth }
+
+  // And when only the truth fits, it is a last match.
+  claim if result.all(fix => fix == @truth) { result.size == 1 }
 
   overlay.matches(@ground, @weather, @log)
 }
@@ -121,7 +131,7 @@ pub proof fn first_sounding_settles_nothing(voyage: Voyage, fix: Fix) {
   require voyage.log.hour() == 0 and voyage.log.soundings.size == 1
 
   spec alike = voyage.ground.squares_at(voyage.log.soundings[0].height)
-  claim alike.size >= 90
+  claim alike.size >= 90 and alike.all_distinct(square => square)
   claim voyage.matches().has(fix) == (alike.has(fix.square) and voyage.weather.allows(fix.wind))
 }
 
