@@ -67,6 +67,25 @@ pub table Heading | eastward: Int | southward: Int | label: Str {
 
 pub Heading is Json
 
+// A move is two squares, straight or diagonal, or none, and it goes the way that its label says.
+claim every heading: Heading { heading.label == heading.name }
+
+claim every heading: Heading {
+  heading.eastward == match heading {
+    :northeast | :east | :southeast => 2
+    :northwest | :west | :southwest => -2
+    else => 0
+  }
+}
+
+claim every heading: Heading {
+  heading.southward == match heading {
+    :southwest | :south | :southeast => 2
+    :northwest | :north | :northeast => -2
+    else => 0
+  }
+}
+
 pub type Push = Int where -2 <= it <= 2
 
 // How far the wind carries the whale in an hour.
@@ -83,6 +102,10 @@ pub table Weather | strongest: Push | label: Str {
 pub Weather is Json
 
 pub fn Weather.allows(self, wind: Wind) -> Bool {
+  // A breeze adds up to 1 along each axis, and a gale up to 2. Either may be calm.
+  claim if self == :breeze { result == (-1 <= wind.east <= 1 and -1 <= wind.south <= 1) }
+  claim if self == :gale { result == (-2 <= wind.east <= 2 and -2 <= wind.south <= 2) }
+
   wind.east.abs() <= @strongest and wind.south.abs() <= @strongest
 }
 

@@ -13,6 +13,13 @@ pub fn Seal.is_earned(self, voyage: Voyage, par: Int, has_seen_overlay: Bool) ->
     voyage.verdict is some(verdict) and verdict.named == verdict.truth
   }
 
+  // A delivery earns one seal, keeping within par a second, and never seeing the overlay a third.
+  claim if voyage.verdict is some(verdict) and verdict.named == verdict.truth {
+    result
+      == not ((self == :thrifty and voyage.log.soundings.size > par)
+        or (self == :by_eye and has_seen_overlay))
+  }
+
   verdict = voyage.verdict else return false
   verdict.is_delivered() and match self {
     :delivered => true

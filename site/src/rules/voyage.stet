@@ -37,26 +37,47 @@ pub type Voyage {
   claim @truth.square == sailed(@start, @truth.wind, @log.headings)
   claim explains(@ground, @log, @start, @truth.wind)
   // The first sounding is taken at the start, where it has many matches.
-  claim @ground.squares_at(@ground.height(@start)).size >= many_matches
+  claim @ground.squares_at(@ground.height(@start)).size >= 90
   claim if @log.soundings.is_empty() { @log.hour() == 0 } else { @log.soundings[0].hour == 0 }
-  // Neither the day nor the line can be overspent.
-  claim @log.hour() <= hours_of_daylight and @log.soundings.size <= soundings_allowed
-  claim if @verdict is some(verdict) { verdict.truth == @truth }
+  // Neither the day nor the line can be overspent, and no hour has two soundings.
+  claim @log.hour() <= 12 and @log.soundings.size <= 8
+  claim every later in 0..@log.soundings.size {
+    every earlier in 0..later { @log.soundings[earlier].hour < @log.soundings[later].hour }
+  }
+  claim if @verdict is some(verdict) { verdict.truth == @truth and @log.soundings.size > 0 }
 
 // Returns none if the start is too easy to recognize, or the wind is too strong for the weather.
 pub fn Voyage.begin(ground: Chart, weather: Weather, start: Fix) -> Voyage? {
   claim (result is not none)
-    == (weather.allows(start.wind)
-      and ground.squares_at(ground.height(start.square)).size >= many_matches)
+    == (weather.allows(start.wind) and ground.squares_at(ground.height(start.square)).size >= 90)
+
+  // It has the chart, the weather, the start and the wind that it was given, and nothing is spent.
+  claim if result is some(voyage) {
+    voyage.ground == ground
+      and voyage.weather == weather
+      and voyage.start == start.square
+      and voyage.truth == start
+      and voyage.log.headings.is_empty()
+      and voyage.log.soundings.is_empty()
+      and voyage.verdict is none
+  }
 
   if not weather.allows(start.wind) { return none }
   if ground.squares_at(ground.height(start.square)).size < many_matches { return none }
   Voyage { ground, weather, log: Logbook(), verdict: none, start: start.square, truth: start }
 }
 
-pub fn Voyage.hours_left(self) -> Int { hours_of_daylight - @log.hour() }
+pub fn Voyage.hours_left(self) -> Int {
+  claim result >= 0 and result + @log.headings.size == 12
 
-pub fn Voyage.soundings_left(self) -> Int { soundings_allowed - @log.soundings.size }
+  hours_of_daylight - @log.hour()
+}
+
+pub fn Voyage.soundings_left(self) -> Int {
+  claim result >= 0 and result + @log.soundings.size == 8
+
+  soundings_allowed - @log.soundings.size
+}
 
 pub fn Voyage.has_begun(self) -> Bool { not @log.soundings.is_empty() }
 
@@ -65,6 +86,18 @@ pub fn Voyage.has_sounded_here(self) -> Bool {
 }
 
 pub fn Voyage.allows(self, order: Order) -> Bool {
+  // Until the mail has gone, there are 8 soundings, with at most one between moves. After the
+  // first, there are 12 moves and the drop.
+  spec is_open = @verdict is none
+  spec sounded = @log.soundings
+  spec moves = @log.headings.size
+  claim if order is :sound {
+    result == (is_open and sounded.size < 8 and sounded.all(sounding => sounding.hour != moves))
+  }
+
+  claim if order is :steer(_) { result == (is_open and sounded.size > 0 and moves < 12) }
+  claim if order is :drop_mail(_) { result == (is_open and sounded.size > 0) }
+
   if @verdict is not none { return false }
   match order {
     :sound => @soundings_left() > 0 and not @has_sounded_here()
