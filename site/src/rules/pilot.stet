@@ -2,20 +2,41 @@
 // steers for the country where the next sounding will tell her the most.
 import ./chart { Chart, highest }
 import ./grid { Fix, Heading }
-import ./voyage { Order, Voyage }
+import ./voyage { Order, Voyage, after_orders }
 
 // Her orders for a voyage that hasn't begun, or none if she runs out of soundings.
 pub fn sail(take voyage: Voyage) -> List<Order>? {
+  proved require not voyage.has_begun()
+
+  // Her orders deliver the mail, and none of the soundings that she asks for is refused.
+  claim if result is some(orders) {
+    delivers(old voyage, orders, orders.count(order => order is :sound))
+  }
+
+  spec fresh = voyage
   var orders: List<Order> = [:sound]
   voyage.obey(:sound)
   loop {
+    invariant identical(voyage, after_orders(fresh, orders))
+    invariant voyage.verdict is none and voyage.has_begun()
+    invariant voyage.log.soundings.size == orders.count(order => order is :sound)
+
     matches = voyage.matches()
     if matches is [only] { return orders + [:drop_mail(only)] }
     for order in [Order.steer(best_heading(voyage.ground, matches)), :sound] {
       if not voyage.obey(order) { return none }
       orders.push(order)
+      prove identical(voyage, after_orders(fresh, orders))
     }
   }
+}
+
+// Whether these orders get the mail delivered, with just so many soundings.
+pub spec fn delivers(voyage: Voyage, orders: [Order], soundings: Int) -> Bool {
+  ended = after_orders(voyage, orders)
+  ended.log.soundings.size == soundings
+    and ended.verdict is some(verdict)
+    and verdict.named == verdict.truth
 }
 
 fn best_heading(ground: Chart, matches: [Fix]) -> Heading {

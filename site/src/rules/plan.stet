@@ -26,6 +26,11 @@ pub data Plan { voyage: Voyage, towns: List<Town>, par: Par }
 
 // Tries starts over land, in a shuffled order, until the pilot has shown that one can be solved.
 pub fn Plan.new(ticket: Ticket) -> Plan {
+  // The voyage is in the weather that was asked for, hasn't begun, and can be won at par.
+  claim result.voyage.weather == ticket.weather and not result.voyage.has_begun()
+  claim pilot.sail(result.voyage) is some(orders)
+    and pilot.delivers(result.voyage, orders, result.par)
+
   weather = ticket.weather
   seed = ticket.number * Weather.all.size + Int(weather)
   var rng = random.new(seed)

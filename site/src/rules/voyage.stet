@@ -140,6 +140,14 @@ pub fn Voyage.obey(edit self, order: Order) -> ignorable Bool {
   true
 }
 
+// The voyage as it is once it has been given these orders, one after another.
+pub spec fn after_orders(voyage: Voyage, orders: [Order]) -> Voyage {
+  last = orders.last() else return voyage
+  var earlier = after_orders(voyage, orders[..orders.size - 1])
+  earlier.obey(last)
+  earlier
+}
+
 // What the overlay shows.
 pub fn Voyage.matches(self) -> List<Fix> {
   // It's each answer that fits this voyage's own chart, weather and logbook, once.
