@@ -5,16 +5,16 @@ import router
 import storage
 import ./paint/lanterns { Change }
 import ./rules/grid { Fix, Square, Weather, Wind }
-import ./rules/journal { Entry, Journal }
+import ./rules/journal { Deed, Journal }
 import ./rules/logbook { Sounding }
 import ./rules/plan { Plan, Ticket, VoyageNumber }
-import ./rules/tracing { Pin, Tracing }
+import ./rules/tracing { Pin }
 import ./rules/voyage { Order }
 
 data Switches { shows_overlay: Bool = true, shows_heights: Bool = false }
 Switches is Json
 
-live saved_journal = storage.slot("whale.journal", Journal {}, on.outside_change: @held = none)
+live saved_journal = storage.slot("whale.journal", Journal(), on.outside_change: @held = none)
 live saved_switches = storage.slot("whale.switches", Switches {})
 
 pub var ticket = ticket_in_address() else @saved_journal.value.latest()
@@ -31,7 +31,7 @@ pub live shows_heights = @saved_switches.value.shows_heights
 pub live entry = @journal.entry(@ticket)
 pub live plan = Plan(@ticket)
 pub live voyage = @entry.replay(@plan.voyage)
-pub live can_trace = @voyage.has_begun() and @voyage.verdict is none
+pub live can_trace = @voyage.can_trace()
 pub live pin_hour: Size = @held?.hour else @voyage.log.hour()
 pub live tracing = @entry.tracing
 pub live sketch = @tracing.sketch(@voyage.log)
@@ -54,36 +54,34 @@ task keep_address {
 task note_overlay {
   run while not @lanterns.is_empty() and not @entry.has_seen_overlay
 
-  save(Entry { ..@entry, has_seen_overlay: true })
+  record(:see_overlay)
 }
 
-fn save(entry: Entry) { @saved_journal.change(journal => journal.write(entry)) }
+// Adds a deed to the newest saved journal, which this tab may not have heard of yet.
+fn record(deed: Deed) -> ignorable Bool {
+  (voyage_ticket, fresh) = (@ticket, @plan.voyage)
+  @saved_journal.change(newest => newest.record(voyage_ticket, fresh, deed))
+}
 
 pub fn embark(ticket: Ticket) {
   @ticket = ticket
   @held = none
   @change = :settled
-  save(@entry)
+  record(:embark)
 }
 
 pub fn give(order: Order) {
-  var after = copy @voyage
-  if not after.obey(order) { return }
+  shown = copy @lanterns
+  if not record(:give(order, @entry.orders.size)) { return }
   @held = none
-  @change = if order is :steer(heading) { :moved(heading) } else { :sifted(@lanterns) }
-  is_delivered = after.verdict?.is_delivered() else false
-  save(Entry { ..@entry, orders: @entry.orders + [order], is_delivered })
+  @change = if order is :steer(heading) { :moved(heading) } else { :sifted(shown) }
 }
 
 pub fn drop_mail() {
   if @tracing.fix(@voyage.log) is some(fix) { give(:drop_mail(fix)) }
 }
 
-pub fn pin(square: Square) {
-  if @can_trace {
-    save(Entry { ..@entry, tracing: Tracing { ..@tracing, pin: Pin { hour: @pin_hour, square } } })
-  }
-}
+pub fn pin(square: Square) { record(:pin(Pin { hour: @pin_hour, square })) }
 
 // The first press of an arrow key puts the pin in the middle of the chart.
 pub fn move_pin(east: Int, south: Int) {
@@ -100,11 +98,7 @@ pub fn turn_wind(east: Int, south: Int) {
   })
 }
 
-pub fn name_wind(wind: Wind) {
-  if @can_trace {
-    save(Entry { ..@entry, tracing: Tracing { ..@tracing, wind } })
-  }
-}
+pub fn name_wind(wind: Wind) { record(:name_wind(wind)) }
 
 // Takes hold of a sounding, or lets go of it if it's held already.
 pub fn toggle_hold(sounding: Sounding) {

@@ -1,13 +1,16 @@
+import ./grid { Fix, square }
 import ./plan { Plan, VoyageNumber, first_ticket }
 
 fn begun(number: VoyageNumber) -> Entry {
   Entry { ticket: Ticket { number, weather: :breeze }, orders: [:sound] }
 }
 
-test "writing a voyage replaces its entry, and leaves the others" {
+test "a deed replaces its voyage's entry, and leaves the others" {
   var journal = Journal { entries: [begun(1), begun(2)] }
-  journal.write(Entry { ..begun(1), is_delivered: true })
-  expect journal.entries == [begun(2), Entry { ..begun(1), is_delivered: true }]
+  drop = Order.drop_mail(Fix { square: square(10, 23), wind: Wind { east: 1, south: 0 } })
+  expect journal.record(first_ticket, Plan(first_ticket).voyage, :give(drop, 1))
+  expect journal.entries
+    == [begun(2), Entry { ..begun(1), orders: [:sound, drop], is_delivered: true }]
   expect journal.latest() == first_ticket and journal.deliveries() == 1
   expect journal.entry(Ticket { number: 1, weather: :gale }).orders.is_empty()
 }

@@ -81,6 +81,9 @@ pub fn Voyage.soundings_left(self) -> Int {
 
 pub fn Voyage.has_begun(self) -> Bool { not @log.soundings.is_empty() }
 
+// The track can be pinned, and the wind named, from the first sounding until the mail has gone.
+pub fn Voyage.can_trace(self) -> Bool { @has_begun() and @verdict is none }
+
 pub fn Voyage.has_sounded_here(self) -> Bool {
   @log.soundings.last() is some(latest) and latest.hour == @log.hour()
 }

@@ -1,0 +1,57 @@
+import test_tabs { BrowserTab, css }
+import ./player { click_square, deliver, open_game, sail_like_the_pilot }
+import ./rules/grid { square }
+
+with test_tabs
+
+// Takes some steps that are saved without this tab hearing of them, as when it's frozen in the
+// background while another tab plays on.
+fn unheard_by(tab: BrowserTab, steps: fn()) {
+  before = tab.stored(:local, "whale.journal")
+  steps()
+  after = tab.stored(:local, "whale.journal")
+  tab.store(:local, "whale.journal", before)
+  tab.store(:local, "whale.journal", after, is_heard: false)
+}
+
+fn heights(tab: BrowserTab) -> List<Text> { tab.texts(css(".log .height")) }
+
+test "a tab that missed a glimpse of the overlay can't win its seal back" {
+  set_time_limit(120s)
+  tab = open_game()
+  tab.click("Overlay")
+  sail_like_the_pilot(tab)
+  unheard_by(tab, () => {
+    tab.click("Overlay")
+    tab.click("Overlay")
+  })
+
+  deliver(tab)
+  expect tab.texts(css(".earned")) == ["Delivered", "Within par"]
+}
+
+test "a tab that missed the drop doesn't get a second try" {
+  set_time_limit(120s)
+  tab = open_game()
+  sail_like_the_pilot(tab)
+  click_square(tab, square(13, 19))
+  tab.click("Wind: calm")
+  unheard_by(tab, () => tab.click("Drop the mail"))
+  tab.click(each("Wind: 1 east", "Drift"))
+  expect tab.is_visible("No post for Heathergate today")
+}
+
+test "a tab that missed a sounding catches up, and gives no order on an old logbook" {
+  set_time_limit(120s)
+  tab = open_game()
+  tab.click("Lower the line")
+  click_square(tab, square(10, 23))
+  tab.click("Wind: calm")
+  unheard_by(tab, () => {
+    tab.click("Swim northwest")
+    tab.click("Lower the line")
+  })
+
+  tab.click(each("Swim east", "Drop the mail"))
+  expect heights(tab) == ["2", "1"] and tab.texts(css("#hours-left")) == ["11"]
+}
