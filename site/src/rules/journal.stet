@@ -4,7 +4,7 @@ import json { Json }
 import ./grid { Wind }
 import ./plan { Ticket }
 import ./tracing { Pin, Tracing }
-import ./voyage { Order, Voyage }
+import ./voyage { Order, Voyage, after_orders }
 
 pub data Entry {
   ticket: Ticket,
@@ -22,12 +22,31 @@ pub type Deed = embark | give(order: Order, known: Size) | pin(Pin) | name_wind(
 
 // The voyage that was touched last comes last.
 pub type Journal { entries: List<Entry> = [] }
+  // No method, even one that's added later, takes back an order or a glimpse of the overlay.
+  claim every method {
+    every ticket: Ticket { forgets_nothing((old self).entry(ticket), @entry(ticket)) }
+  }
+
 pub Journal is Json
+
+spec fn forgets_nothing(before: Entry, after: Entry) -> Bool {
+  (after.has_seen_overlay or not before.has_seen_overlay)
+    and before.orders.size <= after.orders.size
+    and after.orders[..before.orders.size] == before.orders
+}
 
 pub fn Journal.new() -> Journal { Journal {} }
 
 pub fn Entry.replay(self, take voyage: Voyage) -> Voyage {
-  for order in @orders { voyage.obey(order) }
+  claim identical(result, after_orders(old voyage, @orders))
+
+  spec fresh = voyage
+  for done, order in @orders {
+    invariant identical(voyage, after_orders(fresh, @orders[..done]))
+
+    voyage.obey(order)
+  }
+
   voyage
 }
 
@@ -52,11 +71,65 @@ fn Entry.record(edit self, fresh: Voyage, deed: Deed) -> Bool {
 }
 
 pub fn Journal.entry(self, ticket: Ticket) -> Entry {
+  claim result.ticket == ticket
+  claim if @entries.any(entry => entry.ticket == ticket) {
+    @entries.has(result)
+  } else {
+    result.orders.is_empty() and not result.has_seen_overlay and not result.is_delivered
+  }
+
   @entries.first_where(entry => entry.ticket == ticket) else Entry { ticket }
 }
 
 // `fresh` is the ticket's voyage before any order. Returns whether the deed could be done.
 pub fn Journal.record(edit self, ticket: Ticket, fresh: Voyage, deed: Deed) -> Bool {
+  spec before = old @entry(ticket)
+  spec voyage = after_orders(fresh, before.orders)
+
+  // Only what the rules forbid is refused, or an order from an old logbook.
+  claim result == match deed {
+    :give(order, known) => known == before.orders.size and voyage.allows(order)
+    :pin(_) | :name_wind(_) => voyage.log.soundings.size > 0 and voyage.verdict is none
+    :embark | :see_overlay => true
+  }
+
+  claim if not result { identical(self, old self) }
+
+  // Saving one voyage leaves the others alone. It has one entry, and is the one to come back to.
+  claim every other: Ticket { other == ticket or @entry(other) == old @entry(other) }
+  claim @entries.filter(it => it.ticket != ticket) == old @entries.filter(it => it.ticket != ticket)
+  claim if result {
+    @entries.count(it => it.ticket == ticket) == 1 and @latest() == ticket
+  }
+
+  // Each deed saves its own part, and no other's.
+  claim if result {
+    @entry(ticket) == match deed {
+      :embark => before
+      :give(_, _) => Entry {
+        ..before,
+        orders: @entry(ticket).orders,
+        is_delivered: @entry(ticket).is_delivered,
+      }
+      :pin(pin) => Entry { ..before, tracing: Tracing { ..before.tracing, pin } }
+      :name_wind(wind) => Entry { ..before, tracing: Tracing { ..before.tracing, wind } }
+      :see_overlay => Entry { ..before, has_seen_overlay: true }
+    }
+  }
+
+  // The count of deliveries goes by `is_delivered`, which agrees with sailing the orders again.
+  claim if result and deed is :give(order, _) {
+    @entry(ticket).orders == before.orders + [order]
+      and @entry(ticket).is_delivered
+        == (after_orders(fresh, @entry(ticket).orders).verdict is some(verdict)
+          and verdict.named == verdict.truth)
+  }
+
+  // Once the mail has gone, there's no second try.
+  claim if voyage.verdict is not none {
+    @entry(ticket).orders == before.orders and @entry(ticket).is_delivered == before.is_delivered
+  }
+
   var entry = @entry(ticket)
   if not entry.record(fresh, deed) { return false }
   @entries.retain(other => other.ticket != ticket)
@@ -70,6 +143,9 @@ pub fn Journal.deliveries(self) -> Int { @entries.count(entry => entry.is_delive
 
 // The first voyage after this one, in the same weather, that hasn't been begun.
 pub fn Journal.next_after(self, ticket: Ticket) -> Ticket {
+  claim result.weather == ticket.weather
+  claim result == ticket or @entry(result).orders.is_empty()
+
   var next = ticket.next()
   while next != ticket and not @entry(next).orders.is_empty() { next = next.next() }
   next
