@@ -15,6 +15,9 @@ import ./views/outcome { Outcome }
 
 const config = site.Config { base: "./", render: :in_browser }
 
+// No handler gets round the journal's claims by saving in some other way.
+claim never uses Storage.set except [game.record, game.show_overlay, game.show_heights]
+
 view Page() {
   var listener = shortcuts.Listener()
 

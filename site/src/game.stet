@@ -39,6 +39,9 @@ pub live sketch = @tracing.sketch(@voyage.log)
 // The matches that are on show. Before the first sounding everything fits, and that isn't drawn.
 pub live lanterns: List<Fix> = if @shows_overlay and @can_trace { @voyage.matches() } else { [] }
 
+// Whenever the overlay has anything on show, the journal says that it's been seen.
+tested claim @lanterns.is_empty() or @entry.has_seen_overlay
+
 fn ticket_in_address() -> Ticket? {
   number = try VoyageNumber.of(try (try router.query("voyage")).to_int())
   Ticket { number, weather: Weather.from_name(router.query("weather") else "") else :breeze }

@@ -55,3 +55,32 @@ test "a tab that missed a sounding catches up, and gives no order on an old logb
   tab.click(each("Swim east", "Drop the mail"))
   expect heights(tab) == ["2", "1"] and tab.texts(css("#hours-left")) == ["11"]
 }
+
+test "a glimpse in one tab costs the seal in another, and on that voyage alone" {
+  set_time_limit(120s)
+  glimpsed = each(1, 2)
+  (tab, other) = (open_game(), open_game("/?voyage={glimpsed}"))
+  other.click("Lower the line")
+  other.click("Overlay")
+  if glimpsed != 1 { tab.click("Lower the line") }
+  tab.reload()
+  click_square(tab, square(10, 23))
+  tab.click("Wind: 1 east")
+  tab.click("Drop the mail")
+  expect tab.texts(css(".earned")).has("Delivered")
+  expect tab.texts(css(".earned")).has("No overlay") == (glimpsed == 2)
+}
+
+const published_journal: Str = embed "golden/journal.json"
+
+test "a journal in the published form opens as it was left" {
+  set_time_limit(120s)
+  tab = open_game()
+  tab.store(:local, "whale.journal", published_journal)
+  tab.visit("/")
+  expect tab.texts(css("#voyage")) == ["Voyage 1 · Breeze · Par 6 · 1 delivered"]
+  expect tab.texts(css(".earned")) == ["Delivered", "Within par", "No overlay"]
+  tab.visit("/?voyage=75&weather=gale")
+  expect tab.texts(css(".log time")) == ["06:00", "08:00"]
+  expect tab.texts(css("#position, #wind")) == ["E4", "2 west, 1 south"]
+}
