@@ -5,7 +5,7 @@ import ../rules/grid { Fix, Heading, Square, Weather, Wind }
 import ../rules/overlay
 import ./inks { gold, night }
 import ./sheet { Point, center_of, square_size }
-import ./sparks { spark_for }
+import ./sparks { spark_for, spark_ink }
 import ./strokes { Pen, apart, disc, stroke }
 
 // With no more matches than this, each rose is a dark lantern, which is easy to find but hides the
@@ -123,13 +123,4 @@ pub fn paint_through(pen: Pen, weather: Weather, matches: [Fix], may_be_inked: f
 fn paint_spark(pen: Pen, at: Point, width: F64, wind: Wind) {
   disc(pen, at, 0.5 * width, night)
   disc(pen, at, 0.4 * width, spark_ink(wind))
-}
-
-// A gale's steps are only a few pixels apart on the screen, so the color tells the strength too.
-fn spark_ink(wind: Wind) -> Str {
-  match max(wind.east.abs(), wind.south.abs()) {
-    0 => "#ffffff"
-    1 => gold
-    else => "#5fd4ff"
-  }
 }
