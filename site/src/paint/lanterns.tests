@@ -1,8 +1,9 @@
 import random
-import test_tabs { BrowserTab, css }
+import test_tabs { BrowserTab, css, wait }
 import ../player { click_square, lit_squares, open_game }
 import ../rules/grid { Weather, Wind, square }
 import ../rules/plan { Plan, Ticket, last_number }
+import ../rules/voyage { Order }
 import ../views/helm { order_name }
 import ../words
 
@@ -63,12 +64,25 @@ test "a wind looks the same beside a lit square as alone at the edge, and stays 
   expect difference(picture(pair, square(1, 0)), picture(pair, square(20, 12))) == 0
 }
 
-// The overlay's color at a point, as it's seen through whatever is on the tracing paper.
+// The color that a player sees at a point: the map, under the overlay, under the tracing paper.
 fn color_seen(tab: BrowserTab, x: F64, y: F64) -> List<Int> {
-  (over, under) = (tab.color_at(css("#tracing"), x, y), tab.color_at(css("#lanterns"), x, y))
-  [(over.r, under.r), (over.g, under.g), (over.b, under.b)].map(((top, bottom)) => {
-    (top * over.a + bottom * (255 - over.a)) / 255
-  })
+  var seen = [0.0; 3], uncovered = 1.0
+  for canvas in ["#tracing", "#lanterns", "#country"] {
+    color = tab.color_at(css(canvas), x, y)
+    share = uncovered * F64(color.a) / 255.0
+    for i, level in [color.r, color.g, color.b] { seen[i] += share * F64(level) }
+    uncovered -= share
+    if color.a == 255 { break }
+  }
+
+  seen.map(level => level.round().to_int_clamped())
+}
+
+test "the three sheets lie exactly on top of each other, in that order" {
+  tab = open_game()
+  expect tab.count(css("#country + #lanterns + #tracing")) == 1
+  boxes = tab.bounding_boxes(css(".sheet canvas"))
+  expect boxes == [boxes[0], boxes[0], boxes[0]]
 }
 
 // White for the calm, blue for a push of 2, and otherwise gold.
@@ -247,6 +261,69 @@ test "no track, preview, outline or label changes the winds that a square shows"
       fitting = matches.filter(fix => fix.square == place).map(fix => fix.wind)
       expect (place, winds_shown(tab, weather, place)) == (place, fitting)
     }
+  }
+}
+
+// A summit is as white as a calm, and so is the digit 8. So what an eye goes by is a white patch
+// with a darker rim all the way round it, and here any nearly white patch will do.
+fn looks_like_a_calm(tab: BrowserTab, place: Square) -> Bool {
+  scale = tab.bounding_box(css("#lanterns")).width / sheet.width
+  middle = center_of(place)
+  var patch = Set<(Int, Int)>(), tried = Set<(Int, Int)>()
+  var to_try: List<(Int, Int)> = [(0, 0)]
+  while to_try.pop() is some((x, y)) {
+    if not tried.add((x, y)) { continue }
+    color = color_seen(tab, (middle.x + F64(x) + 0.5) * scale, (middle.y + F64(y) + 0.5) * scale)
+    if color.any(level => level < 200) { continue }
+    if max(x.abs(), y.abs()) > 7 { return false }
+    patch.add((x, y))
+    to_try.extend([(x - 1, y), (x, y - 1), (x, y + 1), (x + 1, y)])
+  }
+
+  // The smallest calm has about 40 white pixels.
+  patch.size >= 20
+}
+
+// Each of these voyages has a crowd of matches, and lit squares of both heights, with and without a
+// calm.
+test "on the highest ground a calm shows just where it fits, with spot heights or without" {
+  set_time_limit(120s)
+  (number, weather, heading) =
+    each((2, Weather.breeze, Heading.southeast), (6, Weather.gale, Heading.northwest))
+  var voyage = Plan(Ticket { number, weather }).voyage
+  tab = sail(number, weather, [])
+  if each(false, true) { tab.click("Spot heights") }
+  voyage.obey(:sound)
+  voyage.obey(:steer(heading))
+  tab.click(order_name(heading))
+
+  matches = voyage.matches()
+  for height in [8, 9] {
+    for has_calm in [false, true] {
+      place = overlay.places(matches).keys().first_where(lit => {
+        voyage.ground.height(lit) == height
+          and matches.has(Fix { square: lit, wind: grid.calm }) == has_calm
+      }) else panic("the voyage was chosen to have one")
+
+      fitting = matches.filter(fix => fix.square == place).map(fix => fix.wind)
+      expect (place, winds_shown(tab, weather, place)) == (place, fitting)
+      expect (place, looks_like_a_calm(tab, place)) == (place, has_calm)
+    }
+  }
+}
+
+test "a summit's white bead neither hides a calm nor looks like one" {
+  set_time_limit(120s)
+  (number, weather) = each((122, Weather.breeze), (222, Weather.gale))
+  var voyage = Plan(Ticket { number, weather }).voyage
+  for order in [Order.sound, :steer(:northwest), :sound] { voyage.obey(order) }
+  tab = sail(number, weather, [:northwest])
+  expect heights(tab).ends_with("9")
+  matches = voyage.matches()
+  for place in overlay.places(matches) {
+    click_square(tab, place)
+    has_calm = matches.has(Fix { square: place, wind: grid.calm })
+    expect (place, looks_like_a_calm(tab, place)) == (place, has_calm)
   }
 }
 
