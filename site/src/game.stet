@@ -14,8 +14,10 @@ import ./rules/voyage { Order }
 data Switches { shows_overlay: Bool = true, shows_heights: Bool = false }
 Switches is Json
 
-live saved_journal = storage.slot("whale.journal", Journal(), on.outside_change: @held = none)
-live saved_switches = storage.slot("whale.switches", Switches {})
+live saved_journal = storage.slot("whale.journal", Journal(), on.outside_change: settle())
+
+live saved_switches =
+  storage.slot("whale.switches", Switches {}, on.outside_change: @change = :settled)
 
 pub var ticket = ticket_in_address() else @saved_journal.value.latest()
 
@@ -66,10 +68,16 @@ fn record(deed: Deed) -> ignorable Bool {
   @saved_journal.change(newest => newest.record(voyage_ticket, fresh, deed))
 }
 
-pub fn embark(ticket: Ticket) {
-  @ticket = ticket
+// Forgets what this tab was in the middle of. Its last change would otherwise be played again, with
+// matches that have since been ruled out.
+fn settle() {
   @held = none
   @change = :settled
+}
+
+pub fn embark(ticket: Ticket) {
+  @ticket = ticket
+  settle()
   record(:embark)
 }
 

@@ -327,6 +327,71 @@ test "a summit's white bead neither hides a calm nor looks like one" {
   }
 }
 
+// Some orders cut into the last one's animation, and some wait for it.
+test "with motion on, the chart comes to rest on just the winds that fit" {
+  set_time_limit(120s)
+  weather = each(Weather.breeze, Weather.gale)
+  var rng = random.new(200 + 2 * each(0..2) + Int(weather))
+  number = 1 + rng.below(last_number)
+  var voyage = Plan(Ticket { number, weather }).voyage
+  tab = open_game("/?voyage={number}&weather={weather.name}", moves: true)
+  if rng.below(2) == 0 { tab.click("Spot heights") }
+  for step in 0..9 {
+    heading = Heading.all[rng.below(Heading.all.size)]
+    voyage.obey(if step % 2 == 0 { :sound } else { :steer(heading) })
+    tab.click(if step % 2 == 0 { "Lower the line" } else { order_name(heading) })
+    wait(200ms)
+    if step % 3 != 2 { continue }
+
+    wait(1s)
+    matches = voyage.matches()
+    for place in squares_to_read(matches, edit rng) {
+      fitting = matches.filter(fix => fix.square == place).map(fix => fix.wind)
+      expect (place, winds_shown(tab, weather, place)) == (place, fitting)
+    }
+  }
+}
+
+test "an overlay that's turned off in the middle of a move leaves nothing behind" {
+  set_time_limit(120s)
+  tab = open_game("/?voyage=75", moves: true)
+  for key in ["l", "d", "l", "w"] { tab.press(key) }
+  wait(300ms)
+  tab.press("o")
+  wait(1s)
+  expect grid.all_squares()
+    .all(place => player.color_on(tab, "#lanterns", center_of(place)) == "clear")
+  tab.press("o")
+  expect answers_shown(tab, :breeze)
+    == ["A23: 1 south", "O32: 1 east, 1 south", "U7: calm", "X23: calm", "X24: 1 east"]
+}
+
+// A24 is lit until the second sounding. After that its middle has only the veil, if anything.
+test "what another tab does never brings back a match that's been ruled out" {
+  set_time_limit(120s)
+  tab = open_game("/?voyage=75", moves: true)
+  other = open_game("/?voyage=75", moves: true)
+  for key in ["l", "d"] { tab.press(key) }
+  wait(1s)
+  ruled_out = center_of(square(23, 0))
+  lit_alpha = alpha_at(tab, ruled_out)
+  tab.press("l")
+  wait(1s)
+  veil_alpha = alpha_at(tab, ruled_out)
+  expect lit_alpha == 255 and veil_alpha < 128
+
+  other.press(each("o", "w"))
+  for _ in 0..10 {
+    wait(100ms)
+    expect alpha_at(tab, ruled_out) <= veil_alpha
+  }
+}
+
+fn alpha_at(tab: BrowserTab, point: sheet.Point) -> Int {
+  scale = tab.bounding_box(css("#lanterns")).width / sheet.width
+  tab.color_at(css("#lanterns"), point.x * scale, point.y * scale).a
+}
+
 test "the help says how to read each kind of mark" {
   tab = open_game()
   tab.click("How to play")
