@@ -167,7 +167,9 @@ pub fn Voyage.matches(self) -> List<Fix> {
   // And when only the truth fits, it is a last match.
   claim if result.all(fix => fix == @truth) { result.size == 1 }
 
-  overlay.matches(@ground, @weather, @log)
+  found = overlay.matches(@ground, @weather, @log)
+  prove found.size < 2 or found[0] != found[1]
+  found
 }
 
 // The first sounding leaves every square of its height open, in every wind, and those are many.
