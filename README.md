@@ -50,6 +50,8 @@ Decided here, where the brief is silent:
 - The chart shows every position and wind that fits, and none that doesn't. Two different sets of
   answers never look the same on it.
 - The mail arrives only if both the position and the wind are right.
+- Tabs share each voyage. One that has missed another's orders catches up when it next saves, and
+  an order that was chosen from its old logbook isn't carried out.
 - Par is how many soundings a built-in pilot takes, going by the logbook alone. A start is used only
   if she solves it in 5 or 6. She's good but not perfect, so par can be beaten.
 
@@ -58,34 +60,68 @@ Decided here, where the brief is silent:
 `stet prove` checks these for every chart, start and list of orders. They're in site/src/rules/ and
 site/src/paint/sparks.stet.
 
+**The voyage**
+
+- A new voyage has the chart, weather, start and wind that it was given, and an empty logbook.
+- A move is two squares the way that its label says, or none. A breeze allows just the winds of up
+  to 1 along each axis, and a gale those of up to 2.
 - No order changes the wind. The whale is always at its start plus all its strokes plus that wind
   once for each move. Whole units are kept by the types.
 - A sounding writes down the height of the square that the whale is over.
-- The overlay's list has a position and wind exactly when a whale in a wind that the weather allows
-  could have taken those very soundings and ended there. So it never drops the truth, and a last
-  remaining match is the truth.
-- The first sounding leaves at least 90 squares open, each in every wind that the weather allows.
-- A voyage never goes over 8 soundings or 12 moves, can always be ended, and can't change once the
-  mail has gone. It's delivered exactly when both answers are right, and lost mail earns no seal.
+- An order is obeyed exactly when the rules above allow it. So a voyage never goes over 8 soundings
+  or 12 moves, has no hour with two soundings, can always be ended, and can't change once the mail
+  has gone.
+- The mail is delivered exactly when both answers are right. Lost mail earns no seal, and a delivery
+  earns all three, less one for going over par and one if the overlay has been seen.
+- A voyage that has been planned is in the weather that was asked for, and the pilot's orders
+  deliver its mail in just as many soundings as its par. That planning finds one is only tested.
 - The traced track passes through its pin, at the pin's hour.
-- In either weather, each position and wind has a place of its own for its spark. That's wholly inside
-  its square, and overlaps no other's. Painting the sparks there is only tested.
+
+**The overlay**
+
+- Its list has a position and wind exactly when a whale in a wind that the weather allows could have
+  taken those very soundings and ended there, and has none twice. So its size is the number of
+  answers, it never drops the truth, and a last remaining match is the truth.
+- The first sounding leaves at least 90 different squares open, each in every wind that the weather
+  allows.
+- Each answer's spark has the place and the color that the help describes. It's wholly inside its
+  square, and overlaps no other's. Painting it in that place and color is only tested.
+
+**The journal**
+
+- Saving one voyage leaves all the others as they were. An order, a pin, a wind or a glimpse of the
+  overlay changes just its own part, and is refused only if the rules forbid it, or if it's an order
+  from a tab that has missed some.
+- Nothing that the journal can do takes back an order, or a glimpse of the overlay once it's noted.
+  So the mail gets no second try, and that seal doesn't come back.
+- Opening a voyage gives its saved orders again, in turn. Each order that's saved marks the voyage
+  as delivered exactly when they then deliver the mail.
+- These stop at the journal's value. The compiler checks that the page saves only through `record`
+  and the two switches' functions in game.stet, and what those few lines do is only tested.
 
 ## What's only tested
 
-- All that's drawn or worded. Page tests read back the map's tints, the lanterns, the track's rings,
-  the line, the logbook and the postcard. The digits and letters on the canvases were only looked at.
-- That the chart shows just the winds that fit. Tests read them back off the canvas, for chosen
-  voyages and at sample squares all through random ones, with and without a track over them.
+- That every number has a voyage, and always gives the same chart, towns, start, wind and par.
+  test/every_voyage.stet plans all 19,998 as native code, and compares them with the published ones.
+  Page tests check that the browser agrees on a few.
+- All that's drawn or worded, and that the page passes the rules the right values. Page tests read
+  back the map's tints, the lanterns, the track's rings, the line, the logbook and the postcard. The
+  digits and letters on the canvases were only looked at.
+- That the chart shows just the winds that fit. Tests read them back through the map, the overlay
+  and the tracing paper together, for chosen voyages and at sample squares all through random ones.
+  That includes white summits, spot heights, a track on top, and motion. The frames in the middle of
+  an animation are hardly read.
 - That the middle of each square lies in the contour band of its own height.
-- Which winds each weather allows, which orders are allowed when, and the other two seals.
-- Saving, links, two tabs at once, the keys, and the layout on a phone.
-- That every voyage can be solved, and that its number always gives the same chart, towns, start,
-  wind and par. test/every_voyage.stet plans all 19,998, and compares them with the published ones.
+- That each glimpse of the overlay is noted. That's checked after every event in every page test.
+- Saving, a journal in the published form, links, two tabs at once, a tab that has missed another's
+  saves, the count of deliveries, the keys, and the layout on a phone.
 
 The answer follows from the voyage's number, so the page is no defense against someone who reads its
-code. A change to terrain.stet, towns.stet, plan.stet or pilot.stet may change the numbered voyages,
-including those that people have saved.
+code, or who clears or edits what the browser has saved. A save can also be lost if the browser's
+storage is full, if the browser is killed, or if two tabs save within a few milliseconds.
+
+A change to terrain.stet, towns.stet, plan.stet or pilot.stet may change the numbered voyages,
+including those that people have saved. `stet test --scripts` then fails.
 
 ## The code
 
