@@ -41,6 +41,16 @@ test "a tab that missed the drop doesn't get a second try" {
   expect tab.is_visible("No post for Heathergate today")
 }
 
+test "a tab that missed the delivery can't take away a seal that it earned" {
+  set_time_limit(120s)
+  tab = open_game()
+  tab.click("Overlay")
+  sail_like_the_pilot(tab)
+  unheard_by(tab, () => deliver(tab))
+  tab.click("Overlay")
+  expect tab.texts(css(".earned")) == ["Delivered", "Within par", "No overlay"]
+}
+
 test "a tab that missed a sounding catches up, and gives no order on an old logbook" {
   set_time_limit(120s)
   tab = open_game()
