@@ -125,10 +125,8 @@ pub fn Journal.record(edit self, ticket: Ticket, fresh: Voyage, deed: Deed) -> B
           and verdict.named == verdict.truth)
   }
 
-  // Once the mail has gone, there's no second try.
-  claim if voyage.verdict is not none {
-    @entry(ticket).orders == before.orders and @entry(ticket).is_delivered == before.is_delivered
-  }
+  // Once the mail has gone, nothing changes. There's no second try, and no seal is won or lost.
+  claim if voyage.verdict is not none { @entry(ticket) == before }
 
   var entry = @entry(ticket)
   if not entry.record(fresh, deed) { return false }
