@@ -63,8 +63,8 @@ fn Entry.record(edit self, fresh: Voyage, deed: Deed) -> Bool {
     }
     :pin(pin) if voyage.can_trace() => @tracing.pin = pin
     :name_wind(wind) if voyage.can_trace() => @tracing.wind = wind
-    :pin(_) | :name_wind(_) => return false
-    :see_overlay => @has_seen_overlay = true
+    :see_overlay if voyage.can_trace() => @has_seen_overlay = true
+    :pin(_) | :name_wind(_) | :see_overlay => return false
   }
 
   true
@@ -85,12 +85,13 @@ pub fn Journal.entry(self, ticket: Ticket) -> Entry {
 pub fn Journal.record(edit self, ticket: Ticket, fresh: Voyage, deed: Deed) -> Bool {
   spec before = old @entry(ticket)
   spec voyage = after_orders(fresh, before.orders)
+  spec is_under_way = voyage.log.soundings.size > 0 and voyage.verdict is none
 
   // Only what the rules forbid is refused, or an order from an old logbook.
   claim result == match deed {
     :give(order, known) => known == before.orders.size and voyage.allows(order)
-    :pin(_) | :name_wind(_) => voyage.log.soundings.size > 0 and voyage.verdict is none
-    :embark | :see_overlay => true
+    :pin(_) | :name_wind(_) | :see_overlay => is_under_way
+    :embark => true
   }
 
   claim if not result { identical(self, old self) }

@@ -81,7 +81,8 @@ pub fn Voyage.soundings_left(self) -> Int {
 
 pub fn Voyage.has_begun(self) -> Bool { not @log.soundings.is_empty() }
 
-// The track can be pinned, and the wind named, from the first sounding until the mail has gone.
+// The track can be pinned, the wind named and the overlay seen, from the first sounding until the
+// mail has gone.
 pub fn Voyage.can_trace(self) -> Bool { @has_begun() and @verdict is none }
 
 pub fn Voyage.has_sounded_here(self) -> Bool {
