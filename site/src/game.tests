@@ -81,6 +81,20 @@ test "a glimpse in one tab costs the seal in another, and on that voyage alone" 
   expect tab.texts(css(".earned")).has("No overlay") == (glimpsed == 2)
 }
 
+test "the overlay on one voyage doesn't cost the seal of another, in a tab that's out of sight" {
+  set_time_limit(120s)
+  tab = open_game()
+  tab.click("Overlay")
+  sail_like_the_pilot(tab)
+  tab.hide()
+  other = open_game("/?voyage=2")
+  other.click("Overlay")
+  other.click("Overlay")
+  tab.show()
+  deliver(tab)
+  expect tab.texts(css(".earned")) == ["Delivered", "Within par", "No overlay"]
+}
+
 const published_journal: Str = embed "golden/journal.json"
 
 test "a journal in the published form opens as it was left" {
