@@ -1,3 +1,4 @@
+import random
 import test_tabs { BrowserTab, css }
 import ./player { click_square, deliver, open_game, sail_like_the_pilot }
 import ./rules/grid { square }
@@ -92,6 +93,37 @@ test "the overlay on one voyage doesn't cost the seal of another, in a tab that'
   other.click("Overlay")
   tab.show()
   deliver(tab)
+  expect tab.texts(css(".earned")) == ["Delivered", "Within par", "No overlay"]
+}
+
+fn choose_voyage(tab: BrowserTab, number: Int) {
+  tab.click("Voyages")
+  tab.type(css("dialog input[inputmode]"), "{number}")
+  tab.click("Set sail")
+}
+
+type Detour = in_another_tab | by_link | by_chooser
+
+test "whatever is done on another voyage, one without the overlay is found as it was left" {
+  set_time_limit(120s)
+  detour = each(Detour.in_another_tab, Detour.by_link, Detour.by_chooser)
+  var rng = random.new(3 * each(0..2) + Int(detour))
+  tab = open_game()
+  for key in ["o", "l"] { tab.press(key) }
+  click_square(tab, square(10, 23))
+  tab.click("Wind: 1 east")
+  left = tab.texts(css(".bridge, .log"))
+
+  other = if detour == :in_another_tab { open_game() } else { tab }
+  if detour == :by_link { other.visit("/?voyage=2") } else { choose_voyage(other, 2) }
+  var keys: List<Text> = ["o", "o", "o", "h", "l", "l", "w", "d", "up", "shift+left"]
+  rng.shuffle(edit keys)
+  for key in keys { other.press(key) }
+  if detour == :by_link { tab.visit("/?voyage=1") }
+  if detour == :by_chooser { choose_voyage(tab, 1) }
+
+  expect tab.texts(css(".bridge, .log")) == left and not tab.is_checked("Overlay")
+  tab.click("Drop the mail")
   expect tab.texts(css(".earned")) == ["Delivered", "Within par", "No overlay"]
 }
 
