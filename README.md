@@ -52,6 +52,8 @@ Decided here, where the brief is silent:
 - The mail arrives only if both the position and the wind are right.
 - Tabs share each voyage. One that has missed another's orders catches up when it next saves, and
   an order that was chosen from its old logbook isn't carried out.
+- All voyages share the overlay's switch, but one that's under way without the overlay stays so
+  until it's turned on in that voyage.
 - Par is how many soundings a built-in pilot takes, going by the logbook alone. A start is used only
   if she solves it in 5 or 6. She's good but not perfect, so par can be beaten.
 

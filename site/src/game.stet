@@ -27,7 +27,6 @@ pub var held: Sounding? = none
 pub var change = Change.settled
 
 pub live journal = @saved_journal.value
-pub live shows_overlay = @saved_switches.value.shows_overlay
 pub live shows_heights = @saved_switches.value.shows_heights
 
 pub live entry = @journal.entry(@ticket)
@@ -37,6 +36,11 @@ pub live can_trace = @voyage.can_trace()
 pub live pin_hour: Size = @held?.hour else @voyage.log.hour()
 pub live tracing = @entry.tracing
 pub live sketch = @tracing.sketch(@voyage.log)
+
+// All voyages share the switch. One that's under way without the overlay stays so, and keeps its
+// seal, until the overlay is asked for on that very voyage.
+pub live shows_overlay =
+  @saved_switches.value.shows_overlay and (@entry.has_seen_overlay or not @can_trace)
 
 // The matches that are on show. Before the first sounding everything fits, and that isn't drawn.
 pub live lanterns: List<Fix> = if @shows_overlay and @can_trace { @voyage.matches() } else { [] }
@@ -54,12 +58,6 @@ task keep_address {
   restart on @ticket
 
   router.replace("?voyage={@ticket.number}&weather={@ticket.weather.name}")
-}
-
-task note_overlay {
-  run while not @lanterns.is_empty() and not @entry.has_seen_overlay
-
-  record(:see_overlay)
 }
 
 // Adds a deed to the newest saved journal, which this tab may not have heard of yet.
@@ -83,7 +81,9 @@ pub fn embark(ticket: Ticket) {
 
 pub fn give(order: Order) {
   shown = copy @lanterns
+  begins_with_overlay = @shows_overlay and not @voyage.has_begun()
   if not record(:give(order, @entry.orders.size)) { return }
+  if begins_with_overlay { record(:see_overlay) }
   @held = none
   @change = if order is :steer(heading) { :moved(heading) } else { :sifted(shown) }
 }
@@ -120,6 +120,7 @@ pub fn toggle_hold(sounding: Sounding) {
 
 pub fn show_overlay(is_shown: Bool) {
   @change = :sifted(@lanterns)
+  if is_shown { record(:see_overlay) }
   @saved_switches.change(switches => switches.shows_overlay = is_shown)
 }
 

@@ -127,6 +127,22 @@ test "whatever is done on another voyage, one without the overlay is found as it
   expect tab.texts(css(".earned")) == ["Delivered", "Within par", "No overlay"]
 }
 
+test "a voyage that was left without the overlay shows it when asked, and that costs its seal" {
+  set_time_limit(120s)
+  tab = open_game()
+  for key in ["o", "l"] { tab.press(key) }
+  choose_voyage(tab, 2)
+  tab.press("o")
+  choose_voyage(tab, 1)
+  if each(false, true) { tab.press("o") } else { tab.click("Overlay") }
+  tab.reload()
+  expect tab.is_checked("Overlay") and tab.texts(css("#tally")) == ["130 places and 9 winds fit."]
+  click_square(tab, square(10, 23))
+  tab.click("Wind: 1 east")
+  tab.click("Drop the mail")
+  expect tab.texts(css(".earned")) == ["Delivered", "Within par"]
+}
+
 const published_journal: Str = embed "golden/journal.json"
 
 test "a journal in the published form opens as it was left" {
