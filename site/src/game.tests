@@ -67,6 +67,18 @@ test "a tab that missed a sounding catches up, and gives no order on an old logb
   expect heights(tab) == ["2", "1"] and tab.texts(css("#hours-left")) == ["11"]
 }
 
+test "the logbook checks the answer that was dropped, whatever another tab has traced" {
+  set_time_limit(120s)
+  tab = open_game()
+  sail_like_the_pilot(tab)
+  click_square(tab, square(13, 19))
+  tab.click("Wind: 1 east")
+  unheard_by(tab, () => tab.click("Wind: calm"))
+  tab.click("Drop the mail")
+  expect tab.is_visible("Delivered to Heathergate")
+  expect tab.texts(css(".check")) == List.filled(6, "fits")
+}
+
 test "a glimpse in one tab costs the seal in another, and on that voyage alone" {
   set_time_limit(120s)
   glimpsed = each(1, 2)
