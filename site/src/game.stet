@@ -48,6 +48,9 @@ pub live lanterns: List<Fix> = if @shows_overlay and @can_trace { @voyage.matche
 // Whenever the overlay has anything on show, the journal says that it's been seen.
 tested claim @lanterns.is_empty() or @entry.has_seen_overlay
 
+// Once the mail has gone, the page has just one answer: the one that was dropped.
+tested claim if @voyage.verdict is some(verdict) { @sketch == verdict.named }
+
 fn ticket_in_address() -> Ticket? {
   number = try VoyageNumber.of(try (try router.query("voyage")).to_int())
   Ticket { number, weather: Weather.from_name(router.query("weather") else "") else :breeze }
