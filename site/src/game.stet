@@ -35,7 +35,7 @@ pub live voyage = @entry.replay(@plan.voyage)
 pub live can_trace = @voyage.can_trace()
 pub live pin_hour: Size = @held?.hour else @voyage.log.hour()
 pub live tracing = @entry.tracing
-pub live sketch = @tracing.sketch(@voyage.log)
+pub live sketch: Fix? = @voyage.verdict?.named else @tracing.sketch(@voyage.log)
 
 // All voyages share the switch. One that's under way without the overlay stays so, and keeps its
 // seal, until the overlay is asked for on that very voyage.
