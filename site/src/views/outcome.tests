@@ -1,4 +1,5 @@
 import test_tabs { BrowserTab, css, wait }
+import ../paint/inks
 import ../paint/sheet
 import ../paint/tracks
 import ../player { click_square, color_on, deliver, open_game, sail_like_the_pilot }
@@ -47,6 +48,36 @@ test "a wild guess is answered with the true track" {
   )
   expect color_on(tab, "#reveal", sheet.center_of(square(10, 23)).shifted(-0.4, 0.0))
     == tracks.agrees
+}
+
+// How tall each dark label is, down a line of the ending's sheet. A whole one is 40 pixels, so two
+// that overlap give a 40 and something less.
+fn label_heights(tab: BrowserTab, x: F64, near: grid.Square) -> List<Int> {
+  middle = sheet.center_of(near).y.to_int_clamped()
+  ys = List.filled_by(240, i => middle - 240 + 2 * i).filter(y => 0.0 < F64(y) < sheet.height)
+  colors = player.colors_on(tab, "#reveal", ys.map(y => sheet.Point { x, y: F64(y) + 0.5 }))
+  var dark = List<Int>(), heights = List<Int>()
+  for i, y in ys {
+    if colors[i] == inks.night { dark.push(y) }
+  }
+
+  while dark.min() is some(top) {
+    bottom = dark.last_where(y => y < top + 40) else top
+    heights.push(bottom + 2 - top)
+    dark.retain(y => y > bottom)
+  }
+
+  heights
+}
+
+test "a miss by one square has two labels that can be read" {
+  set_time_limit(120s)
+  tab = open_game()
+  sail_like_the_pilot(tab)
+  click_square(tab, square(14, 19))
+  tab.click("Wind: 1 east")
+  tab.click("Drop the mail")
+  expect label_heights(tab, sheet.center_of(square(13, 19)).x, square(13, 19)) == [40, 40]
 }
 
 test "the mail can't be dropped until both the position and the wind are named" {
