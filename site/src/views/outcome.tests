@@ -1,9 +1,10 @@
+import random
 import test_tabs { BrowserTab, css, wait }
 import ../paint/inks
 import ../paint/sheet
 import ../paint/tracks
 import ../player { click_square, color_on, deliver, open_game, sail_like_the_pilot }
-import ../rules/grid { square }
+import ../rules/grid { Square, rows, square }
 
 with test_tabs
 
@@ -52,7 +53,7 @@ test "a wild guess is answered with the true track" {
 
 // How tall each dark label is, down a line of the ending's sheet. A whole one is 40 pixels, so two
 // that overlap give a 40 and something less.
-fn label_heights(tab: BrowserTab, x: F64, near: grid.Square) -> List<Int> {
+fn label_heights(tab: BrowserTab, x: F64, near: Square) -> List<Int> {
   middle = sheet.center_of(near).y.to_int_clamped()
   ys = List.filled_by(240, i => middle - 240 + 2 * i).filter(y => 0.0 < F64(y) < sheet.height)
   colors = player.colors_on(tab, "#reveal", ys.map(y => sheet.Point { x, y: F64(y) + 0.5 }))
@@ -78,6 +79,36 @@ test "a miss by one square has two labels that can be read" {
   tab.click("Wind: 1 east")
   tab.click("Drop the mail")
   expect label_heights(tab, sheet.center_of(square(13, 19)).x, square(13, 19)) == [40, 40]
+}
+
+// These keys leave the first voyage at the bottom edge, near the top and the bottom, and in the
+// open.
+test "wherever a near miss lands, both labels are whole and neither covers a mark" {
+  set_time_limit(120s)
+  (keys, truth) = each(
+    ("l", square(10, 23)),
+    ("lx", square(11, 1)),
+    ("lw", square(11, 21)),
+    ("lwww", square(13, 17)),
+  )
+  var rng = random.new(rows * each(0..3) + truth.row)
+  near = grid.all_squares().filter(place => {
+    place != truth
+      and (place.column - truth.column).abs() <= 2
+      and (place.row - truth.row).abs() <= 2
+  })
+
+  named = near[rng.below(near.size)]
+  tab = open_game()
+  for key in keys.chars { tab.press("{key}") }
+  click_square(tab, named)
+  tab.click("Wind: calm")
+  tab.click("Drop the mail")
+  between = (sheet.center_of(truth).x + sheet.center_of(named).x) / 2.0
+  expect (named, label_heights(tab, between, truth)) == (named, [40, 40])
+  for place in [named, truth] {
+    expect color_on(tab, "#reveal", sheet.center_of(place)) != inks.night
+  }
 }
 
 test "the mail can't be dropped until both the position and the wind are named" {
