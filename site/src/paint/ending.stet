@@ -1,5 +1,6 @@
 // Paints the end of a voyage on the chart: the true track, and the mail's flight.
 import browser
+import ../rules/grid { Square }
 import ../rules/towns { Town }
 import ../rules/voyage { Verdict, Voyage }
 import ./inks { night }
@@ -13,7 +14,6 @@ pub const true_ink = "#8a1c5c"
 pub fn paint(pen: Pen, voyage: Voyage, verdict: Verdict, town: Town, progress: F64) {
   if verdict.named.square != verdict.truth.square {
     tracks.paint_reticle(pen, center_of(verdict.named.square), tracks.pencil)
-    tracks.paint_label(pen, verdict.named.square, "You named {verdict.named.square.name()}")
   }
 
   apart(pen, () => {
@@ -24,7 +24,15 @@ pub fn paint(pen: Pen, voyage: Voyage, verdict: Verdict, town: Town, progress: F
   if verdict.is_delivered() {
     paint_flight(pen, verdict, town, ease(progress, 0.3, 1.0))
   } else {
-    tracks.paint_label(pen, verdict.truth.square, "We were at {verdict.truth.square.name()}")
+    paint_labels(pen, verdict.named.square, verdict.truth.square)
+  }
+}
+
+// The two squares may be side by side, so each label keeps off both, and off the other label.
+fn paint_labels(pen: Pen, named: Square, truth: Square) {
+  covered = tracks.paint_label(pen, truth, "We were at {truth.name()}", Set.of([named, truth]))
+  if named != truth {
+    tracks.paint_label(pen, named, "You named {named.name()}", Set.of(covered + [named, truth]))
   }
 }
 

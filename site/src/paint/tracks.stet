@@ -84,30 +84,41 @@ fn paint_bead(pen: Pen, at: Point, height: Height, is_agreed: Bool, has_digit: B
   }
 }
 
-// Names a square and its height, on a label that stays inside the chart and off the `lit` squares.
-pub fn paint_label(pen: Pen, square: Square, text: Str, lit: Set<Square> = Set()) {
+// Gives a square a label that stays inside the chart and off the `taken` squares. Returns those
+// that it covers.
+pub fn paint_label(
+  pen: Pen,
+  square: Square,
+  text: Str,
+  taken: Set<Square>,
+) -> ignorable List<Square> {
   pen.font = "bold 26px {inks.serif}"
   half = pen.measure_text(text).width / 2.0 + 14.0
-  at = label_middle(square, half, lit)
+  at = label_middle(square, half, taken)
   pen.begin_path()
   pen.round_rect(at.x - half, at.y - 21.0, 2.0 * half, 40.0, 10.0)
   pen.fill_style = night
   pen.fill()
   write(pen, text, at, "bold 26px", paper)
+  grid.all_squares().filter(other => is_under_label(other, at, half))
+}
+
+fn is_under_label(square: Square, label: Point, half_width: F64) -> Bool {
+  middle = center_of(square)
+  (middle.x - label.x).abs() < half_width + square_size / 2.0
+    and (middle.y - label.y).abs() < square_size
 }
 
 // Just above or below the square if there's room, or else on the nearest row that has some. The
 // border always has.
-fn label_middle(square: Square, half_width: F64, lit: Set<Square>) -> Point {
+fn label_middle(square: Square, half_width: F64, taken: Set<Square>) -> Point {
   middle = center_of(square)
   x = middle.x.clamp(sheet.margin + half_width, sheet.width - sheet.margin - half_width)
-  in_line =
-    lit.keys().map(center_of).filter(other => (other.x - x).abs() < half_width + square_size / 2.0)
   for gap in 1..=grid.rows {
     for side in [-1.0, 1.0] {
       y = middle.shifted(0.0, side * max(1.5, F64(gap))).y
       is_on_map = sheet.margin < y < sheet.height - sheet.margin
-      if is_on_map and in_line.all(other => (other.y - y).abs() >= square_size) {
+      if is_on_map and not taken.any(other => is_under_label(other, Point { x, y }, half_width)) {
         return Point { x, y }
       }
     }

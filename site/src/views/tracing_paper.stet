@@ -51,7 +51,7 @@ fn paint(pen: Pen, pointed: Square?) {
   })
 
   square = pointed else return
-  tracks.paint_label(pen, square, "{square.name()} · height {ground.height(square)}", lit: lit)
+  tracks.paint_label(pen, square, "{square.name()} · height {ground.height(square)}", lit)
 }
 
 // How the track would lie if it were pinned here.
