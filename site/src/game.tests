@@ -1,5 +1,5 @@
 import random
-import test_tabs { BrowserTab, css }
+import test_tabs { BrowserTab, TabStorageArea, css }
 import ./player { click_square, deliver, open_game, sail_like_the_pilot }
 import ./rules/grid { square }
 
@@ -167,4 +167,18 @@ test "a journal in the published form opens as it was left" {
   tab.visit("/?voyage=75&weather=gale")
   expect tab.texts(css(".log time")) == ["06:00", "08:00"]
   expect tab.texts(css("#position, #wind")) == ["E4", "2 west, 1 south"]
+}
+
+// A browser writes its texts to disk up to a minute late, so one that's killed can lose them all.
+// Stet puts back those in `:unsent`.
+test "a killed browser loses no sounding" {
+  set_time_limit(120s)
+  tab = open_game()
+  sail_like_the_pilot(tab)
+  for area in [TabStorageArea.local, :session, :device, :tab] {
+    for key in tab.stored_keys(area) { tab.store(area, key, none, is_heard: false) }
+  }
+
+  tab.reload()
+  expect heights(tab) == ["2", "1", "3", "0", "1", "1"]
 }
