@@ -1,4 +1,4 @@
-import test_tabs { BrowserTab, css }
+import test_tabs { BrowserTab, TabStorageArea, css }
 import ./player { click_square, deliver, open_game, sail_like_the_pilot }
 import ./rules/grid { Fix, Weather, calm, square }
 import ./rules/plan { Plan, Ticket }
@@ -93,7 +93,8 @@ test "a garbled address or a damaged journal gives the first voyage" {
   set_time_limit(120s)
   tab = open_game("/?voyage=-3&weather=fog")
   expect voyage_line(tab) == "Voyage 1 · Breeze · Par 6"
-  tab.store(:local, "whale.journal", `{"entries": [{"ticket": {"number": 0}}]}`)
+  area = each(TabStorageArea.local, TabStorageArea.unsent)
+  tab.store(area, "whale.journal", `{"entries": [{"ticket": {"number": 0}}]}`)
   tab.reload()
   tab.click("Lower the line")
   expect heights(tab) == ["2"]

@@ -14,7 +14,12 @@ import ./rules/voyage { Order }
 data Switches { shows_overlay: Bool = true, shows_heights: Bool = false }
 Switches is Json
 
-live saved_journal = storage.slot("whale.journal", Journal(), on.outside_change: settle())
+// Earlier versions of the page saved here. It's only read, until the journal below is first saved.
+live earlier_journal = storage.slot("whale.journal", Journal(), on.outside_change: settle())
+
+// Only this area outlasts a browser that's killed.
+live saved_journal =
+  storage.slot("whale.journal", @earlier_journal.value, area: :unsent, on.outside_change: settle())
 
 live saved_switches =
   storage.slot("whale.switches", Switches {}, on.outside_change: @change = :settled)

@@ -8,11 +8,11 @@ with test_tabs
 // Takes some steps that are saved without this tab hearing of them, as when it's frozen in the
 // background while another tab plays on.
 fn unheard_by(tab: BrowserTab, steps: fn()) {
-  before = tab.stored(:local, "whale.journal")
+  before = tab.stored(:unsent, "whale.journal")
   steps()
-  after = tab.stored(:local, "whale.journal")
-  tab.store(:local, "whale.journal", before)
-  tab.store(:local, "whale.journal", after, is_heard: false)
+  after = tab.stored(:unsent, "whale.journal")
+  tab.store(:unsent, "whale.journal", before)
+  tab.store(:unsent, "whale.journal", after, is_heard: false)
 }
 
 fn heights(tab: BrowserTab) -> List<Text> { tab.texts(css(".log .height")) }
@@ -160,13 +160,27 @@ const published_journal: Str = embed "golden/journal.json"
 test "a journal in the published form opens as it was left" {
   set_time_limit(120s)
   tab = open_game()
-  tab.store(:local, "whale.journal", published_journal)
+  tab.store(each(TabStorageArea.local, TabStorageArea.unsent), "whale.journal", published_journal)
   tab.visit("/")
   expect tab.texts(css("#voyage")) == ["Voyage 1 · Breeze · Par 6 · 1 delivered"]
   expect tab.texts(css(".earned")) == ["Delivered", "Within par", "No overlay"]
   tab.visit("/?voyage=75&weather=gale")
   expect tab.texts(css(".log time")) == ["06:00", "08:00"]
   expect tab.texts(css("#position, #wind")) == ["E4", "2 west, 1 south"]
+}
+
+test "an earlier version's journal is carried over whole, and left as it was" {
+  set_time_limit(120s)
+  tab = open_game("/?voyage=2")
+  tab.store(:local, "whale.journal", published_journal)
+  if each(false, true) { tab.reload() }
+  tab.click("Lower the line")
+  expect tab.stored(:local, "whale.journal") == published_journal
+  tab.store(:local, "whale.journal", none)
+  for (address, soundings) in [("/", 1), ("/?voyage=1", 6), ("/?voyage=75&weather=gale", 2)] {
+    tab.visit(address)
+    expect heights(tab).size == soundings
+  }
 }
 
 // A browser writes its texts to disk up to a minute late, so one that's killed can lose them all.
