@@ -75,7 +75,11 @@ pub fn Journal.entry(self, ticket: Ticket) -> Entry {
   claim if @entries.any(entry => entry.ticket == ticket) {
     @entries.has(result)
   } else {
-    result.orders.is_empty() and not result.has_seen_overlay and not result.is_delivered
+    result.orders.is_empty()
+      and not result.has_seen_overlay
+      and not result.is_delivered
+      and result.tracing.pin is none
+      and result.tracing.wind is none
   }
 
   @entries.first_where(entry => entry.ticket == ticket) else Entry { ticket }
@@ -144,8 +148,29 @@ pub fn Journal.deliveries(self) -> Int { @entries.count(entry => entry.is_delive
 pub fn Journal.next_after(self, ticket: Ticket) -> Ticket {
   claim result.weather == ticket.weather
   claim result == ticket or @entry(result).orders.is_empty()
+  claim every other: Ticket {
+    if comes_between(ticket, other, result) { not @entry(other).orders.is_empty() }
+  }
 
   var next = ticket.next()
-  while next != ticket and not @entry(next).orders.is_empty() { next = next.next() }
+  while next != ticket and not @entry(next).orders.is_empty() {
+    invariant next.weather == ticket.weather
+    invariant every other: Ticket {
+      if comes_between(ticket, other, next) { not @entry(other).orders.is_empty() }
+    }
+
+    next = next.next()
+  }
+
   next
+}
+
+// Whether counting up from `from`, and round from the last number to 1, passes `other` before `to`.
+spec fn comes_between(from: Ticket, other: Ticket, to: Ticket) -> Bool {
+  other.weather == from.weather
+    and if from.number < to.number {
+      from.number < other.number < to.number
+    } else {
+      from.number < other.number or other.number < to.number
+    }
 }

@@ -26,6 +26,7 @@ pub fn Tracing.sketch(self, log: Logbook) -> Fix? {
 
 // The navigator's answer, once both its parts have been named.
 pub fn Tracing.fix(self, log: Logbook) -> Fix? {
+  claim (result is not none) == (@wind is not none and @sketch(log) is not none)
   claim if result is some(fix) { @wind == fix.wind and @sketch(log) == fix }
 
   if @wind is none { none } else { @sketch(log) }
