@@ -1,4 +1,4 @@
-import test_tabs { css }
+import test_tabs { css, role, wait }
 import ./player { click_square, open_game }
 import ./rules/grid { square }
 
@@ -26,6 +26,23 @@ test "the arrow keys move a pin that was placed by a click" {
   click_square(tab, square(0, 5))
   tab.press("left")
   expect tab.texts(css("#position")) == ["F36"]
+}
+
+test "the arrow keys pan a zoomed chart that has the focus, as the help says" {
+  set_time_limit(120s)
+  tab = open_game()
+  for key in ["l", "up"] { tab.press(key) }
+  tab.press_in(role(:group, "Chart"), "+")
+  wait(1s)
+  left = tab.bounding_box(css("#tracing")).x
+  tab.press("left")
+  wait(1s)
+  expect tab.bounding_box(css("#tracing")).x > left and tab.texts(css("#position")) == ["M19"]
+  for key in ["tab", "tab", "tab", "tab", "left"] { tab.press(key) }
+  expect tab.texts(css("#position")) == ["M18"]
+  tab.press("?")
+  tab.click("Keys")
+  expect tab.has_text(css("dialog"), "the arrows pan it")
 }
 
 test "a key for an order that isn't allowed spends nothing" {

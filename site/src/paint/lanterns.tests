@@ -396,7 +396,7 @@ test "the help says how to read each kind of mark" {
   tab = open_game()
   tab.click("How to play")
   expect tab.is_visible("A white spark in the middle is the calm.")
-  for mark in ["gold spark", "blue spark", "faint dot", "dark square"] {
+  for mark in ["gold spark", "blue spark", "faint dot", "red dot", "dark square"] {
     expect tab.has_text(css("#marks"), mark)
   }
 }

@@ -30,6 +30,9 @@ pub view Help() {
       <details>
         <summary>"Keys"</summary>
         <shortcuts.Sheet commands={keys.commands()}/>
+        <p>
+          "While a zoomed chart has the focus, the arrows pan it. Tab past its buttons to move the pin."
+        </p>
       </details>
       <button class="primary" on.click={@is_open = false}>"Back to the chart"</button>
     </dialog.Dialog>
@@ -71,6 +74,7 @@ view Marks() {
       "A blue spark is two steps out, and pushes 2. Two steps up and one to the right is 1 east, 2 north."
     </li>
     <li>"A faint dot only marks a place on the rose. That wind doesn't fit."</li>
+    <li>"A red dot is a town, and not a wind."</li>
     <li>"A dark square in a gold frame is one of the last few, and is read in the same way."</li>
   </ul>
 }
