@@ -10,6 +10,16 @@ one has only been tried in Chromium.
     stet run --watch    # serves it at http://127.0.0.1:8080, with Node 22.15 or later
     stet release        # writes the site to site/dist
 
+## Questions for the owner
+
+- Should a double click zoom the chart? It does, and its first click also moves the pin there.
+- Should the arrow keys always move the pin? They pan a zoomed chart that has the focus, and
+  otherwise can move the pin out of view. The chart could follow the pin instead.
+- Should spot heights be left off the lit squares? Sparks can bury them, and the loop of a 9 is about
+  the size of a gale's calm. But early in a gale, that would remove most of them.
+- Should the overlay dim the unlit squares? A dimmed 2 is close to the legend's 1.
+- Should one damaged voyage set the whole journal aside? It does, and the game starts afresh.
+
 ## How to play
 
 1. **Lower the line** to learn the height below you, from 0 for the sea to 9.
@@ -77,7 +87,8 @@ site/src/paint/sparks.stet.
   earns all three, less one for going over par and one if the overlay has been seen.
 - A voyage that has been planned is in the weather that was asked for, and the pilot's orders
   deliver its mail in just as many soundings as its par. That planning finds one is only tested.
-- The traced track passes through its pin, at the pin's hour.
+- The traced track passes through its pin, at the pin's hour. It's an answer exactly when a wind has
+  been named too.
 
 **The overlay**
 
@@ -96,6 +107,9 @@ site/src/paint/sparks.stet.
   from a tab that has missed some.
 - Nothing that the journal can do takes back an order, or a glimpse of the overlay once it's noted.
   So the mail gets no second try, and that seal doesn't come back.
+- Once a voyage's mail has gone, no save changes it, so it can't lose a seal either.
+- The next voyage is the first after this one, in the same weather, that has no orders. It's this
+  one only if all the others have some.
 - Opening a voyage gives its saved orders again, in turn. Each order that's saved marks the voyage
   as delivered exactly when they then deliver the mail.
 - These stop at the journal's value. The compiler checks that the page saves only through `record`
@@ -114,13 +128,19 @@ site/src/paint/sparks.stet.
   That includes white summits, spot heights, a track on top, and motion. The frames in the middle of
   an animation are hardly read.
 - That the middle of each square lies in the contour band of its own height.
-- That each glimpse of the overlay is noted. That's checked after every event in every page test.
+- That each glimpse of the overlay is noted, and that a finished logbook is compared with the answer
+  that was dropped. Both are checked after every event in every page test.
+- That playing one voyage never shows another's overlay, and that a near miss's labels don't overlap.
 - Saving, a journal in the published form, links, two tabs at once, a tab that has missed another's
   saves, the count of deliveries, the keys, and the layout on a phone.
 
 The answer follows from the voyage's number, so the page is no defense against someone who reads its
 code, or who clears or edits what the browser has saved. A save can also be lost if the browser's
-storage is full, if the browser is killed, or if two tabs save within a few milliseconds.
+storage is full, which the page says, or if two tabs save within a few milliseconds.
+
+The journal is kept in Stet's `:unsent` storage, which outlasts a killed browser. The tests check
+that it's there, and don't kill one. A journal in `:local` storage, where earlier versions of the
+page keep theirs, is carried over at the first save. After that, neither sees the other's changes.
 
 A change to terrain.stet, towns.stet, plan.stet or pilot.stet may change the numbered voyages,
 including those that people have saved. `stet test --scripts` then fails.
