@@ -1,6 +1,7 @@
 import random
 import test_tabs { BrowserTab, css, wait }
 import ../player { click_square, lit_squares, open_game }
+import ../rules/chart { Height }
 import ../rules/grid { Weather, Wind, square }
 import ../rules/plan { Plan, Ticket, last_number }
 import ../rules/voyage { Order }
@@ -399,4 +400,20 @@ test "the help says how to read each kind of mark" {
   for mark in ["gold spark", "blue spark", "faint dot", "red dot", "dark square"] {
     expect tab.has_text(css("#marks"), mark)
   }
+}
+
+fn tint_levels(height: Height) -> List<Int> {
+  [1, 3, 5].map(at => inks.tint(height)[at..at + 2].parse_digits(16) else panic("it's #rrggbb"))
+}
+
+test "unlit squares have the legend's tints, with the overlay on or off" {
+  set_time_limit(120s)
+  tab = sail(1, :breeze, [:northwest, :southeast, :northeast])
+  expect lit_squares(tab).map(place => place.name()) == ["S16", "T16", "U15", "U16", "V16", "W16"]
+  if each(false, true) { tab.click("Overlay") }
+  scale = tab.bounding_box(css("#lanterns")).width / sheet.width
+  places = [square(6, 7), square(6, 5), square(10, 2), square(21, 8), square(23, 10)]
+  expect places.map(place => place.name()) == ["H7", "F7", "C11", "I22", "K24"]
+  seen = places.map(center_of).map(middle => color_seen(tab, middle.x * scale, middle.y * scale))
+  expect seen == [tint_levels(2), tint_levels(3), tint_levels(5), tint_levels(6), tint_levels(9)]
 }
