@@ -417,3 +417,62 @@ test "unlit squares have the legend's tints, with the overlay on or off" {
   seen = places.map(center_of).map(middle => color_seen(tab, middle.x * scale, middle.y * scale))
   expect seen == [tint_levels(2), tint_levels(3), tint_levels(5), tint_levels(6), tint_levels(9)]
 }
+
+// Whether the overlay has left a square bare just inside each of its edges, and at a point near its
+// middle that's between the places for sparks.
+fn is_bare(tab: BrowserTab, weather: Weather, place: Square) -> Bool {
+  gap = if weather == :gale { 0.094 } else { 0.146 }
+  spots = [(gap, gap), (-0.49, gap), (0.49, gap), (gap, -0.49), (gap, 0.49)]
+  points = spots.map(((east, south)) => center_of(place).shifted(east, south))
+  player.colors_on(tab, "#lanterns", points).all(color => color == "clear")
+}
+
+// Whether the spark that has just moved to `fix` may have flown over a square.
+fn is_flown_over(place: Square, fix: Fix, heading: Heading) -> Bool {
+  (east, south) = place.way_to(fix.square)
+  east * (heading.eastward + fix.wind.east - east) >= 0
+    and south * (heading.southward + fix.wind.south - south) >= 0
+}
+
+// Some squares that have just gone out, some beside those that are lit, and some from anywhere.
+fn unlit_to_read(before: [Fix], now: [Fix], edit rng: random.Rng) -> List<Square> {
+  lit = overlay.places(now)
+  var chosen = List<Square>()
+  beside = now.flat_map(fix => [fix.square.moved(1, 0), fix.square.moved(0, -1)])
+  for places in [before.map(fix => fix.square), beside, grid.all_squares()] {
+    unlit = places.filter(place => not lit.has(place))
+    chosen.append(rng.sample(unlit, min(unlit.size, 3)))
+  }
+
+  chosen
+}
+
+test "all through a random voyage, and each change of the overlay, no unlit square is tinted" {
+  set_time_limit(120s)
+  weather = each(Weather.breeze, Weather.gale)
+  var rng = random.new(300 + 2 * each(0..2) + Int(weather))
+  number = 1 + rng.below(last_number)
+  var voyage = Plan(Ticket { number, weather }).voyage
+  tab = open_game("/?voyage={number}&weather={weather.name}", moves: true)
+  var shown = List<Fix>(), is_on = true
+  for step in "lmlmloomloo".chars {
+    heading = Heading.all[rng.below(Heading.all.size)]
+    if step == 'o' {
+      is_on = not is_on
+    } else {
+      voyage.obey(if step == 'l' { :sound } else { :steer(heading) })
+    }
+
+    if step == 'm' { tab.click(order_name(heading)) } else { tab.press("{step}") }
+    before = replace(edit shown, if is_on { voyage.matches() } else { [] })
+    unlit = unlit_to_read(before, shown, edit rng)
+    for (pause, is_at_rest) in [(200ms, false), (400ms, false), (600ms, true)] {
+      wait(pause)
+      for place in unlit {
+        has_flights = step == 'm' and not is_at_rest
+        if has_flights and shown.any(fix => is_flown_over(place, fix, heading)) { continue }
+        expect (place, is_bare(tab, weather, place)) == (place, true)
+      }
+    }
+  }
+}
