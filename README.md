@@ -17,7 +17,6 @@ one has only been tried in Chromium.
   otherwise can move the pin out of view. The chart could follow the pin instead.
 - Should spot heights be left off the lit squares? Sparks can bury them, and the loop of a 9 is about
   the size of a gale's calm. But early in a gale, that would remove most of them.
-- Should the overlay dim the unlit squares? A dimmed 2 is close to the legend's 1.
 - Should one damaged voyage set the whole journal aside? It does, and the game starts afresh.
 
 ## How to play
@@ -59,6 +58,8 @@ Decided here, where the brief is silent:
   breeze, and up to 2 in a gale. It may be calm.
 - The chart shows every position and wind that fits, and none that doesn't. Two different sets of
   answers never look the same on it.
+- The overlay never changes the tint of an unlit square, even while it changes. Only sparks are ever
+  there, as they fly over or shrink away. A lit square's frame is plain to see on every tint.
 - The mail arrives only if both the position and the wind are right.
 - Tabs share each voyage. One that has missed another's orders catches up when it next saves, and
   an order that was chosen from its old logbook isn't carried out.
@@ -125,8 +126,10 @@ site/src/paint/sparks.stet.
   digits and letters on the canvases were only looked at.
 - That the chart shows just the winds that fit. Tests read them back through the map, the overlay
   and the tracing paper together, for chosen voyages and at sample squares all through random ones.
-  That includes white summits, spot heights, a track on top, and motion. The frames in the middle of
+  That includes white summits, spot heights, a track on top, and motion. The sparks in the middle of
   an animation are hardly read.
+- That unlit squares are left bare, at rest and in the middle of each change, and that a lit square's
+  frame has a contrast of 3 to 1 with every tint.
 - That the middle of each square lies in the contour band of its own height.
 - That each glimpse of the overlay is noted, and that a finished logbook is compared with the answer
   that was dropped. Both are checked after every event in every page test.

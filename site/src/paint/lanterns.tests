@@ -367,7 +367,7 @@ test "an overlay that's turned off in the middle of a move leaves nothing behind
     == ["A23: 1 south", "O32: 1 east, 1 south", "U7: calm", "X23: calm", "X24: 1 east"]
 }
 
-// A24 is lit until the second sounding. After that its middle has only the veil, if anything.
+// A24 is lit until the second sounding. After that its middle is bare.
 test "what another tab does never brings back a match that's been ruled out" {
   set_time_limit(120s)
   tab = open_game("/?voyage=75", moves: true)
@@ -378,13 +378,12 @@ test "what another tab does never brings back a match that's been ruled out" {
   lit_alpha = alpha_at(tab, ruled_out)
   tab.press("l")
   wait(1s)
-  veil_alpha = alpha_at(tab, ruled_out)
-  expect lit_alpha == 255 and veil_alpha < 128
+  expect lit_alpha == 255 and alpha_at(tab, ruled_out) == 0
 
   other.press(each("o", "w"))
   for _ in 0..10 {
     wait(100ms)
-    expect alpha_at(tab, ruled_out) <= veil_alpha
+    expect alpha_at(tab, ruled_out) == 0
   }
 }
 
@@ -474,5 +473,49 @@ test "all through a random voyage, and each change of the overlay, no unlit squa
         expect (place, is_bare(tab, weather, place)) == (place, true)
       }
     }
+  }
+}
+
+// As the web's guidelines reckon it, plus the 0.05 that they add for glare.
+fn brightness(color: [Int]) -> F64 {
+  linear = color.map(level => ((F64(level) / 255.0 + 0.055) / 1.055).pow(2.4))
+  0.2126 * linear[0] + 0.7152 * linear[1] + 0.0722 * linear[2] + 0.05
+}
+
+// Whether each side of a square has a line that's three times as bright or as dark as its tint,
+// which is what those guidelines ask of a mark. It's read between a breeze's sparks.
+fn has_plain_frame(tab: BrowserTab, place: Square, height: Height) -> Bool {
+  scale = tab.bounding_box(css("#lanterns")).width / sheet.width
+  ground = brightness(tint_levels(height))
+  [(1.0, 0.0), (0.0, 1.0), (-1.0, 0.0), (0.0, -1.0)].all(((east, south)) => {
+    [0.47, 0.425].any(out => {
+      at = center_of(place).shifted(out * east + 0.146 * south, out * south + 0.146 * east)
+      line = brightness(color_seen(tab, at.x * scale, at.y * scale))
+      max(line, ground) >= 3.0 * min(line, ground)
+    })
+  })
+}
+
+test "each of a crowd of lit squares has a frame that's plain to see on pale ground" {
+  set_time_limit(120s)
+  tab = sail(5, :breeze, [])
+  lit = lit_squares(tab)
+  expect heights(tab) == "4" and lit.size == 90
+  for place in lit {
+    expect (place, has_plain_frame(tab, place, 4)) == (place, true)
+    expect winds_shown(tab, :breeze, place).size == 9
+  }
+}
+
+test "a lit square's frame is plain to see on every tint" {
+  set_time_limit(120s)
+  var voyage = Plan(Ticket { number: 2, weather: :breeze }).voyage
+  for order in [Order.sound, :steer(:southeast)] { voyage.obey(order) }
+  tab = sail(2, :breeze, [])
+  tab.click("Swim southeast")
+  lit = overlay.places(voyage.matches()).keys()
+  for height in 0..=chart.highest {
+    place = lit.first_where(it => voyage.ground.height(it) == height) else panic("it has them all")
+    expect (height, has_plain_frame(tab, place, height)) == (height, true)
   }
 }

@@ -84,6 +84,22 @@ fn paint_bead(pen: Pen, at: Point, height: Height, is_agreed: Bool, has_digit: B
   }
 }
 
+// Draws round the edge of a set of squares, as boldly as it can without hiding a gale's spark.
+pub fn outline_region(pen: Pen, region: Set<Square>) {
+  pen.begin_path()
+  for square in region {
+    for (east, south) in [(1, 0), (0, 1), (-1, 0), (0, -1)] {
+      if region.has(square.moved(east, south)) { continue }
+      from = center_of(square).shifted(0.5 * F64(east - south), 0.5 * F64(south - east))
+      to = center_of(square).shifted(0.5 * F64(east + south), 0.5 * F64(south + east))
+      pen.move_to(from.x, from.y)
+      pen.line_to(to.x, to.y)
+    }
+  }
+
+  strokes.stroke(pen, pencil, 4.5)
+}
+
 // Gives a square a label that stays inside the chart and off the `taken` squares. Returns those
 // that it covers.
 pub fn paint_label(

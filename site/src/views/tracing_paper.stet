@@ -43,7 +43,7 @@ fn paint(pen: Pen, pointed: Square?) {
   lit = overlay.places(game.lanterns)
   country.over_map(pen, () => {
     if game.held is some(sounding) {
-      lanterns.outline_region(pen, Set.of(ground.squares_at(sounding.height)), tracks.pencil)
+      tracks.outline_region(pen, Set.of(ground.squares_at(sounding.height)))
     }
 
     if game.sketch is some(fix) { paint_track(pen, fix, lit, 1.0) }
