@@ -1,6 +1,7 @@
-import test_tabs { css, role, wait }
-import ./player { click_square, open_game }
-import ./rules/grid { square }
+import test_tabs { BoundingBox, BrowserTab, css, role, wait }
+import ./paint/sheet
+import ./player { click_square, open_game, sail_like_the_pilot }
+import ./rules/grid { Square, square }
 
 with test_tabs
 
@@ -73,4 +74,42 @@ test "a held key steers only once, but keeps moving the pin" {
   }
 
   expect tab.texts(css("#hours-left, #position")) == ["11", "M21"]
+}
+
+// Where the whole chart lies on the screen, including what its frame cuts off.
+fn chart_box(tab: BrowserTab) -> BoundingBox { tab.bounding_box(css("#country")) }
+
+// Whether all of a square is inside the chart's frame, when the chart lies at `chart`.
+fn is_in_view(tab: BrowserTab, chart: BoundingBox, place: Square) -> Bool {
+  frame = tab.bounding_box(css(".zoomable-frame"))
+  scale = chart.width / sheet.width
+  [-0.5, 0.5].all(half => {
+    corner = sheet.center_of(place).shifted(half, half)
+    frame.x <= chart.x + corner.x * scale <= frame.x + frame.width
+      and frame.y <= chart.y + corner.y * scale <= frame.y + frame.height
+  })
+}
+
+fn is_same_zoom(one: BoundingBox, other: BoundingBox) -> Bool {
+  (one.width - other.width).abs() < 0.01
+}
+
+test "on a zoomed chart the arrows move the pin and turn the wind, and the chart follows the pin" {
+  set_time_limit(120s)
+  tab = open_game()
+  sail_like_the_pilot(tab)
+  for _ in 0..2 { tab.click("Zoom in") }
+  click_square(tab, square(17, 11))
+  zoomed = chart_box(tab)
+  tab.press("left")
+  expect tab.texts(css("#position")) == ["L17"] and chart_box(tab) == zoomed
+  tab.press("shift+right")
+  expect tab.texts(css("#wind")) == ["1 east"] and chart_box(tab) == zoomed
+  for presses in 1..=17 {
+    tab.press("left")
+    expect is_in_view(tab, chart_box(tab), square(16, 11).moved(-presses, 0))
+    expect is_same_zoom(chart_box(tab), zoomed)
+  }
+
+  expect tab.texts(css("#position")) == ["L36"]
 }
