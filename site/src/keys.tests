@@ -1,7 +1,9 @@
+import random
 import test_tabs { BoundingBox, BrowserTab, css, role, wait }
 import ./paint/sheet
 import ./player { click_square, open_game, sail_like_the_pilot }
-import ./rules/grid { Square, square }
+import ./rules/grid { Square, Wind, square }
+import ./words
 
 with test_tabs
 
@@ -112,4 +114,44 @@ test "on a zoomed chart the arrows move the pin and turn the wind, and the chart
   }
 
   expect tab.texts(css("#position")) == ["L36"]
+}
+
+// Each round puts the focus somewhere, perhaps after a change of zoom, and presses one arrow for a
+// while. The pin is for where the whale is, or for the first sounding, an hour's drift before.
+test "wherever the focus is, at any zoom, each arrow does its job and pans only to show the pin" {
+  set_time_limit(120s)
+  is_held = each(false, true)
+  var rng = random.new(2 * each(0..3) + if is_held { 1 } else { 0 })
+  tab = open_game("/?voyage=3&weather=gale")
+  if rng.below(2) == 0 { tab.resize(390, 1400) }
+  for key in ["o", "l", "s"] { tab.press(key) }
+  if is_held { tab.click(css(".sounding")) }
+  var pin = square(rng.below(grid.columns), rng.below(grid.rows)), wind = grid.calm
+  click_square(tab, pin)
+  tab.click("Wind: calm")
+  targets: List<Text> = [role(:group, "Chart"), "Zoom in", "Show all", "Wind: calm", "Overlay"]
+  for zoom_key in ["+", "+", "", "", "-", "", "0"] {
+    if zoom_key != "" { tab.press_in(role(:group, "Chart"), zoom_key) }
+    tab.focus(targets[rng.below(targets.size)])
+    arrow = Arrow.all[rng.below(Arrow.all.size)]
+    for _ in 0..=rng.below(12) {
+      before = chart_box(tab)
+      if rng.below(4) == 0 {
+        tab.press("shift+{arrow.key}")
+        wind = Wind {
+          east: (wind.east + arrow.east).clamp(-2, 2),
+          south: (wind.south + arrow.south).clamp(-2, 2),
+        }
+      } else {
+        tab.press(arrow.key)
+        pin = pin.moved(arrow.east, arrow.south)
+      }
+
+      position = if is_held { pin.moved(wind.east, wind.south) } else { pin }
+      expect tab.texts(css("#position, #wind")) == [position.name(), words.wind_name(wind)]
+      after = chart_box(tab)
+      expect is_in_view(tab, after, pin) and is_same_zoom(after, before)
+      if is_in_view(tab, before, pin) { expect after == before }
+    }
+  }
 }
