@@ -13,8 +13,6 @@ one has only been tried in Chromium.
 ## Questions for the owner
 
 - Should a double click zoom the chart? It does, and its first click also moves the pin there.
-- Should the arrow keys always move the pin? They pan a zoomed chart that has the focus, and
-  otherwise can move the pin out of view. The chart could follow the pin instead.
 - Should spot heights be left off the lit squares? Sparks can bury them, and the loop of a 9 is about
   the size of a gale's calm. But early in a gale, that would remove most of them.
 - Should one damaged voyage set the whole journal aside? It does, and the game starts afresh.
@@ -61,6 +59,11 @@ Decided here, where the brief is silent:
 - The overlay never changes the tint of an unlit square, even while it changes. Only sparks are ever
   there, as they fly over or shrink away. A lit square's frame is plain to see on every tint.
 - The mail arrives only if both the position and the wind are right.
+- From the first sounding until the mail has gone, the arrows move the pin and Shift with an arrow
+  turns the wind, zoomed or not, and also when the chart has the focus. If one leaves any of the
+  pin's square out of view, the chart pans to show it, at the same zoom. Otherwise it stays still.
+  The pin's square is the one that was last pinned, which the track turns about, even if the whale
+  has moved on since. Before and after, the arrows pan a zoomed chart that has the focus.
 - Tabs share each voyage. One that has missed another's orders catches up when it next saves, and
   an order that was chosen from its old logbook isn't carried out.
 - All voyages share the overlay's switch, but one that's under way without the overlay stays so
@@ -134,6 +137,7 @@ site/src/paint/sparks.stet.
 - That each glimpse of the overlay is noted, and that a finished logbook is compared with the answer
   that was dropped. Both are checked after every event in every page test.
 - That playing one voyage never shows another's overlay, and that a near miss's labels don't overlap.
+- That the arrows do their jobs from each control and at each zoom, and keep the pin in view.
 - Saving, a journal in the published form, links, two tabs at once, a tab that has missed another's
   saves, the count of deliveries, the keys, and the layout on a phone.
 

@@ -1,7 +1,9 @@
 // The keyboard. One list feeds both the keys and the help sheet.
+import browser
 import widgets/shortcuts { Command }
 import ./game
 import ./rules/grid { Heading }
+import ./views/chart_table
 import ./views/helm
 import ./views/help
 
@@ -13,6 +15,8 @@ pub type Action =
   | overlay
   | heights
   | help
+
+fn Action.is_arrow(self) -> Bool { self is :move_pin(_, _) | :turn_wind(_, _) }
 
 // The helm's keys lie on the keyboard as its buttons do on the page.
 const helm_keys: List<Text> = ["q", "w", "e", "a", "s", "d", "z", "x", "c"]
@@ -60,4 +64,30 @@ pub fn run(action: Action, is_repeat: Bool) {
     :heights => game.show_heights(not game.shows_heights)
     :help => help.open()
   }
+
+  if action.is_arrow() { chart_table.show_pin() }
+}
+
+// A zoomed chart would pan with the arrows, and the page would never hear them. So while there's a
+// track to trace, they're taken on their way in.
+pub fn intercept_arrows(chart: HTMLElement) {
+  chart.on_keydown(event => {
+    action = action_for(event) else return
+    if not game.can_trace or not action.is_arrow() { return }
+    event.prevent_default()
+    event.stop_propagation()
+    run(action, event.repeat)
+  }, capture: true)
+}
+
+fn action_for(event: KeyboardEvent) -> Action? {
+  pressed = try shortcuts.keys_of(KeyEvent {
+    key: event.key,
+    shift: event.shift_key,
+    ctrl: event.ctrl_key,
+    alt: event.alt_key,
+    meta: event.meta_key,
+  })
+
+  commands().first_where(command => command.keys == pressed)?.id
 }

@@ -1,7 +1,7 @@
 import random
 import test_tabs { BoundingBox, BrowserTab, css, role, wait }
 import ./paint/sheet
-import ./player { click_square, open_game, sail_like_the_pilot }
+import ./player { click_square, deliver, open_game, sail_like_the_pilot }
 import ./rules/grid { Square, Wind, square }
 import ./words
 
@@ -29,23 +29,6 @@ test "the arrow keys move a pin that was placed by a click" {
   click_square(tab, square(0, 5))
   tab.press("left")
   expect tab.texts(css("#position")) == ["F36"]
-}
-
-test "the arrow keys pan a zoomed chart that has the focus, as the help says" {
-  set_time_limit(120s)
-  tab = open_game()
-  for key in ["l", "up"] { tab.press(key) }
-  tab.press_in(role(:group, "Chart"), "+")
-  wait(1s)
-  left = tab.bounding_box(css("#tracing")).x
-  tab.press("left")
-  wait(1s)
-  expect tab.bounding_box(css("#tracing")).x > left and tab.texts(css("#position")) == ["M19"]
-  for key in ["tab", "tab", "tab", "tab", "left"] { tab.press(key) }
-  expect tab.texts(css("#position")) == ["M18"]
-  tab.press("?")
-  tab.click("Keys")
-  expect tab.has_text(css("dialog"), "the arrows pan it")
 }
 
 test "a key for an order that isn't allowed spends nothing" {
@@ -154,4 +137,56 @@ test "wherever the focus is, at any zoom, each arrow does its job and pans only 
       if is_in_view(tab, before, pin) { expect after == before }
     }
   }
+}
+
+test "before the first sounding and after the drop, the arrows pan the chart, as the help says" {
+  set_time_limit(120s)
+  is_over = each(false, true)
+  tab = open_game()
+  if is_over {
+    sail_like_the_pilot(tab)
+    deliver(tab)
+  }
+
+  tab.click("Zoom in")
+  (before, saved) = (chart_box(tab), tab.stored(:unsent, "whale.journal"))
+  tab.press_in(role(:group, "Chart"), "left")
+  expect chart_box(tab).x > before.x and tab.stored(:unsent, "whale.journal") == saved
+  if not is_over { expect tab.texts(css("#position")) == ["pin the chart"] }
+  tab.press("?")
+  tab.click("Keys")
+  expect tab.has_text(css("dialog"), "the arrows move the pin, and a zoomed chart follows it")
+  expect tab.has_text(css("dialog"), "Before and after that, they pan a zoomed chart")
+}
+
+test "only an arrow brings back a pin that was zoomed out of view, and a new voyage isn't zoomed" {
+  set_time_limit(120s)
+  tab = open_game()
+  whole = chart_box(tab)
+  tab.press("l")
+  click_square(tab, square(1, 1))
+  for key in ["+", "+", "d", "l", "h"] { tab.press(key) }
+  expect is_same_zoom(chart_box(tab), BoundingBox { ..whole, width: 4.0 * whole.width })
+  expect not is_in_view(tab, chart_box(tab), square(1, 1))
+  tab.press("shift+down")
+  expect is_in_view(tab, chart_box(tab), square(1, 1))
+  tab.click("Voyages")
+  tab.click("Set sail")
+  expect chart_box(tab) == whole
+}
+
+test "on a zoomed chart a held arrow keeps moving the pin, but turns the wind only once" {
+  set_time_limit(120s)
+  tab = open_game("/?weather=gale&voyage=1")
+  for key in ["l", "up"] { tab.press(key) }
+  tab.press_in(role(:group, "Chart"), "+")
+  before = chart_box(tab)
+  for with_shift in [false, true] {
+    if with_shift { tab.key_down("shift") }
+    tab.key_down("right")
+    for _ in 0..2 { tab.key_repeat("right") }
+    tab.key_up("right")
+  }
+
+  expect tab.texts(css("#position, #wind")) == ["M22", "1 east"] and chart_box(tab) == before
 }

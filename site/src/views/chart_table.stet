@@ -2,11 +2,13 @@
 import browser
 import extra/zoomable { Zoomable }
 import ../game
+import ../keys
 import ../paint/country
 import ../paint/ending
 import ../paint/inks
 import ../paint/lanterns
 import ../paint/motion
+import ../paint/panning
 import ../paint/sheet
 import ../rules/chart { Height, highest }
 import ../rules/voyage { Verdict }
@@ -14,10 +16,20 @@ import ./tracing_paper { TracingPaper }
 
 const zoomed_scale = 1.5
 
-pub view ChartTable() {
-  var zoom = zoomable.Zoom.new()
+var zoom = zoomable.Zoom.new()
 
-  <section class="chart-table" aria-label="Chart">
+task show_all_of_each_voyage {
+  restart on game.ticket
+
+  @zoom = zoomable.Zoom.new()
+}
+
+pub fn show_pin() {
+  if game.can_trace and game.tracing.pin is some(pin) { @zoom = panning.showing(@zoom, pin.square) }
+}
+
+pub view ChartTable() {
+  <section class="chart-table" aria-label="Chart" on.mount={keys.intercept_arrows(element)}>
     <Zoomable label="Chart" most={4.0} zoom={edit @zoom}>
       <div class="sheet">
         <Country is_zoomed={@zoom.scale > 1.0}/>

@@ -31,7 +31,8 @@ pub view Help() {
         <summary>"Keys"</summary>
         <shortcuts.Sheet commands={keys.commands()}/>
         <p>
-          "While a zoomed chart has the focus, the arrows pan it. Tab past its buttons to move the pin."
+          "From the first sounding until the mail has gone, the arrows move the pin, and a zoomed chart follows it. "
+          "Before and after that, they pan a zoomed chart that has the focus."
         </p>
       </details>
       <button class="primary" on.click={@is_open = false}>"Back to the chart"</button>
