@@ -196,3 +196,35 @@ test "a killed browser loses no sounding" {
   tab.reload()
   expect heights(tab) == ["2", "1", "3", "0", "1", "1"]
 }
+
+const voyage_notice = "A saved voyage couldn't be read, so it starts afresh. The others are kept."
+
+fn is_kept(tab: BrowserTab, text: Str) -> Bool {
+  tab.stored_keys(:unsent).any(key => (tab.stored(:unsent, key) else "").contains(text))
+}
+
+test "a damaged voyage starts afresh, the page says so, and the others keep their seals" {
+  set_time_limit(120s)
+  tab = open_game()
+  sail_like_the_pilot(tab)
+  deliver(tab)
+  tab.click("Next voyage")
+  tab.click("Lower the line")
+  saved = tab.stored(:unsent, "whale.journal") else ""
+  tab.store(:unsent, "whale.journal", saved.replace(`["sound"]`, `["sond"]`), is_heard: false)
+
+  tab.visit("/?voyage=1")
+  expect tab.texts(css(".earned")) == ["Delivered", "Within par"]
+  expect tab.texts(css("#voyage")) == ["Voyage 1 · Breeze · Par 6 · 1 delivered"]
+  expect tab.is_visible(voyage_notice)
+  first_voyage = tab.texts(css(".masthead, .bridge, .log"))
+
+  tab.visit("/?voyage=2")
+  expect tab.texts(css("#soundings-left")) == ["8"]
+  tab.click("Lower the line")
+  tab.reload()
+  expect tab.texts(css("#soundings-left")) == ["7"] and not tab.is_visible(voyage_notice)
+  tab.visit("/?voyage=1")
+  expect tab.texts(css(".masthead, .bridge, .log")) == first_voyage
+  expect not tab.is_visible(voyage_notice) and is_kept(tab, "sond")
+}
