@@ -1,3 +1,4 @@
+import json
 import random
 import test_tabs { BrowserTab, TabStorageArea, css }
 import ./player { click_square, deliver, open_game, sail_like_the_pilot }
@@ -227,4 +228,42 @@ test "a damaged voyage starts afresh, the page says so, and the others keep thei
   tab.visit("/?voyage=1")
   expect tab.texts(css(".masthead, .bridge, .log")) == first_voyage
   expect not tab.is_visible(voyage_notice) and is_kept(tab, "sond")
+}
+
+// The published journal's two voyages, as they're saved.
+fn published_entries() -> List<Text> {
+  json.parse(published_journal).at("entries").list(f: entry => entry.json())
+}
+
+// Spoils one of an entry's values, or the whole of it, and leaves it as JSON.
+fn damaged(entry: Str, edit rng: random.Rng) -> Text {
+  values: List<Text> = [entry, "75", `"gale"`, `"sound"`, `"drift"`, "-2", "true", "false"]
+  junk: List<Text> = [`"sond"`, "-7", "2.5", "1e999", "[[]]", `{"a":1,"a":2}`, `"\ud800"`]
+  entry.replace(values[rng.below(values.size)], junk[rng.below(junk.size)])
+}
+
+test "however a voyage is damaged, and wherever it's saved, the others are just as they were" {
+  set_time_limit(120s)
+  area = each(TabStorageArea.local, TabStorageArea.unsent)
+  var rng = random.new(2 * each(0..4) + if area == :local { 1 } else { 0 })
+  var entries = published_entries()
+  spoiled = List.filled_by(1 + rng.below(3), i => {
+    damaged(entries[0], edit rng).replace(`"number":75`, `"number":{i + 2}`)
+  })
+
+  for entry in spoiled { entries.insert(rng.below(entries.size + 1), entry) }
+  tab = open_game("/?voyage=9")
+  tab.store(area, "whale.journal", `{"entries":[` + entries.join(",") + "]}", is_heard: false)
+  for has_saved in [false, true] {
+    tab.visit("/?voyage=1")
+    expect tab.texts(css("#voyage")) == ["Voyage 1 · Breeze · Par 6 · 1 delivered"]
+    expect tab.texts(css(".earned")) == ["Delivered", "Within par", "No overlay"]
+    expect tab.is_visible(voyage_notice) == not has_saved
+    tab.visit("/?voyage=75&weather=gale")
+    expect tab.texts(css(".log time")) == ["06:00", "08:00"] and tab.is_checked("Overlay")
+    expect tab.texts(css("#position, #wind")) == ["E4", "2 west, 1 south"]
+    tab.visit("/?voyage=2&weather=gale")
+    expect heights(tab).size == if has_saved { 1 } else { 0 }
+    tab.press("l")
+  }
 }
