@@ -15,7 +15,6 @@ one has only been tried in Chromium.
 - Should a double click zoom the chart? It does, and its first click also moves the pin there.
 - Should spot heights be left off the lit squares? Sparks can bury them, and the loop of a 9 is about
   the size of a gale's calm. But early in a gale, that would remove most of them.
-- Should one damaged voyage set the whole journal aside? It does, and the game starts afresh.
 
 ## How to play
 
@@ -68,6 +67,10 @@ Decided here, where the brief is silent:
   an order that was chosen from its old logbook isn't carried out.
 - All voyages share the overlay's switch, but one that's under way without the overlay stays so
   until it's turned on in that voyage.
+- A saved voyage that can't be read starts afresh, and never costs another its orders, pin, wind or
+  seals. If the journal can't be read at all, the game starts afresh. Either way the page says so,
+  in a notice that stays until it's closed, and the text is kept aside. Once the journal has been
+  saved again, the notice doesn't come back.
 - Par is how many soundings a built-in pilot takes, going by the logbook alone. A start is used only
   if she solves it in 5 or 6. She's good but not perfect, so par can be beaten.
 
@@ -138,6 +141,8 @@ site/src/paint/sparks.stet.
   that was dropped. Both are checked after every event in every page test.
 - That playing one voyage never shows another's overlay, and that a near miss's labels don't overlap.
 - That the arrows do their jobs from each control and at each zoom, and keep the pin in view.
+- Reading the saved text: that the sound voyages are kept among damaged ones, that the page says so,
+  and that the text is kept aside.
 - Saving, a journal in the published form, links, two tabs at once, a tab that has missed another's
   saves, the count of deliveries, the keys, and the layout on a phone.
 
@@ -148,6 +153,12 @@ storage is full, which the page says, or if two tabs save within a few milliseco
 The journal is kept in Stet's `:unsent` storage, which outlasts a killed browser. The tests check
 that it's there, and don't kill one. A journal in `:local` storage, where earlier versions of the
 page keep theirs, is carried over at the first save. After that, neither sees the other's changes.
+
+The journal can't be read at all if it isn't JSON with a list of `entries`, as when it's cut short or
+has lost a quote. The next save then copies it to the key `whale.journal.unread`. One with a damaged
+voyage is copied to `whale.journal.replaced`, if there's room. Each key holds only the latest such
+text, and an earlier version's journal just stays where it is. A voyage's unknown fields are skipped
+and its missing ones are empty, so a field whose name is misspelled gets no notice.
 
 A change to terrain.stet, towns.stet, plan.stet or pilot.stet may change the numbered voyages,
 including those that people have saved. `stet test --scripts` then fails.

@@ -1,6 +1,6 @@
 import json
 import random
-import test_tabs { BrowserTab, TabStorageArea, css }
+import test_tabs { BrowserTab, TabStorageArea, css, wait }
 import ./player { click_square, deliver, open_game, sail_like_the_pilot }
 import ./rules/grid { square }
 
@@ -199,9 +199,10 @@ test "a killed browser loses no sounding" {
 }
 
 const voyage_notice = "A saved voyage couldn't be read, so it starts afresh. The others are kept."
+const journal_notice = "Your saved journal couldn't be read, so the game starts afresh."
 
-fn is_kept(tab: BrowserTab, text: Str) -> Bool {
-  tab.stored_keys(:unsent).any(key => (tab.stored(:unsent, key) else "").contains(text))
+fn is_kept(tab: BrowserTab, area: TabStorageArea, text: Str) -> Bool {
+  tab.stored_keys(area).any(key => (tab.stored(area, key) else "").contains(text))
 }
 
 test "a damaged voyage starts afresh, the page says so, and the others keep their seals" {
@@ -227,7 +228,7 @@ test "a damaged voyage starts afresh, the page says so, and the others keep thei
   expect tab.texts(css("#soundings-left")) == ["7"] and not tab.is_visible(voyage_notice)
   tab.visit("/?voyage=1")
   expect tab.texts(css(".masthead, .bridge, .log")) == first_voyage
-  expect not tab.is_visible(voyage_notice) and is_kept(tab, "sond")
+  expect not tab.is_visible(voyage_notice) and is_kept(tab, :unsent, "sond")
 }
 
 // The published journal's two voyages, as they're saved.
@@ -248,9 +249,12 @@ test "however a voyage is damaged, and wherever it's saved, the others are just 
   var rng = random.new(2 * each(0..4) + if area == :local { 1 } else { 0 })
   var entries = published_entries()
   spoiled = List.filled_by(1 + rng.below(3), i => {
-    damaged(entries[0], edit rng).replace(`"number":75`, `"number":{i + 2}`)
+    damaged(entries[0], edit rng).replace(`"number":75`, `"number":` + "{i + 2}")
   })
 
+  several =
+    "{spoiled.size} saved voyages couldn't be read, so they start afresh. The others are kept."
+  notice: Text = if spoiled.size == 1 { voyage_notice } else { several }
   for entry in spoiled { entries.insert(rng.below(entries.size + 1), entry) }
   tab = open_game("/?voyage=9")
   tab.store(area, "whale.journal", `{"entries":[` + entries.join(",") + "]}", is_heard: false)
@@ -258,7 +262,7 @@ test "however a voyage is damaged, and wherever it's saved, the others are just 
     tab.visit("/?voyage=1")
     expect tab.texts(css("#voyage")) == ["Voyage 1 · Breeze · Par 6 · 1 delivered"]
     expect tab.texts(css(".earned")) == ["Delivered", "Within par", "No overlay"]
-    expect tab.is_visible(voyage_notice) == not has_saved
+    expect tab.is_visible(notice) == not has_saved
     tab.visit("/?voyage=75&weather=gale")
     expect tab.texts(css(".log time")) == ["06:00", "08:00"] and tab.is_checked("Overlay")
     expect tab.texts(css("#position, #wind")) == ["E4", "2 west, 1 south"]
@@ -266,4 +270,53 @@ test "however a voyage is damaged, and wherever it's saved, the others are just 
     expect heights(tab).size == if has_saved { 1 } else { 0 }
     tab.press("l")
   }
+
+  expect spoiled.all(entry => is_kept(tab, area, entry))
+}
+
+test "a journal that can't be read at all is kept aside, and the page says so until it has saved" {
+  set_time_limit(120s)
+  area = each(TabStorageArea.local, TabStorageArea.unsent)
+  text: Text =
+    each(published_journal.first_bytes(400), published_journal.replace("entries", "entrees"))
+  tab = open_game()
+  tab.store(area, "whale.journal", text, is_heard: false)
+  for _ in 0..2 {
+    tab.reload()
+    expect tab.texts(css("#voyage")) == ["Voyage 1 · Breeze · Par 6"]
+    expect tab.is_visible(journal_notice) and heights(tab).is_empty()
+  }
+
+  for key in ["l", "q", "l"] { tab.press(key) }
+  tab.reload()
+  expect heights(tab) == ["2", "1"] and not tab.screen().contains("couldn't be read")
+  expect is_kept(tab, area, text)
+}
+
+test "damage that comes while the page is open is told of too, even if the page saves over it" {
+  set_time_limit(120s)
+  (spoiled, notice) = each((`"drift"`, voyage_notice), (`"entries"`, journal_notice))
+  text = published_journal.replace(spoiled, `"whale"`)
+  tab = open_game("/?voyage=2")
+  expect not tab.screen().contains("couldn't be read")
+  tab.store(:unsent, "whale.journal", text, is_heard: each(true, false))
+  tab.press("l")
+  wait(30s)
+  expect tab.count(css("[data-kind=warning]")) == 1
+  expect tab.is_visible(notice) and heights(tab).size == 1 and is_kept(tab, :unsent, text)
+  expect tab.has_text(css("#voyage"), "1 delivered") == (notice == voyage_notice)
+}
+
+test "with full storage a damaged journal plays on, and is saved and kept aside once there's room" {
+  set_time_limit(120s)
+  text = published_journal.replace(each(`"drift"`, `"entries"`), `"whale"`)
+  tab = open_game("/?voyage=2")
+  tab.store(:unsent, "whale.journal", text)
+  tab.set_storage_full(true)
+  for key in ["l", "d", "l"] { tab.press(key) }
+  expect heights(tab).size == 2 and is_kept(tab, :unsent, text)
+  tab.set_storage_full(false)
+  for key in ["d", "l"] { tab.press(key) }
+  tab.reload()
+  expect heights(tab).size == 3 and is_kept(tab, :unsent, text)
 }

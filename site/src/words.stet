@@ -93,3 +93,13 @@ pub fn doubt(match_count: Int) -> Text {
     "Your logbook still allowed {match_count.with_commas()} answers."
   }
 }
+
+pub const unreadable_journal = "Your saved journal couldn't be read, so the game starts afresh."
+
+pub fn damaged_voyages(count: Int) -> Text? {
+  match count {
+    0 => none
+    1 => "A saved voyage couldn't be read, so it starts afresh. The others are kept."
+    else => "{count} saved voyages couldn't be read, so they start afresh. The others are kept."
+  }
+}

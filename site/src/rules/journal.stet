@@ -20,14 +20,15 @@ pub Entry is Json
 // deed, and never a whole entry. `known` is how many orders that copy had.
 pub type Deed = embark | give(order: Order, known: Size) | pin(Pin) | name_wind(Wind) | see_overlay
 
-// The voyage that was touched last comes last.
-pub type Journal { entries: List<Entry> = [] }
+// The voyage that was touched last comes last. `damaged_count` is how many couldn't be read from
+// the saved text, until the next deed replaces that.
+pub type Journal { entries: List<Entry> = [], pub readonly damaged_count: Size = 0 }
   // No method, even one that's added later, takes back an order or a glimpse of the overlay.
   claim every method {
     every ticket: Ticket { forgets_nothing((old self).entry(ticket), @entry(ticket)) }
   }
 
-pub Journal is Json
+pub Journal is Json { skip damaged_count }
 
 spec fn forgets_nothing(before: Entry, after: Entry) -> Bool {
   (after.has_seen_overlay or not before.has_seen_overlay)
@@ -36,6 +37,19 @@ spec fn forgets_nothing(before: Entry, after: Entry) -> Bool {
 }
 
 pub fn Journal.new() -> Journal { Journal {} }
+
+// A saved journal whose voyages haven't been read yet.
+data Binding is Json { entries: List<json.RawJson> }
+
+// Keeps every voyage that can be read. Returns none if the text has no list of voyages at all.
+pub fn Journal.from_text(text: Str) -> Journal? {
+  // This is quicker, but would take a list whose name is misspelled for an empty one.
+  if json.try_decode<Journal>(text) is some(whole) and not whole.entries.is_empty() { return whole }
+
+  saved = (try json.try_decode<Binding>(text)).entries
+  entries = saved.filter_map(entry => json.try_decode<Entry>(entry.text()))
+  Journal { entries, damaged_count: saved.size - entries.size }
+}
 
 pub fn Entry.replay(self, take voyage: Voyage) -> Voyage {
   claim identical(result, after_orders(old voyage, @orders))
@@ -137,6 +151,7 @@ pub fn Journal.record(edit self, ticket: Ticket, fresh: Voyage, deed: Deed) -> B
   if not entry.record(fresh, deed) { return false }
   @entries.retain(other => other.ticket != ticket)
   @entries.push(entry)
+  @damaged_count = 0
   true
 }
 

@@ -26,3 +26,22 @@ test "saved orders that aren't allowed are ignored" {
   log = entry.replay(Plan(first_ticket).voyage).log
   expect log.headings == [:west] and log.soundings.size == 1
 }
+
+test "a journal reads back as it was saved" (entries: List<Entry>) {
+  expect Journal.from_text(json.encode(Journal { entries })) == Journal { entries }
+}
+
+test "whatever is saved among them, the sound voyages are read, in their order" (
+  saved: List<(Entry, json.Sample?)>,
+) {
+  texts = saved.map(((entry, junk)) => junk?.tree().json() else json.encode(entry))
+  entries = saved.filter(((_, junk)) => junk is none).map(((entry, _)) => entry)
+  damaged_count = saved.count(((_, junk)) => junk is not none)
+  expect Journal.from_text(`{"entries":[` + texts.join(",") + "]}")
+    == Journal { entries, damaged_count }
+}
+
+test "a text with no list of voyages isn't a journal" {
+  text = each("", "null", "[]", `{}`, `{"entrees":[]}`, `{"entries":7}`, `{"entries":[`)
+  expect Journal.from_text(text) is none
+}
