@@ -58,6 +58,8 @@ Decided here, where the brief is silent:
 - The overlay never changes the tint of an unlit square, even while it changes. Only sparks are ever
   there, as they fly over or shrink away. A lit square's frame is plain to see on every tint.
 - The mail arrives only if both the position and the wind are right.
+- After lost mail the chart shows the named track and its rings too, paler and beneath the true one.
+  The logbook's cards check that answer, and the words beside them give it.
 - From the first sounding until the mail has gone, the arrows move the pin and Shift with an arrow
   turns the wind, zoomed or not, and also when the chart has the focus. If one leaves any of the
   pin's square out of view, the chart pans to show it, at the same zoom. Otherwise it stays still.
@@ -139,7 +141,8 @@ site/src/paint/sparks.stet.
 - That the middle of each square lies in the contour band of its own height.
 - That each glimpse of the overlay is noted, and that a finished logbook is compared with the answer
   that was dropped. Both are checked after every event in every page test.
-- That playing one voyage never shows another's overlay, and that a near miss's labels don't overlap.
+- That playing one voyage never shows another's overlay, and that lost mail's labels cover neither
+  each other nor a ring.
 - That the arrows do their jobs from each control and at each zoom, and keep the pin in view.
 - Reading the saved text: that the sound voyages are kept among damaged ones, that the page says so,
   and that the text is kept aside.

@@ -161,6 +161,7 @@ dialog.help { width: 42rem; }
 .sounding:hover:enabled { background: var(--raised); }
 .sounding:disabled { opacity: 1; }
 .sounding[aria-pressed="true"] { background: var(--raised); box-shadow: 0 0 0 2px var(--cream); }
+.log-note { margin: -0.2rem 0 0; color: var(--mist); font-size: 0.875rem; line-height: 1.3; }
 .check { font-weight: 600; white-space: nowrap; }
 .agrees { color: var(--good); }
 .differs { color: var(--bad); }

@@ -19,6 +19,11 @@ pub fn color_at(tab: BrowserTab, canvas: Str, x: F64, y: F64) -> Text {
   if color.a == 0 { "clear" } else { "#{color.r.hex(2)}{color.g.hex(2)}{color.b.hex(2)}" }
 }
 
+// The red, green and blue of #rrggbb.
+pub fn levels(color: Str) -> List<Int> {
+  [1, 3, 5].map(at => color[at..at + 2].parse_digits(16) else panic("it's #rrggbb"))
+}
+
 // The colors at points of one of the chart's canvases.
 pub fn colors_on(tab: BrowserTab, canvas: Str, points: [Point]) -> List<Text> {
   scale = tab.bounding_box(css(canvas)).width / sheet.width

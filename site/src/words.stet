@@ -85,6 +85,11 @@ pub fn truth(verdict: Verdict) -> Text {
   "We were over {actual.square.name()} ({place}), and the wind was {wind_name(actual.wind)} ({wind})."
 }
 
+pub fn checked_answer(named: Fix) -> Text {
+  answer = "{named.square.name()} and {wind_name(named.wind)}"
+  "These cards check the answer that you named: {answer}. Its track is the paler one."
+}
+
 // How much the soundings had left to luck.
 pub fn doubt(match_count: Int) -> Text {
   if match_count == 1 {

@@ -1,6 +1,8 @@
-// Paints the end of a voyage on the chart: the true track, and the mail's flight.
+// Paints the end of a voyage on the chart: the true track, and either the mail's flight or the
+// track that was named.
 import browser
-import ../rules/grid { Square }
+import ../rules/grid { Fix, Square }
+import ../rules/logbook { Logbook }
 import ../rules/towns { Town }
 import ../rules/voyage { Verdict, Voyage }
 import ./inks { night }
@@ -12,10 +14,7 @@ import ./tracks
 pub const true_ink = "#8a1c5c"
 
 pub fn paint(pen: Pen, voyage: Voyage, verdict: Verdict, town: Town, progress: F64) {
-  if verdict.named.square != verdict.truth.square {
-    tracks.paint_reticle(pen, center_of(verdict.named.square), tracks.pencil)
-  }
-
+  if not verdict.is_delivered() { paint_named_track(pen, voyage, verdict.named) }
   apart(pen, () => {
     pen.global_alpha = ease(progress, 0.0, 0.3)
     tracks.paint(pen, voyage.ground, voyage.log, verdict.truth, true_ink)
@@ -24,15 +23,35 @@ pub fn paint(pen: Pen, voyage: Voyage, verdict: Verdict, town: Town, progress: F
   if verdict.is_delivered() {
     paint_flight(pen, verdict, town, ease(progress, 0.3, 1.0))
   } else {
-    paint_labels(pen, verdict.named.square, verdict.truth.square)
+    paint_labels(pen, verdict, marked_squares(voyage.log, verdict))
   }
 }
 
-// The two squares may be side by side, so each label keeps off both, and off the other label.
-fn paint_labels(pen: Pen, named: Square, truth: Square) {
-  covered = tracks.paint_label(pen, truth, "We were at {truth.name()}", Set.of([named, truth]))
+// It goes on a clear sheet, and is then washed pale. If it were faint instead, its own lines and
+// the map's digits would show through its beads.
+fn paint_named_track(pen: Pen, voyage: Voyage, named: Fix) {
+  tracks.paint(pen, voyage.ground, voyage.log, named, tracks.pencil)
+  apart(pen, () => {
+    pen.global_composite_operation = :source_atop
+    pen.global_alpha = 0.35
+    pen.fill_style = inks.paper
+    pen.fill_rect(0, 0, sheet.width, sheet.height)
+  })
+}
+
+// Where either track has a bead, or ends.
+fn marked_squares(log: Logbook, verdict: Verdict) -> List<Square> {
+  [verdict.named, verdict.truth].flat_map(fix => {
+    log.soundings.map(sounding => log.square_at(sounding.hour, fix)) + [fix.square]
+  })
+}
+
+// The two answers may be side by side, so each label keeps off the other, as well as the marks.
+fn paint_labels(pen: Pen, verdict: Verdict, marked: [Square]) {
+  (named, truth) = (verdict.named.square, verdict.truth.square)
+  covered = tracks.paint_label(pen, truth, "We were at {truth.name()}", Set.of(marked))
   if named != truth {
-    tracks.paint_label(pen, named, "You named {named.name()}", Set.of(covered + [named, truth]))
+    tracks.paint_label(pen, named, "You named {named.name()}", Set.of(covered + marked))
   }
 }
 

@@ -401,9 +401,7 @@ test "the help says how to read each kind of mark" {
   }
 }
 
-fn tint_levels(height: Height) -> List<Int> {
-  [1, 3, 5].map(at => inks.tint(height)[at..at + 2].parse_digits(16) else panic("it's #rrggbb"))
-}
+fn tint_levels(height: Height) -> List<Int> { player.levels(inks.tint(height)) }
 
 test "unlit squares have the legend's tints, with the overlay on or off" {
   set_time_limit(120s)

@@ -132,7 +132,13 @@ view Reveal(verdict: Verdict) {
     width={sheet.width}
     height={sheet.height}
     role="img"
-    aria-label="The whale's true track"
+    aria-label={
+      if verdict.is_delivered() {
+        "The whale's true track"
+      } else {
+        "The whale's true track, over the one that you named"
+      }
+    }
     on.mount={await paint(element)}
   ></canvas>
 }

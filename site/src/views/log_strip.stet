@@ -27,6 +27,9 @@ pub view LogStrip() {
       </li>
     }
   </ol>
+  if game.voyage.verdict is some(verdict) and not verdict.is_delivered() {
+    <p class="log-note">{words.checked_answer(verdict.named)}</p>
+  }
 }
 
 // Once the track is pinned, each card also says whether the chart agrees with it there.

@@ -3,7 +3,7 @@ import test_tabs { BrowserTab, css, wait }
 import ../paint/inks
 import ../paint/sheet
 import ../paint/tracks
-import ../player { click_square, color_on, deliver, open_game, sail_like_the_pilot }
+import ../player { click_square, color_on, deliver, levels, open_game, sail_like_the_pilot }
 import ../rules/grid { Square, rows, square }
 
 with test_tabs
@@ -21,6 +21,7 @@ test "the right position and wind deliver the mail to the nearest town" {
   expect tab.is_visible("You took 6 soundings, and par is 6. Your logbook left no doubt.")
   expect seals_earned(tab) == ["Delivered", "Within par"]
   expect color_on(tab, "#reveal", sheet.center_of(square(14, 16)).shifted(-0.3, 0.25)) == "#ffffff"
+  expect tab.count(css(".log-note")) == 0
   expect not tab.is_visible("Drop the mail") and not tab.is_visible("Lower the line")
 }
 
@@ -49,6 +50,86 @@ test "a wild guess is answered with the true track" {
   )
   expect color_on(tab, "#reveal", sheet.center_of(square(10, 23)).shifted(-0.4, 0.0))
     == tracks.agrees
+}
+
+// The tracks' inks, and those that have been washed pale.
+const marks: List<(Text, Text)> = [
+  ("green", "#12813f"),
+  ("red", "#d1281c"),
+  ("true line", "#8a1c5c"),
+  ("pale green", "#62a776"),
+  ("pale red", "#de6d5f"),
+  ("pale line", "#6e769c"),
+]
+
+// A wash may round a color by a little.
+fn mark(color: Str) -> Text {
+  if color == "clear" { return color }
+  near = marks.first_where(((_, ink)) => {
+    [0, 1, 2].all(i => (levels(ink)[i] - levels(color)[i]).abs() <= 2)
+  })
+
+  near?.0 else color
+}
+
+fn marks_at(tab: BrowserTab, places: [Square], east: F64, south: F64) -> List<Text> {
+  points = places.map(place => sheet.center_of(place).shifted(east, south))
+  player.colors_on(tab, "#reveal", points).map(color => mark(color))
+}
+
+fn rings_at(tab: BrowserTab, places: [Square]) -> List<Text> { marks_at(tab, places, -0.4, 0.0) }
+
+fn lose_mail(tab: BrowserTab, named: Square, wind: Str) {
+  sail_like_the_pilot(tab)
+  click_square(tab, named)
+  tab.click("Wind: {wind}")
+  tab.click("Drop the mail")
+}
+
+// X11, V10, X13, V16, V15 and T14.
+const true_track: List<Square> = [
+  square(10, 23), square(9, 21), square(12, 23), square(15, 21), square(14, 21), square(13, 19),
+]
+
+test "after lost mail the chart has the named track too, and the logbook says that it checks that" {
+  set_time_limit(120s)
+  tab = open_game(moves: each(false, true))
+  lose_mail(tab, square(5, 5), "1 east")
+  wait(3s)
+  named = [square(2, 9), square(1, 7), square(4, 9), square(7, 7), square(6, 7), square(5, 5)]
+  expect named.map(place => place.name()) == ["J3", "H2", "J5", "H8", "H7", "F6"]
+  expect rings_at(tab, named[..1]) == ["pale green"]
+  expect rings_at(tab, named[1..]) == List.filled(5, "pale red")
+  expect rings_at(tab, true_track) == List.filled(6, "green")
+
+  // These are halfway along each track's third leg.
+  expect marks_at(tab, [square(5, 8), square(13, 22)], 0.5, 0.0) == ["pale line", "true line"]
+  expect tab.texts(css(".check")) == ["fits", "map 4", "map 1", "map 2", "map 2", "map 4"]
+  expect tab.texts(css(".log + .log-note"))
+    == ["These cards check the answer that you named: F6 and 1 east. Its track is the paler one."]
+}
+
+// This one runs X12, V11, X14, V17, V16 and T15, so it meets the true one at V16.
+test "the named track lies beneath the true one" {
+  set_time_limit(120s)
+  tab = open_game()
+  lose_mail(tab, square(14, 19), "1 east")
+  expect tab.texts(css(".check"))[4] == "map 0"
+  expect rings_at(tab, true_track) == List.filled(6, "green")
+}
+
+// A label just above T14 would cover the named track's beads at R13 and R14, or S13 and S14.
+test "the labels cover no ring of the named track, even where only its wind is wrong" {
+  set_time_limit(120s)
+  (named, wind, beads) = each(
+    (square(11, 15), "1 east", [square(12, 17), square(13, 17)]),
+    (square(11, 16), "1 east", [square(12, 18), square(13, 18)]),
+    (square(13, 19), "1 east, 1 south", [square(10, 18), square(9, 17)]),
+  )
+
+  tab = open_game()
+  lose_mail(tab, named, wind)
+  expect rings_at(tab, beads).all(ring => ring is "pale green" | "pale red")
 }
 
 // How tall each dark label is, down a line of the ending's sheet. A whole one is 40 pixels, so two
