@@ -60,6 +60,8 @@ Decided here, where the brief is silent:
 - The mail arrives only if both the position and the wind are right.
 - After lost mail the chart shows the named track and its rings too, paler and beneath the true one.
   The logbook's cards check that answer, and the words beside them give it.
+- Spot heights take the place of the towns' names, and each town keeps its dot. Once the mail has
+  gone, the chart names the postcard's town either way.
 - From the first sounding until the mail has gone, the arrows move the pin and Shift with an arrow
   turns the wind, zoomed or not, and also when the chart has the focus. If one leaves any of the
   pin's square out of view, the chart pans to show it, at the same zoom. Otherwise it stays still.
@@ -130,8 +132,9 @@ site/src/paint/sparks.stet.
   test/every_voyage.stet plans all 19,998 as native code, and compares them with the published ones.
   Page tests check that the browser agrees on a few.
 - All that's drawn or worded, and that the page passes the rules the right values. Page tests read
-  back the map's tints, the lanterns, the track's rings, the line, the logbook and the postcard. The
-  digits and letters on the canvases were only looked at.
+  back the map's tints, the lanterns, both tracks' rings, the towns' dots, the line, the logbook and
+  the postcard. They find ink where a town's name or height should be, but what the digits and
+  letters on the canvases say was only looked at.
 - That the chart shows just the winds that fit. Tests read them back through the map, the overlay
   and the tracing paper together, for chosen voyages and at sample squares all through random ones.
   That includes white summits, spot heights, a track on top, and motion. The sparks in the middle of

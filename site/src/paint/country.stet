@@ -17,11 +17,13 @@ pub fn paint(pen: Pen, ground: Chart, towns: [Town], shows_heights: Bool) {
     paint_grid(pen)
   })
 
+  for town in towns { paint_town_dot(pen, town) }
+
   // A town's name would hide the heights under it, so the chart has one or the other.
   if shows_heights {
     paint_heights(pen, ground)
   } else {
-    for town in towns { paint_town(pen, town) }
+    for town in towns { paint_town_name(pen, town) }
   }
 
   paint_border(pen)
@@ -119,22 +121,23 @@ fn paint_heights(pen: Pen, ground: Chart) {
   })
 }
 
-// A town's dot is off the middle of its square, to leave the tint there readable.
-fn paint_town(pen: Pen, town: Town) {
-  dot = town_dot(town)
-  disc(pen, dot, 9.0, paper)
-  disc(pen, dot, 6.0, "#9c2f2a")
-  write(
-    pen,
-    town.name,
-    dot.shifted(0.0, -0.45),
-    "italic bold 27px",
-    ink,
-    halo: "rgb(246 238 219 / 0.8)",
-  )
+fn paint_town_dot(pen: Pen, town: Town) {
+  disc(pen, town_dot(town), 9.0, paper)
+  disc(pen, town_dot(town), 6.0, "#9c2f2a")
 }
 
+// It's off the middle of its square, to leave the tint and the spot height there readable.
 pub fn town_dot(town: Town) -> Point { center_of(town.square).shifted(0.33, -0.1) }
+
+pub fn paint_town_name(pen: Pen, town: Town) {
+  at = town_dot(town).shifted(0.0, -0.45)
+  write(pen, town.name, at, "italic bold 27px", ink, halo: "rgb(246 238 219 / 0.8)")
+}
+
+// The squares that the longest of names would reach, with its dot.
+pub fn squares_lettered(town: Town) -> List<Square> {
+  List.filled_by(10, i => town.square.moved(i % 5 - 2, -(i / 5)))
+}
 
 fn paint_border(pen: Pen) {
   pen.stroke_style = ink

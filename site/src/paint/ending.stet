@@ -1,10 +1,11 @@
-// Paints the end of a voyage on the chart: the true track, and either the mail's flight or the
-// track that was named.
+// Paints the end of a voyage on the chart: the true track, the postcard's town, and either the
+// mail's flight or the track that was named.
 import browser
 import ../rules/grid { Fix, Square }
 import ../rules/logbook { Logbook }
 import ../rules/towns { Town }
 import ../rules/voyage { Verdict, Voyage }
+import ./country
 import ./inks { night }
 import ./motion { ease }
 import ./sheet { Point, center_of }
@@ -23,8 +24,11 @@ pub fn paint(pen: Pen, voyage: Voyage, verdict: Verdict, town: Town, progress: F
   if verdict.is_delivered() {
     paint_flight(pen, verdict, town, ease(progress, 0.3, 1.0))
   } else {
-    paint_labels(pen, verdict, marked_squares(voyage.log, verdict))
+    paint_labels(pen, verdict, marked_squares(voyage.log, verdict) + country.squares_lettered(town))
   }
+
+  // The map's own lettering may be under a track, or have given way to spot heights.
+  country.paint_town_name(pen, town)
 }
 
 // It goes on a clear sheet, and is then washed pale. If it were faint instead, its own lines and

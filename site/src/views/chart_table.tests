@@ -1,7 +1,9 @@
 import test_tabs { BrowserTab, css, wait }
+import ../paint/sheet { Point }
 import ../player { color_on, lit_squares, open_game, sail_like_the_pilot }
 import ../rules/grid { square }
 import ../rules/plan { Plan, first_ticket }
+import ../rules/towns { Town }
 
 with test_tabs
 
@@ -67,12 +69,53 @@ test "another voyage draws its own country" {
   expect color_on(tab, "#country", sheet.center_of(summit)) == inks.tint(9)
 }
 
-test "spot heights take the place of the towns" {
+// The colors along a line through a point, a pixel apart, and `reach` of them to each side.
+fn colors_across(tab: BrowserTab, canvas: Str, at: Point, reach: Int) -> List<List<Int>> {
+  points = List.filled_by(2 * reach + 1, i => Point { ..at, x: at.x + F64(i - reach) })
+  player.colors_on(tab, canvas, points).filter(color => color != "clear").map(player.levels)
+}
+
+// Whether there's lettering to the east of a town's dot and above it, between two rows of digits.
+// Nothing else there is so dark, not even a coast.
+fn has_name(tab: BrowserTab, canvas: Str, town: Town) -> Bool {
+  colors_across(tab, canvas, country.town_dot(town).shifted(0.6, -0.42), 16)
+    .any(color => color.all(level => level < 70))
+}
+
+test "spot heights take the place of the towns' names, and leave their dots clear of the digits" {
+  set_time_limit(120s)
   tab = open_game()
-  dot = country.town_dot(Plan(first_ticket).towns[0])
-  expect color_on(tab, "#country", dot) == "#9c2f2a"
-  tab.click("Spot heights")
-  expect color_on(tab, "#country", dot) != "#9c2f2a"
+  tab.resize(1400, 900, pixel_ratio: 2.0)
+  towns = Plan(first_ticket).towns
+  expect towns.size == 6 and towns.has(Town { name: "Heathergate", square: square(14, 16) })
+  for shows_heights in [false, true] {
+    if shows_heights { tab.click("Spot heights") }
+    for town in towns {
+      expect color_on(tab, "#country", country.town_dot(town)) == "#9c2f2a"
+      expect has_name(tab, "#country", town) == not shows_heights
+
+      // The dot is red, and its rim is paper.
+      digit = colors_across(tab, "#country", sheet.center_of(town.square).shifted(0.0, -0.1), 5)
+      expect digit.all(color => color[0] < 240 and color[0] < color[1] + 50)
+      expect digit.any(color => color.all(level => level < 125)) == shows_heights
+    }
+  }
+}
+
+// Naming S14 would put a label right over Heathergate's name.
+test "once the mail has gone, the chart names the postcard's town, with spot heights or without" {
+  set_time_limit(120s)
+  tab = open_game()
+  if each(false, true) { tab.click("Spot heights") }
+  sail_like_the_pilot(tab)
+  player.click_square(tab, each(square(13, 19), square(13, 18)))
+  tab.click("Wind: 1 east")
+  tab.click("Drop the mail")
+  expect tab.has_text(css(".postcard h2"), "Heathergate")
+  for town in Plan(first_ticket).towns {
+    expect has_name(tab, "#reveal", town) == (town.name == "Heathergate")
+    expect color_on(tab, "#reveal", country.town_dot(town)) != inks.night
+  }
 }
 
 test "a last match is a dark lantern in a gold frame, with its spark on the side that its wind blows to" {

@@ -136,7 +136,7 @@ test "the labels cover no ring of the named track, even where only its wind is w
 // that overlap give a 40 and something less.
 fn label_heights(tab: BrowserTab, x: F64, near: Square) -> List<Int> {
   middle = sheet.center_of(near).y.to_int_clamped()
-  ys = List.filled_by(240, i => middle - 240 + 2 * i).filter(y => 0.0 < F64(y) < sheet.height)
+  ys = List.filled_by(288, i => middle - 288 + 2 * i).filter(y => 0.0 < F64(y) < sheet.height)
   colors = player.colors_on(tab, "#reveal", ys.map(y => sheet.Point { x, y: F64(y) + 0.5 }))
   var dark = List<Int>(), heights = List<Int>()
   for i, y in ys {
