@@ -62,6 +62,8 @@ Decided here, where the brief is silent:
   The logbook's cards check that answer, and the words beside them give it.
 - Spot heights take the place of the towns' names, and each town keeps its dot. Once the mail has
   gone, the chart names the postcard's town either way.
+- Pointing at a square gives its name and height, and previews the track there, unless that would
+  be the pinned track.
 - From the first sounding until the mail has gone, the arrows move the pin and Shift with an arrow
   turns the wind, zoomed or not, and also when the chart has the focus. If one leaves any of the
   pin's square out of view, the chart pans to show it, at the same zoom. Otherwise it stays still.

@@ -54,10 +54,12 @@ fn paint(pen: Pen, pointed: Square?) {
   tracks.paint_label(pen, square, "{square.name()} · height {ground.height(square)}", lit)
 }
 
-// How the track would lie if it were pinned here.
+// How the track would lie if it were pinned here, unless that's how it lies already.
 fn paint_preview(pen: Pen, square: Square, lit: Set<Square>) {
   trial = Tracing { ..game.tracing, pin: Pin { hour: game.pin_hour, square } }
-  if trial.sketch(game.voyage.log) is some(fix) { paint_track(pen, fix, lit, 0.7) }
+  if trial.sketch(game.voyage.log) is some(fix) and fix != game.sketch {
+    paint_track(pen, fix, lit, 0.7)
+  }
 }
 
 fn paint_track(pen: Pen, fix: Fix, lit: Set<Square>, opacity: F64) {

@@ -1,4 +1,5 @@
 import test_tabs { BrowserTab, css, wait }
+import ../paint/inks
 import ../player { click_square, color_on, open_game, point_at_square, sail_like_the_pilot }
 import ../rules/grid { square }
 
@@ -85,6 +86,32 @@ test "pointing only previews, and nothing is pinned before the first sounding or
   tab.pointer_down()
   tab.pointer_up()
   expect ring_at(tab, square(20, 9)) == "clear" and position(tab) == "pin the chart"
+}
+
+// The tracing paper from D28 to F32, at every sixth of a square.
+fn picture(tab: BrowserTab) -> List<Text> {
+  corner = sheet.center_of(square(27, 3)).shifted(-0.4, -0.4)
+  points = List.filled_by(30 * 18, i => corner.shifted(F64(i % 30) / 6.0, F64(i / 30) / 6.0))
+  player.colors_on(tab, "#tracing", points)
+}
+
+// The track runs D29, D31, D31, F31 and D29, so that a click there pins it by either end.
+test "the pointer adds only its label to the track that it has just pinned" {
+  set_time_limit(120s)
+  tab = open_game("/?voyage=33")
+  for key in "ldlslxlql".chars { tab.press("{key}") }
+  click_square(tab, square(28, 3))
+  if each(false, true) { tab.click(css(".log > :first-child button")) }
+  point_at_square(tab, square(28, 3))
+  label = sheet.center_of(square(28, 3)).shifted(0.0, -1.85)
+  expect position(tab) == "D29" and color_on(tab, "#tracing", label) == inks.night
+  pointed = picture(tab)
+  tab.hover("Drift")
+  expect color_on(tab, "#tracing", label) == "clear" and picture(tab) == pointed
+
+  // Anywhere else, there's still a preview.
+  point_at_square(tab, square(10, 15))
+  expect ring_at(tab, square(10, 15)) != "clear"
 }
 
 test "on a zoomed chart a click pins the square under it, and a drag only pans" {
