@@ -10,12 +10,6 @@ one has only been tried in Chromium.
     stet run --watch    # serves it at http://127.0.0.1:8080, with Node 22.15 or later
     stet release        # writes the site to site/dist
 
-## Questions for the owner
-
-- Should a double click zoom the chart? It does, and its first click also moves the pin there.
-- Should spot heights be left off the lit squares? Sparks can bury them, and the loop of a 9 is about
-  the size of a gale's calm. But early in a gale, that would remove most of them.
-
 ## How to play
 
 1. **Lower the line** to learn the height below you, from 0 for the sea to 9.
@@ -64,6 +58,8 @@ Decided here, where the brief is silent:
   gone, the chart names the postcard's town either way.
 - Pointing at a square gives its name and height, and previews the track there, unless that would
   be the pinned track.
+- Lit squares keep their spot heights, since the pointer's label gives any that's buried.
+- A double click pins that square and zooms.
 - From the first sounding until the mail has gone, the arrows move the pin and Shift with an arrow
   turns the wind, zoomed or not, and also when the chart has the focus. If one leaves any of the
   pin's square out of view, the chart pans to show it, at the same zoom. Otherwise it stays still.
@@ -155,8 +151,8 @@ site/src/paint/sparks.stet.
   saves, the count of deliveries, the keys, and the layout on a phone.
 
 The answer follows from the voyage's number, so the page is no defense against someone who reads its
-code, or who clears or edits what the browser has saved. A save can also be lost if the browser's
-storage is full, which the page says, or if two tabs save within a few milliseconds.
+code, or who clears or edits what the browser has saved. If two tabs save within a few milliseconds,
+one save may be lost. If the browser's storage is full, the page only warns, and plays on.
 
 The journal is kept in Stet's `:unsent` storage, which outlasts a killed browser. The tests check
 that it's there, and don't kill one. A journal in `:local` storage, where earlier versions of the
@@ -178,7 +174,7 @@ including those that people have saved. `stet test --scripts` then fails.
 | rules/ | The game, with no page in it |
 | game.stet | The page's state, which follows from the saved orders |
 | views/, keys.stet, words.stet | The controls, and what they say |
-| paint/ | The chart, the overlay and the track |
+| paint/ | The chart, the overlay and the track, and which part is in view |
 | sky/ | The whale, the clouds and the line |
 
 It uses Stet's look, icons, dialog, toasts, tooltips, shortcuts and extra/zoomable. It leaves out

@@ -54,7 +54,8 @@ view Steps() {
     <li>
       <strong>"Trace."</strong>
       " Pin the chart where you think you are, and pick a wind. Your track appears, with a green ring for each sounding that fits. "
-      "To pin it by an earlier sounding, press that in the logbook first."
+      "To pin it by an earlier sounding, press that in the logbook first. "
+      "A double click on a square pins it and zooms."
     </li>
     <li>
       <strong>"Drop the mail."</strong>

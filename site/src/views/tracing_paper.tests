@@ -129,6 +129,18 @@ test "on a zoomed chart a click pins the square under it, and a drag only pans" 
   expect position(tab) == "J21"
 }
 
+test "a double click pins that square and zooms, as the help says" {
+  set_time_limit(120s)
+  tab = open_game()
+  tab.click("Lower the line")
+  whole = tab.bounding_box(css("#tracing"))
+  for _ in 0..2 { click_square(tab, square(20, 9)) }
+  wait(1s)
+  expect position(tab) == "J21" and tab.bounding_box(css("#tracing")).width > 1.5 * whole.width
+  tab.click("How to play")
+  expect tab.has_text(css("dialog"), "A double click on a square pins it and zooms.")
+}
+
 test "the wind rose lights just the winds that fit, and only with the overlay" {
   set_time_limit(120s)
   tab = open_game()
