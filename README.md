@@ -159,10 +159,12 @@ that it's there, and don't kill one. A journal in `:local` storage, where earlie
 page keep theirs, is carried over at the first save. After that, neither sees the other's changes.
 
 The journal can't be read at all if it isn't JSON with a list of `entries`, as when it's cut short or
-has lost a quote. The next save then copies it to the key `whale.journal.unread`. One with a damaged
-voyage is copied to `whale.journal.replaced`, if there's room. Each key holds only the latest such
-text, and an earlier version's journal just stays where it is. A voyage's unknown fields are skipped
-and its missing ones are empty, so a field whose name is misspelled gets no notice.
+has lost a quote. A tab that's already open then goes on from its own copy, and a new one starts
+afresh, or from an earlier version's journal. The next save copies the text to the key
+`whale.journal.unread`. A journal with a damaged voyage is copied to `whale.journal.replaced`, if
+there's room. Each key holds only the latest such text, and an earlier version's journal just stays
+where it is. A voyage's unknown fields are skipped and its missing ones are empty, so a field whose
+name is misspelled gets no notice.
 
 A change to terrain.stet, towns.stet, plan.stet or pilot.stet may change the numbered voyages,
 including those that people have saved. `stet test --scripts` then fails.

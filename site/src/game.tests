@@ -199,7 +199,7 @@ test "a killed browser loses no sounding" {
 }
 
 const voyage_notice = "A saved voyage couldn't be read, so it starts afresh. The others are kept."
-const journal_notice = "Your saved journal couldn't be read, so the game starts afresh."
+const journal_notice = "Your saved journal couldn't be read, so it's been set aside."
 
 fn is_kept(tab: BrowserTab, area: TabStorageArea, text: Str) -> Bool {
   tab.stored_keys(area).any(key => (tab.stored(area, key) else "").contains(text))
@@ -298,13 +298,17 @@ test "damage that comes while the page is open is told of too, even if the page 
   (spoiled, notice) = each((`"drift"`, voyage_notice), (`"entries"`, journal_notice))
   text = published_journal.replace(spoiled, `"whale"`)
   tab = open_game("/?voyage=2")
+  has_read_it = each(false, true)
+  if has_read_it { tab.store(:unsent, "whale.journal", published_journal) }
   expect not tab.screen().contains("couldn't be read")
   tab.store(:unsent, "whale.journal", text, is_heard: each(true, false))
   tab.press("l")
   wait(30s)
   expect tab.count(css("[data-kind=warning]")) == 1
   expect tab.is_visible(notice) and heights(tab).size == 1 and is_kept(tab, :unsent, text)
-  expect tab.has_text(css("#voyage"), "1 delivered") == (notice == voyage_notice)
+
+  // A tab that has read the journal goes on from its own copy, if there's no other.
+  expect tab.has_text(css("#voyage"), "1 delivered") == (notice == voyage_notice or has_read_it)
 }
 
 test "with full storage a damaged journal plays on, and is saved and kept aside once there's room" {

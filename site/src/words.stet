@@ -99,7 +99,7 @@ pub fn doubt(match_count: Int) -> Text {
   }
 }
 
-pub const unreadable_journal = "Your saved journal couldn't be read, so the game starts afresh."
+pub const unreadable_journal = "Your saved journal couldn't be read, so it's been set aside."
 
 pub fn damaged_voyages(count: Int) -> Text? {
   match count {
