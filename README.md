@@ -41,6 +41,32 @@ From the brief:
 - The overlay keeps exactly the positions and winds that fit all the soundings.
 - The first sounding has many matches, which here means at least 90 of the 864 squares.
 
+Parcels:
+
+- Every voyage carries three, and any town will take one. One can be dropped from the first sounding
+  until the mail has gone, at most once between moves, and also after the last move. It needs no
+  pin, costs no hour or sounding, and has no key.
+- A town's reach is its own square and the eight around it. A parcel arrives exactly when the whale
+  is really over the reach of a town that has had none. Otherwise it's lost. It's never taken back.
+- Dropping one reveals nothing before the mail has gone, and leaves the overlay as it was.
+- The chart outlines each reach, hiding no spark and changing no tint. Inside one, the pointer's
+  label names the town.
+- Once a pin and a wind are named, each helm button gives the square that it leads to, and is marked
+  if that's in the reach of a town that's still waiting. The pinned track and the logbook show what
+  became of each parcel. All this follows the player's answer alone, right or wrong, and doesn't
+  count as seeing the overlay.
+- The pilot's round is the most towns that any route could serve, three at most, from the hour of
+  her last sounding until dusk, both included.
+- The mail ends the voyage even with parcels aboard. So the advice mentions them for as long as one
+  could be dropped, now or after a move.
+- The postcard and the true track then show what really became of each. After lost mail, the logbook
+  still goes by the named answer.
+- "Full round" is earned when the mail is delivered and at least as many parcels arrived as the
+  pilot's. It can be earned on every voyage. The other seals and the count of deliveries ignore
+  parcels.
+- A parcel is saved like any other order. A voyage that was saved before there were parcels has
+  dropped none.
+
 Decided here, where the brief is silent:
 
 - The world is round, so the whale leaves by one edge of the chart and comes back by the opposite one.
@@ -60,6 +86,8 @@ Decided here, where the brief is silent:
   be the pinned track.
 - Lit squares keep their spot heights, since the pointer's label gives any that's buried.
 - A double click pins that square and zooms.
+- At every zoom, the border has the letter or number of each row and column in view. What lies
+  under the border is out of view.
 - From the first sounding until the mail has gone, the arrows move the pin and Shift with an arrow
   turns the wind, zoomed or not, and also when the chart has the focus. If one leaves any of the
   pin's square out of view, the chart pans to show it, at the same zoom. Otherwise it stays still.
