@@ -45,3 +45,13 @@ test "a text with no list of voyages isn't a journal" {
   text = each("", "null", "[]", `{}`, `{"entrees":[]}`, `{"entries":7}`, `{"entries":[`)
   expect Journal.from_text(text) is none
 }
+
+test "a parcel is saved as an order, and refused from an old logbook" {
+  var journal = Journal { entries: [begun(1)] }
+  fresh = Plan(first_ticket).voyage
+  expect journal.record(first_ticket, fresh, :give(:steer(:north), 1))
+  expect not journal.record(first_ticket, fresh, :give(:drop_parcel, 1))
+  expect journal.record(first_ticket, fresh, :give(:drop_parcel, 2))
+  expect json.encode(journal).contains(`["sound",{"steer":"north"},"drop_parcel"]`)
+  expect journal.entry(first_ticket).replay(fresh).log.parcel_hours == [1]
+}

@@ -1,15 +1,21 @@
-// All that the navigator knows: the headings that were steered, and the heights that were sounded.
-// It has no position and no wind, so whatever is worked out from it gives no secret away.
+// All that the navigator knows: the headings that were steered, the heights that were sounded, and
+// when parcels were dropped. It has no position and no wind, so whatever is worked out from it
+// gives no secret away.
 import ./chart { Chart, Height }
 import ./grid { Fix, Heading, Square, Wind, columns, rows }
 
 // A move takes an hour, so `hour` is how many moves came before this sounding.
 pub data Sounding { hour: Size, height: Height }
 
-pub type Logbook { pub readonly headings: List<Heading>, pub readonly soundings: List<Sounding> }
+pub type Logbook {
+  pub readonly headings: List<Heading>,
+  pub readonly soundings: List<Sounding>,
+  pub readonly parcel_hours: List<Size>,
+}
   claim every sounding in @soundings { sounding.hour <= @headings.size }
+  claim every hour in @parcel_hours { hour <= @headings.size }
 
-pub fn Logbook.new() -> Logbook { Logbook { headings: [], soundings: [] } }
+pub fn Logbook.new() -> Logbook { Logbook { headings: [], soundings: [], parcel_hours: [] } }
 
 pub fn Logbook.hour(self) -> Size { @headings.size }
 
@@ -18,6 +24,8 @@ pub fn Logbook.note_move(edit self, heading: Heading) { @headings.push(heading) 
 pub fn Logbook.note_sounding(edit self, height: Height) {
   @soundings.push(Sounding { hour: @hour(), height })
 }
+
+pub fn Logbook.note_parcel(edit self) { @parcel_hours.push(@hour()) }
 
 // The rule for moving, as the claims use it: every move is the whale's stroke plus the same wind.
 pub spec fn sailed(start: Square, wind: Wind, headings: [Heading]) -> Square {

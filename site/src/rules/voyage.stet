@@ -8,11 +8,12 @@ import ./overlay
 
 pub const hours_of_daylight = 12
 pub const soundings_allowed = 8
+pub const parcels_carried = 3
 
 // The first sounding matches at least this many squares.
 pub const many_matches = 90
 
-pub type Order = sound | steer(Heading) | drop_mail(Fix)
+pub type Order = sound | steer(Heading) | drop_mail(Fix) | drop_parcel
 pub Order is Json
 
 // What the navigator named when the mail was dropped, beside what was so.
@@ -44,6 +45,11 @@ pub type Voyage {
   claim every later in 0..@log.soundings.size {
     every earlier in 0..later { @log.soundings[earlier].hour < @log.soundings[later].hour }
   }
+  // There are three parcels. None goes before the first sounding, and no hour has two.
+  claim @log.parcel_hours.size <= if @log.soundings.is_empty() { 0 } else { 3 }
+  claim every later in 0..@log.parcel_hours.size {
+    every earlier in 0..later { @log.parcel_hours[earlier] < @log.parcel_hours[later] }
+  }
   claim if @verdict is some(verdict) { verdict.truth == @truth and @log.soundings.size > 0 }
 
 // Returns none if the start is too easy to recognize, or the wind is too strong for the weather.
@@ -59,6 +65,7 @@ pub fn Voyage.begin(ground: Chart, weather: Weather, start: Fix) -> Voyage? {
       and voyage.truth == start
       and voyage.log.headings.is_empty()
       and voyage.log.soundings.is_empty()
+      and voyage.log.parcel_hours.is_empty()
       and voyage.verdict is none
   }
 
@@ -79,6 +86,12 @@ pub fn Voyage.soundings_left(self) -> Int {
   soundings_allowed - @log.soundings.size
 }
 
+pub fn Voyage.parcels_left(self) -> Int {
+  claim result >= 0 and result + @log.parcel_hours.size == 3
+
+  parcels_carried - @log.parcel_hours.size
+}
+
 pub fn Voyage.has_begun(self) -> Bool { not @log.soundings.is_empty() }
 
 // The track can be pinned, the wind named and the overlay seen, from the first sounding until the
@@ -89,9 +102,11 @@ pub fn Voyage.has_sounded_here(self) -> Bool {
   @log.soundings.last() is some(latest) and latest.hour == @log.hour()
 }
 
+pub fn Voyage.has_dropped_here(self) -> Bool { @log.parcel_hours.has(@log.hour()) }
+
 pub fn Voyage.allows(self, order: Order) -> Bool {
   // Until the mail has gone, there are 8 soundings, with at most one between moves. After the
-  // first, there are 12 moves and the drop.
+  // first, there are 12 moves, the mail, and 3 parcels, with at most one of those between moves.
   spec is_open = @verdict is none
   spec sounded = @log.soundings
   spec moves = @log.headings.size
@@ -102,11 +117,17 @@ pub fn Voyage.allows(self, order: Order) -> Bool {
   claim if order is :steer(_) { result == (is_open and sounded.size > 0 and moves < 12) }
   claim if order is :drop_mail(_) { result == (is_open and sounded.size > 0) }
 
+  spec dropped = @log.parcel_hours
+  claim if order is :drop_parcel {
+    result == (is_open and sounded.size > 0 and dropped.size < 3 and not dropped.has(moves))
+  }
+
   if @verdict is not none { return false }
   match order {
     :sound => @soundings_left() > 0 and not @has_sounded_here()
     :steer(_) => @has_begun() and @hours_left() > 0
     :drop_mail(_) => @has_begun()
+    :drop_parcel => @has_begun() and @parcels_left() > 0 and not @has_dropped_here()
   }
 }
 
@@ -130,6 +151,11 @@ pub fn Voyage.obey(edit self, order: Order) -> ignorable Bool {
   claim if order is not :steer(_) { @truth == old @truth and @log.headings == old @log.headings }
   claim if result and order is :drop_mail(named) { @verdict == Verdict { named, truth: @truth } }
   claim if order is not :drop_mail(_) { @verdict == old @verdict }
+  claim if result and order is :drop_parcel {
+    @log.parcel_hours == old @log.parcel_hours + [@log.hour()]
+  }
+
+  claim if order is not :drop_parcel { @log.parcel_hours == old @log.parcel_hours }
 
   if not @allows(order) { return false }
   match order {
@@ -139,6 +165,7 @@ pub fn Voyage.obey(edit self, order: Order) -> ignorable Bool {
       @log.note_move(heading)
     }
     :drop_mail(named) => @verdict = Verdict { named, truth: @truth }
+    :drop_parcel => @log.note_parcel()
   }
 
   true
@@ -180,6 +207,16 @@ pub proof fn first_sounding_settles_nothing(voyage: Voyage, fix: Fix) {
   spec alike = voyage.ground.squares_at(voyage.log.soundings[0].height)
   claim alike.size >= 90 and alike.all_distinct(square => square)
   claim voyage.matches().has(fix) == (alike.has(fix.square) and voyage.weather.allows(fix.wind))
+}
+
+// A parcel tells the navigator nothing. Two voyages that look alike still do once each has tried
+// to drop one, wherever their whales are, and the overlay neither gains nor loses an answer.
+pub proof fn parcel_reveals_nothing(one: Voyage, other: Voyage, fix: Fix) {
+  require one.log == other.log and one.verdict is none and other.verdict is none
+
+  spec after = after_orders(one, [:drop_parcel])
+  claim after.log == after_orders(other, [:drop_parcel]).log and after.verdict is none
+  claim after.matches().has(fix) == one.matches().has(fix)
 }
 
 // However the day has been spent, it can still be ended.

@@ -59,3 +59,18 @@ test "the mail arrives only if both the position and the wind are right" {
 test "nothing more can be done once the mail has gone" (order: Order) {
   expect not after([:sound, :steer(:south), :drop_mail(fresh().truth)]).allows(order)
 }
+
+test "a parcel can go from the first sounding, once between moves, and costs nothing" {
+  expect not fresh().allows(:drop_parcel)
+  voyage = after([:sound, :drop_parcel])
+  expect (voyage.parcels_left(), voyage.soundings_left(), voyage.hours_left()) == (2, 7, 12)
+  expect voyage.matches() == after([:sound]).matches() and not voyage.allows(:drop_parcel)
+  expect not after([:sound, :steer(:drift), :drop_parcel, :sound]).allows(:drop_parcel)
+}
+
+test "there are three parcels, and the last can go at dusk" {
+  hour: List<Order> = [:drop_parcel, :steer(:west)]
+  expect not after([Order.sound] + hour + hour + hour).allows(:drop_parcel)
+  day = [Order.sound] + hour + hour + List.filled(10, Order.steer(:drift)) + [Order.drop_parcel]
+  expect after(day).log.parcel_hours == [0, 1, 12]
+}
