@@ -28,7 +28,7 @@ body {
   grid-template:
     "masthead masthead" auto
     "bridge desk" auto
-    / clamp(21rem, 27vw, 28rem) minmax(0, max(44rem, (100dvh - 11.5rem) * 1.464));
+    / clamp(21rem, 27vw, 28rem) minmax(0, max(44rem, (100dvh - 12.75rem) * 1.464));
   gap: 0.6rem 1.1rem;
   justify-content: center;
   padding: 0.6rem 1.1rem;
@@ -63,16 +63,19 @@ dialog.help { width: 42rem; }
 
 /* The bridge. */
 
-.lookout { position: relative; flex: 1; min-height: 13rem; max-height: 32rem; overflow: hidden; border-radius: 0.75rem; }
+.lookout { position: relative; flex: 1; min-height: clamp(8rem, 100dvh - 32.25rem, 13rem); max-height: 32rem; overflow: hidden; border-radius: 0.75rem; }
 .lookout canvas { position: absolute; width: 100%; height: 100%; object-fit: cover; object-position: 50% 70%; }
 .lookout time { position: absolute; inset: 0.5rem auto auto 0.5rem; padding: 0.1rem 0.55rem; border-radius: 1rem; background: rgb(19 28 51 / 0.6); font-size: 0.85rem; font-variant-numeric: tabular-nums; }
 
-.report { min-height: 4.1rem; margin: 0; font-size: 0.875rem; color: var(--mist); }
+.report { min-height: 4.85rem; margin: 0; font-size: 0.875rem; line-height: 1.3; color: var(--mist); }
 .report strong { display: block; color: var(--cream); font: 500 1.08rem/1.3 var(--font-heading); }
 
-.station { display: grid; grid-template-columns: min(42%, 11rem) 1fr; gap: 0.9rem; padding: 0.7rem; border-radius: 0.75rem; background: var(--panel); }
+.station { display: grid; grid-template-columns: min(42%, 11rem) 1fr; gap: 0.35rem 0.9rem; padding: 0.7rem; border-radius: 0.75rem; background: var(--panel); }
 .station h2 { font: 500 1.15rem/1.2 var(--font-heading); letter-spacing: 0; }
 .station-side { display: flex; flex-direction: column; justify-content: space-between; gap: 0.35rem; min-width: 0; }
+.station > .stores { align-self: center; }
+.hatch { color: var(--cream); background: var(--raised); }
+.hatch:hover:enabled { background: var(--edge); }
 
 .compass { display: grid; grid-template-columns: repeat(3, 1fr); gap: 3px; aspect-ratio: 1; }
 .compass button { min-width: 0; height: auto; min-height: 0; padding: 0; border: 0; color: var(--cream); background: var(--raised); }
@@ -148,11 +151,12 @@ dialog.help { width: 42rem; }
 
 /* The logbook. */
 
+.logbook { display: flex; flex-direction: column; gap: 0.25rem; }
 .log { display: flex; align-items: center; gap: 2px; margin: -4px; padding: 4px; overflow-x: auto; scrollbar-width: thin; list-style: none; }
 .log li { flex: none; margin: 0; }
 .log .unspent { flex: 0 1 auto; min-width: 1.6rem; margin-inline-start: 2px; }
-.log .move { display: grid; color: var(--mist); }
-.log .arrow { width: 0.85rem; }
+.log .move { display: grid; flex: 0 1 0.85rem; min-width: 0.6rem; color: var(--mist); }
+.log .arrow { width: 100%; }
 .sounding, .unspent { width: 4.5rem; height: 3rem; border-radius: 0.5rem; }
 .unspent { display: grid; place-items: center; border: 1px dashed var(--edge); color: var(--mist); font: italic 1rem var(--font-heading); }
 .sounding { display: grid; grid-template-columns: auto 1fr; align-content: center; align-items: center; gap: 0 0.3rem; padding: 0 0.3rem; background: var(--panel); font-size: 0.72rem; line-height: 1.3; text-align: start; }
@@ -161,7 +165,12 @@ dialog.help { width: 42rem; }
 .sounding:hover:enabled { background: var(--raised); }
 .sounding:disabled { opacity: 1; }
 .sounding[aria-pressed="true"] { background: var(--raised); box-shadow: 0 0 0 2px var(--cream); }
-.log-note { margin: -0.2rem 0 0; color: var(--mist); font-size: 0.875rem; line-height: 1.3; }
+.log-note, .log-parcels { margin: 0; color: var(--mist); font-size: 0.875rem; line-height: 1.3; }
+.log-parcels, .parcels { display: flex; flex-wrap: wrap; gap: 0.1rem 1rem; }
+.parcels { margin: 0; padding: 0; list-style: none; font-variant-numeric: tabular-nums; }
+.parcels li { display: flex; gap: 0.3rem; margin: 0; }
+.parcels svg { flex: none; width: 1.1rem; height: 1.1rem; }
+.logbook .parcels { color: var(--cream); }
 .check { font-weight: 600; white-space: nowrap; }
 .agrees { color: var(--good); }
 .differs { color: var(--bad); }

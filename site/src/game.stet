@@ -136,7 +136,11 @@ pub fn give(order: Order) {
   if not record(:give(order, @entry.orders.size)) { return }
   if begins_with_overlay { record(:see_overlay) }
   @held = none
-  @change = if order is :steer(heading) { :moved(heading) } else { :sifted(shown) }
+  match order {
+    :steer(heading) => @change = :moved(heading)
+    :sound | :drop_mail(_) => @change = :sifted(shown)
+    :drop_parcel => {}
+  }
 }
 
 pub fn drop_mail() {

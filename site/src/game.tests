@@ -64,8 +64,21 @@ test "a tab that missed a sounding catches up, and gives no order on an old logb
     tab.click("Lower the line")
   })
 
-  tab.click(each("Swim east", "Drop the mail"))
-  expect heights(tab) == ["2", "1"] and tab.texts(css("#hours-left")) == ["11"]
+  tab.click(each("Swim east", "Drop the mail", "Drop a parcel"))
+  expect heights(tab) == ["2", "1"] and tab.texts(css("#hours-left, #parcels-left")) == ["11", "3"]
+}
+
+test "a parcel is kept by a reload, and shared with a second tab" {
+  set_time_limit(120s)
+  (tab, other) = (open_game(), open_game())
+  sail_like_the_pilot(tab)
+  tab.click("Swim north")
+  tab.click("Drop a parcel")
+  tab.reload()
+  for it in [tab, other] {
+    expect it.texts(css("#parcels-left, .parcels time")) == ["2", "12:00"]
+    expect it.is_disabled("Drop a parcel")
+  }
 }
 
 test "the logbook checks the answer that was dropped, whatever another tab has traced" {

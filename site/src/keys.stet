@@ -28,7 +28,7 @@ table Arrow | key: Str | toward: Str | east: Int | south: Int {
   right     | "right"  | "east"      | 1         | 0
 }
 
-// Dropping the mail can't be undone, so it has no key to hit by mistake.
+// Dropping the mail or a parcel can't be undone, so neither has a key to hit by mistake.
 pub fn commands() -> List<Command<Action>> {
   var all: List<Command<Action>> = [Command { id: :sound, label: "Lower the line", keys: "l" }]
   for i, heading in Heading.all {

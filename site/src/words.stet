@@ -33,6 +33,11 @@ table country(height: Height) -> Str {
 // What has just happened.
 pub fn news(voyage: Voyage) -> Text {
   latest = voyage.log.soundings.last() else return "Cloud all round, and we've lost our place."
+  if voyage.has_dropped_here() {
+    sinking = "A parcel sinks into the cloud."
+    return if voyage.has_sounded_here() { "Height {latest.height}. {sinking}" } else { sinking }
+  }
+
   if voyage.has_sounded_here() {
     return "Height {latest.height}. The line comes up {country(latest.height)}."
   }
@@ -76,6 +81,9 @@ pub fn advice(voyage: Voyage, matches: [Fix]) -> Text {
     "Sound here, or save the line and steer on."
   }
 }
+
+// The mail ends the voyage even with parcels aboard, so this follows any other advice.
+pub const parcel_advice = "Drop parcels at towns before the mail."
 
 // Where the whale really was, and which part of the navigator's answer was wrong.
 pub fn truth(verdict: Verdict) -> Text {

@@ -104,6 +104,15 @@ pub fn Voyage.has_sounded_here(self) -> Bool {
 
 pub fn Voyage.has_dropped_here(self) -> Bool { @log.parcel_hours.has(@log.hour()) }
 
+// Whether a parcel could be dropped now, or after some more orders.
+pub fn Voyage.has_parcel_to_drop(self) -> Bool {
+  claim if @can_trace() {
+    result == (@allows(:drop_parcel) or (@parcels_left() > 0 and @allows(:steer(:drift))))
+  }
+
+  @verdict is none and @parcels_left() > 0 and (@hours_left() > 0 or not @has_dropped_here())
+}
+
 pub fn Voyage.allows(self, order: Order) -> Bool {
   // Until the mail has gone, there are 8 soundings, with at most one between moves. After the
   // first, there are 12 moves, the mail, and 3 parcels, with at most one of those between moves.

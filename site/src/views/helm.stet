@@ -1,4 +1,4 @@
-// The controls for sounding and steering.
+// The controls for sounding, steering and dropping parcels.
 import icons { Icon }
 import ../game
 import ../rules/grid { Heading }
@@ -14,6 +14,7 @@ pub view Report() {
     } else {
       <span>{words.advice(game.voyage, game.lanterns)}</span>
     }
+    if game.voyage.has_parcel_to_drop() { " " <span>{words.parcel_advice}</span> }
   </p>
 }
 
@@ -48,7 +49,22 @@ pub view Helm() {
         "Lower the line"
       </button>
     </div>
+    <Hatch/>
   </section>
+}
+
+view Hatch() {
+  <dl class="stores">
+    <div><dt>"Parcels left"</dt><dd id="parcels-left">"{game.voyage.parcels_left()}"</dd></div>
+  </dl>
+  <button
+    class="hatch"
+    disabled={not game.voyage.allows(:drop_parcel)}
+    on.click={game.give(:drop_parcel)}
+  >
+    <Icon name={icons.package}/>
+    "Drop a parcel"
+  </button>
 }
 
 pub fn order_name(heading: Heading) -> Text {

@@ -1,4 +1,4 @@
-import test_tabs { css, role, wait }
+import test_tabs { BrowserTab, css, role, wait }
 import ../player { open_game }
 
 with test_tabs
@@ -56,4 +56,49 @@ test "the arrows point the way that their names say" {
   for (name, turn) in [("Swim north", -90), ("Swim east", 0), ("Wind: 1 west, 1 south", 135)] {
     expect tab.attribute(css("[aria-label='{name}'] path"), "transform") == "rotate({turn})"
   }
+}
+
+fn stores(tab: BrowserTab) -> List<Text> {
+  tab.texts(css("#soundings-left, #hours-left, #parcels-left"))
+}
+
+test "a parcel can go from the first sounding, once between moves, and costs and tells nothing" {
+  set_time_limit(120s)
+  tab = open_game()
+  expect tab.is_disabled("Drop a parcel") and stores(tab) == ["8", "12", "3"]
+  tab.click("Lower the line")
+  tab.click("Drop a parcel")
+  expect stores(tab) == ["7", "12", "2"] and tab.is_visible("130 places and 9 winds fit.")
+  expect tab.is_visible("Height 2. A parcel sinks into the cloud.")
+  expect tab.texts(css(".logbook .parcels li")) == ["06:00"] and tab.is_disabled("Drop a parcel")
+  tab.click("Drift")
+  tab.click("Drop a parcel")
+  expect tab.is_visible("A parcel sinks into the cloud.") and stores(tab) == ["7", "11", "1"]
+}
+
+const parcel_advice = "Drop parcels at towns before the mail."
+
+test "the advice mentions parcels until the last has gone, even while a sounding is held" {
+  set_time_limit(120s)
+  tab = open_game()
+  expect tab.is_visible(parcel_advice)
+  tab.press("l")
+  tab.click(css(".sounding"))
+  for _ in 0..3 {
+    expect tab.is_visible(parcel_advice)
+    tab.press("s")
+    tab.click("Drop a parcel")
+  }
+
+  expect not tab.is_visible(parcel_advice)
+}
+
+test "one parcel can go at dusk, and then the advice forgets the others" {
+  set_time_limit(120s)
+  tab = open_game()
+  for key in "oldddddddddddd".chars { tab.press("{key}") }
+  expect tab.is_visible(parcel_advice)
+  tab.click("Drop a parcel")
+  expect stores(tab) == ["7", "0", "2"] and tab.is_disabled("Drop a parcel")
+  expect not tab.is_visible(parcel_advice)
 }

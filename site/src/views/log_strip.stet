@@ -1,4 +1,5 @@
-// The logbook, as a strip of soundings with the moves between them.
+// The logbook, as a strip of soundings with the moves between them, and a line of parcels.
+import icons { Icon }
 import ../game
 import ../rules/logbook { Sounding }
 import ../rules/voyage { soundings_allowed }
@@ -7,9 +8,19 @@ import ./chart_table { HeightChip }
 import ./helm { Arrow }
 
 pub view LogStrip() {
+  <section class="logbook" aria-label="Logbook">
+    <Soundings/>
+    <Parcels/>
+    if game.voyage.verdict is some(verdict) and not verdict.is_delivered() {
+      <p class="log-note">{words.checked_answer(verdict.named)}</p>
+    }
+  </section>
+}
+
+view Soundings() {
   live log = game.voyage.log
 
-  <ol class="log" aria-label="Logbook">
+  <ol class="log" aria-label="Soundings and moves">
     for hour in 0..=@log.hour() {
       if hour > 0 {
         heading = @log.headings[hour - 1]
@@ -27,9 +38,21 @@ pub view LogStrip() {
       </li>
     }
   </ol>
-  if game.voyage.verdict is some(verdict) and not verdict.is_delivered() {
-    <p class="log-note">{words.checked_answer(verdict.named)}</p>
-  }
+}
+
+view Parcels() {
+  <div class="log-parcels">
+    if game.voyage.log.parcel_hours.is_empty() {
+      <span>"No parcels dropped"</span>
+    } else {
+      <span>"Parcels"</span>
+      <ol class="parcels" aria-label="Parcels">
+        for hour in game.voyage.log.parcel_hours {
+          <li><Icon name={icons.package}/><time>{words.clock(hour)}</time></li>
+        }
+      </ol>
+    }
+  </div>
 }
 
 // Once the track is pinned, each card also says whether the chart agrees with it there.

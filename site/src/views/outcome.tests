@@ -105,7 +105,7 @@ test "after lost mail the chart has the named track too, and the logbook says th
   // These are halfway along each track's third leg.
   expect marks_at(tab, [square(5, 8), square(13, 22)], 0.5, 0.0) == ["pale line", "true line"]
   expect tab.texts(css(".check")) == ["fits", "map 4", "map 1", "map 2", "map 2", "map 4"]
-  expect tab.texts(css(".log + .log-note"))
+  expect tab.texts(css(".logbook .log-note"))
     == ["These cards check the answer that you named: F6 and 1 east. Its track is the paler one."]
 }
 
