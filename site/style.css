@@ -63,7 +63,7 @@ dialog.help { width: 42rem; }
 
 /* The bridge. */
 
-.lookout { position: relative; flex: 1; min-height: clamp(8rem, 100dvh - 32.25rem, 13rem); max-height: 32rem; overflow: hidden; border-radius: 0.75rem; }
+.lookout { position: relative; flex: 1; min-height: clamp(8rem, 100dvh - 32.75rem, 13rem); max-height: 32rem; overflow: hidden; border-radius: 0.75rem; }
 .lookout canvas { position: absolute; width: 100%; height: 100%; object-fit: cover; object-position: 50% 70%; }
 .lookout time { position: absolute; inset: 0.5rem auto auto 0.5rem; padding: 0.1rem 0.55rem; border-radius: 1rem; background: rgb(19 28 51 / 0.6); font-size: 0.85rem; font-variant-numeric: tabular-nums; }
 

@@ -104,3 +104,18 @@ pub fn paint_mail(pen: Pen, scene: Scene, winch: Point, ground: Chart, verdict: 
     disc(pen, Point { x: 0.0, y: -12.0 }, 5.0, "#c8372d")
   })
 }
+
+// Every parcel falls alike, and fades into the nearest bank of cloud.
+pub fn paint_parcel(pen: Pen, scene: Scene, winch: Point) {
+  fallen = 1.0 - scene.parcel_height
+  apart(pen, () => {
+    pen.global_alpha = 1.0 - ease(fallen, 0.7, 1.0)
+    pen.translate(winch.x - 70.0 * fallen, winch.y + (horizon + 50.0 - winch.y) * fallen)
+    pen.rotate(-0.8 * fallen)
+    pen.fill_style = "#c08a4e"
+    pen.fill_rect(-21, -18, 42, 36)
+    pen.stroke_style = night
+    pen.line_width = 3
+    pen.stroke(Path2D("M-21-18h42v36h-42ZM0-18v36M-21 0h42"))
+  })
+}

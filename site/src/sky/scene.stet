@@ -12,6 +12,8 @@ pub data Scene {
   sounded: Height? = none,
   line_out: F64 = 0.0,  // At 1, the lead has touched the ground.
   clouds_parted: F64 = 0.0,
+  parcels_dropped: Int = 0,
+  parcel_height: F64 = 0.0,  // At 1 the latest is at the whale, and at 0 it's in the cloud.
 }
 
 // The scene once everything has come to rest.
@@ -25,6 +27,7 @@ pub fn Scene.of(voyage: Voyage) -> Scene {
     sounded: log.soundings.last()?.height,
     line_out: if is_line_down { 1.0 } else { 0.0 },
     clouds_parted: if voyage.verdict is none { 0.0 } else { 1.0 },
+    parcels_dropped: log.parcel_hours.size,
   }
 }
 
@@ -45,6 +48,9 @@ pub fn Scene.approach(edit self, goal: Scene, seconds: F64) {
   @clouds_passed = glide(@clouds_passed, goal.clouds_passed, 2.5 * seconds)
   @line_out = step(@line_out, goal.line_out, 1.8 * seconds)
   @clouds_parted = step(@clouds_parted, goal.clouds_parted, 0.35 * seconds)
+  if @parcels_dropped != goal.parcels_dropped { @parcel_height = 1.0 }
+  @parcels_dropped = goal.parcels_dropped
+  @parcel_height = step(@parcel_height, 0.0, 0.7 * seconds)
 }
 
 fn glide(from: F64, to: F64, rate: F64) -> F64 { to + (from - to) * (-rate).exp() }

@@ -20,3 +20,17 @@ test "a new height is hidden until the line has gone down again" {
   scene.approach(Scene { sounded: 5, line_out: 1.0 }, 0.1)
   expect scene.sounded == 5 and scene.line_out < 0.2
 }
+
+test "a parcel falls once, the same in every wind, and not again when the page is opened" (
+  wind: Wind,
+) {
+  var voyage = sailed_in(wind)
+  var scene = Scene.of(voyage)
+  voyage.obey(:drop_parcel)
+  goal = Scene.of(voyage)
+  expect goal == Scene { ..Scene.of(sailed_in(grid.calm)), parcels_dropped: 1 }
+  scene.approach(goal, 0.1)
+  expect scene.parcel_height > 0.9
+  for _ in 0..15 { scene.approach(goal, 0.1) }
+  expect scene.parcel_height == 0.0
+}

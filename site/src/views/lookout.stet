@@ -52,6 +52,7 @@ fn paint(pen: Pen, scene: Scene, voyage: Voyage) {
   below.paint_sounding(pen, scene)
   if voyage.verdict is some(verdict) { below.paint_country(pen, scene, voyage.ground, verdict) }
   air.paint_clouds(pen, scene)
+  if scene.parcel_height > 0.0 { below.paint_parcel(pen, scene, winch) }
   below.paint_line(pen, scene, winch)
   if voyage.verdict is some(verdict) { below.paint_mail(pen, scene, winch, voyage.ground, verdict) }
   apart(pen, () => {
