@@ -80,6 +80,10 @@ dialog.help { width: 42rem; }
 .compass { display: grid; grid-template-columns: repeat(3, 1fr); gap: 3px; aspect-ratio: 1; }
 .compass button { min-width: 0; height: auto; min-height: 0; padding: 0; border: 0; color: var(--cream); background: var(--raised); }
 .compass button:hover:enabled { background: var(--edge); }
+.helm { grid-auto-rows: 1fr; }
+.helm button { position: relative; flex-direction: column; gap: 0; font-size: 0.75rem; line-height: 1; }
+.helm button.waiting { color: var(--good); box-shadow: inset 0 0 0 2px; }
+.helm .wanted { position: absolute; inset: -2px -2px auto auto; width: 1rem; height: 1rem; padding: 1px; border-radius: 0.3rem; color: var(--night); background: var(--good); }
 .compass.rose-gale { grid-template-columns: repeat(5, 1fr); gap: 2px; }
 .compass.rose button { border-radius: 50%; }
 .compass button.fits { color: var(--gold); box-shadow: inset 0 0 0 1px rgb(242 193 78 / 0.55); }
@@ -171,6 +175,8 @@ dialog.help { width: 42rem; }
 .parcels li { display: flex; gap: 0.3rem; margin: 0; }
 .parcels svg { flex: none; width: 1.1rem; height: 1.1rem; }
 .logbook .parcels { color: var(--cream); }
+.logbook .arrived { color: var(--good); }
+.logbook .astray { color: var(--bad); }
 .check { font-weight: 600; white-space: nowrap; }
 .agrees { color: var(--good); }
 .differs { color: var(--bad); }

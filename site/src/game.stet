@@ -8,6 +8,7 @@ import ./paint/lanterns { Change }
 import ./rules/grid { Fix, Square, Weather, Wind }
 import ./rules/journal { Deed, Journal }
 import ./rules/logbook { Sounding }
+import ./rules/parcels { Parcel, along }
 import ./rules/plan { Plan, Ticket, VoyageNumber }
 import ./rules/tracing { Pin }
 import ./rules/voyage { Order }
@@ -54,6 +55,11 @@ pub live can_trace = @voyage.can_trace()
 pub live pin_hour: Size = @held?.hour else @voyage.log.hour()
 pub live tracing = @entry.tracing
 pub live sketch: Fix? = @voyage.verdict?.named else @tracing.sketch(@voyage.log)
+pub live answer: Fix? = @voyage.verdict?.named else @tracing.fix(@voyage.log)
+
+// What became of the parcels by the navigator's answer, right or wrong.
+pub live reckoned_parcels: List<Parcel> =
+  if @answer is some(fix) { along(@plan.towns, @voyage.log, fix) } else { [] }
 
 // All voyages share the switch. One that's under way without the overlay stays so, and keeps its
 // seal, until the overlay is asked for on that very voyage.

@@ -73,3 +73,21 @@ pub fn deliver(tab: BrowserTab) {
   tab.click("Wind: 1 east")
   tab.click("Drop the mail")
 }
+
+// Each character is a key to press, but for "p", which drops a parcel.
+pub fn play(tab: BrowserTab, steps: Str) {
+  for step in steps.chars {
+    if step == 'p' { tab.click("Drop a parcel") } else { tab.press("{step}") }
+  }
+}
+
+// The first voyage at 11:00, as the pilot sails it, with this square pinned and the true wind named.
+pub fn open_with_answer(square: Square) -> BrowserTab {
+  tab = open_game()
+  play(tab, "lqlclelalql")
+  click_square(tab, square)
+  tab.click("Wind: 1 east")
+  tab
+}
+
+pub fn logged_parcels(tab: BrowserTab) -> List<Text> { tab.texts(css(".logbook .parcels li")) }

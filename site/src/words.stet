@@ -1,8 +1,10 @@
 // How the page words times, winds and advice.
 import ./rules/chart { Height }
-import ./rules/grid { Fix, Wind }
+import ./rules/grid { Fix, Square, Wind }
 import ./rules/logbook { Sounding }
 import ./rules/overlay
+import ./rules/parcels { Fate }
+import ./rules/towns { Town }
 import ./rules/voyage { Verdict, Voyage }
 
 const hour_of_dawn = 6
@@ -84,6 +86,15 @@ pub fn advice(voyage: Voyage, matches: [Fix]) -> Text {
 
 // The mail ends the voyage even with parcels aboard, so this follows any other advice.
 pub const parcel_advice = "Drop parcels at towns before the mail."
+
+pub fn destination(square: Square, waiting: Town?) -> Text {
+  town = waiting else return "to {square.name()}"
+  "to {square.name()}, where {town.name} is waiting for a parcel"
+}
+
+pub fn reckoned_fate(fate: Fate) -> Text {
+  if fate is :arrived(town) { town.name } else { "lost" }
+}
 
 // Where the whale really was, and which part of the navigator's answer was wrong.
 pub fn truth(verdict: Verdict) -> Text {

@@ -15,6 +15,18 @@ const endings: List<Text> = ["by", "combe", "ford", "gate", "haven", "mere", "st
 
 pub data Town { name: Text, square: Square }
 
+// Whether a parcel that's dropped over a square could come to this town.
+pub fn Town.reaches(self, square: Square) -> Bool {
+  // Its reach is its own square and the eight around it.
+  claim result == any east in -1..=1 { any south in -1..=1 { @square.moved(east, south) == square } }
+
+  @square.distance_to(square) <= 1
+}
+
+pub fn reaching(towns: [Town], square: Square) -> Town? {
+  towns.first_where(town => town.reaches(square))
+}
+
 pub fn settle(ground: Chart, edit rng: Rng) -> List<Town> {
   var sites = grid.all_squares().filter(square => is_good_site(ground, square))
   rng.shuffle(edit sites)

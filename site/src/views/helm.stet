@@ -1,7 +1,9 @@
 // The controls for sounding, steering and dropping parcels.
 import icons { Icon }
 import ../game
-import ../rules/grid { Heading }
+import ../rules/grid { Heading, Square }
+import ../rules/parcels
+import ../rules/towns { Town }
 import ../words
 
 pub view Report() {
@@ -20,17 +22,8 @@ pub view Report() {
 
 pub view Helm() {
   <section class="station" aria-label="Sound and steer">
-    <div class="compass" role="group" aria-label="Helm">
-      for heading in Heading.all {
-        <button
-          aria-label={order_name(heading)}
-          data-tip={order_name(heading)}
-          disabled={not game.voyage.allows(:steer(heading))}
-          on.click={game.give(:steer(heading))}
-        >
-          <Arrow east={heading.eastward} south={heading.southward}/>
-        </button>
-      }
+    <div class="compass helm" role="group" aria-label="Helm">
+      for heading in Heading.all { <HelmButton heading={heading}/> }
     </div>
     <div class="station-side">
       <h2>"Sound and steer"</h2>
@@ -51,6 +44,30 @@ pub view Helm() {
     </div>
     <Hatch/>
   </section>
+}
+
+// Once there's an answer, it gives the square that it leads to, and marks a town that's waiting.
+view HelmButton(heading: Heading) {
+  live square: Square? = game.answer?.after(heading).square
+  live waiting: Town? = if @square is some(square)
+      and parcels.fate_at(game.plan.towns, game.reckoned_parcels, square) is :arrived(town) {
+    town
+  } else {
+    none
+  }
+
+  <button
+    aria-label={order_name(heading)}
+    aria-description={if @square is some(square) { words.destination(square, @waiting) }}
+    data-tip={order_name(heading)}
+    class.waiting={@waiting is not none}
+    disabled={not game.voyage.allows(:steer(heading))}
+    on.click={game.give(:steer(heading))}
+  >
+    <Arrow east={heading.eastward} south={heading.southward}/>
+    if @square is some(square) { <span>{square.name()}</span> }
+    if @waiting is not none { <Icon name={icons.package} class="wanted"/> }
+  </button>
 }
 
 view Hatch() {

@@ -1,5 +1,6 @@
 import test_tabs { BrowserTab, css, role, wait }
-import ../player { open_game }
+import ../player { click_square, logged_parcels, open_game, open_with_answer, play }
+import ../rules/grid { square }
 
 with test_tabs
 
@@ -70,7 +71,7 @@ test "a parcel can go from the first sounding, once between moves, and costs and
   tab.click("Drop a parcel")
   expect stores(tab) == ["7", "12", "2"] and tab.is_visible("130 places and 9 winds fit.")
   expect tab.is_visible("Height 2. A parcel sinks into the cloud.")
-  expect tab.texts(css(".logbook .parcels li")) == ["06:00"] and tab.is_disabled("Drop a parcel")
+  expect logged_parcels(tab) == ["06:00"] and tab.is_disabled("Drop a parcel")
   tab.click("Drift")
   tab.click("Drop a parcel")
   expect tab.is_visible("A parcel sinks into the cloud.") and stores(tab) == ["7", "11", "1"]
@@ -96,9 +97,40 @@ test "the advice mentions parcels until the last has gone, even while a sounding
 test "one parcel can go at dusk, and then the advice forgets the others" {
   set_time_limit(120s)
   tab = open_game()
-  for key in "oldddddddddddd".chars { tab.press("{key}") }
+  play(tab, "oldddddddddddd")
   expect tab.is_visible(parcel_advice)
   tab.click("Drop a parcel")
   expect stores(tab) == ["7", "0", "2"] and tab.is_disabled("Drop a parcel")
   expect not tab.is_visible(parcel_advice)
+}
+
+fn destinations(tab: BrowserTab) -> Text { tab.texts(css(".helm button span")).join(" ") }
+
+fn marked(tab: BrowserTab) -> List<Text> { tab.texts(css(".helm button.waiting:has(.wanted)")) }
+
+test "the helm gives each move's square by the answer, right or wrong, and marks a waiting town" {
+  set_time_limit(120s)
+  tab = open_game()
+  play(tab, "lqlclelalql")
+  click_square(tab, square(13, 19))
+  expect destinations(tab) == "" and marked(tab).is_empty()
+  tab.click("Wind: 1 east")
+  expect destinations(tab) == "R13 R15 R17 T13 T15 T17 V13 V15 V17" and marked(tab) == ["R15"]
+  expect tab.attribute("Swim north", "aria-description")
+    == "to R15, where Heathergate is waiting for a parcel"
+  click_square(tab, square(5, 5))
+  expect destinations(tab) == "D5 D7 D9 F5 F7 F9 H5 H7 H9" and marked(tab) == ["D9", "F9"]
+}
+
+test "a town that has had a parcel by the answer is no longer marked" {
+  set_time_limit(120s)
+  tab = open_with_answer(square(13, 19))
+  play(tab, "w")
+  expect marked(tab) == ["P14", "P16", "R14", "R16"]
+  play(tab, "p")
+  expect marked(tab).is_empty()
+
+  // By this answer the parcel was lost, and Heathergate is still waiting.
+  click_square(tab, square(13, 19))
+  expect marked(tab) == ["R15"]
 }

@@ -2,6 +2,7 @@
 import icons { Icon }
 import ../game
 import ../rules/logbook { Sounding }
+import ../rules/parcels { Parcel }
 import ../rules/voyage { soundings_allowed }
 import ../words
 import ./chart_table { HeightChip }
@@ -45,14 +46,28 @@ view Parcels() {
     if game.voyage.log.parcel_hours.is_empty() {
       <span>"No parcels dropped"</span>
     } else {
-      <span>"Parcels"</span>
+      <span>
+        if game.answer is none { "Parcels" } else { "Parcels, by your fix" }
+      </span>
       <ol class="parcels" aria-label="Parcels">
-        for hour in game.voyage.log.parcel_hours {
-          <li><Icon name={icons.package}/><time>{words.clock(hour)}</time></li>
+        if game.answer is none {
+          for hour in game.voyage.log.parcel_hours {
+            <li><Icon name={icons.package}/><time>{words.clock(hour)}</time></li>
+          }
+        }
+        for parcel in game.reckoned_parcels key parcel.hour {
+          <ParcelLine parcel={parcel} fate={words.reckoned_fate(parcel.fate)}/>
         }
       </ol>
     }
   </div>
+}
+
+pub view ParcelLine(parcel: Parcel, fate: Str) {
+  <li class={if parcel.has_arrived() { "arrived" } else { "astray" }}>
+    <Icon name={if parcel.has_arrived() { icons.package_check } else { icons.package_x }}/>
+    <span><time>{words.clock(parcel.hour)}</time> " {parcel.square.name()} {fate}"</span>
+  </li>
 }
 
 // Once the track is pinned, each card also says whether the chart agrees with it there.

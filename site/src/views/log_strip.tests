@@ -1,5 +1,6 @@
 import test_tabs { css }
-import ../player { open_game, sail_like_the_pilot }
+import ../player { click_square, logged_parcels, open_game, play, sail_like_the_pilot }
+import ../rules/grid { square }
 
 with test_tabs
 
@@ -13,4 +14,18 @@ test "the logbook lists each sounding with its time, and the moves between them"
   expect tab.texts(css(".log time")) == ["06:00", "07:00", "08:00", "09:00", "10:00", "11:00"]
   expect tab.count(css(".move")) == 6 and tab.count(css(".unspent")) == 2
   expect tab.attribute(css(".log > :nth-child(4)"), "aria-label") == "Swim southeast"
+}
+
+test "the logbook places the parcels once there's an answer, by that alone, and costs no seal" {
+  set_time_limit(120s)
+  tab = open_game()
+  play(tab, "olqlclelalqldpqp")
+  click_square(tab, square(7, 3))
+  expect logged_parcels(tab) == ["12:00", "13:00"]
+  tab.click("Wind: 1 east")
+  expect logged_parcels(tab) == ["12:00 F9 Rookgate", "13:00 D8 lost"]
+  click_square(tab, square(15, 17))
+  expect logged_parcels(tab) == ["12:00 T17 lost", "13:00 R16 Heathergate"]
+  tab.click("Drop the mail")
+  expect tab.texts(css(".earned")) == ["Delivered", "Within par", "No overlay"]
 }

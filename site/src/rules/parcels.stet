@@ -1,0 +1,63 @@
+// What becomes of the parcels. It's worked out along a track that the caller names, and the true
+// one isn't to be had until the mail has gone.
+import ./grid { Fix, Square }
+import ./logbook { Logbook }
+import ./towns { Town, reaching }
+
+// A parcel is `unwanted` by a town that has had one.
+pub type Fate = arrived(Town) | unwanted(Town) | out_of_reach
+
+pub data Parcel { hour: Size, square: Square, fate: Fate }
+
+pub fn Parcel.has_arrived(self) -> Bool { @fate is :arrived(_) }
+
+// What would become of a parcel that's dropped over a square, after the `earlier` ones.
+pub fn fate_at(towns: [Town], earlier: [Parcel], square: Square) -> Fate {
+  claim is_fair(result, towns, earlier, square)
+
+  waiting = towns.first_where(town => {
+    town.reaches(square) and earlier.all(parcel => parcel.fate != :arrived(town))
+  })
+
+  if waiting is some(town) { return :arrived(town) }
+  if reaching(towns, square) is some(town) { :unwanted(town) } else { :out_of_reach }
+}
+
+// A parcel arrives exactly when it's in the reach of a town that has had none, and the reason
+// that's given for a loss is true.
+spec fn is_fair(fate: Fate, towns: [Town], earlier: [Parcel], square: Square) -> Bool {
+  match fate {
+    :arrived(town) => towns.has(town) and town.reaches(square) and not has_had_one(town, earlier)
+    :unwanted(town) => towns.has(town)
+      and town.reaches(square)
+      and every other in towns { not other.reaches(square) or has_had_one(other, earlier) }
+    :out_of_reach => every town in towns { not town.reaches(square) }
+  }
+}
+
+spec fn has_had_one(town: Town, earlier: [Parcel]) -> Bool {
+  any parcel in earlier { parcel.fate == :arrived(town) }
+}
+
+// Each parcel in the logbook, if `fix` is right about now.
+pub fn along(towns: [Town], log: Logbook, fix: Fix) -> List<Parcel> {
+  claim result.size == log.parcel_hours.size
+  claim every i, parcel in result {
+    parcel.hour == log.parcel_hours[i]
+      and parcel.square == log.square_at(parcel.hour, fix)
+      and is_fair(parcel.fate, towns, result[..i], parcel.square)
+  }
+
+  // No town is counted twice.
+  claim every i, parcel in result {
+    every j in 0..i { not parcel.has_arrived() or result[j].fate != parcel.fate }
+  }
+
+  var parcels = List<Parcel>()
+  for hour in log.parcel_hours {
+    square = log.square_at(hour, fix)
+    parcels.push(Parcel { hour, square, fate: fate_at(towns, parcels, square) })
+  }
+
+  parcels
+}
