@@ -31,7 +31,7 @@ test "a delivery is counted once, and the next voyage starts clean" {
   sail_like_the_pilot(tab)
   deliver(tab)
   tab.reload()
-  expect voyage_line(tab) == "Voyage 1 · Breeze · Par 6 · 1 delivered"
+  expect voyage_line(tab) == "Voyage 1 · Breeze · Par 6 · Pilot's round 3 · 1 delivered"
   expect tab.texts(css(".earned")) == ["Delivered", "Within par"]
   tab.click("Copy link")
   expect (tab.copied() else "").ends_with("/?voyage=1&weather=breeze")
@@ -72,11 +72,18 @@ test "a link opens the very voyage that its number was published with" {
   click_square(tab, square(0, 0))
   tab.click("Wind: calm")
   tab.click("Drop the mail")
-  expect voyage_line(tab) == "Voyage {number} · {weather.label} · Par {planned.par}"
+  expect voyage_line(tab)
+    == "Voyage {number} · {weather.label} · Par {planned.par} · Pilot's round {planned.round}"
   expect heights(tab) == voyage.log.soundings.map(sounding => "{sounding.height}")
   expect tab.texts(css("#truth")) == [words.truth(verdict)]
   expect tab.has_text(css("#score"), words.doubt(answers))
   expect tab.is_visible("No post for {planned.town_nearest(verdict.truth.square).name} today")
+}
+
+test "the pilot's round is beside par from the start" {
+  set_time_limit(120s)
+  (query, round) = each(("2", 2), ("66", 1), ("1&weather=gale", 3), ("3&weather=gale", 2))
+  expect voyage_line(open_game("/?voyage={query}")).ends_with(" · Pilot's round {round}")
 }
 
 test "a number that's no voyage can't be chosen" {
@@ -86,13 +93,13 @@ test "a number that's no voyage can't be chosen" {
   tab.type(css("dialog input[inputmode]"), each("", "0", "10000", "whale"))
   expect tab.is_disabled("Set sail")
   tab.click("Cancel")
-  expect voyage_line(tab) == "Voyage 1 · Breeze · Par 6"
+  expect voyage_line(tab) == "Voyage 1 · Breeze · Par 6 · Pilot's round 3"
 }
 
 test "a garbled address or a damaged journal gives the first voyage" {
   set_time_limit(120s)
   tab = open_game("/?voyage=-3&weather=fog")
-  expect voyage_line(tab) == "Voyage 1 · Breeze · Par 6"
+  expect voyage_line(tab) == "Voyage 1 · Breeze · Par 6 · Pilot's round 3"
   area = each(TabStorageArea.local, TabStorageArea.unsent)
   tab.store(area, "whale.journal", `{"entries": [{"ticket": {"number": 0}}]}`)
   tab.reload()

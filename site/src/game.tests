@@ -176,7 +176,7 @@ test "a journal in the published form opens as it was left" {
   tab = open_game()
   tab.store(each(TabStorageArea.local, TabStorageArea.unsent), "whale.journal", published_journal)
   tab.visit("/")
-  expect tab.texts(css("#voyage")) == ["Voyage 1 · Breeze · Par 6 · 1 delivered"]
+  expect tab.texts(css("#voyage")) == ["Voyage 1 · Breeze · Par 6 · Pilot's round 3 · 1 delivered"]
   expect tab.texts(css(".earned")) == ["Delivered", "Within par", "No overlay"]
   tab.visit("/?voyage=75&weather=gale")
   expect tab.texts(css(".log time")) == ["06:00", "08:00"]
@@ -230,7 +230,7 @@ test "a damaged voyage starts afresh, the page says so, and the others keep thei
 
   tab.visit("/?voyage=1")
   expect tab.texts(css(".earned")) == ["Delivered", "Within par"]
-  expect tab.texts(css("#voyage")) == ["Voyage 1 · Breeze · Par 6 · 1 delivered"]
+  expect tab.texts(css("#voyage")) == ["Voyage 1 · Breeze · Par 6 · Pilot's round 3 · 1 delivered"]
   expect tab.is_visible(voyage_notice)
   first_voyage = tab.texts(css(".masthead, .bridge, .log"))
 
@@ -273,7 +273,7 @@ test "however a voyage is damaged, and wherever it's saved, the others are just 
   tab.store(area, "whale.journal", `{"entries":[` + entries.join(",") + "]}", is_heard: false)
   for has_saved in [false, true] {
     tab.visit("/?voyage=1")
-    expect tab.texts(css("#voyage")) == ["Voyage 1 · Breeze · Par 6 · 1 delivered"]
+    expect tab.texts(css("#voyage")) == ["Voyage 1 · Breeze · Par 6 · Pilot's round 3 · 1 delivered"]
     expect tab.texts(css(".earned")) == ["Delivered", "Within par", "No overlay"]
     expect tab.is_visible(notice) == not has_saved
     tab.visit("/?voyage=75&weather=gale")
@@ -296,7 +296,7 @@ test "a journal that can't be read at all is kept aside, and the page says so un
   tab.store(area, "whale.journal", text, is_heard: false)
   for _ in 0..2 {
     tab.reload()
-    expect tab.texts(css("#voyage")) == ["Voyage 1 · Breeze · Par 6"]
+    expect tab.texts(css("#voyage")) == ["Voyage 1 · Breeze · Par 6 · Pilot's round 3"]
     expect tab.is_visible(journal_notice) and heights(tab).is_empty()
   }
 

@@ -54,14 +54,7 @@ pub fn Journal.from_text(text: Str) -> Journal? {
 pub fn Entry.replay(self, take voyage: Voyage) -> Voyage {
   claim identical(result, after_orders(old voyage, @orders))
 
-  spec fresh = voyage
-  for done, order in @orders {
-    invariant identical(voyage, after_orders(fresh, @orders[..done]))
-
-    voyage.obey(order)
-  }
-
-  voyage
+  voyage.after(@orders)
 }
 
 // Returns false, and changes nothing, if the deed can't be done now.

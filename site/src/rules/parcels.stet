@@ -3,6 +3,7 @@
 import ./grid { Fix, Square }
 import ./logbook { Logbook }
 import ./towns { Town, reaching }
+import ./voyage { Voyage }
 
 // A parcel is `unwanted` by a town that has had one.
 pub type Fate = arrived(Town) | unwanted(Town) | out_of_reach
@@ -60,4 +61,10 @@ pub fn along(towns: [Town], log: Logbook, fix: Fix) -> List<Parcel> {
   }
 
   parcels
+}
+
+// How many really arrived, which is none until the mail has gone.
+pub fn arrivals(towns: [Town], voyage: Voyage) -> Int {
+  verdict = voyage.verdict else return 0
+  along(towns, voyage.log, verdict.truth).count(parcel => parcel.has_arrived())
 }

@@ -14,5 +14,5 @@ test "the pilot allows for each match's own wind" {
 
 test "over open sea she runs out of soundings, and doesn't guess" {
   voyage = Voyage.begin(Chart.of(_ => 0), :breeze, Fix { square: square(1, 1), wind: calm })
-  expect sail(voyage else panic("every square matches")) is none
+  expect sail(voyage else panic("every square matches"), []) is none
 }

@@ -6,7 +6,7 @@ test "every voyage starts among many matches, and can be won at par" {
   voyage.obey(:sound)
   expect Set.of(voyage.matches().map(fix => fix.square)).size >= 90
 
-  for order in pilot.sail(plan.voyage) else [] { voyage.obey(order) }
+  for order in pilot.sail(plan.voyage, plan.towns) else [] { voyage.obey(order) }
   expect voyage.verdict?.is_delivered() == true
   expect voyage.log.soundings.size == plan.par
 }
@@ -31,6 +31,16 @@ test summary {
   75, :gale     => "A22 -2 -2, par 6, Alderwick, 333332234444431000000000000011222332"
   4321, :breeze => "G8 -1 -1, par 5, Ploverstead, 544445432100000111111124543211001245"
   9999, :gale   => "P11 -2 0, par 6, Wrenstead, 112332222334665567899864322211111221"
+}
+
+fn round_of(number: VoyageNumber, weather: Weather) -> Int { plan_for(number, weather).round }
+
+test round_of {
+  1, :breeze  => 3
+  2, :breeze  => 2
+  66, :breeze => 1
+  1, :gale    => 3
+  3, :gale    => 2
 }
 
 test "planning a voyage twice gives the same one, and the next number another" {

@@ -74,6 +74,9 @@ pub fn Voyage.begin(ground: Chart, weather: Weather, start: Fix) -> Voyage? {
   Voyage { ground, weather, log: Logbook(), verdict: none, start: start.square, truth: start }
 }
 
+// Only a proof can ask this, so it gives nothing away.
+pub spec fn Voyage.is_at(self, fix: Fix) -> Bool { @truth == fix }
+
 pub fn Voyage.hours_left(self) -> Int {
   claim result >= 0 and result + @log.headings.size == 12
 
@@ -186,6 +189,19 @@ pub spec fn after_orders(voyage: Voyage, orders: [Order]) -> Voyage {
   var earlier = after_orders(voyage, orders[..orders.size - 1])
   earlier.obey(last)
   earlier
+}
+
+pub fn Voyage.after(take self, orders: [Order]) -> Voyage {
+  claim identical(result, after_orders(old self, orders))
+
+  spec fresh = self
+  for done, order in orders {
+    invariant identical(self, after_orders(fresh, orders[..done]))
+
+    @obey(order)
+  }
+
+  self
 }
 
 // What the overlay shows.

@@ -35,7 +35,7 @@ test "the right position with the wrong wind loses the mail" {
   expect tab.is_visible("No post for Heathergate today")
   expect tab.is_visible("We were over T14 (as you said), and the wind was 1 east (not calm).")
   expect seals_earned(tab).is_empty()
-  expect tab.texts(css("#voyage")) == ["Voyage 1 · Breeze · Par 6"]
+  expect tab.texts(css("#voyage")) == ["Voyage 1 · Breeze · Par 6 · Pilot's round 3"]
 }
 
 test "a wild guess is answered with the true track" {
