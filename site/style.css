@@ -116,15 +116,19 @@ dialog.help { width: 42rem; }
 .postcard.lost { border-color: #9aa3b8; }
 .postcard h2 { font: italic 600 1.45rem/1.15 var(--font-heading); letter-spacing: 0; }
 .postcard p { margin: 0; }
+.postcard .parcels { flex-direction: column; font-size: 0.85rem; line-height: 1.3; }
+.postcard .arrived { color: #17663a; }
+.postcard .astray { color: #a12a25; }
 .postcard footer { display: grid; grid-template-columns: 1fr 1fr; gap: 0.5rem; }
 .postcard button:not(.primary) { border: 1px solid #8d8471; color: inherit; background: none; }
 
 .seals { display: flex; justify-content: space-around; margin: 0.3rem 0; padding: 0; list-style: none; }
-.seals li { display: grid; place-content: center; justify-items: center; gap: 0.2rem; width: 5.4rem; height: 5.4rem; margin: 0; border: 1px dashed; border-radius: 50%; color: #756e5f; font-size: 0.75rem; }
-.seals svg { width: 1.5rem; height: 1.5rem; }
+.seals li { display: grid; place-content: center; justify-items: center; gap: 0.2rem; width: min(24%, 5.4rem); aspect-ratio: 1; margin: 0; border: 1px dashed; border-radius: 50%; color: #756e5f; font-size: 0.66rem; line-height: 1.1; white-space: nowrap; }
+.seals svg { width: 1.25rem; height: 1.25rem; }
 .seals .earned { border: 4px double; color: #a12a25; font-weight: 700; rotate: -9deg; }
 .seals .earned:nth-child(2) { color: #24418a; rotate: 6deg; animation-delay: 0.6s; }
 .seals .earned:nth-child(3) { color: #17663a; rotate: -4deg; animation-delay: 0.9s; }
+.seals .earned:nth-child(4) { color: #783a00; rotate: 8deg; animation-delay: 1.2s; }
 
 @media (prefers-reduced-motion: no-preference) {
   .earned { animation: stamp 0.3s 0.3s ease-in backwards; }

@@ -58,8 +58,11 @@ pub live sketch: Fix? = @voyage.verdict?.named else @tracing.sketch(@voyage.log)
 pub live answer: Fix? = @voyage.verdict?.named else @tracing.fix(@voyage.log)
 
 // What became of the parcels by the navigator's answer, right or wrong.
-pub live reckoned_parcels: List<Parcel> =
-  if @answer is some(fix) { along(@plan.towns, @voyage.log, fix) } else { [] }
+pub live reckoned_parcels: List<Parcel> = if @answer is some(fix) {
+  along(@plan.towns, @voyage.log, fix)
+} else {
+  []
+}
 
 // All voyages share the switch. One that's under way without the overlay stays so, and keeps its
 // seal, until the overlay is asked for on that very voyage.

@@ -183,6 +183,17 @@ test "a journal in the published form opens as it was left" {
   expect tab.texts(css("#position, #wind")) == ["E4", "2 west, 1 south"]
 }
 
+test "a voyage that was delivered before there were parcels keeps its seals, and has dropped none" {
+  set_time_limit(120s)
+  tab = open_game()
+  saved = published_journal.replace(`"has_seen_overlay": false`, `"has_seen_overlay": true`)
+  tab.store(:unsent, "whale.journal", saved)
+  tab.visit("/")
+  expect tab.texts(css(".earned")) == ["Delivered", "Within par"]
+  expect tab.has_text(css("#voyage"), "· 1 delivered") and tab.is_visible("No parcels dropped")
+  expect tab.texts(css("#round")) == ["0 parcels arrived, against the pilot's 3."]
+}
+
 test "an earlier version's journal is carried over whole, and left as it was" {
   set_time_limit(120s)
   tab = open_game("/?voyage=2")
@@ -273,7 +284,8 @@ test "however a voyage is damaged, and wherever it's saved, the others are just 
   tab.store(area, "whale.journal", `{"entries":[` + entries.join(",") + "]}", is_heard: false)
   for has_saved in [false, true] {
     tab.visit("/?voyage=1")
-    expect tab.texts(css("#voyage")) == ["Voyage 1 · Breeze · Par 6 · Pilot's round 3 · 1 delivered"]
+    expect tab.texts(css("#voyage"))
+      == ["Voyage 1 · Breeze · Par 6 · Pilot's round 3 · 1 delivered"]
     expect tab.texts(css(".earned")) == ["Delivered", "Within par", "No overlay"]
     expect tab.is_visible(notice) == not has_saved
     tab.visit("/?voyage=75&weather=gale")

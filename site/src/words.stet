@@ -96,6 +96,18 @@ pub fn reckoned_fate(fate: Fate) -> Text {
   if fate is :arrived(town) { town.name } else { "lost" }
 }
 
+pub fn true_fate(fate: Fate) -> Text {
+  match fate {
+    :arrived(town) => town.name
+    :unwanted(town) => "lost: {town.name} had had one"
+    :out_of_reach => "lost: out of reach"
+  }
+}
+
+pub fn round(arrivals: Int, pilots: Int) -> Text {
+  "{arrivals.with_noun("parcel", "parcels")} arrived, against the pilot's {pilots}."
+}
+
 // Where the whale really was, and which part of the navigator's answer was wrong.
 pub fn truth(verdict: Verdict) -> Text {
   (named, actual) = (verdict.named, verdict.truth)

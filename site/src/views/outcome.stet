@@ -3,9 +3,11 @@ import browser
 import icons { Icon }
 import widgets/toasts
 import ../game
+import ../rules/parcels
 import ../rules/seals { Seal }
 import ../rules/voyage { Verdict }
 import ../words
+import ./log_strip { ParcelLine }
 
 pub view Outcome(verdict: Verdict) {
   live town = game.plan.town_nearest(verdict.truth.square)
@@ -30,6 +32,7 @@ pub view Outcome(verdict: Verdict) {
       "You took {@soundings.with_noun("sounding", "soundings")}, and par is {game.plan.par}. "
       {words.doubt(game.voyage.matches().size)}
     </p>
+    <Round verdict={verdict}/>
     <ul class="seals">
       for seal in Seal.all { <SealStamp seal={seal}/> }
     </ul>
@@ -42,6 +45,18 @@ pub view Outcome(verdict: Verdict) {
   </section>
 }
 
+// What really became of the parcels.
+view Round(verdict: Verdict) {
+  <div>
+    <p id="round">{words.round(parcels.arrivals(game.plan.towns, game.voyage), game.plan.round)}</p>
+    <ol class="parcels" aria-label="Where the parcels fell">
+      for parcel in parcels.along(game.plan.towns, game.voyage.log, verdict.truth) key parcel.hour {
+        <ParcelLine parcel={parcel} fate={words.true_fate(parcel.fate)}/>
+      }
+    </ol>
+  </div>
+}
+
 fn copy_link() {
   if await Clipboard.write(window.location.href) {
     toasts.show("Copied. A friend who opens it gets this same voyage.")
@@ -51,13 +66,14 @@ fn copy_link() {
 }
 
 view SealStamp(seal: Seal) {
-  live is_earned = seal.is_earned(game.voyage, game.plan.par, game.entry.has_seen_overlay)
+  live is_earned = seal.is_earned(game.voyage, game.plan, game.entry.has_seen_overlay)
 
   <li class.earned={@is_earned}>
     match seal {
       :delivered => <Icon name={icons.mail_check}/>
       :thrifty => <Icon name={icons.anchor}/>
       :by_eye => <Icon name={icons.eye}/>
+      :full_round => <Icon name={icons.package_check}/>
     }
     <span>{seal.label}</span>
     if not @is_earned { <span class="sr-only">" (not earned)"</span> }

@@ -3,7 +3,10 @@ import test_tabs { BrowserTab, css, wait }
 import ../paint/inks
 import ../paint/sheet
 import ../paint/tracks
-import ../player { click_square, color_on, deliver, levels, open_game, sail_like_the_pilot }
+import ../player {
+  click_square, color_on, deliver, levels, logged_parcels, open_game, open_with_answer, play,
+  sail_like_the_pilot,
+}
 import ../rules/grid { Square, rows, square }
 
 with test_tabs
@@ -226,4 +229,74 @@ test "one sounding over par costs its seal" {
   tab.click("Lower the line")
   tab.click("Drop the mail")
   expect seals_earned(tab) == ["Delivered"]
+}
+
+fn round(tab: BrowserTab) -> List<Text> { tab.texts(css("#round, .postcard .parcels li")) }
+
+test "three parcels to three towns, the last at dusk, make a full round" {
+  set_time_limit(120s)
+  tab = open_with_answer(square(13, 19))
+  play(tab, "wpdewpqqqp")
+  expect tab.texts(css("#position")) == ["H19"]
+  tab.click("Drop the mail")
+  expect round(tab) == [
+    "3 parcels arrived, against the pilot's 3.",
+    "12:00 R15 Heathergate",
+    "15:00 N22 Larkford",
+    "18:00 H19 Ottermere",
+  ]
+  expect seals_earned(tab) == ["Delivered", "Within par", "Full round"]
+}
+
+test "a full round earns nothing if the mail is lost" {
+  set_time_limit(120s)
+  tab = open_with_answer(square(13, 19))
+  play(tab, "wpdewpqqqp")
+  tab.press("left")
+  tab.click("Drop the mail")
+  expect round(tab)[0] == "3 parcels arrived, against the pilot's 3."
+    and seals_earned(tab).is_empty()
+}
+
+test "a parcel is lost at a town that has had one, and out of reach" {
+  set_time_limit(120s)
+  tab = open_with_answer(square(13, 19))
+  play(tab, "wpspsps")
+  expect tab.is_disabled("Drop a parcel") and tab.texts(css("#position")) == ["R18"]
+  tab.click("Drop the mail")
+  expect round(tab) == [
+    "1 parcel arrived, against the pilot's 3.",
+    "12:00 R15 Heathergate",
+    "13:00 R16 lost: Heathergate had had one",
+    "14:00 R17 lost: out of reach",
+  ]
+  expect seals_earned(tab) == ["Delivered", "Within par"]
+}
+
+test "after a wrong answer the postcard has the truth, and the logbook says what it said before" {
+  set_time_limit(120s)
+  tab = open_with_answer(square(5, 5))
+  play(tab, "dpqp")
+  reckoned: List<Text> = ["12:00 F9 Rookgate", "13:00 D8 lost"]
+  expect logged_parcels(tab) == reckoned and tab.texts(css("#position")) == ["D8"]
+  tab.click("Drop the mail")
+  expect round(tab)[1..] == ["12:00 T17 lost: out of reach", "13:00 R16 Heathergate"]
+  expect seals_earned(tab).is_empty() and logged_parcels(tab) == reckoned
+}
+
+test "matching a round of two, over the chart's edge, is a full round with a parcel aboard" {
+  set_time_limit(120s)
+  tab = open_game("/?voyage=2")
+  play(tab, "lelqlzldl")
+  click_square(tab, square(8, 20))
+  tab.click("Wind: 1 west")
+  play(tab, "wqqqpczaqp")
+  expect tab.texts(css("#parcels-left, #position")) == ["1", "O27"]
+  tab.click("Drop the mail")
+  expect round(tab) == [
+    "2 parcels arrived, against the pilot's 2.",
+    "14:00 M35 Fallowhaven",
+    "18:00 O27 Heathergate",
+  ]
+  expect seals_earned(tab).has("Full round")
 }
