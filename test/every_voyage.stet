@@ -24,7 +24,8 @@ fn can_swim(from: Fix, to: Square, hours: Int) -> Bool {
   east % 2 == 0 and south % 2 == 0 and max(east.abs(), south.abs()) <= 2 * hours
 }
 
-// The most towns that can be served, found a town at a time, where the pilot goes an hour at a time.
+// The most towns that can be served, found a town at a time, where the pilot goes an hour at a
+// time.
 fn most_served(waiting: [Town], from: Fix, least_hours: Int, hours: Int, parcels: Int) -> Int {
   if parcels == 0 { return 0 }
   var most = 0
@@ -58,7 +59,9 @@ fn hashes_of(ticket: Ticket) -> List<u64> {
   hour = voyage.log.soundings[plan.par - 1].hour
   found = Fix { ..verdict.truth, square: voyage.log.square_at(hour, verdict.truth) }
   most = most_served(plan.towns, found, 0, 12 - hour, 3)
-  if plan.round != most { panic("voyage {ticket.number} has a round of {plan.round}, not {most}") }
+  if plan.round != most {
+    panic("voyage {ticket.number} has a round of {plan.round}, not {most}")
+  }
 
   if plan.towns.is_empty() { panic("voyage {ticket.number} has no town") }
   Part.all.map(part => fnv.hash_64(match part {

@@ -81,7 +81,8 @@ pub fn play(tab: BrowserTab, steps: Str) {
   }
 }
 
-// The first voyage at 11:00, as the pilot sails it, with this square pinned and the true wind named.
+// The first voyage at 11:00, as the pilot sails it, with this square pinned and the true wind
+// named.
 pub fn open_with_answer(square: Square) -> BrowserTab {
   tab = open_game()
   play(tab, "lqlclelalql")

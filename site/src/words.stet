@@ -1,10 +1,10 @@
 // How the page words times, winds and advice.
-import ./rules/chart { Height }
+import ./rules/chart { Chart, Height }
 import ./rules/grid { Fix, Square, Wind }
 import ./rules/logbook { Sounding }
 import ./rules/overlay
 import ./rules/parcels { Fate }
-import ./rules/towns { Town }
+import ./rules/towns { Town, reaching }
 import ./rules/voyage { Verdict, Voyage }
 
 const hour_of_dawn = 6
@@ -55,6 +55,12 @@ pub fn tally(matches: [Fix]) -> Text {
   places = overlay.places(matches).size.with_noun("place", "places")
   winds = overlay.winds(matches).size.with_noun("wind", "winds")
   "{places} and {winds} fit."
+}
+
+// What the pointer says of a square.
+pub fn label(ground: Chart, towns: [Town], square: Square) -> Text {
+  place = "{square.name()} · height {ground.height(square)}"
+  if reaching(towns, square) is some(town) { "{place} · {town.name}" } else { place }
 }
 
 pub fn holding(sounding: Sounding) -> Text {

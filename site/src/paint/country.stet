@@ -6,7 +6,9 @@ import ../rules/towns { Town }
 import ./contours { Relief }
 import ./inks { ink, paper }
 import ./strokes { Pen, apart, disc, line, write }
-import ./sheet { Point, center_of, corner, map_height, map_width, margin }
+import ./sheet { Point, center_of, corner, map_height, map_width, margin, square_size }
+
+pub const reach_ink = "#b3001b"
 
 pub fn paint(pen: Pen, ground: Chart, towns: [Town], shows_heights: Bool) {
   pen.fill_style = paper
@@ -17,6 +19,7 @@ pub fn paint(pen: Pen, ground: Chart, towns: [Town], shows_heights: Bool) {
     paint_grid(pen)
   })
 
+  paint_reaches(pen, towns)
   for town in towns { paint_town_dot(pen, town) }
 
   // A town's name would hide the heights under it, so the chart has one or the other.
@@ -118,6 +121,23 @@ fn paint_heights(pen: Pen, ground: Chart) {
         write(pen, "{height}", center_of(square), "27px", inks.ink_on(height))
       }
     }
+  })
+}
+
+// The outlines follow the grid, clear of a gale's sparks. No town is so near the chart's edge that
+// its reach crosses it.
+pub fn paint_reaches(pen: Pen, towns: [Town]) {
+  apart(pen, () => {
+    pen.begin_path()
+    for town in towns {
+      top_left = center_of(town.square).shifted(-1.5, -1.5)
+      pen.rect(top_left.x, top_left.y, 3.0 * square_size, 3.0 * square_size)
+    }
+
+    strokes.stroke(pen, paper, 4.0)
+    pen.set_line_dash([12, 12])
+    pen.line_dash_offset = 6
+    strokes.stroke(pen, reach_ink, 4.0)
   })
 }
 

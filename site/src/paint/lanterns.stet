@@ -3,6 +3,8 @@
 import browser
 import ../rules/grid { Fix, Heading, Square, Weather, Wind }
 import ../rules/overlay
+import ../rules/towns { Town }
+import ./country
 import ./inks { gold, night }
 import ./sheet { Point, center_of, square_size }
 import ./sparks { spark_for, spark_ink }
@@ -21,10 +23,17 @@ const bronze = "#783a00"
 pub type Change = settled | moved(Heading) | sifted(from: List<Fix>)
 
 // `progress` runs from 0 to 1 while the change plays out.
-pub fn paint(pen: Pen, weather: Weather, matches: [Fix], change: Change, progress: F64) {
+pub fn paint(
+  pen: Pen,
+  weather: Weather,
+  towns: [Town],
+  matches: [Fix],
+  change: Change,
+  progress: F64,
+) {
   match change {
     :moved(heading) if progress < 1.0 => {
-      paint_roses(pen, weather, matches)
+      paint_roses(pen, weather, towns, matches)
       paint_sparks(pen, weather, matches, heading, 1.0 - progress)
     }
     :sifted(from) if progress < 1.0 => {
@@ -34,23 +43,23 @@ pub fn paint(pen: Pen, weather: Weather, matches: [Fix], change: Change, progres
         paint_spark(pen, spark.middle(), (1.0 - progress) * F64(spark.width), fix.wind)
       }
 
-      paint_faded(pen, weather, matches, if from.is_empty() { progress } else { 1.0 })
+      paint_faded(pen, weather, towns, matches, if from.is_empty() { progress } else { 1.0 })
     }
-    else => paint_faded(pen, weather, matches, 1.0)
+    else => paint_faded(pen, weather, towns, matches, 1.0)
   }
 }
 
-fn paint_faded(pen: Pen, weather: Weather, matches: [Fix], opacity: F64) {
+fn paint_faded(pen: Pen, weather: Weather, towns: [Town], matches: [Fix], opacity: F64) {
   apart(pen, () => {
     pen.global_alpha = opacity
-    paint_roses(pen, weather, matches)
+    paint_roses(pen, weather, towns, matches)
     paint_sparks(pen, weather, matches, :drift, 0.0)
   })
 }
 
 // What the sparks are read against: each lit square's frame, and dots where sparks could be. In a
 // crowd only the middle has a dot, since more would blur the ground and slow the drawing.
-fn paint_roses(pen: Pen, weather: Weather, matches: [Fix]) {
+fn paint_roses(pen: Pen, weather: Weather, towns: [Town], matches: [Fix]) {
   is_few = matches.size <= few
   dotted: List<Wind> = if is_few { weather.winds() } else { [grid.calm] }
   for square in overlay.places(matches) {
@@ -71,6 +80,12 @@ fn paint_roses(pen: Pen, weather: Weather, matches: [Fix]) {
       pen.fill_rect(dot.x - 1.0, dot.y - 1.0, 2.0, 2.0)
     }
   }
+
+  // The frames have covered the outlines of the towns' reaches, so those are put back.
+  apart(pen, () => {
+    pen.global_composite_operation = :source_atop
+    country.paint_reaches(pen, towns)
+  })
 }
 
 // A frame lies wholly inside its square.

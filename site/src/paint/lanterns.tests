@@ -517,3 +517,21 @@ test "a lit square's frame is plain to see on every tint" {
     expect (height, has_plain_frame(tab, place, height)) == (height, true)
   }
 }
+
+test "a reach's outline shows over a crowd's frames, and hides none of its sparks" {
+  set_time_limit(120s)
+  weather = each(Weather.breeze, Weather.gale)
+  plan = Plan(Ticket { number: 1, weather })
+  matches = plan.voyage.after([:sound, :steer(:drift)]).matches()
+  tab = sail(1, weather, [])
+  tab.click("Drift")
+  lit = overlay.places(matches)
+  corners = plan.towns.map(town => town.square.moved(1, 1)).filter(place => lit.has(place))
+  expect corners.size >= 3
+  for place in corners {
+    edges = [center_of(place).shifted(0.48, 0.0), center_of(place).shifted(0.0, 0.48)]
+    expect player.colors_on(tab, "#lanterns", edges) == List<Text>.filled(2, country.reach_ink)
+    fitting = matches.filter(fix => fix.square == place).map(fix => fix.wind)
+    expect (place, winds_shown(tab, weather, place)) == (place, fitting)
+  }
+}

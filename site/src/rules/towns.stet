@@ -18,7 +18,9 @@ pub data Town { name: Text, square: Square }
 // Whether a parcel that's dropped over a square could come to this town.
 pub fn Town.reaches(self, square: Square) -> Bool {
   // Its reach is its own square and the eight around it.
-  claim result == any east in -1..=1 { any south in -1..=1 { @square.moved(east, south) == square } }
+  claim result == any east in -1..=1 {
+    any south in -1..=1 { @square.moved(east, south) == square }
+  }
 
   @square.distance_to(square) <= 1
 }

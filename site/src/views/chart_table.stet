@@ -110,7 +110,9 @@ view Lanterns() {
     await motion.play(900ms, progress => {
       country.over_map(
         pen,
-        () => lanterns.paint(pen, game.voyage.weather, game.lanterns, game.change, progress),
+        () => lanterns.paint(
+          pen, game.voyage.weather, game.plan.towns, game.lanterns, game.change, progress,
+        ),
       )
     })
   }

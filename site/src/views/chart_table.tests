@@ -127,3 +127,31 @@ test "a last match is a dark lantern in a gold frame, with its spark on the side
   expect color_on(tab, "#lanterns", middle.shifted(-0.35, 0.0)) == inks.night
   expect color_on(tab, "#lanterns", middle.shifted(-0.48, 0.0)) == inks.gold
 }
+
+// A point on each side of a town's reach, where a line of the grid crosses it.
+fn reach_edges(town: Town) -> List<Point> {
+  [(1.5, 0.5), (-1.5, 0.5), (0.5, 1.5), (0.5, -1.5)].map(
+    ((east, south)) => sheet.center_of(town.square).shifted(east, south)
+  )
+}
+
+test "each town's reach is outlined, with spot heights or without, and keeps its tints" {
+  set_time_limit(120s)
+  tab = open_game()
+  tab.resize(1400, 900, pixel_ratio: 2.0)
+  plan = Plan(first_ticket)
+  for shows_heights in [false, true] {
+    if shows_heights { tab.click("Spot heights") }
+    for town in plan.towns {
+      outline = player.colors_on(tab, "#country", reach_edges(town))
+      expect outline == List<Text>.filled(4, country.reach_ink)
+    }
+  }
+
+  // These are the squares in Heathergate's reach that are clear of its name and the coast.
+  tab.click("Spot heights")
+  for place in [square(13, 15), square(14, 15), square(13, 17)] {
+    tint = inks.tint(plan.voyage.ground.height(place))
+    expect color_on(tab, "#country", sheet.center_of(place)) == tint
+  }
+}

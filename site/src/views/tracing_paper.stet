@@ -9,6 +9,7 @@ import ../paint/tracks
 import ../rules/grid { Fix, Square }
 import ../rules/overlay
 import ../rules/tracing { Pin, Tracing }
+import ../words
 
 pub view TracingPaper() {
   var pointed: Square? = none
@@ -51,7 +52,7 @@ fn paint(pen: Pen, pointed: Square?) {
   })
 
   square = pointed else return
-  tracks.paint_label(pen, square, "{square.name()} · height {ground.height(square)}", lit)
+  tracks.paint_label(pen, square, words.label(ground, game.plan.towns, square), lit)
 }
 
 // How the track would lie if it were pinned here, unless that's how it lies already.

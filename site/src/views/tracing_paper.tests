@@ -152,3 +152,16 @@ test "the wind rose lights just the winds that fit, and only with the overlay" {
   finish.click("Overlay")
   expect finish.count(css(".fits, .ruled-out")) == 0
 }
+
+// This point is past the end of a label that has only a square's name and height.
+test "the pointer's label has room for a town's name on P14 and R16, and not on R17" {
+  set_time_limit(120s)
+  tab = open_game()
+  for (place, has_town) in [
+    (square(13, 15), true), (square(15, 17), true), (square(16, 17), false),
+  ] {
+    point_at_square(tab, place)
+    end = color_on(tab, "#tracing", sheet.center_of(place).shifted(3.0, -1.85))
+    expect (place, end == inks.night) == (place, has_town)
+  }
+}
