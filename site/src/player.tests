@@ -1,5 +1,6 @@
 // What the page tests share.
 import test_tabs { BrowserTab, css, open_blank_tab, wait }
+import ./paint/parcel_marks
 import ./paint/sheet { Point }
 import ./rules/grid { Square }
 
@@ -92,3 +93,11 @@ pub fn open_with_answer(square: Square) -> BrowserTab {
 }
 
 pub fn logged_parcels(tab: BrowserTab) -> List<Text> { tab.texts(css(".logbook .parcels li")) }
+
+// The parcel's mark at a point, by its color and its shape: only a box fills its northwest corner.
+pub fn parcel_mark(tab: BrowserTab, canvas: Str, at: Point) -> Str {
+  [side, corner] = colors_on(tab, canvas, [at.shifted(0.0, -0.22), at.shifted(-0.26, -0.26)])
+    else panic("two were read")
+  if side == parcel_marks.arrived_ink and corner == side { return "arrived" }
+  if side == parcel_marks.lost_ink and corner != side { "lost" } else { "none" }
+}

@@ -1,30 +1,41 @@
-// Paints the end of a voyage on the chart: the true track, the postcard's town, and either the
-// mail's flight or the track that was named.
+// Paints the end of a voyage on the chart: the true track and its parcels, the postcard's town, and
+// either the mail's flight or the track that was named.
 import browser
 import ../rules/grid { Fix, Square }
 import ../rules/logbook { Logbook }
+import ../rules/parcels { Parcel }
 import ../rules/towns { Town }
 import ../rules/voyage { Verdict, Voyage }
 import ./country
 import ./inks { night }
 import ./motion { ease }
+import ./parcel_marks
 import ./sheet { Point, center_of }
 import ./strokes { Pen, apart, line }
 import ./tracks
 
 pub const true_ink = "#8a1c5c"
 
-pub fn paint(pen: Pen, voyage: Voyage, verdict: Verdict, town: Town, progress: F64) {
+pub fn paint(
+  pen: Pen,
+  voyage: Voyage,
+  verdict: Verdict,
+  town: Town,
+  parcels: [Parcel],
+  progress: F64,
+) {
   if not verdict.is_delivered() { paint_named_track(pen, voyage, verdict.named) }
+  var inked = List<Square>()
   apart(pen, () => {
     pen.global_alpha = ease(progress, 0.0, 0.3)
     tracks.paint(pen, voyage.ground, voyage.log, verdict.truth, true_ink)
+    if verdict.is_delivered() { paint_flight(pen, verdict, town, ease(progress, 0.3, 1.0)) }
+    inked = parcel_marks.paint(pen, parcels, points_taken(voyage.log, verdict, town))
   })
 
-  if verdict.is_delivered() {
-    paint_flight(pen, verdict, town, ease(progress, 0.3, 1.0))
-  } else {
-    paint_labels(pen, verdict, marked_squares(voyage.log, verdict) + country.squares_lettered(town))
+  if not verdict.is_delivered() {
+    marked = marked_squares(voyage.log, verdict) + inked
+    paint_labels(pen, verdict, marked + country.squares_lettered(town))
   }
 
   // The map's own lettering may be under a track, or have given way to spot heights.
@@ -45,9 +56,15 @@ fn paint_named_track(pen: Pen, voyage: Voyage, named: Fix) {
 
 // Where either track has a bead, or ends.
 fn marked_squares(log: Logbook, verdict: Verdict) -> List<Square> {
-  [verdict.named, verdict.truth].flat_map(fix => {
-    log.soundings.map(sounding => log.square_at(sounding.hour, fix)) + [fix.square]
-  })
+  [verdict.named, verdict.truth].flat_map(fix => tracks.beaded(log, fix) + [fix.square])
+}
+
+// What a parcel's mark keeps off: both tracks' beads, the town's name, and a letter that has come.
+fn points_taken(log: Logbook, verdict: Verdict, town: Town) -> List<Point> {
+  var squares = [verdict.named, verdict.truth].flat_map(fix => tracks.beaded(log, fix))
+  if verdict.is_delivered() { squares.push(town.square) }
+  squares.map(center_of)
+    + List.filled_by(4, i => center_of(town.square).shifted(F64(i) - 1.5, -0.5))
 }
 
 // The two answers may be side by side, so each label keeps off the other, as well as the marks.

@@ -535,3 +535,19 @@ test "a reach's outline shows over a crowd's frames, and hides none of its spark
     expect (place, winds_shown(tab, weather, place)) == (place, fitting)
   }
 }
+
+test "a parcel's mark changes none of the winds that a square shows" {
+  set_time_limit(120s)
+  weather = each(Weather.breeze, Weather.gale)
+  matches = Plan(Ticket { number: 1, weather }).voyage.after([:sound, :steer(:drift)]).matches()
+  tab = sail(1, weather, [])
+  player.play(tab, "psp")
+  tab.click("Wind: 1 east")
+  pin = matches[matches.size / 2].square
+  click_square(tab, pin)
+  for i in 0..12 {
+    place = pin.moved(i % 4 - 2, i / 4 - 1)
+    fitting = matches.filter(fix => fix.square == place).map(fix => fix.wind)
+    expect (place, winds_shown(tab, weather, place)) == (place, fitting)
+  }
+}

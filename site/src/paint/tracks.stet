@@ -48,6 +48,11 @@ pub fn stops(log: Logbook, fix: Fix) -> List<Square> {
   List.filled_by(log.hour() + 1, hour => log.square_at(hour, fix))
 }
 
+// Where the track that ends at `fix` has a bead.
+pub fn beaded(log: Logbook, fix: Fix) -> List<Square> {
+  log.soundings.map(sounding => log.square_at(sounding.hour, fix))
+}
+
 // A leg may cross the chart's edge, so it's drawn both from its start and to its end.
 fn paint_legs(pen: Pen, log: Logbook, fix: Fix, color: Str, width: F64) {
   for hour, heading in log.headings {

@@ -11,6 +11,7 @@ import ../paint/motion
 import ../paint/panning
 import ../paint/sheet
 import ../rules/chart { Height, highest }
+import ../rules/parcels
 import ../rules/voyage { Verdict }
 import ./tracing_paper { TracingPaper }
 
@@ -124,8 +125,9 @@ view Reveal(verdict: Verdict) {
   fn paint(canvas: HTMLCanvasElement) {
     pen = canvas.get_context("2d") else return
     town = game.plan.town_nearest(verdict.truth.square)
+    dropped = parcels.along(game.plan.towns, game.voyage.log, verdict.truth)
     await motion.play(2500ms, progress => {
-      country.over_map(pen, () => ending.paint(pen, game.voyage, verdict, town, progress))
+      country.over_map(pen, () => ending.paint(pen, game.voyage, verdict, town, dropped, progress))
     })
   }
 

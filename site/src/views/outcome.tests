@@ -233,6 +233,10 @@ test "one sounding over par costs its seal" {
 
 fn round(tab: BrowserTab) -> List<Text> { tab.texts(css("#round, .postcard .parcels li")) }
 
+fn parcels_at(tab: BrowserTab, places: [Square]) -> List<Text> {
+  places.map(place => player.parcel_mark(tab, "#reveal", sheet.center_of(place)))
+}
+
 test "three parcels to three towns, the last at dusk, make a full round" {
   set_time_limit(120s)
   tab = open_with_answer(square(13, 19))
@@ -270,6 +274,8 @@ test "a parcel is lost at a town that has had one, and out of reach" {
     "13:00 R16 lost: Heathergate had had one",
     "14:00 R17 lost: out of reach",
   ]
+  expect parcels_at(tab, [square(14, 17), square(15, 17), square(16, 17)])
+    == ["arrived", "lost", "lost"]
   expect seals_earned(tab) == ["Delivered", "Within par"]
 }
 
@@ -282,6 +288,8 @@ test "after a wrong answer the postcard has the truth, and the logbook says what
   tab.click("Drop the mail")
   expect round(tab)[1..] == ["12:00 T17 lost: out of reach", "13:00 R16 Heathergate"]
   expect seals_earned(tab).is_empty() and logged_parcels(tab) == reckoned
+  expect parcels_at(tab, [square(16, 19), square(15, 17), square(8, 5)])
+    == ["lost", "arrived", "none"]
 }
 
 test "matching a round of two, over the chart's edge, is a full round with a parcel aboard" {
@@ -299,4 +307,15 @@ test "matching a round of two, over the chart's edge, is a full round with a par
     "18:00 O27 Heathergate",
   ]
   expect seals_earned(tab).has("Full round")
+}
+
+// A label just above X13 would cover the parcel at V12.
+test "lost mail's labels keep off the parcels" {
+  set_time_limit(120s)
+  tab = open_game()
+  play(tab, "lwpx")
+  click_square(tab, square(30, 10))
+  tab.click("Wind: calm")
+  tab.click("Drop the mail")
+  expect tab.has_text(css("#truth"), "X13") and parcels_at(tab, [square(11, 21)]) == ["lost"]
 }

@@ -3,11 +3,13 @@ import browser
 import ../game
 import ../paint/country
 import ../paint/lanterns
+import ../paint/parcel_marks
 import ../paint/sheet { Point }
 import ../paint/strokes { Pen, apart }
 import ../paint/tracks
 import ../rules/grid { Fix, Square }
 import ../rules/overlay
+import ../rules/parcels { Parcel }
 import ../rules/tracing { Pin, Tracing }
 import ../words
 
@@ -47,7 +49,7 @@ fn paint(pen: Pen, pointed: Square?) {
       tracks.outline_region(pen, Set.of(ground.squares_at(sounding.height)))
     }
 
-    if game.sketch is some(fix) { paint_track(pen, fix, lit, 1.0) }
+    if game.sketch is some(fix) { paint_track(pen, fix, game.reckoned_parcels, lit, 1.0) }
     if game.can_trace and pointed is some(square) { paint_preview(pen, square, lit) }
   })
 
@@ -59,14 +61,15 @@ fn paint(pen: Pen, pointed: Square?) {
 fn paint_preview(pen: Pen, square: Square, lit: Set<Square>) {
   trial = Tracing { ..game.tracing, pin: Pin { hour: game.pin_hour, square } }
   if trial.sketch(game.voyage.log) is some(fix) and fix != game.sketch {
-    paint_track(pen, fix, lit, 0.7)
+    paint_track(pen, fix, [], lit, 0.7)
   }
 }
 
-fn paint_track(pen: Pen, fix: Fix, lit: Set<Square>, opacity: F64) {
+fn paint_track(pen: Pen, fix: Fix, parcels: [Parcel], lit: Set<Square>, opacity: F64) {
   apart(pen, () => {
     pen.global_alpha = opacity
     tracks.paint(pen, game.voyage.ground, game.voyage.log, fix, tracks.pencil, lit: lit)
+    parcel_marks.paint(pen, parcels, tracks.beaded(game.voyage.log, fix).map(sheet.center_of))
   })
 
   stops = tracks.stops(game.voyage.log, fix)

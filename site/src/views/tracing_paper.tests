@@ -1,6 +1,8 @@
 import test_tabs { BrowserTab, css, wait }
 import ../paint/inks
-import ../player { click_square, color_on, open_game, point_at_square, sail_like_the_pilot }
+import ../player {
+  click_square, color_on, open_game, parcel_mark, play, point_at_square, sail_like_the_pilot,
+}
 import ../rules/grid { square }
 
 with test_tabs
@@ -164,4 +166,24 @@ test "the pointer's label has room for a town's name on P14 and R16, and not on 
     end = color_on(tab, "#tracing", sheet.center_of(place).shifted(3.0, -1.85))
     expect (place, end == inks.night) == (place, has_town)
   }
+}
+
+test "once a wind is named, the pinned track marks each parcel as that answer has it" {
+  set_time_limit(120s)
+  tab = open_game()
+  play(tab, "lqlclelalqldpqp")
+  click_square(tab, square(7, 3))
+  (rookgate, here) = (sheet.center_of(square(8, 5)), sheet.center_of(square(7, 3)))
+  expect parcel_mark(tab, "#tracing", here) == "none"
+  tab.click("Wind: 1 east")
+  expect [rookgate, here].map(at => parcel_mark(tab, "#tracing", at)) == ["arrived", "lost"]
+  expect parcel_mark(tab, "#tracing", sheet.center_of(square(16, 19))) == "none"
+}
+
+test "a parcel that was dropped with a sounding is marked beside its bead" {
+  set_time_limit(120s)
+  tab = player.open_with_answer(square(13, 19))
+  play(tab, "p")
+  expect parcel_mark(tab, "#tracing", sheet.center_of(square(13, 19)).shifted(0.55, 0.55)) == "lost"
+  expect ring_at(tab, square(13, 19)) == tracks.agrees
 }
