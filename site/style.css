@@ -149,6 +149,14 @@ dialog.help { width: 42rem; }
 /* This one of the stacked canvases gives the others their size. */
 .sheet #lanterns { position: relative; display: block; height: auto; }
 
+/* The chart doesn't glide, since that would put it out of line with its border. */
+.chart-table :has(> .sheet) { transition: none; }
+
+/* A drag that begins on a zoomed chart's border still pans it. */
+.chart-border { position: absolute; inset: 0 0 auto; width: 100%; border-radius: 0.5rem; pointer-events: none; user-select: none; }
+.chart-border rect { fill: none; stroke: #2b2a33; stroke-width: 3; }
+.chart-border text { fill: #2b2a33; font-family: var(--font-heading); text-anchor: middle; dominant-baseline: central; }
+
 #tracing { cursor: crosshair; }
 
 .chart-tools { display: flex; flex-wrap: wrap; align-items: center; gap: 0.4rem 1.1rem; min-height: 2.6rem; padding: 0.5rem 7.5rem 0 0; font-size: 0.875rem; }

@@ -1,7 +1,7 @@
 import random
 import test_tabs { BoundingBox, BrowserTab, css, role, wait }
 import ./paint/sheet
-import ./player { click_square, deliver, open_game, sail_like_the_pilot }
+import ./player { click_square, deliver, inside_border, open_game, sail_like_the_pilot }
 import ./rules/grid { Square, Wind, square }
 import ./words
 
@@ -64,14 +64,15 @@ test "a held key steers only once, but keeps moving the pin" {
 // Where the whole chart lies on the screen, including what its frame cuts off.
 fn chart_box(tab: BrowserTab) -> BoundingBox { tab.bounding_box(css("#country")) }
 
-// Whether all of a square is inside the chart's frame, when the chart lies at `chart`.
+// Whether all of a square is inside the chart's border, when the chart lies at `chart`. At the
+// map's edge the two share a line, which the browser measures to within a hundredth of a pixel.
 fn is_in_view(tab: BrowserTab, chart: BoundingBox, place: Square) -> Bool {
-  frame = tab.bounding_box(css(".zoomable-frame"))
-  scale = chart.width / sheet.width
+  frame = inside_border(tab)
+  (across, down) = (chart.width / sheet.width, chart.height / sheet.height)
   [-0.5, 0.5].all(half => {
     corner = sheet.center_of(place).shifted(half, half)
-    frame.x <= chart.x + corner.x * scale <= frame.x + frame.width
-      and frame.y <= chart.y + corner.y * scale <= frame.y + frame.height
+    frame.x - 0.01 <= chart.x + corner.x * across <= frame.x + frame.width + 0.01
+      and frame.y - 0.01 <= chart.y + corner.y * down <= frame.y + frame.height + 0.01
   })
 }
 

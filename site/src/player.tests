@@ -1,5 +1,5 @@
 // What the page tests share.
-import test_tabs { BrowserTab, css, open_blank_tab, wait }
+import test_tabs { BoundingBox, BrowserTab, css, open_blank_tab, wait }
 import ./paint/parcel_marks
 import ./paint/sheet { Point }
 import ./rules/grid { Square }
@@ -100,4 +100,10 @@ pub fn parcel_mark(tab: BrowserTab, canvas: Str, at: Point) -> Str {
     else panic("two were read")
   if side == parcel_marks.arrived_ink and corner == side { return "arrived" }
   if side == parcel_marks.lost_ink and corner != side { "lost" } else { "none" }
+}
+
+// The chart's frame, less the border that lies over it when it's zoomed.
+pub fn inside_border(tab: BrowserTab) -> BoundingBox {
+  is_zoomed = tab.count(css(".chart-border")) > 0
+  tab.bounding_box(css(if is_zoomed { ".chart-border rect" } else { ".zoomable-frame" }))
 }

@@ -1,13 +1,11 @@
-import extra/zoomable/zoom { Extent, drawn_at }
-import ./sheet { Point }
-
-// Whether a part of the sheet is inside a frame of the sheet's size, as the zoomable draws it.
+// Whether a part of the sheet is inside the border of a frame of the sheet's size, as the zoomable
+// draws it.
 fn is_shown(view: Zoom, from: Point, to: Point) -> Bool {
   [(from.x, to.x, view.x, sheet.width), (from.y, to.y, view.y, sheet.height)].all(side => {
     (start, end, middle, length) = side
     extent = Extent(length, length)
-    drawn_at(start / length, middle, view.scale, extent) >= -1e-6
-      and drawn_at(end / length, middle, view.scale, extent) <= length + 1e-6
+    drawn_at(start / length, middle, view.scale, extent) >= border_width(view) - 1e-6
+      and drawn_at(end / length, middle, view.scale, extent) <= length - border_width(view) + 1e-6
   })
 }
 

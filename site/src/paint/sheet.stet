@@ -18,6 +18,14 @@ pub fn Point.shifted(self, east: F64, south: F64) -> Point {
 
 pub const corner = Point { x: margin, y: margin }
 
+pub data Area { left: F64, top: F64, right: F64, bottom: F64 }
+
+pub const map = Area { left: margin, top: margin, right: width - margin, bottom: height - margin }
+
+pub fn Area.has(self, point: Point) -> Bool {
+  @left <= point.x <= @right and @top <= point.y <= @bottom
+}
+
 pub fn center_of(square: Square) -> Point {
   corner.shifted(F64(square.column) + 0.5, F64(square.row) + 0.5)
 }

@@ -13,6 +13,7 @@ import ../paint/sheet
 import ../rules/chart { Height, highest }
 import ../rules/parcels
 import ../rules/voyage { Verdict }
+import ./border { Border }
 import ./tracing_paper { TracingPaper }
 
 const zoomed_scale = 1.5
@@ -38,10 +39,11 @@ pub view ChartTable() {
         if game.voyage.verdict is some(verdict) {
           <Reveal verdict={verdict}/>
         } else {
-          <TracingPaper/>
+          <TracingPaper shown={panning.in_view(@zoom)}/>
         }
       </div>
     </Zoomable>
+    if @zoom.scale > 1.0 { <Border zoom={@zoom}/> }
     <div class="chart-tools">
       <Legend/>
       <label>

@@ -4,7 +4,7 @@ import ../game
 import ../paint/country
 import ../paint/lanterns
 import ../paint/parcel_marks
-import ../paint/sheet { Point }
+import ../paint/sheet { Area, Point }
 import ../paint/strokes { Pen, apart }
 import ../paint/tracks
 import ../rules/grid { Fix, Square }
@@ -13,7 +13,8 @@ import ../rules/parcels { Parcel }
 import ../rules/tracing { Pin, Tracing }
 import ../words
 
-pub view TracingPaper() {
+// `shown` is the part of the map that's in view.
+pub view TracingPaper(shown: Area) {
   var pointed: Square? = none
 
   task repaint {
@@ -29,15 +30,16 @@ pub view TracingPaper() {
     width={sheet.width}
     height={sheet.height}
     role="presentation"
-    on.pointermove={@pointed = if event.touch { none } else { square_of(event) }}
+    on.pointermove={@pointed = if event.touch { none } else { square_of(event, shown) }}
     on.pointerleave={@pointed = none}
-    on.click={if square_of(event) is some(square) { game.pin(square) }}
+    on.click={if square_of(event, shown) is some(square) { game.pin(square) }}
   ></canvas>
 }
 
-fn square_of(event: PointerEvent) -> Square? {
+fn square_of(event: PointerEvent, shown: Area) -> Square? {
   scale = sheet.width / event.width
-  sheet.square_under(Point { x: event.x * scale, y: event.y * scale })
+  point = Point { x: event.x * scale, y: event.y * scale }
+  if shown.has(point) { sheet.square_under(point) } else { none }
 }
 
 // Nothing here may hide a spark of the overlay, which lies under this sheet.

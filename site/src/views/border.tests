@@ -1,0 +1,92 @@
+import test_tabs { BoundingBox, BrowserTab, css, wait }
+import ../player { click_square, inside_border, open_game, point_at_square, sail_like_the_pilot }
+import ../rules/grid { Square, square }
+
+with test_tabs
+
+// Where a square lies on the screen, in view or not.
+fn box_of(chart: BoundingBox, place: Square) -> BoundingBox {
+  scale = chart.width / sheet.width
+  corner = sheet.center_of(place).shifted(-0.5, -0.5)
+  side = square_size * scale
+  BoundingBox {
+    x: chart.x + corner.x * scale,
+    y: chart.y + corner.y * scale,
+    width: side,
+    height: side,
+  }
+}
+
+// Each side has a name for just the rows or columns in view. Each name is in line with its own,
+// inside the frame, and off the map.
+fn expect_lettered(tab: BrowserTab) {
+  (chart, inside) = (tab.bounding_box(css("#country")), inside_border(tab))
+  frame = tab.bounding_box(css(".zoomable-frame"))
+  for side in ["north", "south", "west", "east"] {
+    is_row = side is "west" | "east"
+    bands = List
+      .filled_by(if is_row { rows } else { columns }, i => if is_row {
+        (
+          grid.row_letter(i),
+          BoundingBox { ..box_of(chart, square(0, i)), x: frame.x, width: frame.width },
+        )
+      } else {
+        ("{i + 1}", BoundingBox { ..box_of(chart, square(i, 0)), y: frame.y, height: frame.height })
+      })
+      .filter(((_, band)) => band.overlaps(inside))
+
+    expect tab.texts(css(".chart-border .{side}")) == bands.map(((name, _)) => name)
+    for i, name in tab.bounding_boxes(css(".chart-border .{side}")) {
+      (x, y) = (name.x + name.width / 2.0, name.y + name.height / 2.0)
+      middle = BoundingBox { x, y, width: 0.01, height: 0.01 }
+      expect middle.overlaps(bands[i].1) and not name.overlaps(inside)
+    }
+  }
+}
+
+test "a zoomed chart keeps its letters and numbers, in line and off the pin, as it's panned" {
+  set_time_limit(120s)
+  tab = open_game()
+  sail_like_the_pilot(tab)
+  for _ in 0..2 { tab.click("Zoom in") }
+  click_square(tab, square(17, 11))
+  expect_lettered(tab)
+  expect tab.texts(css(".chart-border .west")) == ["J", "K", "L", "M", "N", "O"]
+
+  wait(1s)
+  tab.pointer_down()
+  point_at_square(tab, square(19, 12))
+  expect_lettered(tab)
+  tab.pointer_up()
+  expect tab.texts(css(".chart-border .west"))[0] == "I"
+
+  for presses in 1..=18 {
+    tab.press("left")
+    pin = box_of(tab.bounding_box(css("#country")), square(17, 11).moved(-presses, 0))
+    expect tab.bounding_boxes(css(".chart-border text")).all(name => not name.overlaps(pin))
+    expect_lettered(tab)
+  }
+}
+
+test "the border is lettered at each zoom, on a phone too, and goes when all is shown" {
+  set_time_limit(120s)
+  tab = open_game(moves: true)
+  if each(false, true) { tab.resize(390, 1400) }
+  for button in ["Zoom in", "Zoom in", "Zoom out"] {
+    tab.click(button)
+    expect_lettered(tab)
+  }
+
+  tab.click("Show all")
+  expect tab.count(css(".chart-border")) == 0
+}
+
+test "a click on the border doesn't pin the square that's under it" {
+  tab = open_game()
+  tab.press("l")
+  tab.click("Zoom in")
+  tab.point_at(css(".zoomable-frame"), 200.0, 10.0)
+  tab.pointer_down()
+  tab.pointer_up()
+  expect tab.texts(css("#position")) == ["pin the chart"]
+}
