@@ -156,6 +156,7 @@ dialog.help { width: 42rem; }
 .chart-border { position: absolute; inset: 0 0 auto; width: 100%; border-radius: 0.5rem; pointer-events: none; user-select: none; }
 .chart-border rect { fill: none; stroke: #2b2a33; stroke-width: 3; }
 .chart-border text { fill: #2b2a33; font-family: var(--font-heading); text-anchor: middle; dominant-baseline: central; }
+.border-label { position: absolute; inset: 0 auto auto 50%; translate: -50%; margin: 0; padding: 0.1rem 0.6rem; border-radius: 0 0 0.4rem 0.4rem; background: var(--night); font: bold 0.95rem var(--font-heading); white-space: nowrap; pointer-events: none; }
 
 #tracing { cursor: crosshair; }
 

@@ -4,7 +4,7 @@ import ../rules/chart { Chart, Height }
 import ../rules/grid { Fix, Square }
 import ../rules/logbook { Logbook }
 import ./inks { night, paper }
-import ./sheet { Point, center_of, square_size }
+import ./sheet { Area, Point, center_of, square_size }
 import ./strokes { Pen, apart, disc, line, ring, write }
 
 pub const pencil = "#24357a"
@@ -113,15 +113,30 @@ pub fn paint_label(
   text: Str,
   taken: Set<Square>,
 ) -> ignorable List<Square> {
-  pen.font = "bold 26px {inks.serif}"
-  half = pen.measure_text(text).width / 2.0 + 14.0
+  half = half_label(pen, text)
   at = label_middle(square, half, taken)
+  write_label(pen, text, at, half)
+  grid.all_squares().filter(other => is_under_label(other, at, half))
+}
+
+// The same for a part of the map. Returns false, and paints nothing, if there's no room in it.
+pub fn paint_label_in(pen: Pen, area: Area, square: Square, text: Str, taken: Set<Square>) -> Bool {
+  half = half_label(pen, text)
+  write_label(pen, text, room_in(area, square, half, taken) else return false, half)
+  true
+}
+
+fn half_label(pen: Pen, text: Str) -> F64 {
+  pen.font = "bold 26px {inks.serif}"
+  pen.measure_text(text).width / 2.0 + 14.0
+}
+
+fn write_label(pen: Pen, text: Str, at: Point, half_width: F64) {
   pen.begin_path()
-  pen.round_rect(at.x - half, at.y - 21.0, 2.0 * half, 40.0, 10.0)
+  pen.round_rect(at.x - half_width, at.y - 21.0, 2.0 * half_width, 40.0, 10.0)
   pen.fill_style = night
   pen.fill()
   write(pen, text, at, "bold 26px", paper)
-  grid.all_squares().filter(other => is_under_label(other, at, half))
 }
 
 fn is_under_label(square: Square, label: Point, half_width: F64) -> Bool {
@@ -130,23 +145,28 @@ fn is_under_label(square: Square, label: Point, half_width: F64) -> Bool {
     and (middle.y - label.y).abs() < square_size
 }
 
-// Just above or below the square if there's room, or else on the nearest row that has some. The
-// border always has.
-fn label_middle(square: Square, half_width: F64, taken: Set<Square>) -> Point {
+// Just above or below the square if there's room, or else on the nearest row that has some.
+fn room_in(area: Area, square: Square, half_width: F64, taken: Set<Square>) -> Point? {
+  if area.left + half_width > area.right - half_width { return none }
   middle = center_of(square)
-  x = middle.x.clamp(sheet.margin + half_width, sheet.width - sheet.margin - half_width)
+  x = middle.x.clamp(area.left + half_width, area.right - half_width)
   for gap in 1..=grid.rows {
     for side in [-1.0, 1.0] {
       y = middle.shifted(0.0, side * max(1.5, F64(gap))).y
-      is_on_map = sheet.margin < y < sheet.height - sheet.margin
-      if is_on_map and not taken.any(other => is_under_label(other, Point { x, y }, half_width)) {
+      is_inside = area.top + 21.0 <= y <= area.bottom - 21.0
+      if is_inside and not taken.any(other => is_under_label(other, Point { x, y }, half_width)) {
         return Point { x, y }
       }
     }
   }
 
-  Point {
-    x,
+  none
+}
+
+// If the map has no room, the border always has.
+fn label_middle(square: Square, half_width: F64, taken: Set<Square>) -> Point {
+  room_in(sheet.map, square, half_width, taken) else Point {
+    x: center_of(square).x.clamp(sheet.map.left + half_width, sheet.map.right - half_width),
     y: if square.row < grid.rows / 2 {
       0.5 * sheet.margin
     } else {

@@ -18,3 +18,16 @@ test "a label is on the sheet and covers no lit square" (
       .all(other => (other.x - at.x).abs() >= 124.0 or (other.y - at.y).abs() >= 45.0)
   }
 }
+
+test "a label that's given a part of the map is wholly inside it" (
+  pointed: Square,
+  lit: List<Square>,
+) {
+  corner = center_of(pointed).shifted(-0.3, -0.4)
+  area = Area { left: corner.x, top: corner.y, right: corner.x + 400.0, bottom: corner.y + 250.0 }
+  expect room_in(area, pointed, 201.0, Set()) is none
+    and room_in(area, pointed, 190.0, Set()) is not none
+  at = room_in(area, pointed, 190.0, Set.of(lit)) else return
+  expect area.has(Point { x: at.x - 189.9, y: at.y - 21.0 })
+  expect area.has(Point { x: at.x + 189.9, y: at.y + 19.0 })
+}

@@ -90,3 +90,21 @@ test "a click on the border doesn't pin the square that's under it" {
   tab.pointer_up()
   expect tab.texts(css("#position")) == ["pin the chart"]
 }
+
+test "the border hides no label: that keeps inside it, or goes on it if the overlay leaves no room" {
+  set_time_limit(120s)
+  tab = open_game()
+  for _ in 0..2 { tab.click("Zoom in") }
+
+  // J is the top row, so the label goes below it.
+  point_at_square(tab, square(17, 9))
+  below = sheet.center_of(square(17, 9)).shifted(0.0, 1.15)
+  expect player.color_on(tab, "#tracing", below) == inks.night
+  expect tab.count(css(".border-label")) == 0
+
+  for key in ["l", "s", "s"] { tab.press(key) }
+  expect tab.texts(css(".border-label")) == ["J18 · height 2"]
+  expect not tab.bounding_box(css(".border-label")).overlaps(inside_border(tab))
+  if each(false, true) { tab.hover("Drift") } else { tab.press_in("Zoom out", "enter") }
+  expect tab.count(css(".border-label")) == 0
+}

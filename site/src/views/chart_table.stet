@@ -31,6 +31,8 @@ pub fn show_pin() {
 }
 
 pub view ChartTable() {
+  var border_label: Text? = none
+
   <section class="chart-table" aria-label="Chart" on.mount={keys.intercept_arrows(element)}>
     <Zoomable label="Chart" most={4.0} zoom={edit @zoom}>
       <div class="sheet">
@@ -39,11 +41,14 @@ pub view ChartTable() {
         if game.voyage.verdict is some(verdict) {
           <Reveal verdict={verdict}/>
         } else {
-          <TracingPaper shown={panning.in_view(@zoom)}/>
+          <TracingPaper zoom={@zoom} border_label={edit @border_label}/>
         }
       </div>
     </Zoomable>
     if @zoom.scale > 1.0 { <Border zoom={@zoom}/> }
+    if game.voyage.verdict is none and @border_label is some(label) {
+      <p class="border-label">{label}</p>
+    }
     <div class="chart-tools">
       <Legend/>
       <label>

@@ -1,8 +1,10 @@
 // The top sheet over the chart, where the navigator tries the track against the country.
 import browser
+import extra/zoomable { Zoom }
 import ../game
 import ../paint/country
 import ../paint/lanterns
+import ../paint/panning
 import ../paint/parcel_marks
 import ../paint/sheet { Area, Point }
 import ../paint/strokes { Pen, apart }
@@ -13,9 +15,17 @@ import ../rules/parcels { Parcel }
 import ../rules/tracing { Pin, Tracing }
 import ../words
 
-// `shown` is the part of the map that's in view.
-pub view TracingPaper(shown: Area) {
+// `border_label` gets the pointer's label when a zoomed chart has no room for it.
+pub view TracingPaper(zoom: Zoom, edit border_label: Text?) {
   var pointed: Square? = none
+  live shown = panning.in_view(zoom)
+
+  // Once the chart has moved, the pointer is over some other square.
+  task forget_pointer {
+    restart on zoom
+
+    @pointed = none
+  }
 
   task repaint {
     restart on game.voyage, game.lanterns, game.tracing, game.held, @pointed
@@ -23,6 +33,7 @@ pub view TracingPaper(shown: Area) {
     await next_draw()
     pen = document.element("canvas#tracing").get_context("2d") else return
     paint(pen, @pointed)
+    @border_label = if @pointed is some(square) { paint_label(pen, square, zoom) } else { none }
   }
 
   <canvas
@@ -30,9 +41,9 @@ pub view TracingPaper(shown: Area) {
     width={sheet.width}
     height={sheet.height}
     role="presentation"
-    on.pointermove={@pointed = if event.touch { none } else { square_of(event, shown) }}
+    on.pointermove={@pointed = if event.touch { none } else { square_of(event, @shown) }}
     on.pointerleave={@pointed = none}
-    on.click={if square_of(event, shown) is some(square) { game.pin(square) }}
+    on.click={if square_of(event, @shown) is some(square) { game.pin(square) }}
   ></canvas>
 }
 
@@ -54,9 +65,18 @@ fn paint(pen: Pen, pointed: Square?) {
     if game.sketch is some(fix) { paint_track(pen, fix, game.reckoned_parcels, lit, 1.0) }
     if game.can_trace and pointed is some(square) { paint_preview(pen, square, lit) }
   })
+}
 
-  square = pointed else return
-  tracks.paint_label(pen, square, words.label(ground, game.plan.towns, square), lit)
+// Returns the label if it has to go in a zoomed chart's border, which lies over this sheet.
+fn paint_label(pen: Pen, square: Square, zoom: Zoom) -> Text? {
+  text = words.label(game.voyage.ground, game.plan.towns, square)
+  lit = overlay.places(game.lanterns)
+  if zoom.scale == 1.0 {
+    tracks.paint_label(pen, square, text, lit)
+    return none
+  }
+
+  if tracks.paint_label_in(pen, panning.in_view(zoom), square, text, lit) { none } else { text }
 }
 
 // How the track would lie if it were pinned here, unless that's how it lies already.
