@@ -28,7 +28,7 @@ body {
   grid-template:
     "masthead masthead" auto
     "bridge desk" auto
-    / clamp(21rem, 27vw, 28rem) minmax(0, max(44rem, (100dvh - 12.75rem) * 1.464));
+    / clamp(21rem, min(27vw, 48dvh), 28rem) minmax(0, max(44rem, (100dvh - 12.4rem) * 1.464));
   gap: 0.6rem 1.1rem;
   justify-content: center;
   padding: 0.6rem 1.1rem;
@@ -37,9 +37,10 @@ body {
 .masthead { grid-area: masthead; display: flex; flex-wrap: wrap; align-items: center; gap: 0.4rem 0.6rem; }
 .masthead h1 { margin: 0 auto 0 0; font-size: 1.75rem; font-style: italic; font-weight: 500; letter-spacing: 0; }
 .masthead > p { margin: 0 0.5rem 0 0; color: var(--mist); font-size: 0.9rem; }
+.masthead > p span { white-space: nowrap; }
 .masthead > button { background: var(--raised); }
-.bridge { grid-area: bridge; display: flex; flex-direction: column; gap: 0.6rem; }
-.desk { grid-area: desk; display: flex; flex-direction: column; gap: 0.6rem; }
+.bridge { grid-area: bridge; display: flex; flex-direction: column; gap: 0.6rem; min-height: min(100dvh - 3.9rem, 43rem); }
+.desk { grid-area: desk; display: flex; flex-direction: column; gap: 0.3rem; }
 
 button.primary { color: var(--night); background: var(--gold); font-weight: 600; }
 button.primary:disabled { color: var(--mist); background: var(--raised); opacity: 0.6; }
@@ -63,7 +64,7 @@ dialog.help { width: 42rem; }
 
 /* The bridge. */
 
-.lookout { position: relative; flex: 1; min-height: clamp(8rem, 100dvh - 32.75rem, 13rem); max-height: 32rem; overflow: hidden; border-radius: 0.75rem; }
+.lookout { position: relative; flex: 1; min-height: 8rem; max-height: 32rem; overflow: hidden; border-radius: 0.75rem; }
 .lookout canvas { position: absolute; width: 100%; height: 100%; object-fit: cover; object-position: 50% 70%; }
 .lookout time { position: absolute; inset: 0.5rem auto auto 0.5rem; padding: 0.1rem 0.55rem; border-radius: 1rem; background: rgb(19 28 51 / 0.6); font-size: 0.85rem; font-variant-numeric: tabular-nums; }
 
@@ -168,15 +169,15 @@ dialog.help { width: 42rem; }
 
 /* The logbook. */
 
-.logbook { display: flex; flex-direction: column; gap: 0.25rem; }
+.logbook { display: flex; flex-direction: column; gap: 0.15rem; }
 .log { display: flex; align-items: center; gap: 2px; margin: -4px; padding: 4px; overflow-x: auto; scrollbar-width: thin; list-style: none; }
-.log li { flex: none; margin: 0; }
-.log .unspent { flex: 0 1 auto; min-width: 1.6rem; margin-inline-start: 2px; }
+.log li { flex: 0 1 4.5rem; min-width: 4.2rem; margin: 0; }
+.log .unspent { flex-shrink: 20; min-width: 1.6rem; margin-inline-start: 2px; }
 .log .move { display: grid; flex: 0 1 0.85rem; min-width: 0.6rem; color: var(--mist); }
 .log .arrow { width: 100%; }
-.sounding, .unspent { width: 4.5rem; height: 3rem; border-radius: 0.5rem; }
+.sounding, .unspent { height: 3rem; border-radius: 0.5rem; }
 .unspent { display: grid; place-items: center; border: 1px dashed var(--edge); color: var(--mist); font: italic 1rem var(--font-heading); }
-.sounding { display: grid; grid-template-columns: auto 1fr; align-content: center; align-items: center; gap: 0 0.3rem; padding: 0 0.3rem; background: var(--panel); font-size: 0.72rem; line-height: 1.3; text-align: start; }
+.sounding { display: grid; grid-template-columns: auto 1fr; align-content: center; align-items: center; gap: 0 0.3rem; width: 100%; padding: 0 0 0 0.3rem; background: var(--panel); font-size: 0.72rem; line-height: 1.3; text-align: start; }
 .sounding .height { grid-row: span 2; width: 1.4rem; height: 2.3rem; border-radius: 0.3rem; font-size: 1.15rem; }
 .sounding time { color: var(--mist); }
 .sounding:hover:enabled { background: var(--raised); }

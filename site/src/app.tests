@@ -154,6 +154,41 @@ test "the controls stay in a laptop's window, however long the logbook grows" {
   expect tab.bounding_box("Drop the mail") == before and before.y + before.height < 720.0
 }
 
+// Nothing has to be scrolled to, but for the length of a phone's page.
+fn expect_to_fit(tab: BrowserTab, height: Int, is_phone: Bool) {
+  page = tab.bounding_box(css(".game"))
+  expect is_phone or page.y + page.height <= F64(height)
+  expect not tab.overflows_horizontally(css("html, .log, .log-parcels, .station, .postcard"))
+}
+
+// This day has eight soundings, twelve moves, three parcels and an answer that's wrong in both
+// parts.
+test "the fullest helm, logbook and postcard fit a laptop's window, and a phone's width" {
+  set_time_limit(120s)
+  (width, height) = each((1280, 720), (1366, 680), (1536, 730), (360, 1400))
+  tab = open_game()
+  tab.resize(width, height)
+  expect_to_fit(tab, height, width < 400)
+  player.play(tab, "lqlclelalqlwpl")
+  click_square(tab, square(27, 22))
+  tab.click("Wind: 1 west, 1 south")
+  player.play(tab, "splzpssss")
+  expect_to_fit(tab, height, width < 400)
+  tab.click("Drop the mail")
+  expect tab.count(css(".sounding, .move")) == 20 and tab.count(css(".parcels li")) == 6
+  expect_to_fit(tab, height, width < 400)
+}
+
+test "the help explains parcels, their marks and the pilot's round" {
+  tab = open_game()
+  tab.click("How to play")
+  for topic in [
+    "You carry 3", "dashed red line", "box with a tick", "pilot's round", "Full round",
+  ] {
+    expect tab.has_text(css("dialog"), topic)
+  }
+}
+
 test "random play never breaks the page" {
   set_time_limit(120s)
   open_game().run_random_steps(80)

@@ -2,7 +2,7 @@
 import widgets/dialog
 import widgets/shortcuts
 import ../keys
-import ../rules/voyage { hours_of_daylight, soundings_allowed }
+import ../rules/voyage { hours_of_daylight, parcels_carried, soundings_allowed }
 
 var is_open = false
 
@@ -23,9 +23,13 @@ pub view Help() {
         "For the real puzzle, turn it off before your first sounding, and climb toward the rare heights."
       </p>
       <Marks/>
+      <Parcels/>
       <p>
         <strong>"Par"</strong>
-        " is how many soundings the old pilot needed on this voyage, knowing no more than you."
+        " is how many soundings the old pilot needed on this voyage, knowing no more than you. "
+        <strong>"The pilot's round"</strong>
+        " is the most towns that she could serve from her last sounding until dusk. "
+        "Deliver the mail with at least as many parcels arrived, and you earn the seal “Full round”."
       </p>
       <details>
         <summary>"Keys"</summary>
@@ -59,7 +63,8 @@ view Steps() {
     </li>
     <li>
       <strong>"Drop the mail."</strong>
-      " You have one try, and both your position and the wind must be right."
+      " You have one try, and both your position and the wind must be right. "
+      "It ends the voyage, even with parcels aboard."
     </li>
   </ol>
 }
@@ -79,4 +84,18 @@ view Marks() {
     <li>"A red dot is a town, and not a wind."</li>
     <li>"A dark square in a gold frame is one of the last few, and is read in the same way."</li>
   </ul>
+}
+
+view Parcels() {
+  <p>
+    <strong>"Parcels."</strong>
+    " You carry {parcels_carried}, and any town will take one. From your first sounding you can drop one between moves, or after the last, and it costs no hour or sounding. "
+    "It arrives if you're really over the reach of a town that has had none: that's its own square and the eight around it, inside the dashed red line. "
+    "Otherwise it's lost, and you won't know which until the mail has gone."
+  </p>
+  <p>
+    "Once you've named a pin and a wind, each helm button gives the square that it leads to, and shows a parcel if a town is waiting there. "
+    "On your track, a box with a tick is a parcel that arrived, and a diamond with a cross is one that was lost. "
+    "All this follows your answer, right or wrong, and doesn't count as seeing the overlay."
+  </p>
 }

@@ -14,7 +14,7 @@ pub view Masthead() {
     <h1>"Where Has the Whale Drifted?"</h1>
     <p id="voyage">
       "Voyage {game.ticket.number} · {game.ticket.weather.label} · Par {game.plan.par}"
-      " · Pilot's round {game.plan.round}"
+      " · " <span>"Pilot's round {game.plan.round}"</span>
       if @deliveries > 0 { " · {@deliveries} delivered" }
     </p>
     <button on.click={@is_choosing = true}><Icon name={icons.map}/><span>"Voyages"</span></button>
