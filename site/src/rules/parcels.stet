@@ -3,7 +3,7 @@
 import ./grid { Fix, Square }
 import ./logbook { Logbook }
 import ./towns { Town, reaching }
-import ./voyage { Voyage }
+import ./voyage { Order, Voyage, after_orders, past_stays_put }
 
 // A parcel is `unwanted` by a town that has had one.
 pub type Fate = arrived(Town) | unwanted(Town) | out_of_reach
@@ -46,6 +46,7 @@ pub fn along(towns: [Town], log: Logbook, fix: Fix) -> List<Parcel> {
   claim every i, parcel in result {
     parcel.hour == log.parcel_hours[i]
       and parcel.square == log.square_at(parcel.hour, fix)
+      and parcel.fate == fate_at(towns, result[..i], parcel.square)
       and is_fair(parcel.fate, towns, result[..i], parcel.square)
   }
 
@@ -65,6 +66,48 @@ pub fn along(towns: [Town], log: Logbook, fix: Fix) -> List<Parcel> {
 
 // How many really arrived, which is none until the mail has gone.
 pub fn arrivals(towns: [Town], voyage: Voyage) -> Int {
+  // They're judged on the true track, whatever the navigator named.
+  claim if voyage.verdict is none { result == 0 }
+  claim every fix: Fix {
+    if voyage.verdict is not none and voyage.is_at(fix) {
+      result == along(towns, voyage.log, fix).count(parcel => parcel.fate is :arrived(_))
+    }
+  }
+
   verdict = voyage.verdict else return 0
   along(towns, voyage.log, verdict.truth).count(parcel => parcel.has_arrived())
+}
+
+// No order takes a parcel back, or changes its hour, its true square or its fate.
+pub proof fn never_taken_back(towns: [Town], voyage: Voyage, order: Order, was: Fix, now: Fix) {
+  spec later = after_orders(voyage, [order])
+
+  require voyage.is_at(was) and later.is_at(now)
+
+  spec before = along(towns, voyage.log, was)
+  spec after = along(towns, later.log, now)
+  claim before.size <= after.size and after[..before.size] == before
+
+  prove every i, hour in voyage.log.parcel_hours { later.log.parcel_hours[i] == hour }
+  prove every hour in voyage.log.parcel_hours {
+    later.log.square_at(hour, now) == voyage.log.square_at(hour, was)
+  } by {
+    past_stays_put(voyage, order, was, now, hour)
+  }
+
+  same_drops_same_fates(towns, before, after, before.size)
+}
+
+proof fn same_drops_same_fates(towns: [Town], one: [Parcel], other: [Parcel], count: Size) {
+  require count <= one.size and count <= other.size
+  require every i in 0..count {
+    one[i].hour == other[i].hour
+      and one[i].square == other[i].square
+      and one[i].fate == fate_at(towns, one[..i], one[i].square)
+      and other[i].fate == fate_at(towns, other[..i], other[i].square)
+  }
+
+  claim one[..count] == other[..count]
+
+  if count > 0 { same_drops_same_fates(towns, one, other, count - 1) }
 }

@@ -37,7 +37,8 @@ pub fn Seal.is_earned(self, voyage: Voyage, plan: Plan, has_seen_overlay: Bool) 
 
 // No voyage has a seal that can't be won: the pilot's own orders win all four at once.
 pub proof fn every_seal_can_be_earned(ticket: Ticket, seal: Seal) {
-  spec plan = Plan(ticket)
-  claim pilot.sail(plan.voyage, plan.towns) is some(orders)
-    and seal.is_earned(after_orders(plan.voyage, orders), plan, false)
+  claim if Plan.new(ticket) returns plan {
+    pilot.sail(plan.voyage, plan.towns) is some(orders)
+      and seal.is_earned(after_orders(plan.voyage, orders), plan, false)
+  }
 }

@@ -244,6 +244,21 @@ pub proof fn parcel_reveals_nothing(one: Voyage, other: Voyage, fix: Fix) {
   claim after.matches().has(fix) == one.matches().has(fix)
 }
 
+// Traced back from the truth, the logbook gives where the whale really was at each hour, and no
+// later order changes that.
+pub proof fn past_stays_put(voyage: Voyage, order: Order, was: Fix, now: Fix, hour: Size) {
+  spec later = after_orders(voyage, [order])
+
+  require voyage.is_at(was) and later.is_at(now) and hour <= voyage.log.hour()
+
+  claim voyage.log.square_at(hour, was)
+    == sailed(voyage.start, was.wind, voyage.log.headings[..hour])
+  claim hour <= later.log.hour()
+    and later.log.square_at(hour, now) == voyage.log.square_at(hour, was)
+
+  prove later.log.headings[..hour] == voyage.log.headings[..hour]
+}
+
 // However the day has been spent, it can still be ended.
 pub proof fn never_stuck(voyage: Voyage, fix: Fix) {
   claim voyage.verdict is not none or voyage.allows(:sound) or voyage.allows(:drop_mail(fix))
