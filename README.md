@@ -16,11 +16,13 @@ one has only been tried in Chromium.
 2. **Steer** toward distinctive country, and sound again.
 3. **Pin the chart and pick a wind.** Your track appears on it, with a green ring for each sounding
    that fits. To pin the track by an earlier sounding, press that in the logbook first.
-4. **Drop the mail.** You have one try.
+4. **Carry your three parcels to the towns.** Drop each inside the dashed red line round a town that
+   hasn't had one. The helm shows where each move leads, if your answer is right.
+5. **Drop the mail.** You have one try, and it ends the voyage.
 
 The overlay lights every place and wind that still fits. Turn it off before the first sounding for
-the real puzzle. A delivery earns one seal, keeping within par a second, and never seeing the overlay
-a third. Press `?` for the keys.
+the real puzzle. A delivery earns one seal, keeping within par a second, never seeing the overlay a
+third, and matching the pilot's round of parcels a fourth. Press `?` for the keys.
 
 Each lit square is a little wind rose, with a spark for every wind that fits there. The calm is
 white, and in the middle. Any other wind lies the way that it blows, a step out for each square that
@@ -28,6 +30,9 @@ it pushes, and is gold, or blue if it pushes 2. With 40 answers or fewer, the li
 lanterns with gold frames, which cover the ground. The sparks show through your track, whose beads
 have no digit on a lit square. The pointer's label moves off the lit squares, into the border if it
 has to.
+
+On a track, a box with a tick is a parcel that arrived, and a diamond with a cross is one that was
+lost. It sits at a corner of its square if a bead, the letter or another parcel has the middle.
 
 There are 9,999 voyages in a breeze, and as many in a gale. Each is kept in the browser as you leave
 it, and the page's address gives a friend the same one.
@@ -87,7 +92,10 @@ Decided here, where the brief is silent:
 - Lit squares keep their spot heights, since the pointer's label gives any that's buried.
 - A double click pins that square and zooms.
 - At every zoom, the border has the letter or number of each row and column in view. What lies
-  under the border is out of view.
+  under the border is out of view, and can't be pinned. The pointer's label keeps inside the border,
+  or goes on it. The chart doesn't glide as it zooms or pans, so the two are always in line.
+- The helm goes on marking a waiting town at dusk, and when no parcel is left. Only the pinned track
+  and the true one have parcels on them: a preview has none, nor has the paler track after lost mail.
 - From the first sounding until the mail has gone, the arrows move the pin and Shift with an arrow
   turns the wind, zoomed or not, and also when the chart has the focus. If one leaves any of the
   pin's square out of view, the chart pans to show it, at the same zoom. Otherwise it stays still.
@@ -117,15 +125,30 @@ site/src/paint/sparks.stet.
 - No order changes the wind. The whale is always at its start plus all its strokes plus that wind
   once for each move. Whole units are kept by the types.
 - A sounding writes down the height of the square that the whale is over.
-- An order is obeyed exactly when the rules above allow it. So a voyage never goes over 8 soundings
-  or 12 moves, has no hour with two soundings, can always be ended, and can't change once the mail
-  has gone.
+- An order is obeyed exactly when the rules above allow it. So a voyage never goes over 8 soundings,
+  12 moves or 3 parcels, has no hour with two soundings or two parcels, can always be ended, and
+  can't change once the mail has gone.
 - The mail is delivered exactly when both answers are right. Lost mail earns no seal, and a delivery
-  earns all three, less one for going over par and one if the overlay has been seen.
+  earns all four, less one for going over par, one if the overlay has been seen, and one if fewer
+  parcels arrived than the pilot's.
 - A voyage that has been planned is in the weather that was asked for, and the pilot's orders
   deliver its mail in just as many soundings as its par. That planning finds one is only tested.
 - The traced track passes through its pin, at the pin's hour. It's an answer exactly when a wind has
   been named too.
+
+**The parcels**
+
+- A town's reach is its own square and the eight around it.
+- Along any track, a parcel arrives exactly when it's in the reach of a town that has had none, and
+  the reason that's given for a loss is true. No town takes two.
+- The arrivals that count are those on the true track, whatever was named. No later order takes a
+  parcel back, or changes its hour, its true square or its fate.
+- Dropping one adds its hour to the logbook, and changes nothing else. Whether it's allowed doesn't
+  depend on where the whale is, and the overlay keeps the same answers. That the page shows no more
+  than this is only tested.
+- On a voyage that has been planned, the pilot's round is how many of her parcels arrive, and her
+  orders earn all four seals. That each order of her round is allowed is checked on every call, and
+  that no route does better is only tested.
 
 **The overlay**
 
@@ -157,6 +180,9 @@ site/src/paint/sparks.stet.
 - That every number has a voyage, and always gives the same chart, towns, start, wind and par.
   test/every_voyage.stet plans all 19,998 as native code, and compares them with the published ones.
   Page tests check that the browser agrees on a few.
+- That the pilot's round is the best. The same script finds the best of each voyage in another way.
+- That the helm, the logbook and the pinned track go by the named answer, and the postcard by the
+  truth. The reaches' outlines and the parcels' marks are read back, and so are the sparks by them.
 - All that's drawn or worded, and that the page passes the rules the right values. Page tests read
   back the map's tints, the lanterns, both tracks' rings, the towns' dots, the line, the logbook and
   the postcard. They find ink where a town's name or height should be, but what the digits and
@@ -173,10 +199,12 @@ site/src/paint/sparks.stet.
 - That playing one voyage never shows another's overlay, and that lost mail's labels cover neither
   each other nor a ring.
 - That the arrows do their jobs from each control and at each zoom, and keep the pin in view.
+- That a zoomed chart's border names just the rows and columns in view, in line with them.
 - Reading the saved text: that the sound voyages are kept among damaged ones, that the page says so,
   and that the text is kept aside.
 - Saving, a journal in the published form, links, two tabs at once, a tab that has missed another's
-  saves, the count of deliveries, the keys, and the layout on a phone.
+  saves, the count of deliveries, the keys, and the layout on a phone and in laptops' windows down
+  to 680 pixels high.
 
 The answer follows from the voyage's number, so the page is no defense against someone who reads its
 code, or who clears or edits what the browser has saved. If two tabs save within a few milliseconds,
@@ -193,6 +221,9 @@ afresh, or from an earlier version's journal. The next save copies the text to t
 there's room. Each key holds only the latest such text, and an earlier version's journal just stays
 where it is. A voyage's unknown fields are skipped and its missing ones are empty, so a field whose
 name is misspelled gets no notice.
+
+A version of the page from before parcels can't read a voyage that has dropped one, and treats it as
+damaged. So a tab that's still running one should be reloaded.
 
 A change to terrain.stet, towns.stet, plan.stet or pilot.stet may change the numbered voyages,
 including those that people have saved. `stet test --scripts` then fails.
