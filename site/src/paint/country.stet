@@ -8,7 +8,8 @@ import ./inks { ink, paper }
 import ./strokes { Pen, apart, disc, line, write }
 import ./sheet { Point, center_of, corner, map_height, map_width, margin, square_size }
 
-pub const reach_ink = "#b3001b"
+// It's dark enough to stand in for a lit square's frame, on any tint.
+pub const reach_ink = "#9c0016"
 
 pub fn paint(pen: Pen, ground: Chart, towns: [Town], shows_heights: Bool) {
   pen.fill_style = paper
@@ -134,7 +135,8 @@ pub fn paint_reaches(pen: Pen, towns: [Town]) {
       pen.rect(top_left.x, top_left.y, 3.0 * square_size, 3.0 * square_size)
     }
 
-    strokes.stroke(pen, paper, 4.0)
+    // The pale line between the dashes is thin, to leave a lit square its dark frame.
+    strokes.stroke(pen, paper, 2.0)
     pen.set_line_dash([12, 12])
     pen.line_dash_offset = 6
     strokes.stroke(pen, reach_ink, 4.0)

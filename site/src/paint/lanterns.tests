@@ -536,6 +536,18 @@ test "a reach's outline shows over a crowd's frames, and hides none of its spark
   }
 }
 
+test "a lit square's frame is plain to see where a reach's outline runs along it" {
+  set_time_limit(120s)
+  plan = Plan(Ticket { number: 1, weather: :breeze })
+  lit = overlay.places(plan.voyage.after([:sound, :steer(:drift)]).matches())
+  tab = sail(1, :breeze, [])
+  tab.click("Drift")
+  for place in lit {
+    if not plan.towns.any(town => town.square.distance_to(place) == 1) { continue }
+    expect (place, has_plain_frame(tab, place, plan.voyage.ground.height(place))) == (place, true)
+  }
+}
+
 test "a parcel's mark changes none of the winds that a square shows" {
   set_time_limit(120s)
   weather = each(Weather.breeze, Weather.gale)
