@@ -72,6 +72,21 @@ Parcels:
 - A parcel is saved like any other order. A voyage that was saved before there were parcels has
   dropped none.
 
+Taking a move back:
+
+- "Take back", or U, undoes the latest move, whether a swim or a drift, and gives its hour back. The
+  whale, the clock, the logbook, the overlay and the helm are as they were before it. Another press
+  undoes the move before, but a held key undoes only one. It works at dusk too.
+- A move stands once the line has been lowered after it, and so does every move once the mail has
+  gone. Whenever none can be taken back, the button is off and the key does nothing.
+- A move also stands once a parcel has been dropped after it, since a parcel is never taken back.
+- A move that's been taken back counts for nothing: not against the 12 hours, nor on the true track,
+  nor for any seal.
+- The named wind stays. The pinned track keeps its place on the chart, less its last leg. If the pin
+  was at that leg's end, it goes back to the leg's start.
+- It's free, as often as the player likes, and is saved like any other order. Like any other, it
+  lets go of a sounding that's held.
+
 Decided here, where the brief is silent:
 
 - The world is round, so the whale leaves by one edge of the chart and comes back by the opposite one.
@@ -99,10 +114,13 @@ Decided here, where the brief is silent:
 - From the first sounding until the mail has gone, the arrows move the pin and Shift with an arrow
   turns the wind, zoomed or not, and also when the chart has the focus. If one leaves any of the
   pin's square out of view, the chart pans to show it, at the same zoom. Otherwise it stays still.
-  The pin's square is the one that was last pinned, which the track turns about, even if the whale
-  has moved on since. Before and after, the arrows pan a zoomed chart that has the focus.
+  The pin's square is the one that the track turns about, even if the whale has moved on since it
+  was pinned. Before and after, the arrows pan a zoomed chart that has the focus.
+- With one answer left on the overlay, the advice asks for it. While the player's pin and wind give
+  that very answer, it says "That's our fix." instead.
 - Tabs share each voyage. One that has missed another's orders catches up when it next saves, and
-  an order that was chosen from its old logbook isn't carried out.
+  an order that was chosen from its old logbook isn't carried out. Nor is a pin for an hour that has
+  since been given back.
 - All voyages share the overlay's switch, but one that's under way without the overlay stays so
   until it's turned on in that voyage.
 - A saved voyage that can't be read starts afresh, and never costs another its orders, pin, wind or
