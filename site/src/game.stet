@@ -149,6 +149,7 @@ pub fn give(order: Order) {
     :steer(heading) => @change = :moved(heading)
     :sound | :drop_mail(_) => @change = :sifted(shown)
     :drop_parcel => {}
+    :take_back => @change = :settled
   }
 }
 

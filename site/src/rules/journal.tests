@@ -55,3 +55,15 @@ test "a parcel is saved as an order, and refused from an old logbook" {
   expect json.encode(journal).contains(`["sound",{"steer":"north"},"drop_parcel"]`)
   expect journal.entry(first_ticket).replay(fresh).log.parcel_hours == [1]
 }
+
+test "taking back is saved as one more order, so an old logbook is never taken for the new one" {
+  var journal = Journal { entries: [begun(1)] }
+  fresh = Plan(first_ticket).voyage
+  for i, order in [Order.steer(:north), :take_back, :steer(:east)] {
+    expect journal.record(first_ticket, fresh, :give(order, i + 1))
+  }
+
+  expect not journal.record(first_ticket, fresh, :give(:take_back, 2))
+  expect json.encode(journal).contains(`["sound",{"steer":"north"},"take_back",{"steer":"east"}]`)
+  expect journal.entry(first_ticket).replay(fresh).log.headings == [:east]
+}

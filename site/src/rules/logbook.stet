@@ -21,6 +21,14 @@ pub fn Logbook.hour(self) -> Size { @headings.size }
 
 pub fn Logbook.note_move(edit self, heading: Heading) { @headings.push(heading) }
 
+// Only a move that nothing has been noted after can be struck out.
+pub fn Logbook.strike_move(edit self) {
+  proved require @hour() > 0 and not @parcel_hours.has(@hour())
+  proved require @soundings.all(sounding => sounding.hour != @hour())
+
+  @headings.truncate(@hour() - 1)
+}
+
 pub fn Logbook.note_sounding(edit self, height: Height) {
   @soundings.push(Sounding { hour: @hour(), height })
 }

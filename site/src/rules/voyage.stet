@@ -13,7 +13,7 @@ pub const parcels_carried = 3
 // The first sounding matches at least this many squares.
 pub const many_matches = 90
 
-pub type Order = sound | steer(Heading) | drop_mail(Fix) | drop_parcel
+pub type Order = sound | steer(Heading) | drop_mail(Fix) | drop_parcel | take_back
 pub Order is Json
 
 // What the navigator named when the mail was dropped, beside what was so.
@@ -134,12 +134,22 @@ pub fn Voyage.allows(self, order: Order) -> Bool {
     result == (is_open and sounded.size > 0 and dropped.size < 3 and not dropped.has(moves))
   }
 
+  // The latest move can be taken back, unless a sounding or a parcel has followed it.
+  claim if order is :take_back {
+    result
+      == (is_open
+        and moves > 0
+        and sounded.all(sounding => sounding.hour < moves)
+        and dropped.all(hour => hour < moves))
+  }
+
   if @verdict is not none { return false }
   match order {
     :sound => @soundings_left() > 0 and not @has_sounded_here()
     :steer(_) => @has_begun() and @hours_left() > 0
     :drop_mail(_) => @has_begun()
     :drop_parcel => @has_begun() and @parcels_left() > 0 and not @has_dropped_here()
+    :take_back => @log.hour() > 0 and not @has_sounded_here() and not @has_dropped_here()
   }
 }
 
@@ -160,7 +170,16 @@ pub fn Voyage.obey(edit self, order: Order) -> ignorable Bool {
     @truth == (old @truth).after(heading) and @log.headings == old @log.headings + [heading]
   }
 
-  claim if order is not :steer(_) { @truth == old @truth and @log.headings == old @log.headings }
+  claim if result and order is :take_back {
+    (old @log.headings).last() is some(heading)
+      and @truth.after(heading) == old @truth
+      and @log.headings + [heading] == old @log.headings
+  }
+
+  claim if order is not :steer(_) | :take_back {
+    @truth == old @truth and @log.headings == old @log.headings
+  }
+
   claim if result and order is :drop_mail(named) { @verdict == Verdict { named, truth: @truth } }
   claim if order is not :drop_mail(_) { @verdict == old @verdict }
   claim if result and order is :drop_parcel {
@@ -178,6 +197,10 @@ pub fn Voyage.obey(edit self, order: Order) -> ignorable Bool {
     }
     :drop_mail(named) => @verdict = Verdict { named, truth: @truth }
     :drop_parcel => @log.note_parcel()
+    :take_back => {
+      @truth.square = @log.square_at(@log.hour() - 1, @truth)
+      @log.strike_move()
+    }
   }
 
   true
@@ -245,18 +268,20 @@ pub proof fn parcel_reveals_nothing(one: Voyage, other: Voyage, fix: Fix) {
 }
 
 // Traced back from the truth, the logbook gives where the whale really was at each hour, and no
-// later order changes that.
+// later order changes that, but for taking back the move that led there.
 pub proof fn past_stays_put(voyage: Voyage, order: Order, was: Fix, now: Fix, hour: Size) {
   spec later = after_orders(voyage, [order])
 
   require voyage.is_at(was) and later.is_at(now) and hour <= voyage.log.hour()
 
+  spec is_given_back = order is :take_back and voyage.allows(order) and hour == voyage.log.hour()
   claim voyage.log.square_at(hour, was)
     == sailed(voyage.start, was.wind, voyage.log.headings[..hour])
-  claim hour <= later.log.hour()
-    and later.log.square_at(hour, now) == voyage.log.square_at(hour, was)
+  claim if not is_given_back {
+    hour <= later.log.hour() and later.log.square_at(hour, now) == voyage.log.square_at(hour, was)
+  }
 
-  prove later.log.headings[..hour] == voyage.log.headings[..hour]
+  prove is_given_back or later.log.headings[..hour] == voyage.log.headings[..hour]
 }
 
 // However the day has been spent, it can still be ended.

@@ -1,4 +1,4 @@
-import ./grid { Wind, calm, square }
+import ./grid { Heading, Wind, calm, square }
 
 const wind = Wind { east: 1, south: -1 }
 
@@ -73,4 +73,45 @@ test "there are three parcels, and the last can go at dusk" {
   expect not after([Order.sound] + hour + hour + hour).allows(:drop_parcel)
   day = [Order.sound] + hour + hour + List.filled(10, Order.steer(:drift)) + [Order.drop_parcel]
   expect after(day).log.parcel_hours == [0, 1, 12]
+}
+
+test "moves are taken back one at a time, as far as the latest sounding" {
+  sounded: List<Order> = [:sound, :steer(:east), :sound]
+  once = sounded + [:steer(:drift), :steer(:north), :take_back]
+  expect after(once) == after(sounded + [:steer(:drift)])
+  expect after(once + [:take_back]) == after(sounded)
+  expect not after(once + [:take_back]).allows(:take_back)
+  expect not fresh().allows(:take_back) and not after([:sound]).allows(:take_back)
+}
+
+test "a move stands once a parcel has been dropped after it, but the next one doesn't" {
+  dropped: List<Order> = [:sound, :steer(:east), :drop_parcel]
+  expect not after(dropped).allows(:take_back)
+  expect after(dropped + [:steer(:south), :take_back]) == after(dropped)
+}
+
+test "the last move of the day can be taken back, even across the chart's edge" (heading: Heading) {
+  afternoon = [Order.sound] + List.filled(11, Order.steer(:drift))
+  expect after(afternoon + [:steer(heading), :take_back]) == after(afternoon)
+}
+
+// The model never takes a move back. It crosses the move off its list, and sails the day again.
+test "a day is just as if the moves that were taken back had never been made" (steps: List<u8>) {
+  choices = Heading.all.map(heading => Order.steer(heading))
+    + List.filled(6, Order.take_back)
+    + [:sound, :sound, :drop_parcel]
+  var voyage = after([:sound])
+  var standing: List<Order> = [:sound]
+  for step in steps {
+    order = choices[Int(step) % choices.size]
+    is_obeyed = voyage.obey(order)
+    if order == :take_back {
+      expect is_obeyed == (standing.last() is some(:steer(_)))
+      if is_obeyed { _ = standing.pop() }
+    } else if is_obeyed {
+      standing.push(order)
+    }
+
+    expect voyage == after(standing)
+  }
 }
