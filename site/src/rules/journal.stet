@@ -64,11 +64,14 @@ fn Entry.record(edit self, fresh: Voyage, deed: Deed) -> Bool {
     :embark => {}
     :give(order, known) => {
       // An order that was chosen from an old logbook could waste a move, or the one try.
-      if known != @orders.size or not voyage.obey(order) { return false }
+      if known != @orders.size or not voyage.allows(order) { return false }
+      if order is :take_back { @tracing = @tracing.without_last_leg(voyage.log) }
+      voyage.obey(order)
       @orders.push(order)
       @is_delivered = voyage.verdict?.is_delivered() else false
     }
-    :pin(pin) if voyage.can_trace() => @tracing.pin = pin
+    // A tab with an old logbook may pin an hour that has since been given back.
+    :pin(pin) if voyage.can_trace() and pin.hour <= voyage.log.hour() => @tracing.pin = pin
     :name_wind(wind) if voyage.can_trace() => @tracing.wind = wind
     :see_overlay if voyage.can_trace() => @has_seen_overlay = true
     :pin(_) | :name_wind(_) | :see_overlay => return false
@@ -98,10 +101,12 @@ pub fn Journal.record(edit self, ticket: Ticket, fresh: Voyage, deed: Deed) -> B
   spec voyage = after_orders(fresh, before.orders)
   spec is_under_way = voyage.log.soundings.size > 0 and voyage.verdict is none
 
-  // Only what the rules forbid is refused, or an order from an old logbook.
+  // Only what the rules forbid is refused, or an order from an old logbook, or a pin for an hour
+  // that the logbook doesn't have.
   claim result == match deed {
     :give(order, known) => known == before.orders.size and voyage.allows(order)
-    :pin(_) | :name_wind(_) | :see_overlay => is_under_way
+    :pin(pin) => is_under_way and pin.hour <= voyage.log.hour()
+    :name_wind(_) | :see_overlay => is_under_way
     :embark => true
   }
 
@@ -114,12 +119,17 @@ pub fn Journal.record(edit self, ticket: Ticket, fresh: Voyage, deed: Deed) -> B
     @entries.count(it => it.ticket == ticket) == 1 and @latest() == ticket
   }
 
-  // Each deed saves its own part, and no other's.
+  // Each deed saves its own part, and no other's. Only taking a move back can shift the pin too.
   claim if result {
     @entry(ticket) == match deed {
       :embark => before
-      :give(_, _) => Entry {
+      :give(order, _) => Entry {
         ..before,
+        tracing: if order is :take_back {
+          before.tracing.without_last_leg(voyage.log)
+        } else {
+          before.tracing
+        },
         orders: @entry(ticket).orders,
         is_delivered: @entry(ticket).is_delivered,
       }

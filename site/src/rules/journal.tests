@@ -67,3 +67,15 @@ test "taking back is saved as one more order, so an old logbook is never taken f
   expect json.encode(journal).contains(`["sound",{"steer":"north"},"take_back",{"steer":"east"}]`)
   expect journal.entry(first_ticket).replay(fresh).log.headings == [:east]
 }
+
+test "the pin goes back with the move, and can't be put at the hour that was given back" {
+  var journal = Journal { entries: [begun(1)] }
+  fresh = Plan(first_ticket).voyage
+  pin = Pin { hour: 1, square: square(5, 5) }
+  for deed in [Deed.give(:steer(:north), 1), :pin(pin), :give(:take_back, 2)] {
+    expect journal.record(first_ticket, fresh, deed)
+  }
+
+  expect not journal.record(first_ticket, fresh, :pin(pin))
+  expect journal.entry(first_ticket).tracing.pin == Pin { hour: 0, square: square(5, 7) }
+}

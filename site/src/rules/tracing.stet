@@ -31,3 +31,16 @@ pub fn Tracing.fix(self, log: Logbook) -> Fix? {
 
   if @wind is none { none } else { @sketch(log) }
 }
+
+// Readies the tracing for the logbook's last move to be taken back. A pin at the end of that leg
+// goes back to its start, so that the rest of the track keeps its place.
+pub fn Tracing.without_last_leg(self, log: Logbook) -> Tracing {
+  require log.hour() > 0
+
+  if @pin is some(pin) and pin.hour == log.hour() and @sketch(log) is some(fix) {
+    hour = pin.hour - 1
+    return Tracing { ..self, pin: Pin { hour, square: log.square_at(hour, fix) } }
+  }
+
+  self
+}
