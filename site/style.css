@@ -72,11 +72,10 @@ dialog.help { width: 42rem; }
 .report strong { display: block; color: var(--cream); font: 500 1.08rem/1.3 var(--font-heading); }
 
 .station { display: grid; grid-template-columns: min(42%, 11rem) 1fr; gap: 0.35rem 0.9rem; padding: 0.7rem; border-radius: 0.75rem; background: var(--panel); }
-.station h2 { font: 500 1.15rem/1.2 var(--font-heading); letter-spacing: 0; }
+.station h2 { margin: 0; font: 500 1.15rem/1.2 var(--font-heading); letter-spacing: 0; }
 .station-side { display: flex; flex-direction: column; justify-content: space-between; gap: 0.35rem; min-width: 0; }
-.station > .stores { align-self: center; }
-.hatch { color: var(--cream); background: var(--raised); }
-.hatch:hover:enabled { background: var(--edge); }
+.station > button { color: var(--cream); background: var(--raised); }
+.station > button:hover:enabled { background: var(--edge); }
 
 .compass { display: grid; grid-template-columns: repeat(3, 1fr); gap: 3px; aspect-ratio: 1; }
 .compass button { min-width: 0; height: auto; min-height: 0; padding: 0; border: 0; color: var(--cream); background: var(--raised); }
@@ -92,7 +91,7 @@ dialog.help { width: 42rem; }
 .compass button[aria-pressed="true"]:is(:enabled, :hover) { color: var(--night); background: var(--cream); }
 .arrow { width: 1.35rem; height: 1.35rem; fill: none; stroke: currentColor; stroke-width: 1.7; stroke-linecap: round; stroke-linejoin: round; }
 
-.stores { display: grid; gap: 0.1rem; margin: 0; }
+.stores { display: grid; gap: 0.1rem; margin: 0; line-height: 1.2; }
 .stores div { display: flex; align-items: baseline; justify-content: space-between; }
 .stores dt { color: var(--mist); font-size: 0.875rem; font-weight: 400; }
 .stores dd { margin: 0; font-size: 1.05rem; font-weight: 600; font-variant-numeric: tabular-nums; }

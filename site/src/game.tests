@@ -68,6 +68,26 @@ test "a tab that missed a sounding catches up, and gives no order on an old logb
   expect heights(tab) == ["2", "1"] and tab.texts(css("#hours-left, #parcels-left")) == ["11", "3"]
 }
 
+test "a tab that missed a take-back catches up, and takes back no move that it hasn't seen" {
+  set_time_limit(120s)
+  tab = open_game()
+  player.play(tab, "lw")
+  unheard_by(tab, () => player.play(tab, "ud"))
+  tab.click("Take back")
+  expect tab.count(css(".move")) == 1 and tab.attribute(css(".move"), "aria-label") == "Swim east"
+}
+
+test "a tab that missed a take-back doesn't lose the track by pinning the hour that has gone" {
+  set_time_limit(120s)
+  tab = open_game()
+  tab.press("l")
+  click_square(tab, square(10, 23))
+  tab.press("w")
+  unheard_by(tab, () => tab.press("u"))
+  click_square(tab, square(3, 3))
+  expect tab.texts(css("#clock, #position")) == ["06:00", "X11"]
+}
+
 test "a parcel is kept by a reload, and shared with a second tab" {
   set_time_limit(120s)
   (tab, other) = (open_game(), open_game())

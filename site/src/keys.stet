@@ -10,6 +10,7 @@ import ./views/help
 pub type Action =
   | sound
   | steer(Heading)
+  | take_back
   | move_pin(Int, Int)
   | turn_wind(Int, Int)
   | overlay
@@ -35,6 +36,8 @@ pub fn commands() -> List<Command<Action>> {
     all.push(Command { id: :steer(heading), label: helm.order_name(heading), keys: helm_keys[i] })
   }
 
+  all.push(Command { id: :take_back, label: "Take back", keys: "u" })
+
   for arrow in Arrow.all {
     id = Action.move_pin(arrow.east, arrow.south)
     all.push(Command { id, label: "Move the pin {arrow.toward}", keys: arrow.key })
@@ -58,6 +61,7 @@ pub fn run(action: Action, is_repeat: Bool) {
   match action {
     :sound => game.give(:sound)
     :steer(heading) => game.give(:steer(heading))
+    :take_back => game.give(:take_back)
     :move_pin(east, south) => game.move_pin(east, south)
     :turn_wind(east, south) => game.turn_wind(east, south)
     :overlay => game.show_overlay(not game.shows_overlay)

@@ -1,4 +1,4 @@
-// The controls for sounding, steering and dropping parcels.
+// The controls for sounding, steering, taking a move back and dropping parcels.
 import icons { Icon }
 import ../game
 import ../rules/grid { Heading, Square }
@@ -32,6 +32,7 @@ pub view Helm() {
           <dt>"Soundings left"</dt><dd id="soundings-left">"{game.voyage.soundings_left()}"</dd>
         </div>
         <div><dt>"Hours to dusk"</dt><dd id="hours-left">"{game.voyage.hours_left()}"</dd></div>
+        <div><dt>"Parcels left"</dt><dd id="parcels-left">"{game.voyage.parcels_left()}"</dd></div>
       </dl>
       <button
         class="primary"
@@ -42,6 +43,7 @@ pub view Helm() {
         "Lower the line"
       </button>
     </div>
+    <TakeBack/>
     <Hatch/>
   </section>
 }
@@ -70,15 +72,15 @@ view HelmButton(heading: Heading) {
   </button>
 }
 
+view TakeBack() {
+  <button disabled={not game.voyage.allows(:take_back)} on.click={game.give(:take_back)}>
+    <Icon name={icons.undo_2}/>
+    "Take back"
+  </button>
+}
+
 view Hatch() {
-  <dl class="stores">
-    <div><dt>"Parcels left"</dt><dd id="parcels-left">"{game.voyage.parcels_left()}"</dd></div>
-  </dl>
-  <button
-    class="hatch"
-    disabled={not game.voyage.allows(:drop_parcel)}
-    on.click={game.give(:drop_parcel)}
-  >
+  <button disabled={not game.voyage.allows(:drop_parcel)} on.click={game.give(:drop_parcel)}>
     <Icon name={icons.package}/>
     "Drop a parcel"
   </button>
