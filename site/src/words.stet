@@ -68,8 +68,12 @@ pub fn holding(sounding: Sounding) -> Text {
 }
 
 // What to do next. There are no matches to go by unless the overlay is showing.
-pub fn advice(voyage: Voyage, matches: [Fix]) -> Text {
-  if matches is [only] { return "Pin {only.square.name()}, and name that wind." }
+pub fn advice(voyage: Voyage, matches: [Fix], answer: Fix?) -> Text {
+  if matches is [only] {
+    if answer == only { return "That's our fix." }
+    return "Pin {only.square.name()}, and name that wind."
+  }
+
   if not voyage.has_begun() {
     return "Find our square and the hidden wind by dusk. First, lower the line to measure the ground."
   }

@@ -14,3 +14,12 @@ test "the pointer's label names a town just inside its reach" {
   expect label(voyage.ground, towns, square(15, 17)) == "R16 · height 0 · Heathergate"
   expect label(voyage.ground, towns, square(16, 17)) == "R17 · height 0"
 }
+
+test "the advice agrees only with a whole answer, and only if no other is left" {
+  voyage = Plan(first_ticket).voyage.after([:sound])
+  fix = Fix { square: square(0, 0), wind: grid.calm }
+  expect advice(voyage, [fix], fix) == "That's our fix."
+  expect advice(voyage, [fix], none) == "Pin A1, and name that wind."
+  expect advice(voyage, [fix, Fix { ..fix, square: square(1, 0) }], fix)
+    == "Steer for distinctive country, and sound again."
+}

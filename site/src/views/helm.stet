@@ -14,7 +14,7 @@ pub view Report() {
     if game.held is some(sounding) {
       <span>{words.holding(sounding)}</span>
     } else {
-      <span>{words.advice(game.voyage, game.lanterns)}</span>
+      <span>{words.advice(game.voyage, game.lanterns, game.answer)}</span>
     }
     if game.voyage.has_parcel_to_drop() { " " <span>{words.parcel_advice}</span> }
   </p>

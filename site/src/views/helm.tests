@@ -134,3 +134,38 @@ test "a town that has had a parcel by the answer is no longer marked" {
   click_square(tab, square(13, 19))
   expect marked(tab) == ["R15"]
 }
+
+const asking = "Pin T14, and name that wind."
+const agreeing = "That's our fix."
+
+test "the advice asks for the overlay's last answer, except while that's the player's own" {
+  set_time_limit(120s)
+  tab = open_game()
+  play(tab, "lqlclelalql")
+  expect tab.is_visible(asking)
+  click_square(tab, square(13, 19))
+  expect tab.is_visible(asking)
+  tab.click("Wind: 1 east")
+  expect tab.is_visible(agreeing) and not tab.is_visible(asking)
+  for key in ["x", "u"] {
+    tab.press(key)
+    expect tab.is_visible(agreeing)
+  }
+
+  if each(false, true) { tab.click("Wind: calm") } else { click_square(tab, square(14, 19)) }
+  expect tab.is_visible(asking) and not tab.is_visible(agreeing)
+}
+
+test "without the overlay the advice never agrees with an answer, and taking back costs no seal" {
+  set_time_limit(120s)
+  tab = open_game()
+  play(tab, "olqlclelalql")
+  click_square(tab, square(13, 19))
+  for control in ["Wind: 1 east", "Swim south", "Take back"] {
+    tab.click(control)
+    expect not tab.screen().contains(agreeing)
+  }
+
+  tab.click("Drop the mail")
+  expect tab.texts(css(".earned")) == ["Delivered", "Within par", "No overlay"]
+}
