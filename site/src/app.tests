@@ -189,6 +189,15 @@ test "the help explains parcels, their marks and the pilot's round" {
   }
 }
 
+test "the help says how to take a move back, and when one stands" {
+  tab = open_game()
+  tab.click("How to play")
+  expect tab.has_text(css("dialog"), "Take back, or the key U, undoes your latest move")
+  expect tab.has_text(css("dialog"), "lowered the line or dropped a parcel after it")
+  tab.click(css("summary"))
+  expect tab.has_text(css(".shortcuts"), "Take back")
+}
+
 test "random play never breaks the page" {
   set_time_limit(120s)
   open_game().run_random_steps(80)

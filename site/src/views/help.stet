@@ -18,6 +18,11 @@ pub view Help() {
       </p>
       <Steps/>
       <p>
+        <strong>"Take back"</strong>
+        ", or the key U, undoes your latest move and gives its hour back, as often as you like. "
+        "A move stands once you've lowered the line or dropped a parcel after it, or the mail has gone."
+      </p>
+      <p>
         <strong>"The overlay"</strong>
         " lights exactly the places and winds that fit all your soundings. "
         "For the real puzzle, turn it off before your first sounding, and climb toward the rare heights."
