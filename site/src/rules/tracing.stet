@@ -2,7 +2,7 @@
 // the wind.
 import json { Json }
 import ./grid { Fix, Square, Wind }
-import ./logbook { Logbook }
+import ./logbook { Logbook, sailed }
 
 // "At this hour, we were over this square."
 pub data Pin { hour: Size, square: Square }
@@ -37,10 +37,42 @@ pub fn Tracing.fix(self, log: Logbook) -> Fix? {
 pub fn Tracing.without_last_leg(self, log: Logbook) -> Tracing {
   require log.hour() > 0
 
+  claim result.wind == @wind
+  claim if @pin is some(pin) and pin.hour == log.hour() {
+    result.pin is some(moved) and moved.hour == pin.hour - 1
+  } else {
+    result.pin == @pin
+  }
+
   if @pin is some(pin) and pin.hour == log.hour() and @sketch(log) is some(fix) {
     hour = pin.hour - 1
     return Tracing { ..self, pin: Pin { hour, square: log.square_at(hour, fix) } }
   }
 
   self
+}
+
+// Once the last move has been struck out, the traced track is over the same square as before at
+// each hour that's left.
+pub proof fn track_keeps_its_place(tracing: Tracing, log: Logbook, shorter: Logbook, hour: Size) {
+  require log.hour() > 0 and shorter.headings == log.headings[..log.hour() - 1]
+  require hour <= shorter.hour()
+
+  claim if tracing.sketch(log) is some(was) {
+    tracing.without_last_leg(log).sketch(shorter) is some(now)
+      and shorter.square_at(hour, now) == log.square_at(hour, was)
+  }
+
+  // Both tracks set out from the same square, since both pass through the new pin.
+  was = tracing.sketch(log) else return
+  trimmed = tracing.without_last_leg(log)
+  pin = trimmed.pin else return
+  now = trimmed.sketch(shorter) else return
+  start = log.square_at(0, was)
+  prove sailed(start, was.wind, log.headings) == was.square
+  prove log.square_at(pin.hour, was) == pin.square
+  prove shorter.headings[..pin.hour] == log.headings[..pin.hour]
+  prove sailed(start, was.wind, shorter.headings[..pin.hour]) == pin.square
+  prove sailed(start, was.wind, shorter.headings) == now.square
+  prove shorter.headings[..hour] == log.headings[..hour]
 }

@@ -284,6 +284,40 @@ pub proof fn past_stays_put(voyage: Voyage, order: Order, was: Fix, now: Fix, ho
   prove is_given_back or later.log.headings[..hour] == voyage.log.headings[..hour]
 }
 
+// Any move can be taken back at once. The whale is then where it was, in the same wind, with the
+// same logbook, and the overlay has the answers that it had.
+pub proof fn taking_back_restores(voyage: Voyage, heading: Heading, fix: Fix) {
+  require voyage.allows(:steer(heading))
+
+  spec moved = after_orders(voyage, [:steer(heading)])
+  spec back = after_orders(moved, [:take_back])
+  claim moved.allows(:take_back) and identical(back, voyage)
+  claim back.matches().has(fix) == voyage.matches().has(fix)
+}
+
+// Whatever comes before and after, the day goes just as if that move had never been made. Pair by
+// pair, this covers several moves that are taken back in a row.
+pub proof fn slip_counts_for_nothing(
+  fresh: Voyage,
+  before: [Order],
+  slip: Heading,
+  after: [Order],
+) {
+  require after_orders(fresh, before).allows(:steer(slip))
+
+  claim identical(
+    after_orders(fresh, before + [:steer(slip), :take_back] + after),
+    after_orders(fresh, before + after),
+  )
+
+  if after.size > 0 {
+    slip_counts_for_nothing(fresh, before, slip, after[..after.size - 1])
+  } else {
+    voyage = after_orders(fresh, before)
+    taking_back_restores(voyage, slip, voyage.truth)
+  }
+}
+
 // However the day has been spent, it can still be ended.
 pub proof fn never_stuck(voyage: Voyage, fix: Fix) {
   claim voyage.verdict is not none or voyage.allows(:sound) or voyage.allows(:drop_mail(fix))
