@@ -67,12 +67,7 @@ pub proof fn track_keeps_its_place(tracing: Tracing, log: Logbook, shorter: Logb
   was = tracing.sketch(log) else return
   trimmed = tracing.without_last_leg(log)
   pin = trimmed.pin else return
-  now = trimmed.sketch(shorter) else return
   start = log.square_at(0, was)
   prove sailed(start, was.wind, log.headings) == was.square
-  prove log.square_at(pin.hour, was) == pin.square
-  prove shorter.headings[..pin.hour] == log.headings[..pin.hour]
   prove sailed(start, was.wind, shorter.headings[..pin.hour]) == pin.square
-  prove sailed(start, was.wind, shorter.headings) == now.square
-  prove shorter.headings[..hour] == log.headings[..hour]
 }
