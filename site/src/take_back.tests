@@ -174,3 +174,14 @@ test "taking a move back lets go of a sounding, and doesn't undo a glimpse of th
   tab.click("Drop the mail")
   expect tab.texts(css(".earned")) == ["Delivered", "Within par"]
 }
+
+test "a voyage with thousands of moves taken back opens, and plays on" {
+  set_time_limit(120s)
+  tab = open_game()
+  orders = `["sound"` + `,{"steer":"east"},"take_back"`.repeat(5000) + "]"
+  entry = `{"ticket":{"number":1,"weather":"breeze"},"has_seen_overlay":true,"orders":` + orders
+  tab.store(:unsent, "whale.journal", `{"entries":[` + entry + "}]}")
+  tab.reload()
+  play(tab, "wuql")
+  expect shown(tab, ".log .height, #hours-left") == "11 2 1"
+}
