@@ -13,7 +13,8 @@ one has only been tried in Chromium.
 ## How to play
 
 1. **Lower the line** to learn the height below you, from 0 for the sea to 9.
-2. **Steer** toward distinctive country, and sound again.
+2. **Steer** toward distinctive country, and sound again. "Take back", or U, undoes a slip, until you
+   lower the line or drop a parcel.
 3. **Pin the chart and pick a wind.** Your track appears on it, with a green ring for each sounding
    that fits. To pin the track by an earlier sounding, press that in the logbook first.
 4. **Carry your three parcels to the towns.** Drop each inside the dashed red line round a town that
@@ -141,7 +142,7 @@ site/src/paint/sparks.stet.
 - A move is two squares the way that its label says, or none. A breeze allows just the winds of up
   to 1 along each axis, and a gale those of up to 2.
 - No order changes the wind. The whale is always at its start plus all its strokes plus that wind
-  once for each move. Whole units are kept by the types.
+  once for each move, leaving out those taken back. Whole units are kept by the types.
 - A sounding writes down the height of the square that the whale is over.
 - An order is obeyed exactly when the rules above allow it. So a voyage never goes over 8 soundings,
   12 moves or 3 parcels, has no hour with two soundings or two parcels, can always be ended, and
@@ -153,6 +154,18 @@ site/src/paint/sparks.stet.
   deliver its mail in just as many soundings as its par. That planning finds one is only tested.
 - The traced track passes through its pin, at the pin's hour. It's an answer exactly when a wind has
   been named too.
+
+**Taking a move back**
+
+- The latest move can be taken back exactly when the mail hasn't gone, and no sounding or parcel has
+  followed it.
+- The whale is then where it was before that move, in the same wind and with the same logbook, and
+  the overlay has the same answers.
+- Whatever orders come before and after, the voyage is just as if that move had never been made. The
+  hours, the true track and the seals are worked out from that voyage. A glimpse of the overlay in
+  between still counts.
+- The named wind stays, and the traced track is over the same square at each hour that's left. The
+  pin moves only if it was at the last leg's end, and then goes back one hour.
 
 **The parcels**
 
@@ -181,10 +194,12 @@ site/src/paint/sparks.stet.
 **The journal**
 
 - Saving one voyage leaves all the others as they were. An order, a pin, a wind or a glimpse of the
-  overlay changes just its own part, and is refused only if the rules forbid it, or if it's an order
-  from a tab that has missed some.
-- Nothing that the journal can do takes back an order, or a glimpse of the overlay once it's noted.
-  So the mail gets no second try, and that seal doesn't come back.
+  overlay changes just its own part, except that taking a move back may shift the pin. It's refused
+  only if the rules forbid it, if it's an order from a tab that has missed some, or if it's a pin for
+  a later hour than the logbook's.
+- Nothing that the journal can do erases an order, or a glimpse of the overlay once it's noted.
+  Taking a move back is one more order. So the mail gets no second try, and that seal doesn't come
+  back.
 - Once a voyage's mail has gone, no save changes it, so it can't lose a seal either.
 - The next voyage is the first after this one, in the same weather, that has no orders. It's this
   one only if all the others have some.
@@ -201,6 +216,8 @@ site/src/paint/sparks.stet.
 - That the pilot's round is the best. The same script finds the best of each voyage in another way.
 - That the helm, the logbook and the pinned track go by the named answer, and the postcard by the
   truth. The reaches' outlines and the parcels' marks are read back, and so are the sparks by them.
+- That the clock, the logbook, the sparks and the helm show a move as taken back, that a held U takes
+  back only one, and when the advice says "That's our fix."
 - All that's drawn or worded, and that the page passes the rules the right values. Page tests read
   back the map's tints, the lanterns, both tracks' rings, the towns' dots, the line, the logbook and
   the postcard. They find ink where a town's name or height should be, but what the digits and
@@ -241,7 +258,7 @@ where it is. A voyage's unknown fields are skipped and its missing ones are empt
 name is misspelled gets no notice.
 
 A version of the page from before parcels can't read a voyage that has dropped one, and treats it as
-damaged. So a tab that's still running one should be reloaded.
+damaged. The same goes for taking a move back. So a tab that's still running one should be reloaded.
 
 A change to terrain.stet, towns.stet, plan.stet or pilot.stet may change the numbered voyages,
 including those that people have saved. `stet test --scripts` then fails.
