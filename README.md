@@ -134,15 +134,16 @@ Decided here, where the brief is silent:
 ## What's proved
 
 `stet prove` checks these for every chart, start and list of orders. They're in site/src/rules/ and
-site/src/paint/sparks.stet.
+site/src/paint/sparks.stet. They cover the rules, and not the controls or the picture. Which square a
+click pins, which order a key gives, and what the page then shows are only tested.
 
 **The voyage**
 
 - A new voyage has the chart, weather, start and wind that it was given, and an empty logbook.
 - A move is two squares the way that its label says, or none. A breeze allows just the winds of up
   to 1 along each axis, and a gale those of up to 2.
-- No order changes the wind. The whale is always at its start plus all its strokes plus that wind
-  once for each move, leaving out those taken back. Whole units are kept by the types.
+- No order changes the wind. The whale is always where its moves have taken it from the start, with
+  that wind added to each, leaving out those taken back. Positions, winds and heights are whole units.
 - A sounding writes down the height of the square that the whale is over.
 - An order is obeyed exactly when the rules above allow it. So a voyage never goes over 8 soundings,
   12 moves or 3 parcels, has no hour with two soundings or two parcels, can always be ended, and
@@ -150,8 +151,8 @@ site/src/paint/sparks.stet.
 - The mail is delivered exactly when both answers are right. Lost mail earns no seal, and a delivery
   earns all four, less one for going over par, one if the overlay has been seen, and one if fewer
   parcels arrived than the pilot's.
-- A voyage that has been planned is in the weather that was asked for, and the pilot's orders
-  deliver its mail in just as many soundings as its par. That planning finds one is only tested.
+- A numbered voyage is in the weather that was asked for, and the pilot's orders deliver its mail in
+  just as many soundings as its par. That every number has a voyage is only tested.
 - The traced track passes through its pin, at the pin's hour. It's an answer exactly when a wind has
   been named too.
 
@@ -177,15 +178,15 @@ site/src/paint/sparks.stet.
 - Dropping one adds its hour to the logbook, and changes nothing else. Whether it's allowed doesn't
   depend on where the whale is, and the overlay keeps the same answers. That the page shows no more
   than this is only tested.
-- On a voyage that has been planned, the pilot's round is how many of her parcels arrive, and her
-  orders earn all four seals. That each order of her round is allowed is checked on every call, and
-  that no route does better is only tested.
+- On a numbered voyage, the pilot's round is how many of her parcels arrive, and her orders earn all
+  four seals if the overlay stays off. That her round keeps to the rules is checked each time it's
+  worked out, and that no route does better is only tested.
 
 **The overlay**
 
-- Its list has a position and wind exactly when a whale in a wind that the weather allows could have
-  taken those very soundings and ended there, and has none twice. So its size is the number of
-  answers, it never drops the truth, and a last remaining match is the truth.
+- It keeps a position and wind exactly when the weather allows that wind, and a whale could have
+  made the same moves in it, taken the same soundings and ended there. It counts no answer twice and
+  never drops the truth, so a last remaining answer is the truth.
 - The first sounding leaves at least 90 different squares open, each in every wind that the weather
   allows.
 - Each answer's spark has the place and the color that the help describes. It's wholly inside its
@@ -193,20 +194,26 @@ site/src/paint/sparks.stet.
 
 **The journal**
 
-- Saving one voyage leaves all the others as they were. An order, a pin, a wind or a glimpse of the
-  overlay changes just its own part, except that taking a move back may shift the pin. It's refused
-  only if the rules forbid it, if it's an order from a tab that has missed some, or if it's a pin for
-  a later hour than the logbook's.
-- Nothing that the journal can do erases an order, or a glimpse of the overlay once it's noted.
-  Taking a move back is one more order. So the mail gets no second try, and that seal doesn't come
-  back.
-- Once a voyage's mail has gone, no save changes it, so it can't lose a seal either.
+These are proved of the journal as the page holds it. Writing it to the browser's storage and reading
+it back are only tested. If a save fails or a saved voyage can't be read, that voyage can lose its
+orders and seals, and its mail can get a second try. The next section says when.
+
+- Saving one voyage leaves all the others as they were.
+- Saving an order, a pin, a wind or a glimpse of the overlay changes nothing else, except that taking
+  a move back may shift the pin.
+- A save is refused only if the rules forbid it, if it's an order from a tab that has missed some, or
+  if it's a pin for a later hour than the logbook's.
+- No save erases an order or a glimpse of the overlay, and taking a move back is saved as one more
+  order. So the mail gets no second try, and a lost "No overlay" seal doesn't come back. That every
+  glimpse is saved is only tested.
+- Once a voyage's mail has gone, no save changes it. Its seals are worked out again when it's opened,
+  so they last as long as its number gives the same voyage, which is only tested.
 - The next voyage is the first after this one, in the same weather, that has no orders. It's this
   one only if all the others have some.
-- Opening a voyage gives its saved orders again, in turn. Each order that's saved marks the voyage
-  as delivered exactly when they then deliver the mail.
-- These stop at the journal's value. The compiler checks that the page saves only through `record`
-  and the two switches' functions in game.stet, and what those few lines do is only tested.
+- Opening a voyage replays its saved orders, in turn. It's marked as delivered exactly when they
+  deliver the mail.
+- The page saves only through `record` and the two switches' functions in game.stet. What those few
+  lines do is only tested.
 
 ## What's only tested
 
