@@ -60,3 +60,64 @@ All of it was on the built page, in Chromium.
   took under 0.1 s.
 - A tab that was made to miss another's saves. It can still pin an hour that was given back and then
   spent on another move. The pin lands where it was clicked, so nothing is lost.
+
+## 2027-01-09, a second review, at 0a6533d
+
+It looked where the first didn't: at what the browser and the screen do to the page, at choosing a
+voyage, and at the higher numbers. One new bug was found, which is milder than the one above. The
+code hasn't changed, so that one still stands.
+
+### Bug: after the browser resets its graphics, the map stays blank
+
+- **Input.** Open voyage 1 in a breeze, lower the line, and pin T14. Then have Chromium restart its
+  GPU process, as it does after a graphics driver's fault. Swim northwest, and sound again.
+- **Right answer.** The map comes back, since the browser restores all four canvases and tells the
+  page so. SPEC.md says "The player has a good terrain map".
+- **What it did.** The whole chart went blank, with no notice, while the sky came back. It was still
+  blank 10 seconds later. The move and the sounding brought back the sparks and the track, but on an
+  empty dark box, with no terrain, towns, reaches, letters or numbers.
+- **The harm.** There's nothing to steer or pin by. Nothing saved is lost, and a reload or "Spot
+  heights" brings the map back, if the player thinks of it.
+- **How to see it.** The reset was forced, by the DevTools command `Browser.crashGpuProcess`. The
+  canvases were put on a GPU in headless Chromium by `--enable-gpu --use-gl=angle
+  --use-angle=swiftshader --enable-unsafe-swiftshader --ignore-gpu-blocklist
+  --enable-gpu-rasterization`. It happened both with reduced motion and without.
+
+### For the owner to decide
+
+Each was seen. The numbers go on from the first review's.
+
+9. **The overlay's switch can turn itself on as the mail goes, and cost the next voyage a seal.**
+   Turn the overlay off, and sail the pilot's voyage. Turn it on in voyage 9, and come back, where
+   it's still off. Deliver the mail, with "No overlay", and the switch goes on. Press "Next voyage"
+   and sound, and the overlay shows. It follows from README.md's rule that voyages share the switch.
+10. **In a high-contrast theme, the legend has no tints.** With forced colors it reads "Sea 0 1 2 …
+    Summit" in white on black, and the logbook's heights lose theirs too. The map keeps its tints,
+    but has no key. Spot heights and the pointer's label are the ways round it.
+11. **A zoomed chart stays zoomed when the mail goes.** At full zoom, with P26 named and the whale
+    over T21, none of the true track was in view.
+12. **On a phone, the mail's fall plays out of sight.** At 390 × 844 the page scrolls to the
+    postcard, which leaves all of the sky above the screen.
+13. **"Voyages" keeps its suggested number when the weather is changed.** With voyage 2 in a gale
+    finished, open it from voyage 1 in a breeze, pick the gale, and set sail. That opens the old
+    postcard, and not a new voyage.
+14. **The keys go by letter, and not by place.** The L key of a Russian layout didn't lower the line.
+15. **Within a pixel of a square's edge, a click can pin its neighbor.** At 1536 × 730, with 1.25
+    device pixels to one, the pointer's label said L29 and the click pinned K29. Of 360 random clicks
+    and taps, 6 missed like that, all on an unzoomed chart and none at one device pixel to one.
+
+### What else was tried
+
+All of it was on the built page, in Chromium. Phones, screens and the keyboard were emulated.
+
+- 1,000 voyages, every twentieth number down from 9,999 in both weathers, with the pilot's orders
+  from native code. In the browser each had the same soundings, par, round and postcard's town, and
+  earned all four seals. They were opened in turn in one tab. None took over 0.4 s, and the script's
+  memory stayed under 9 MB.
+- Serving it from a subfolder, links with stray or badly escaped parts, and odd numbers in "Voyages".
+- Back and Forward to a page that the browser had kept, after another tab had played on.
+- Double clicks on "Cancel" and "Back to the chart", which can lie over the chart, "Take back" or
+  "Drop the mail". None went through. Five quick clicks on "Drift" or "Take back" all counted.
+- Resizing a zoomed chart between 360 and 2,560 pixels wide, and tabbing past it. Its border stayed
+  in line. The other mouse buttons, and a drag that ends outside the chart, pinned nothing.
+- A whole voyage on a phone held sideways, where a swipe over the chart still scrolls the page.
