@@ -143,6 +143,77 @@ test "a double click pins that square and zooms, as the help says" {
   expect tab.has_text(css("dialog"), "A double click on a square pins it and zooms.")
 }
 
+// Clicks or taps a point of the chart's frame, which stays put as the chart zooms. The wait keeps
+// it from making a pair with the next.
+fn strike(tab: BrowserTab, at: Point, times: Int, by_finger: Bool = false) {
+  frame = css(".zoomable-frame")
+  if not by_finger { tab.point_at(frame, at.x, at.y) }
+  for _ in 0..times {
+    if by_finger { tab.finger_down(frame, at.x, at.y) } else { tab.pointer_down() }
+    if by_finger { tab.finger_up() } else { tab.pointer_up() }
+  }
+
+  wait(1s)
+}
+
+// Where a square's middle now is in the chart's frame.
+fn on_screen(tab: BrowserTab, place: Square) -> Point {
+  (chart, frame) = (tab.bounding_box(css("#tracing")), tab.bounding_box(css(".zoomable-frame")))
+  (middle, scale) = (sheet.center_of(place), chart.width / sheet.width)
+  Point { x: chart.x - frame.x + middle.x * scale, y: chart.y - frame.y + middle.y * scale }
+}
+
+fn magnification(tab: BrowserTab) -> Text {
+  (chart, frame) = (tab.bounding_box(css("#tracing")), tab.bounding_box(css(".zoomable-frame")))
+  (chart.width / frame.width).to_fixed(1)
+}
+
+test "at full zoom, a double click or a double tap pins that square and shows the whole chart" {
+  set_time_limit(120s)
+  (place, name, is_phone) = each(
+    (square(15, 10), "K16", false),
+    (square(20, 13), "N21", false),
+    (square(21, 9), "J22", false),
+    (square(15, 10), "K16", true),
+  )
+
+  tab = open_game()
+  if is_phone { tab.resize(390, 844) }
+  tab.press("l")
+  for _ in 0..2 { tab.click("Zoom in") }
+  strike(tab, on_screen(tab, place), 2, by_finger: is_phone)
+  expect position(tab) == name and magnification(tab) == "1.0"
+}
+
+test "three double clicks zoom in, in again and all the way out, and each pins that square" {
+  set_time_limit(120s)
+  tab = open_game()
+  tab.press("l")
+  for expected in ["2.0", "4.0", "1.0"] {
+    strike(tab, on_screen(tab, square(15, 10)), 2)
+    expect position(tab) == "K16" and magnification(tab) == expected
+  }
+}
+
+test "at full zoom, a double click on a right answer keeps it, with a sounding held or not" {
+  set_time_limit(120s)
+  tab = open_game()
+  play(tab, "lqlclelalql")
+  is_held = each(false, true)
+  if is_held { tab.click(css(".log > :first-child button")) }
+  place = if is_held { square(10, 23) } else { square(13, 19) }
+  click_square(tab, place)
+  tab.click("Wind: 1 east")
+  for _ in 0..2 { tab.click("Zoom in") }
+  for key in ["up", "down"] { tab.press(key) }
+  wait(1s)
+  strike(tab, on_screen(tab, place), 2)
+  expect position(tab) == "T14" and magnification(tab) == "1.0"
+  expect is_held or tab.has_text(css(".report"), "That's our fix.")
+  tab.click("Drop the mail")
+  expect tab.is_visible("Delivered to Heathergate")
+}
+
 test "the wind rose lights just the winds that fit, and only with the overlay" {
   set_time_limit(120s)
   tab = open_game()
