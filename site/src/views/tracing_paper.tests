@@ -1,4 +1,5 @@
-import test_tabs { BrowserTab, css, wait }
+import random
+import test_tabs { BoundingBox, BrowserTab, css, wait }
 import ../paint/inks
 import ../player {
   click_square, color_on, open_game, parcel_mark, play, point_at_square, sail_like_the_pilot,
@@ -212,6 +213,55 @@ test "at full zoom, a double click on a right answer keeps it, with a sounding h
   expect is_held or tab.has_text(css(".report"), "That's our fix.")
   tab.click("Drop the mail")
   expect tab.is_visible("Delivered to Heathergate")
+}
+
+// Enlarges the chart about a point of its frame, to a zoom that no button gives.
+fn pinch(tab: BrowserTab, at: Point, growth: F64) {
+  frame = css(".zoomable-frame")
+  tab.finger_down(frame, at.x, at.y)
+  tab.finger_down(frame, at.x + 40.0, at.y, finger: 2)
+  tab.finger_move(frame, at.x + 40.0 * growth, at.y, finger: 2)
+  for finger in [2, 1] { tab.finger_up(finger: finger) }
+  wait(1s)
+}
+
+// A point at any height in the frame, and at most `across` of its width from the west.
+fn somewhere(frame: BoundingBox, across: F64, edit rng: random.Rng) -> Point {
+  Point {
+    x: frame.width * (0.02 + across * rng.float()),
+    y: frame.height * (0.02 + 0.96 * rng.float()),
+  }
+}
+
+// Each double click leaves the zoom for the next round. Half of the points are by the west edge,
+// where the border lies or soon will.
+test "at any zoom and any point, a double click or tap pins just what a single one does" {
+  set_time_limit(120s)
+  by_finger = each(false, true)
+  var rng = random.new(2 * each(0..2) + if by_finger { 1 } else { 0 })
+  tab = open_game()
+  if by_finger { tab.resize(390, 1400) }
+  play(tab, "oldl")
+  frame = tab.bounding_box(css(".zoomable-frame"))
+  var pinned = Set<Text>()
+  for round in 0..8 {
+    if rng.below(2) == 0 {
+      pinch(tab, somewhere(frame, 0.7, edit rng), 1.3 + rng.float())
+    }
+
+    if rng.below(3) == 0 { tab.click(css(".log > :first-child button")) }
+    at = somewhere(frame, if round % 2 == 0 { 0.96 } else { 0.08 }, edit rng)
+    positions = [1, 2].map(times => {
+      strike(tab, Point { x: frame.width / 2.0, y: frame.height / 2.0 }, 1, by_finger: by_finger)
+      strike(tab, at, times, by_finger: by_finger)
+      position(tab)
+    })
+
+    expect positions[1] == positions[0]
+    pinned.add(positions[0])
+  }
+
+  expect pinned.size > 4
 }
 
 test "the wind rose lights just the winds that fit, and only with the overlay" {
