@@ -20,6 +20,10 @@ pub view TracingPaper(zoom: Zoom, edit border_label: Text?) {
   var pointed: Square? = none
   live shown = panning.in_view(zoom)
 
+  // A double click zooms as its second press is let go, which is before that click is heard. So a
+  // click goes by how the sheet lay when it was pressed.
+  var at_press: Placing? = none
+
   // Once the chart has moved, the pointer is over some other square.
   task forget_pointer {
     restart on zoom
@@ -41,16 +45,31 @@ pub view TracingPaper(zoom: Zoom, edit border_label: Text?) {
     width={sheet.width}
     height={sheet.height}
     role="presentation"
-    on.pointermove={@pointed = if event.touch { none } else { square_of(event, @shown) }}
+    on.pointermove={
+      @pointed = if event.touch { none } else { Placing(event, @shown).square_of(event) }
+    }
     on.pointerleave={@pointed = none}
-    on.click={if square_of(event, @shown) is some(square) { game.pin(square) }}
+    on.pointerdown={@at_press = Placing(event, @shown)}
+    on.click={if @at_press?.square_of(event) is some(square) { game.pin(square) }}
   ></canvas>
 }
 
-fn square_of(event: PointerEvent, shown: Area) -> Square? {
-  scale = sheet.width / event.width
-  point = Point { x: event.x * scale, y: event.y * scale }
-  if shown.has(point) { sheet.square_under(point) } else { none }
+// Where the sheet lies in the window, and which part of it is in view.
+type Placing { left: F64, top: F64, width: F64, shown: Area }
+
+fn Placing.new(event: PointerEvent, shown: Area) -> Placing {
+  Placing {
+    left: event.client_x - event.x,
+    top: event.client_y - event.y,
+    width: event.width,
+    shown,
+  }
+}
+
+fn Placing.square_of(self, event: PointerEvent) -> Square? {
+  scale = sheet.width / @width
+  point = Point { x: (event.client_x - @left) * scale, y: (event.client_y - @top) * scale }
+  if @shown.has(point) { sheet.square_under(point) } else { none }
 }
 
 // Nothing here may hide a spark of the overlay, which lies under this sheet.
