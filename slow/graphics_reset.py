@@ -1,0 +1,101 @@
+#!/usr/bin/env python3
+"""Has Chromium restart its GPU process, which wipes every canvas, and expects the same picture back.
+
+It takes two minutes. Run it from the project's top, after `stet build`.
+"""
+import math
+import sys
+import time
+
+sys.path.insert(0, "test")
+from chromium import open_tab, wait_until
+
+# These put the canvases on a GPU that's drawn in software, and may be reset any number of times.
+# The last keeps a smoothed edge from depending on what was drawn there before.
+GPU_FLAGS = [
+    "--enable-gpu",
+    "--use-gl=angle",
+    "--use-angle=swiftshader",
+    "--enable-unsafe-swiftshader",
+    "--ignore-gpu-blocklist",
+    "--enable-gpu-rasterization",
+    "--disable-gpu-process-crash-limit",
+    "--disable-partial-raster",
+]
+
+PILOT = "lqlclelalql"
+CHART, SKY = ".zoomable-frame", ".lookout"
+
+
+def begin(tab, motion):
+    tab.set_media({"prefers-reduced-motion": motion})
+    tab.visit("/?voyage=1&weather=breeze")
+
+
+def pin_t14(tab):
+    tab.click_square(13, 19)
+    assert tab.texts("#position") == ["T14"]
+
+
+def at_rest(tab, selector):
+    while True:
+        before = tab.pixels(selector)
+        time.sleep(0.5)
+        tab.next_frames()
+        if tab.pixels(selector) == before:
+            return before
+
+
+def reset(tab):
+    tab.evaluate("""
+        window.restored = new Set();
+        document.addEventListener("contextrestored", event => restored.add(event.target), true)
+    """)
+    tab.call("Browser.crashGpuProcess")
+    wait_until(lambda: all(tab.each("canvas", "restored.has(it)")), "every canvas was restored")
+
+
+def is_alike(picture, other):
+    # A fresh GPU process can round a smoothed edge the other way.
+    rows = (pair for pair in zip(picture, other, strict=True) if pair[0] != pair[1])
+    return all(math.dist(*pixels) < 4 for pair in rows for pixels in zip(*pair))
+
+
+def has_whale(tab):
+    return sum(row.count((0x41, 0x64, 0x9B)) for row in tab.pixels(SKY)) > 200
+
+
+def expect_to_recover(tab, motion):
+    assert all(tab.each("canvas", f"!!it.closest('{CHART}, {SKY}')")), "a canvas isn't looked at"
+
+    # With motion the sky never rests, so it's only looked at for its whale.
+    pictures = {part: at_rest(tab, part) for part in ([CHART, SKY] if motion == "reduce" else [CHART])}
+    words_and_saves = "[document.body.innerText, JSON.stringify(Object.entries(localStorage).sort())]"
+    before = tab.evaluate(words_and_saves)
+    reset(tab)
+    for part, picture in pictures.items():
+        wait_until(lambda: is_alike(tab.pixels(part), picture), f"{part} came back")
+    wait_until(lambda: has_whale(tab), "the whale came back")
+    assert tab.evaluate(words_and_saves) == before
+
+
+for motion in ["reduce", "no-preference"]:
+    with open_tab(GPU_FLAGS) as tab:
+        begin(tab, motion)
+        tab.press("l")
+        pin_t14(tab)
+        expect_to_recover(tab, motion)
+        assert tab.texts("#tally, #soundings-left") == ["130 places and 9 winds fit.", "7"]
+
+        tab.press("h")
+        tab.click("[aria-label='Zoom in']")
+        for _ in range(2):
+            expect_to_recover(tab, motion)
+
+        tab.click("[aria-label='Show all']")
+        tab.press(PILOT[1:])
+        pin_t14(tab)
+        tab.click("[aria-label='Wind: 1 east']")
+        tab.click(".fix .primary")
+        assert tab.texts(".postcard h2") == ["Delivered to Heathergate"]
+        expect_to_recover(tab, motion)
