@@ -1,4 +1,5 @@
-// The chart, with its legend and switches.
+// The chart, with its legend and switches. A reset of the browser's graphics wipes every canvas, so
+// each paints itself again once it's restored, at rest and without replaying its last change.
 import browser
 import extra/zoomable { Zoomable }
 import ../game
@@ -86,16 +87,20 @@ view Country(is_zoomed: Bool) {
     @screen_width = F64(canvas.client_width) * window.device_pixel_ratio
   }
 
-  task paint {
-    restart on game.shows_heights, @scale
-
-    await next_draw()
+  fn paint() {
     canvas = document.element("canvas#country")
     canvas.width = (sheet.width * @scale).round()
     canvas.height = (sheet.height * @scale).round()
     pen = canvas.get_context("2d") else return
     pen.scale(@scale, @scale)
     country.paint(pen, game.plan.voyage.ground, game.plan.towns, game.shows_heights)
+  }
+
+  task repaint {
+    restart on game.shows_heights, @scale
+
+    await next_draw()
+    paint()
   }
 
   <canvas
@@ -105,37 +110,45 @@ view Country(is_zoomed: Bool) {
     on.mount={
       measure(element)
       ResizeObserver(_ => measure(element)).observe(element)
+      element.on_contextrestored(_ => paint())
     }
   ></canvas>
 }
 
 view Lanterns() {
-  task paint {
+  fn paint(progress: F64) {
+    pen = document.element("canvas#lanterns").get_context("2d") else return
+    country.over_map(
+      pen,
+      () => lanterns.paint(
+        pen, game.voyage.weather, game.plan.towns, game.lanterns, game.change, progress,
+      ),
+    )
+  }
+
+  task repaint {
     restart on game.lanterns
 
     await next_draw()
-    pen = document.element("canvas#lanterns").get_context("2d") else return
-    await motion.play(900ms, progress => {
-      country.over_map(
-        pen,
-        () => lanterns.paint(
-          pen, game.voyage.weather, game.plan.towns, game.lanterns, game.change, progress,
-        ),
-      )
-    })
+    await motion.play(900ms, progress => paint(progress))
   }
 
-  <canvas id="lanterns" width={sheet.width} height={sheet.height} aria-hidden="true"></canvas>
+  <canvas
+    id="lanterns"
+    width={sheet.width}
+    height={sheet.height}
+    aria-hidden="true"
+    on.mount={element.on_contextrestored(_ => paint(1.0))}
+  ></canvas>
 }
 
 view Reveal(verdict: Verdict) {
-  fn paint(canvas: HTMLCanvasElement) {
-    pen = canvas.get_context("2d") else return
-    town = game.plan.town_nearest(verdict.truth.square)
-    dropped = parcels.along(game.plan.towns, game.voyage.log, verdict.truth)
-    await motion.play(2500ms, progress => {
-      country.over_map(pen, () => ending.paint(pen, game.voyage, verdict, town, dropped, progress))
-    })
+  live town = game.plan.town_nearest(verdict.truth.square)
+  live dropped = parcels.along(game.plan.towns, game.voyage.log, verdict.truth)
+
+  fn paint(progress: F64) {
+    pen = document.element("canvas#reveal").get_context("2d") else return
+    country.over_map(pen, () => ending.paint(pen, game.voyage, verdict, @town, @dropped, progress))
   }
 
   <canvas
@@ -150,7 +163,10 @@ view Reveal(verdict: Verdict) {
         "The whale's true track, over the one that you named"
       }
     }
-    on.mount={await paint(element)}
+    on.mount={
+      element.on_contextrestored(_ => paint(1.0))
+      await motion.play(2500ms, progress => paint(progress))
+    }
   ></canvas>
 }
 

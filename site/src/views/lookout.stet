@@ -14,16 +14,24 @@ import ../words
 pub view Lookout() {
   var scene = Scene.of(game.voyage)
 
+  fn paint_sky() {
+    pen = document.element("canvas#sky").get_context("2d") else return
+    paint(pen, @scene, game.voyage)
+  }
+
   task animate {
     restart on game.voyage
 
     await next_draw()
-    pen = document.element("canvas#sky").get_context("2d") else return
     goal = Scene.of(game.voyage)
-    if motion.is_reduced() { return paint(pen, goal, game.voyage) }
+    if motion.is_reduced() {
+      @scene = goal
+      return paint_sky()
+    }
+
     var last_frame = await Window.next_frame()
     loop {
-      paint(pen, @scene, game.voyage)
+      paint_sky()
       now = await Window.next_frame()
 
       // A hidden tab gets no frames, so a long gap counts as a short one.
@@ -39,6 +47,7 @@ pub view Lookout() {
       height={air.height}
       role="img"
       aria-label="A city on a whale, above the clouds"
+      on.mount={element.on_contextrestored(_ => paint_sky())}
     ></canvas>
     <time id="clock">{words.clock(game.voyage.log.hour())}</time>
   </div>

@@ -31,13 +31,17 @@ pub view TracingPaper(zoom: Zoom, edit border_label: Text?) {
     @pointed = none
   }
 
+  fn paint_all() {
+    pen = document.element("canvas#tracing").get_context("2d") else return
+    paint(pen, @pointed)
+    @border_label = if @pointed is some(square) { paint_label(pen, square, zoom) } else { none }
+  }
+
   task repaint {
     restart on game.voyage, game.lanterns, game.tracing, game.held, @pointed
 
     await next_draw()
-    pen = document.element("canvas#tracing").get_context("2d") else return
-    paint(pen, @pointed)
-    @border_label = if @pointed is some(square) { paint_label(pen, square, zoom) } else { none }
+    paint_all()
   }
 
   <canvas
@@ -51,6 +55,7 @@ pub view TracingPaper(zoom: Zoom, edit border_label: Text?) {
     on.pointerleave={@pointed = none}
     on.pointerdown={@at_press = Placing(event, @shown)}
     on.click={if @at_press?.square_of(event) is some(square) { game.pin(square) }}
+    on.mount={element.on_contextrestored(_ => paint_all())}
   ></canvas>
 }
 
