@@ -189,6 +189,50 @@ test "a voyage that was left without the overlay shows it when asked, and that c
   expect tab.texts(css(".earned")) == ["Delivered", "Within par"]
 }
 
+// The pilot's voyage without the overlay, which has since been turned on in another.
+fn open_with_overlay_on_elsewhere() -> BrowserTab {
+  tab = open_game()
+  player.play(tab, "olqlclelalql")
+  choose_voyage(tab, 9)
+  tab.click("Overlay")
+  expect tab.is_checked("Overlay")
+  choose_voyage(tab, 1)
+  tab
+}
+
+test "mail that's delivered or lost leaves the overlay off, and the next voyage keeps its seal" {
+  set_time_limit(120s)
+  is_delivered = each(true, false)
+  tab = open_with_overlay_on_elsewhere()
+  click_square(tab, square(if is_delivered { 13 } else { 14 }, 19))
+  tab.click("Wind: 1 east")
+  tab.click("Drop the mail")
+  expect not tab.is_checked("Overlay")
+  expect tab.texts(css(".earned")).has("No overlay") == is_delivered
+
+  if is_delivered { tab.reload() }
+  tab.click("Next voyage")
+  expect tab.address() == "/?voyage=2&weather=breeze" and not tab.is_checked("Overlay")
+  tab.press("l")
+  expect player.lit_squares(tab).is_empty()
+  player.play(tab, "elqlzldl")
+  click_square(tab, square(8, 20))
+  tab.click("Wind: 1 west")
+  tab.click("Drop the mail")
+  expect tab.texts(css(".earned")) == ["Delivered", "Within par", "No overlay"]
+}
+
+test "mail that's dropped with the overlay on leaves it on for the next voyage" {
+  set_time_limit(120s)
+  tab = open_game()
+  sail_like_the_pilot(tab)
+  deliver(tab)
+  expect tab.is_checked("Overlay")
+  tab.click("Next voyage")
+  tab.press("l")
+  expect tab.texts(css("#tally")) == ["110 places and 9 winds fit."]
+}
+
 const published_journal: Str = embed "golden/journal.json"
 
 test "a journal in the published form opens as it was left" {
