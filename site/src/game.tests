@@ -233,6 +233,33 @@ test "mail that's dropped with the overlay on leaves it on for the next voyage" 
   expect tab.texts(css("#tally")) == ["110 places and 9 winds fit."]
 }
 
+// The switch is flipped at random, here and in a tab on another voyage. The mail may have gone
+// already, without this tab hearing of it.
+test "no order moves the overlay's switch, and after the mail every voyage has it as it showed" {
+  set_time_limit(120s)
+  var rng = random.new(each(0..10))
+  (tab, other) = (open_game(), open_game("/?voyage=9"))
+  if rng.below(4) > 0 { tab.press("o") }
+  tab.press("l")
+  click_square(tab, square(10, 23))
+  tab.click(if rng.below(2) == 0 { "Wind: 1 east" } else { "Wind: calm" })
+  for order in ["Drift", "Take back", "Drop a parcel", "Drift", "Lower the line", "Drop the mail"] {
+    if order == "Drop the mail" and rng.below(3) == 0 { unheard_by(tab, () => tab.click(order)) }
+    if rng.below(2) == 0 { other.press("o") }
+    if rng.below(8) == 0 { tab.press("o") }
+    showed = tab.is_checked("Overlay")
+    tab.click(order)
+    expect (order, tab.is_checked("Overlay")) == (order, showed)
+  }
+
+  is_on = tab.is_checked("Overlay")
+  tab.reload()
+  expect tab.is_checked("Overlay") == is_on and other.is_checked("Overlay") == is_on
+  tab.click("Next voyage")
+  tab.press("l")
+  expect tab.is_visible(css("#tally")) == is_on
+}
+
 const published_journal: Str = embed "golden/journal.json"
 
 test "a journal in the published form opens as it was left" {
