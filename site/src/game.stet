@@ -154,7 +154,12 @@ pub fn give(order: Order) {
 }
 
 pub fn drop_mail() {
-  if @tracing.fix(@voyage.log) is some(fix) { give(:drop_mail(fix)) }
+  fix = @tracing.fix(@voyage.log) else return
+  was_off = not @shows_overlay
+  give(:drop_mail(fix))
+
+  // A finished voyage goes by the shared switch, which another voyage may have turned on.
+  if was_off and @voyage.verdict is not none { show_overlay(false) }
 }
 
 pub fn pin(square: Square) { record(:pin(Pin { hour: @pin_hour, square })) }
