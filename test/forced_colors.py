@@ -1,0 +1,74 @@
+#!/usr/bin/env python3
+"""Reads the legend, the logbook and the wind rose off the screen, in dark and light high-contrast themes."""
+from collections import Counter
+
+from chromium import open_tab
+
+# These are the map's, from the sea to the summit.
+TINTS = "a5cddb 74a97c 9fc284 cbd996 f3e9ad efc985 de9f66 bf7657 87586a fdfbf7".split()
+
+
+def luminance(color):
+    levels = [n / 3294.6 if n <= 10 else ((n / 255 + 0.055) / 1.055) ** 2.4 for n in color]
+    return 0.2126 * levels[0] + 0.7152 * levels[1] + 0.0722 * levels[2]
+
+
+def contrast(one, other):
+    dark, light = sorted([luminance(one), luminance(other)])
+    return (light + 0.05) / (dark + 0.05)
+
+
+def pictures(tab, selector):
+    """The pixels of each element that matches, and the color of the page behind them all."""
+    screen = tab.pixels("body")
+    boxes = [(round(x), round(y), round(x + w), round(y + h)) for x, y, w, h in tab.boxes(selector)]
+    return [[row[left:right] for row in screen[top:bottom]] for left, top, right, bottom in boxes], screen[0][0]
+
+
+def commonest(picture):
+    return Counter(pixel for row in picture for pixel in row).most_common(1)[0][0]
+
+
+def expect_tints(tab):
+    chips, _ = pictures(tab, ".height")
+    for height, chip in zip(tab.texts(".height"), chips, strict=True):
+        tint = commonest(chip)
+        assert bytes(tint).hex() == TINTS[int(height)], f"height {height} is on {tint}"
+        digit = [pixel for row in chip[4:-4] for pixel in row[4:-4] if contrast(pixel, tint) >= 3]
+        assert len(digit) >= 10, f"height {height} can't be read"
+
+
+def mark(button, page):
+    if contrast(commonest(button), page) >= 3:
+        return "filled"
+    across, down = button[len(button) // 2], [row[len(row) // 2] for row in button]
+    edges = [across[:2], across[-2:], down[:2], down[-2:]]
+    return "ringed" if all(any(contrast(pixel, page) >= 3 for pixel in edge) for edge in edges) else "plain"
+
+
+def marked_winds(tab):
+    buttons, page = pictures(tab, ".rose button")
+    marks = zip(tab.each(".rose button", "it.dataset.tip"), (mark(button, page) for button in buttons))
+    return {wind: look for wind, look in marks if look != "plain"}
+
+
+def try_the_first_voyage(tab):
+    tab.visit("/?voyage=1&weather=breeze")
+    tab.press("lqlclel")
+    assert "".join(tab.texts(".height")) == "0123456789" + "2130"
+    expect_tints(tab)
+    tab.click(".sounding")
+    expect_tints(tab)
+
+    fitting = dict.fromkeys(["1 east, 1 north", "1 east", "1 south", "1 east, 1 south"], "ringed")
+    assert marked_winds(tab) == fitting
+    tab.click("[aria-label='Wind: 1 east']")
+    assert marked_winds(tab) == fitting | {"1 east": "filled"}
+    tab.press("o")
+    assert marked_winds(tab) == {"1 east": "filled"}
+
+
+for theme in ["dark", "light"]:
+    with open_tab() as tab:
+        tab.set_media({"forced-colors": "active", "prefers-color-scheme": theme, "prefers-reduced-motion": "reduce"})
+        try_the_first_voyage(tab)
