@@ -112,9 +112,9 @@ class Tab:
         self.call("Input.dispatchMouseEvent", type="mouseMoved", x=x, y=y)
         self.next_frames()
 
-    def click(self, selector, across=0.5, down=0.5):
+    def click(self, selector, across=0.5, down=0.5, which=0):
         """Clicks so far across and down an element, and moves the pointer away."""
-        x, y, width, height = self.boxes(selector)[0]
+        x, y, width, height = self.boxes(selector)[which]
         at = {"x": x + across * width, "y": y + down * height}
         for kind in ["mousePressed", "mouseReleased"]:
             self.call("Input.dispatchMouseEvent", type=kind, button="left", clickCount=1, **at)

@@ -1,5 +1,6 @@
 #!/usr/bin/env python3
 """Reads the legend, the logbook and the wind rose off the screen, in dark and light high-contrast themes."""
+import random
 from collections import Counter
 
 from chromium import open_tab
@@ -20,6 +21,7 @@ def contrast(one, other):
 
 def pictures(tab, selector):
     """The pixels of each element that matches, and the color of the page behind them all."""
+    tab.evaluate("document.getAnimations().forEach(it => it.finish())")
     screen = tab.pixels("body")
     boxes = [(round(x), round(y), round(x + w), round(y + h)) for x, y, w, h in tab.boxes(selector)]
     return [[row[left:right] for row in screen[top:bottom]] for left, top, right, bottom in boxes], screen[0][0]
@@ -68,7 +70,33 @@ def try_the_first_voyage(tab):
     assert marked_winds(tab) == {"1 east": "filled"}
 
 
+def try_a_random_voyage(tab, rng, weather):
+    """Each wind looks as a screen reader is told that it is, and each height has its tint to the end."""
+    tab.visit(f"/?voyage={rng.randrange(2, 10000)}&weather={weather}")
+
+    # The pointer rests on a control while it's read, and a tooltip would cover the next one.
+    tab.evaluate("document.styleSheets[0].insertRule('.tip { display: none !important }')")
+    for _ in range(6):
+        tab.press("l" + rng.choice("qwedcxzas") + rng.choice(["", "", "o"]))
+        for controls in [".rose button", ".sounding"]:
+            tab.click(controls, which=rng.randrange(len(tab.texts(controls))))
+        x, y, width, height = rng.choice(tab.boxes(".rose button, .sounding"))
+        tab.point_at(x + width / 2, y + height / 2)
+        expected = dict.fromkeys(tab.each(".rose [aria-description]", "it.dataset.tip"), "ringed")
+        expected[tab.texts("#wind")[0]] = "filled"
+        assert marked_winds(tab) == expected
+        expect_tints(tab)
+
+    tab.click("#tracing")
+    tab.click(".fix .primary")
+    assert tab.texts(".postcard")
+    expect_tints(tab)
+
+
 for theme in ["dark", "light"]:
     with open_tab() as tab:
         tab.set_media({"forced-colors": "active", "prefers-color-scheme": theme, "prefers-reduced-motion": "reduce"})
         try_the_first_voyage(tab)
+        tab.press("o")
+        for weather in ["breeze", "gale"]:
+            try_a_random_voyage(tab, random.Random(f"{theme} {weather}"), weather)
