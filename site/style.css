@@ -91,6 +91,13 @@ dialog.help { width: 42rem; }
 .compass button[aria-pressed="true"]:is(:enabled, :hover) { color: var(--night); background: var(--cream); }
 .arrow { width: 1.35rem; height: 1.35rem; fill: none; stroke: currentColor; stroke-width: 1.7; stroke-linecap: round; stroke-linejoin: round; }
 
+/* A high-contrast theme drops the rose's colors and shadows. There a wind that fits is ringed, and the named one is filled. */
+@media (forced-colors: active) {
+  .rose button.fits { position: relative; }
+  .rose button.fits::after { content: ""; position: absolute; inset: 0; border: 2px solid ButtonText; border-radius: 50%; }
+  .compass button[aria-pressed="true"]:is(:enabled, :hover) { color: HighlightText; background: Highlight; box-shadow: none; forced-color-adjust: none; }
+}
+
 .stores { display: grid; gap: 0.1rem; margin: 0; line-height: 1.2; }
 .stores div { display: flex; align-items: baseline; justify-content: space-between; }
 .stores dt { color: var(--mist); font-size: 0.875rem; font-weight: 400; }
@@ -164,7 +171,9 @@ dialog.help { width: 42rem; }
 .legend { display: flex; align-items: center; margin-inline-end: auto; color: var(--mist); }
 .legend > :first-child { margin-inline-end: 0.4rem; }
 .legend > :last-child { margin-inline-start: 0.4rem; }
-.height { display: grid; place-items: center; width: 1.35rem; height: 1.35rem; font-weight: 600; }
+
+/* A high-contrast theme leaves the map its tints, so their key keeps them too. */
+.height { display: grid; place-items: center; width: 1.35rem; height: 1.35rem; font-weight: 600; forced-color-adjust: none; }
 
 /* The logbook. */
 
