@@ -14,6 +14,12 @@ import threading
 import time
 import zlib
 
+# The map's, from the sea to the summit.
+TINTS = [
+    tuple(bytes.fromhex(tint))
+    for tint in "a5cddb 74a97c 9fc284 cbd996 f3e9ad efc985 de9f66 bf7657 87586a fdfbf7".split()
+]
+
 
 class QuietFiles(http.server.SimpleHTTPRequestHandler):
     def log_message(self, *_):
@@ -134,10 +140,10 @@ class Tab:
     def boxes(self, selector):
         return self.each(selector, "(box => [box.x, box.y, box.width, box.height])(it.getBoundingClientRect())")
 
-    def pixels(self, selector):
+    def pixels(self, selector, scale=1):
         """What the screen shows where an element is, as rows of (red, green, blue)."""
         x, y, width, height = self.boxes(selector)[0]
-        clip = {"x": x, "y": y, "width": width, "height": height, "scale": 1}
+        clip = {"x": x, "y": y, "width": width, "height": height, "scale": scale}
         shot = self.call("Page.captureScreenshot", clip=clip, optimizeForSpeed=True)
         return decode_png(base64.b64decode(shot["data"]))
 

@@ -3,10 +3,7 @@
 import random
 from collections import Counter
 
-from chromium import open_tab
-
-# These are the map's, from the sea to the summit.
-TINTS = "a5cddb 74a97c 9fc284 cbd996 f3e9ad efc985 de9f66 bf7657 87586a fdfbf7".split()
+from chromium import TINTS, open_tab
 
 
 def luminance(color):
@@ -35,7 +32,7 @@ def expect_tints(tab):
     chips, _ = pictures(tab, ".height")
     for height, chip in zip(tab.texts(".height"), chips, strict=True):
         tint = commonest(chip)
-        assert bytes(tint).hex() == TINTS[int(height)], f"height {height} is on {tint}"
+        assert tint == TINTS[int(height)], f"height {height} is on {tint}"
         digit = [pixel for row in chip[4:-4] for pixel in row[4:-4] if contrast(pixel, tint) >= 3]
         assert len(digit) >= 10, f"height {height} can't be read"
 
