@@ -65,7 +65,7 @@ dialog.help { width: 42rem; }
 /* The bridge. */
 
 .lookout { position: relative; flex: 1; min-height: 8rem; max-height: 32rem; overflow: hidden; border-radius: 0.75rem; }
-.lookout canvas { position: absolute; width: 100%; height: 100%; object-fit: cover; object-position: 50% 70%; }
+.lookout canvas { position: absolute; width: 100%; height: 100%; }
 .lookout time { position: absolute; inset: 0.5rem auto auto 0.5rem; padding: 0.1rem 0.55rem; border-radius: 1rem; background: rgb(19 28 51 / 0.6); font-size: 0.85rem; font-variant-numeric: tabular-nums; }
 
 .report { min-height: 4.85rem; margin: 0; font-size: 0.875rem; line-height: 1.3; color: var(--mist); }
@@ -210,7 +210,9 @@ dialog.help { width: 42rem; }
   .masthead h1 { width: 100%; font-size: 1.45rem; }
   .masthead > p { flex: 1; margin: 0; }
   .bridge, .desk { display: contents; }
-  .lookout { flex: none; min-height: 0; aspect-ratio: 1120 / 720; }
+
+  /* On a phone that's held sideways, all of the sky still fits under the masthead. */
+  .lookout { flex: none; width: 100%; min-height: 0; max-height: max(8rem, 100svh - 5.8rem); aspect-ratio: 1120 / 720; }
   .fix { order: 1; }
   .chart-tools { padding-inline-end: 0; }
   .legend { width: 100%; justify-content: center; }

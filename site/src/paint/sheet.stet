@@ -22,6 +22,10 @@ pub data Area { left: F64, top: F64, right: F64, bottom: F64 }
 
 pub const map = Area { left: margin, top: margin, right: width - margin, bottom: height - margin }
 
+pub fn Area.width(self) -> F64 { @right - @left }
+
+pub fn Area.height(self) -> F64 { @bottom - @top }
+
 pub fn Area.has(self, point: Point) -> Bool {
   @left <= point.x <= @right and @top <= point.y <= @bottom
 }

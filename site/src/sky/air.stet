@@ -1,16 +1,29 @@
 // Paints the sky, the sun and the clouds, in the light of the hour.
 import browser
 import math { pi, tau }
-import ../paint/sheet { Point }
+import ../paint/sheet { Area, Point }
 import ../paint/strokes { Pen, disc }
 import ../rules/voyage { hours_of_daylight }
 import ./scene { Scene }
 
-// The canvas is cropped at its sides to fit, so all that matters is kept near the middle.
-pub const width = 1120.0
 pub const height = 720.0
-pub const middle = width / 2.0
+pub const middle = 560.0
 pub const horizon = 440.0
+
+// The city, the whale and the sounding all lie within this width about the middle.
+const least_width = 640.0
+
+// What a frame shows, given its width over its height. A wide one has more cloud at the sides, and
+// a narrow one more sky above.
+pub fn framed(shape: F64) -> Area {
+  width = max(least_width, height * shape)
+  Area {
+    left: middle - width / 2.0,
+    top: height - width / shape,
+    right: middle + width / 2.0,
+    bottom: height,
+  }
+}
 
 // The color of something at dawn, at noon and at dusk, each as 0xRRGGBB.
 data Light { dawn: Int, noon: Int, dusk: Int }
@@ -33,12 +46,12 @@ fn Light.at(self, scene: Scene) -> Text {
   "rgb({channels.join(" ")})"
 }
 
-pub fn paint_sky(pen: Pen, scene: Scene) {
+pub fn paint_sky(pen: Pen, shown: Area, scene: Scene) {
   sky = pen.create_linear_gradient(0, 0, 0, horizon)
   sky.add_color_stop(0, zenith.at(scene))
   sky.add_color_stop(1, haze.at(scene))
   pen.fill_style = sky
-  pen.fill_rect(0, 0, width, height)
+  pen.fill_rect(shown.left, shown.top, shown.width(), shown.height())
   paint_sun(pen, scene.hour / F64(hours_of_daylight))
 }
 
@@ -49,20 +62,20 @@ fn paint_sun(pen: Pen, day: F64) {
 }
 
 // The banks of cloud, from the farthest. The nearest is seen edge on, and has an underside.
-pub fn paint_clouds(pen: Pen, scene: Scene) {
-  paint_bank(pen, scene, horizon - 8.0, 0.6, far_cloud.at(scene))
-  paint_bank(pen, scene, horizon + 16.0, 0.8, middle_cloud.at(scene))
-  paint_bank(pen, scene, horizon + 62.0, 1.0, underside.at(scene))
-  paint_bank(pen, scene, horizon + 44.0, 1.0, near_cloud.at(scene))
+pub fn paint_clouds(pen: Pen, shown: Area, scene: Scene) {
+  paint_bank(pen, shown, scene, horizon - 8.0, 0.6, far_cloud.at(scene))
+  paint_bank(pen, shown, scene, horizon + 16.0, 0.8, middle_cloud.at(scene))
+  paint_bank(pen, shown, scene, horizon + 62.0, 1.0, underside.at(scene))
+  paint_bank(pen, shown, scene, horizon + 44.0, 1.0, near_cloud.at(scene))
 }
 
 // A row of overlapping puffs. Nearer rows have larger ones, which pass faster.
-fn paint_bank(pen: Pen, scene: Scene, y: F64, nearness: F64, color: Str) {
+fn paint_bank(pen: Pen, shown: Area, scene: Scene, y: F64, nearness: F64, color: Str) {
   spacing = 52.0 * nearness
   passed = (scene.clouds_passed * 330.0 + 14.0 * (0.25 * scene.seconds).sin()) * nearness
-  first = (passed / spacing).floor().to_int_clamped() - 2
+  first = ((shown.left + passed) / spacing).floor().to_int_clamped() - 2
   pen.fill_style = color
-  for puff in first..first + (width / spacing).to_int_clamped() + 5 {
+  for puff in first..first + (shown.width() / spacing).to_int_clamped() + 5 {
     x = F64(puff) * spacing - passed
     size = nearness * (42.0 + 13.0 * (F64(puff) * 2.4 + 9.0 * nearness).sin())
     gap = (x - middle).sign() * 230.0 * scene.clouds_parted * (2.0 - scene.clouds_parted)

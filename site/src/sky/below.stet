@@ -2,7 +2,7 @@
 import browser
 import ../paint/inks { gold, night, paper }
 import ../paint/motion { ease }
-import ../paint/sheet { Point }
+import ../paint/sheet { Area, Point }
 import ../paint/strokes { Pen, apart, disc, line, stroke, write }
 import ../rules/chart { Chart, Height, highest }
 import ../rules/voyage { Verdict }
@@ -14,14 +14,14 @@ const step = 15.0
 
 pub fn ground_level(height: Height) -> F64 { sea_level - step * F64(height) }
 
-pub fn paint_gloom(pen: Pen, scene: Scene) {
+pub fn paint_gloom(pen: Pen, shown: Area, scene: Scene) {
   apart(pen, () => {
     pen.global_alpha = 1.0 - scene.clouds_parted
     gloom = pen.create_linear_gradient(0, horizon, 0, air.height)
     gloom.add_color_stop(0, "#56608f")
     gloom.add_color_stop(1, "#1d2947")
     pen.fill_style = gloom
-    pen.fill_rect(0, horizon, air.width, air.height - horizon)
+    pen.fill_rect(shown.left, horizon, shown.width(), air.height - horizon)
     for height in 0..=highest by 3 {
       level = Point { x: middle - 262.0, y: ground_level(height) }
       line(pen, level, Point { ..level, x: middle + 290.0 }, "rgb(255 255 255 / 0.12)", 4.0)
@@ -60,13 +60,14 @@ pub fn paint_line(pen: Pen, scene: Scene, winch: Point) {
 }
 
 // The true country from west to east under the whale, as stacked terraces.
-pub fn paint_country(pen: Pen, scene: Scene, ground: Chart, verdict: Verdict) {
+pub fn paint_country(pen: Pen, shown: Area, scene: Scene, ground: Chart, verdict: Verdict) {
   span = 70.0
+  reach = ((shown.right - middle) / span).ceil().to_int_clamped() + 1
   apart(pen, () => {
     pen.global_alpha = ease(scene.clouds_parted, 0.0, 0.5)
     for layer in reverse 0..=highest {
       pen.begin_path()
-      for east in -9..=9 {
+      for east in -reach..=reach {
         if ground.height(verdict.truth.square.moved(east, 0)) < layer { continue }
         width = span + 36.0 - 2.5 * F64(layer)
         pen.round_rect(
@@ -85,10 +86,18 @@ pub fn paint_country(pen: Pen, scene: Scene, ground: Chart, verdict: Verdict) {
 }
 
 // Mail that was aimed well comes straight down. The rest sails off, and is never seen again.
-pub fn paint_mail(pen: Pen, scene: Scene, winch: Point, ground: Chart, verdict: Verdict) {
+pub fn paint_mail(
+  pen: Pen,
+  shown: Area,
+  scene: Scene,
+  winch: Point,
+  ground: Chart,
+  verdict: Verdict,
+) {
   fallen = ease(scene.clouds_parted, 0.0, 1.0)
   landing = ground_level(ground.height(verdict.truth.square))
-  astray = if verdict.is_delivered() { 0.0 } else { 700.0 * fallen * fallen }
+  out_of_sight = shown.right - middle + 140.0
+  astray = if verdict.is_delivered() { 0.0 } else { out_of_sight * fallen * fallen }
   apart(pen, () => {
     pen.translate(middle + astray, winch.y + 20.0 + (landing - winch.y - 20.0) * fallen)
     pen.rotate(0.3 * (1.0 - fallen) * (3.0 * scene.seconds).sin())

@@ -2,7 +2,7 @@
 import browser
 import ../game
 import ../paint/motion
-import ../paint/sheet { Point }
+import ../paint/sheet { Area, Point }
 import ../paint/strokes { Pen, apart }
 import ../rules/voyage { Voyage }
 import ../sky/air
@@ -11,12 +11,18 @@ import ../sky/scene { Scene }
 import ../sky/whale
 import ../words
 
+const most_pixels_across = 1120.0
+
 pub view Lookout() {
   var scene = Scene.of(game.voyage)
 
+  // The frame has whatever room the controls leave, and the canvas takes its shape.
   fn paint_sky() {
-    pen = document.element("canvas#sky").get_context("2d") else return
-    paint(pen, @scene, game.voyage)
+    canvas = document.element("canvas#sky")
+    frame = canvas.get_bounding_client_rect()
+    if frame.width == 0.0 or frame.height == 0.0 { return }
+    shown = air.framed(frame.width / frame.height)
+    paint(pen_for(canvas, frame.width, shown) else return, shown, @scene, game.voyage)
   }
 
   task animate {
@@ -43,27 +49,49 @@ pub view Lookout() {
   <div class="lookout">
     <canvas
       id="sky"
-      width={air.width}
-      height={air.height}
       role="img"
       aria-label="A city on a whale, above the clouds"
-      on.mount={element.on_contextrestored(_ => paint_sky())}
+      on.mount={
+        ResizeObserver(_ => paint_sky()).observe(element)
+        element.on_contextrestored(_ => paint_sky())
+      }
     ></canvas>
     <time id="clock">{words.clock(game.voyage.log.hour())}</time>
   </div>
 }
 
-fn paint(pen: Pen, scene: Scene, voyage: Voyage) {
+// Returns a pen that fills the canvas with what's shown. The gauge's small digits break up if the
+// browser shrinks the canvas by more than half, so its size goes by the frame's.
+fn pen_for(canvas: HTMLCanvasElement, frame_width: F64, shown: Area) -> Pen? {
+  across = min(frame_width * max(2.0, window.device_pixel_ratio), most_pixels_across)
+  scale = across / shown.width()
+  (width, height) = ((shown.width() * scale).round(), (shown.height() * scale).round())
+  if F64(canvas.width) != width { canvas.width = width }
+  if F64(canvas.height) != height { canvas.height = height }
+  pen = try canvas.get_context("2d")
+  pen.reset_transform()
+  pen.scale(width / shown.width(), height / shown.height())
+  pen.translate(-shown.left, -shown.top)
+  pen
+}
+
+fn paint(pen: Pen, shown: Area, scene: Scene, voyage: Voyage) {
   center = Point { x: air.middle, y: 248.0 + 7.0 * (0.9 * scene.seconds).sin() }
   winch = Point { x: center.x + whale.winch.x, y: center.y + whale.winch.y }
-  air.paint_sky(pen, scene)
-  below.paint_gloom(pen, scene)
+  air.paint_sky(pen, shown, scene)
+  below.paint_gloom(pen, shown, scene)
   below.paint_sounding(pen, scene)
-  if voyage.verdict is some(verdict) { below.paint_country(pen, scene, voyage.ground, verdict) }
-  air.paint_clouds(pen, scene)
+  if voyage.verdict is some(verdict) {
+    below.paint_country(pen, shown, scene, voyage.ground, verdict)
+  }
+
+  air.paint_clouds(pen, shown, scene)
   if scene.parcel_height > 0.0 { below.paint_parcel(pen, scene, winch) }
   below.paint_line(pen, scene, winch)
-  if voyage.verdict is some(verdict) { below.paint_mail(pen, scene, winch, voyage.ground, verdict) }
+  if voyage.verdict is some(verdict) {
+    below.paint_mail(pen, shown, scene, winch, voyage.ground, verdict)
+  }
+
   apart(pen, () => {
     pen.translate(center.x, center.y)
     pen.scale(scene.facing, 1)
