@@ -106,7 +106,8 @@ Decided here, where the brief is silent:
 - Pointing at a square gives its name and height, and previews the track there, unless that would
   be the pinned track.
 - Lit squares keep their spot heights, since the pointer's label gives any that's buried.
-- A double click pins that square and zooms.
+- At every zoom, a double click or tap pins the square that a single one would. It zooms in too, or
+  from full zoom all the way out.
 - At every zoom, the border has the letter or number of each row and column in view. What lies
   under the border is out of view, and can't be pinned. The pointer's label keeps inside the border,
   or goes on it. The chart doesn't glide as it zooms or pans, so the two are always in line.
@@ -124,6 +125,13 @@ Decided here, where the brief is silent:
   since been given back.
 - All voyages share the overlay's switch, but one that's under way without the overlay stays so
   until it's turned on in that voyage.
+- Dropping the mail leaves the switch as it showed. If that was off, it's as though it had just been
+  turned off, so the next voyage opens without the overlay.
+- After the browser resets its graphics, the chart and the sky come back by themselves, as they were.
+- In a high-contrast theme, the legend and the logbook keep the map's tints. A wind that fits is
+  ringed, and the named one is filled.
+- The sky fills its frame, unstretched, and always has the whole city, whale and sounding. On a phone
+  that's held sideways, the frame is made short enough to fit the screen.
 - A saved voyage that can't be read starts afresh, and never costs another its orders, pin, wind or
   seals. If the journal can't be read at all, the game starts afresh. Either way the page says so,
   in a notice that stays until it's closed, and the text is kept aside. Once the journal has been
@@ -241,12 +249,18 @@ orders and seals, and its mail can get a second try. The next section says when.
 - That playing one voyage never shows another's overlay, and that lost mail's labels cover neither
   each other nor a ring.
 - That the arrows do their jobs from each control and at each zoom, and keep the pin in view.
+- That a double click or tap pins what a single one does, and that no order moves the overlay's
+  switch.
 - That a zoomed chart's border names just the rows and columns in view, in line with them.
 - Reading the saved text: that the sound voyages are kept among damaged ones, that the page says so,
   and that the text is kept aside.
 - Saving, a journal in the published form, links, two tabs at once, a tab that has missed another's
   saves, the count of deliveries, the keys, and the layout on a phone and in laptops' windows down
   to 680 pixels high.
+- That wiped canvases come back, what a high-contrast theme shows, and that the sky isn't cropped.
+  Page tests can't set these up or see them, so Python scripts in test/ drive Chromium themselves.
+  Those only imitate a reset of the graphics. For a real one, run `stet build` and then
+  slow/graphics_reset.py, which takes two minutes.
 
 The answer follows from the voyage's number, so the page is no defense against someone who reads its
 code, or who clears or edits what the browser has saved. If two tabs save within a few milliseconds,
