@@ -212,7 +212,7 @@ dialog.help { width: 42rem; }
   .bridge, .desk { display: contents; }
 
   /* On a phone that's held sideways, all of the sky still fits under the masthead. */
-  .lookout { flex: none; width: 100%; min-height: 0; max-height: max(8rem, 100svh - 5.8rem); aspect-ratio: 1120 / 720; }
+  .lookout { flex: none; width: 100%; min-height: 0; max-height: max(8rem, 100svh - 6.6rem); aspect-ratio: 1120 / 720; }
   .fix { order: 1; }
   .chart-tools { padding-inline-end: 0; }
   .legend { width: 100%; justify-content: center; }

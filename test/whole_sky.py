@@ -49,6 +49,9 @@ def expect_whole_sounding(picture, height):
 
 def look(tab, width, height):
     tab.resize(width, height)
+
+    # A phone's touch screen makes the masthead's buttons taller.
+    tab.call("Emulation.setTouchEmulationEnabled", enabled=min(width, height) < 500)
     tab.evaluate("scrollTo(0, 0)")
     tab.next_frames()
     _, top, _, frame_height = tab.boxes(".lookout")[0]
