@@ -17,7 +17,7 @@ test "a reload keeps the logbook, the tracing and the switches" {
   tab.click("Lower the line")
   tab.click("Swim northwest")
   tab.click("Lower the line")
-  click_square(tab, square(3, 3))
+  click_square(tab, square("D4"))
   tab.click("Wind: 1 west")
   tab.click("Overlay")
   tab.reload()
@@ -65,11 +65,11 @@ test "a link opens the very voyage that its number was published with" {
   var voyage = copy planned.voyage
   for order in [Order.sound, :steer(:east), :sound, :steer(:south), :sound] { voyage.obey(order) }
   answers = voyage.matches().size
-  voyage.obey(:drop_mail(Fix { square: square(0, 0), wind: calm }))
+  voyage.obey(:drop_mail(Fix { square: square("A1"), wind: calm }))
   verdict = voyage.verdict else panic("the mail has gone")
 
   for key in ["l", "d", "l", "x", "l"] { tab.press(key) }
-  click_square(tab, square(0, 0))
+  click_square(tab, square("A1"))
   tab.click("Wind: calm")
   tab.click("Drop the mail")
   expect voyage_line(tab)
@@ -170,7 +170,7 @@ test "the fullest helm, logbook and postcard fit a laptop's window, and a phone'
   tab.resize(width, height)
   expect_to_fit(tab, height, width < 400)
   player.play(tab, "lqlclelalqlwpl")
-  click_square(tab, square(27, 22))
+  click_square(tab, square("W28"))
   tab.click("Wind: 1 west, 1 south")
   player.play(tab, "splzpssss")
   expect_to_fit(tab, height, width < 400)

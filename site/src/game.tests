@@ -36,7 +36,7 @@ test "a tab that missed the drop doesn't get a second try" {
   set_time_limit(120s)
   tab = open_game()
   sail_like_the_pilot(tab)
-  click_square(tab, square(13, 19))
+  click_square(tab, square("T14"))
   tab.click("Wind: calm")
   unheard_by(tab, () => tab.click("Drop the mail"))
   tab.click(each("Wind: 1 east", "Drift"))
@@ -57,7 +57,7 @@ test "a tab that missed a sounding catches up, and gives no order on an old logb
   set_time_limit(120s)
   tab = open_game()
   tab.click("Lower the line")
-  click_square(tab, square(10, 23))
+  click_square(tab, square("X11"))
   tab.click("Wind: calm")
   unheard_by(tab, () => {
     tab.click("Swim northwest")
@@ -81,10 +81,10 @@ test "a tab that missed a take-back doesn't lose the track by pinning the hour t
   set_time_limit(120s)
   tab = open_game()
   tab.press("l")
-  click_square(tab, square(10, 23))
+  click_square(tab, square("X11"))
   tab.press("w")
   unheard_by(tab, () => tab.press("u"))
-  click_square(tab, square(3, 3))
+  click_square(tab, square("D4"))
   expect tab.texts(css("#clock, #position")) == ["06:00", "X11"]
 }
 
@@ -105,7 +105,7 @@ test "the logbook checks the answer that was dropped, whatever another tab has t
   set_time_limit(120s)
   tab = open_game()
   sail_like_the_pilot(tab)
-  click_square(tab, square(13, 19))
+  click_square(tab, square("T14"))
   tab.click("Wind: 1 east")
   unheard_by(tab, () => tab.click("Wind: calm"))
   tab.click("Drop the mail")
@@ -121,7 +121,7 @@ test "a glimpse in one tab costs the seal in another, and on that voyage alone" 
   other.click("Overlay")
   if glimpsed != 1 { tab.click("Lower the line") }
   tab.reload()
-  click_square(tab, square(10, 23))
+  click_square(tab, square("X11"))
   tab.click("Wind: 1 east")
   tab.click("Drop the mail")
   expect tab.texts(css(".earned")).has("Delivered")
@@ -156,7 +156,7 @@ test "whatever is done on another voyage, one without the overlay is found as it
   var rng = random.new(3 * each(0..2) + Int(detour))
   tab = open_game()
   for key in ["o", "l"] { tab.press(key) }
-  click_square(tab, square(10, 23))
+  click_square(tab, square("X11"))
   tab.click("Wind: 1 east")
   left = tab.texts(css(".bridge, .log"))
 
@@ -183,7 +183,7 @@ test "a voyage that was left without the overlay shows it when asked, and that c
   if each(false, true) { tab.press("o") } else { tab.click("Overlay") }
   tab.reload()
   expect tab.is_checked("Overlay") and tab.texts(css("#tally")) == ["130 places and 9 winds fit."]
-  click_square(tab, square(10, 23))
+  click_square(tab, square("X11"))
   tab.click("Wind: 1 east")
   tab.click("Drop the mail")
   expect tab.texts(css(".earned")) == ["Delivered", "Within par"]
@@ -204,7 +204,7 @@ test "mail that's delivered or lost leaves the overlay off, and the next voyage 
   set_time_limit(120s)
   is_delivered = each(true, false)
   tab = open_with_overlay_on_elsewhere()
-  click_square(tab, square(if is_delivered { 13 } else { 14 }, 19))
+  click_square(tab, square(if is_delivered { "T14" } else { "T15" }))
   tab.click("Wind: 1 east")
   tab.click("Drop the mail")
   expect not tab.is_checked("Overlay")
@@ -216,7 +216,7 @@ test "mail that's delivered or lost leaves the overlay off, and the next voyage 
   tab.press("l")
   expect player.lit_squares(tab).is_empty()
   player.play(tab, "elqlzldl")
-  click_square(tab, square(8, 20))
+  click_square(tab, square("U9"))
   tab.click("Wind: 1 west")
   tab.click("Drop the mail")
   expect tab.texts(css(".earned")) == ["Delivered", "Within par", "No overlay"]
@@ -241,7 +241,7 @@ test "no order moves the overlay's switch, and after the mail every voyage has i
   (tab, other) = (open_game(), open_game("/?voyage=9"))
   if rng.below(4) > 0 { tab.press("o") }
   tab.press("l")
-  click_square(tab, square(10, 23))
+  click_square(tab, square("X11"))
   tab.click(if rng.below(2) == 0 { "Wind: 1 east" } else { "Wind: calm" })
   for order in ["Drift", "Take back", "Drop a parcel", "Drift", "Lower the line", "Drop the mail"] {
     if order == "Drop the mail" and rng.below(3) == 0 { unheard_by(tab, () => tab.click(order)) }

@@ -2,7 +2,7 @@ import random
 import test_tabs { BoundingBox, BrowserTab, css, role, wait }
 import ./paint/sheet
 import ./player { click_square, deliver, inside_border, open_game, sail_like_the_pilot }
-import ./rules/grid { Square, Wind, square }
+import ./rules/grid { Square, Wind, square, square_at }
 import ./words
 
 with test_tabs
@@ -26,7 +26,7 @@ test "a whole voyage can be sailed from the keyboard" {
 test "the arrow keys move a pin that was placed by a click" {
   tab = open_game()
   tab.press("l")
-  click_square(tab, square(0, 5))
+  click_square(tab, square("F1"))
   tab.press("left")
   expect tab.texts(css("#position")) == ["F36"]
 }
@@ -85,7 +85,7 @@ test "on a zoomed chart the arrows move the pin and turn the wind, and the chart
   tab = open_game()
   sail_like_the_pilot(tab)
   for _ in 0..2 { tab.click("Zoom in") }
-  click_square(tab, square(17, 11))
+  click_square(tab, square("L18"))
   zoomed = chart_box(tab)
   tab.press("left")
   expect tab.texts(css("#position")) == ["L17"] and chart_box(tab) == zoomed
@@ -93,7 +93,7 @@ test "on a zoomed chart the arrows move the pin and turn the wind, and the chart
   expect tab.texts(css("#wind")) == ["1 east"] and chart_box(tab) == zoomed
   for presses in 1..=17 {
     tab.press("left")
-    expect is_in_view(tab, chart_box(tab), square(16, 11).moved(-presses, 0))
+    expect is_in_view(tab, chart_box(tab), square("L17").moved(-presses, 0))
     expect is_same_zoom(chart_box(tab), zoomed)
   }
 
@@ -110,7 +110,7 @@ test "wherever the focus is, at any zoom, each arrow does its job and pans only 
   if rng.below(2) == 0 { tab.resize(390, 1400) }
   for key in ["o", "l", "s"] { tab.press(key) }
   if is_held { tab.click(css(".sounding")) }
-  var pin = square(rng.below(grid.columns), rng.below(grid.rows)), wind = grid.calm
+  var pin = square_at(rng.below(grid.columns), rng.below(grid.rows)), wind = grid.calm
   click_square(tab, pin)
   tab.click("Wind: calm")
   targets: List<Text> = [role(:group, "Chart"), "Zoom in", "Show all", "Wind: calm", "Overlay"]
@@ -165,12 +165,12 @@ test "only an arrow brings back a pin that was zoomed out of view, and a new voy
   tab = open_game()
   whole = chart_box(tab)
   tab.press("l")
-  click_square(tab, square(1, 1))
+  click_square(tab, square("B2"))
   for key in ["+", "+", "d", "l", "h"] { tab.press(key) }
   expect is_same_zoom(chart_box(tab), BoundingBox { ..whole, width: 4.0 * whole.width })
-  expect not is_in_view(tab, chart_box(tab), square(1, 1))
+  expect not is_in_view(tab, chart_box(tab), square("B2"))
   tab.press("shift+down")
-  expect is_in_view(tab, chart_box(tab), square(1, 1))
+  expect is_in_view(tab, chart_box(tab), square("B2"))
   tab.click("Voyages")
   tab.click("Set sail")
   expect chart_box(tab) == whole

@@ -2,7 +2,7 @@
 import test_tabs { BoundingBox, BrowserTab, css, open_blank_tab, wait }
 import ./paint/parcel_marks
 import ./paint/sheet { Point }
-import ./rules/grid { Square }
+import ./rules/grid { Square, square }
 
 // The pictures jump to their last frames unless `moves` is set, which keeps most tests quick.
 pub fn open_game(address: Str = "/", browser: Str = "tab", moves: Bool = false) -> BrowserTab {
@@ -70,7 +70,7 @@ pub fn click_square(tab: BrowserTab, square: Square) {
 
 // Names the truth, as it is after `sail_like_the_pilot`.
 pub fn deliver(tab: BrowserTab) {
-  click_square(tab, Square { column: 13, row: 19 })
+  click_square(tab, square("T14"))
   tab.click("Wind: 1 east")
   tab.click("Drop the mail")
 }

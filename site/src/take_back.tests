@@ -5,7 +5,7 @@ import ./paint/tracks
 import ./player {
   click_square, color_on, colors_on, lit_squares, logged_parcels, open_game, open_with_answer, play,
 }
-import ./rules/grid { square }
+import ./rules/grid { square, square_at }
 
 with test_tabs
 
@@ -14,7 +14,7 @@ fn shown(tab: BrowserTab, selector: Str) -> Text { tab.texts(css(selector)).join
 // The overlay's color at each place for a spark, all along one row of the chart.
 fn sparks_on_row(tab: BrowserTab, row: grid.Row) -> List<Text> {
   places = List.filled_by(9 * 12, i => {
-    center_of(square(3 * (i / 9), row)).shifted(0.29 * F64(i % 3 - 1), 0.29 * F64(i / 3 % 3 - 1))
+    center_of(square_at(3 * (i / 9), row)).shifted(0.29 * F64(i % 3 - 1), 0.29 * F64(i / 3 % 3 - 1))
   })
 
   colors_on(tab, "#lanterns", places)
@@ -72,7 +72,7 @@ test "U takes back one move however long it's held, and none that a sounding has
 
 test "the position and the helm's squares go back with the move" {
   set_time_limit(120s)
-  tab = open_with_answer(square(13, 19))
+  tab = open_with_answer(square("T14"))
   tab.click("Swim south")
   expect shown(tab, "#position") == "V15"
   tab.click("Take back")
@@ -84,9 +84,9 @@ test "a pin at the end of the leg goes back to its start, and the track then tur
   set_time_limit(120s)
   tab = open_game()
   play(tab, "lqlclelalqlx")
-  click_square(tab, square(15, 21))
+  click_square(tab, square("V16"))
   tab.click("Wind: 1 east")
-  first_ring = center_of(square(11, 23)).shifted(-0.4, 0.0)
+  first_ring = center_of(square("X12")).shifted(-0.4, 0.0)
   ring = color_on(tab, "#tracing", first_ring)
   expect ring == tracks.agrees or ring == tracks.differs
 
@@ -99,7 +99,7 @@ test "a pin at the end of the leg goes back to its start, and the track then tur
 
 test "the day's last move can be taken back at dusk, and the true track doesn't have it" {
   set_time_limit(120s)
-  tab = open_with_answer(square(13, 19))
+  tab = open_with_answer(square("T14"))
   play(tab, "sssssss")
   expect shown(tab, "#clock, #position") == "18:00 T21" and tab.is_disabled("Swim north")
   tab.click("Take back")
@@ -110,7 +110,7 @@ test "the day's last move can be taken back at dusk, and the true track doesn't 
   expect tab.texts(css(".earned")) == ["Delivered", "Within par"]
 
   // These are halfway from T20 to R21, and at T21.
-  points = [center_of(square(19, 18)).shifted(0.5, 0.0), center_of(square(20, 19))]
+  points = [center_of(square("S20")).shifted(0.5, 0.0), center_of(square("T21"))]
   expect colors_on(tab, "#reveal", points) == ["#8a1c5c", "clear"]
   (screen, saved) = (tab.screen(), tab.stored(:unsent, "whale.journal"))
   tab.press("u")
@@ -121,7 +121,7 @@ test "a move across the chart's edge is taken back, in every tab and after a rel
   set_time_limit(120s)
   (tab, other) = (open_game("/?voyage=2"), open_game("/?voyage=2"))
   play(tab, "lelqlzldl")
-  click_square(tab, square(8, 20))
+  click_square(tab, square("U9"))
   tab.click("Wind: 1 west")
   play(tab, "wqqq")
   expect shown(tab, "#position") == "M35"
@@ -129,7 +129,7 @@ test "a move across the chart's edge is taken back, in every tab and after a rel
   for is_reloaded in [false, true] {
     if is_reloaded { tab.reload() }
     for it in [tab, other] {
-      expect shown(it, "#clock, #position") == "13:00 O2" and lit_squares(it) == [square(1, 14)]
+      expect shown(it, "#clock, #position") == "13:00 O2" and lit_squares(it) == [square("O2")]
     }
   }
 
@@ -143,7 +143,7 @@ test "taking back is free, however often" {
   play(tab, "l" + "cu".repeat(20))
   expect shown(tab, "#tally, #hours-left") == "90 places and 25 winds fit. 12"
   play(tab, "zlelelwlcl")
-  click_square(tab, square(18, 22))
+  click_square(tab, square("W19"))
   tab.click("Wind: 2 south")
   tab.click("Drop the mail")
   expect tab.is_visible("We were over W19 (as you said), and the wind was 2 south (as you said).")
@@ -152,7 +152,7 @@ test "taking back is free, however often" {
 
 test "a move that a parcel has followed stands, and a later one goes without disturbing it" {
   set_time_limit(120s)
-  tab = open_with_answer(square(13, 19))
+  tab = open_with_answer(square("T14"))
   play(tab, "wp")
   for steps in ["u", "duu"] {
     play(tab, steps)
@@ -169,7 +169,7 @@ test "taking a move back lets go of a sounding, and doesn't undo a glimpse of th
   tab.click(css(".sounding"))
   tab.press("u")
   expect tab.attribute(css(".sounding"), "aria-pressed") == "false"
-  click_square(tab, square(10, 23))
+  click_square(tab, square("X11"))
   tab.click("Wind: 1 east")
   tab.click("Drop the mail")
   expect tab.texts(css(".earned")) == ["Delivered", "Within par"]

@@ -10,16 +10,16 @@ expect wind_name(grid.calm) == "calm"
 
 test "the pointer's label names a town just inside its reach" {
   Plan { voyage, towns, .. } = Plan(first_ticket)
-  expect label(voyage.ground, towns, square(13, 15)) == "P14 · height 1 · Heathergate"
-  expect label(voyage.ground, towns, square(15, 17)) == "R16 · height 0 · Heathergate"
-  expect label(voyage.ground, towns, square(16, 17)) == "R17 · height 0"
+  expect label(voyage.ground, towns, square("P14")) == "P14 · height 1 · Heathergate"
+  expect label(voyage.ground, towns, square("R16")) == "R16 · height 0 · Heathergate"
+  expect label(voyage.ground, towns, square("R17")) == "R17 · height 0"
 }
 
 test "the advice agrees only with a whole answer, and only if no other is left" {
   voyage = Plan(first_ticket).voyage.after([:sound])
-  fix = Fix { square: square(0, 0), wind: grid.calm }
+  fix = Fix { square: square("A1"), wind: grid.calm }
   expect advice(voyage, [fix], fix) == "That's our fix."
   expect advice(voyage, [fix], none) == "Pin A1, and name that wind."
-  expect advice(voyage, [fix, Fix { ..fix, square: square(1, 0) }], fix)
+  expect advice(voyage, [fix, Fix { ..fix, square: square("A2") }], fix)
     == "Steer for distinctive country, and sound again."
 }

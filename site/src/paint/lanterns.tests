@@ -45,15 +45,15 @@ const plainly = 16
 
 test "a wind with a calm beside it doesn't look like that wind alone" {
   set_time_limit(120s)
-  with_calm = picture(sail(75, :breeze, [:north, :north, :north, :drift, :east]), square(22, 19))
-  alone = picture(sail(75, :breeze, [:east]), square(30, 15))
+  with_calm = picture(sail(75, :breeze, [:north, :north, :north, :drift, :east]), square("T23"))
+  alone = picture(sail(75, :breeze, [:east]), square("P31"))
   expect difference(with_calm, alone) >= plainly
 }
 
 test "at the chart's edge, 2 north doesn't look like 1 north" {
   set_time_limit(120s)
-  strong = picture(sail(53, :gale, [:northwest, :east, :south, :north, :north]), square(25, 0))
-  weak = picture(sail(100, :gale, [:southwest, :north, :west, :northeast]), square(31, 0))
+  strong = picture(sail(53, :gale, [:northwest, :east, :south, :north, :north]), square("A26"))
+  weak = picture(sail(100, :gale, [:southwest, :north, :west, :northeast]), square("A32"))
   expect difference(strong, weak) >= plainly
 }
 
@@ -61,8 +61,8 @@ test "a wind looks the same beside a lit square as alone at the edge, and stays 
   set_time_limit(120s)
   pair = sail(100, :gale, [:south, :east, :drift, :northeast])
   alone = sail(53, :gale, [:northwest, :east, :south, :north, :north])
-  expect difference(picture(pair, square(1, 1)), picture(alone, square(25, 0))) == 0
-  expect difference(picture(pair, square(1, 0)), picture(pair, square(20, 12))) == 0
+  expect difference(picture(pair, square("B2")), picture(alone, square("A26"))) == 0
+  expect difference(picture(pair, square("A2")), picture(pair, square("M21"))) == 0
 }
 
 // The color that a player sees at a point: the map, under the overlay, under the tracing paper.
@@ -159,7 +159,7 @@ test "a calm shows beside another wind, and naming it delivers the mail" {
   tab = sail(75, :breeze, [:north, :north, :north, :drift, :east])
   expect heights(tab) == "2 2 3 3 3 2"
   expect answers_shown(tab, :breeze) == ["T23: calm; 1 east, 1 south"]
-  click_square(tab, square(22, 19))
+  click_square(tab, square("T23"))
   tab.click("Wind: calm")
   tab.click("Drop the mail")
   expect tab.texts(css(".earned")).has("Delivered")
@@ -213,25 +213,25 @@ test "after the first sounding, each square of its height shows all nine winds" 
 test "a square's winds still show once it's pinned, and go with the overlay" {
   set_time_limit(120s)
   tab = sail(75, :breeze, [:north, :north, :north, :drift, :east])
-  click_square(tab, square(22, 19))
-  expect winds_shown(tab, :breeze, square(22, 19)) == [grid.calm, Wind { east: 1, south: 1 }]
+  click_square(tab, square("T23"))
+  expect winds_shown(tab, :breeze, square("T23")) == [grid.calm, Wind { east: 1, south: 1 }]
   tab.click("Overlay")
-  expect winds_shown(tab, :breeze, square(22, 19)).is_empty()
+  expect winds_shown(tab, :breeze, square("T23")).is_empty()
 }
 
 // The digit 8 is white, like a calm.
 test "a bead on a lit square adds nothing that looks like a wind" {
   set_time_limit(120s)
   tab = sail(75, :breeze, [:east])
-  click_square(tab, square(30, 15))
-  expect winds_shown(tab, :breeze, square(30, 15)) == [Wind { east: 1, south: 1 }]
+  click_square(tab, square("P31"))
+  expect winds_shown(tab, :breeze, square("P31")) == [Wind { east: 1, south: 1 }]
 }
 
 test "the label for a square that's pointed at hides no wind" {
   set_time_limit(120s)
   tab = sail(100, :gale, [:south, :east, :drift, :northeast])
-  player.point_at_square(tab, square(1, 2))
-  expect winds_shown(tab, :gale, square(1, 1)) == [Wind { east: 0, south: -2 }]
+  player.point_at_square(tab, square("C2"))
+  expect winds_shown(tab, :gale, square("B2")) == [Wind { east: 0, south: -2 }]
 }
 
 test "no track, preview, outline or label changes the winds that a square shows" {
@@ -374,7 +374,7 @@ test "what another tab does never brings back a match that's been ruled out" {
   other = open_game("/?voyage=75", moves: true)
   for key in ["l", "d"] { tab.press(key) }
   wait(1s)
-  ruled_out = center_of(square(23, 0))
+  ruled_out = center_of(square("A24"))
   lit_alpha = alpha_at(tab, ruled_out)
   tab.press("l")
   wait(1s)
@@ -409,8 +409,7 @@ test "unlit squares have the legend's tints, with the overlay on or off" {
   expect lit_squares(tab).map(place => place.name()) == ["S16", "T16", "U15", "U16", "V16", "W16"]
   if each(false, true) { tab.click("Overlay") }
   scale = tab.bounding_box(css("#lanterns")).width / sheet.width
-  places = [square(6, 7), square(6, 5), square(10, 2), square(21, 8), square(23, 10)]
-  expect places.map(place => place.name()) == ["H7", "F7", "C11", "I22", "K24"]
+  places = [square("H7"), square("F7"), square("C11"), square("I22"), square("K24")]
   seen = places.map(center_of).map(middle => color_seen(tab, middle.x * scale, middle.y * scale))
   expect seen == [tint_levels(2), tint_levels(3), tint_levels(5), tint_levels(6), tint_levels(9)]
 }

@@ -1,8 +1,8 @@
 import ../rules/grid { square }
 
 test "a label sits above its square, or below it at the top of the chart" {
-  expect label_middle(square(9, 2), 100.0, Set()) == center_of(square(9, 2)).shifted(0.0, -1.5)
-  expect label_middle(square(9, 1), 100.0, Set()) == center_of(square(9, 1)).shifted(0.0, 1.5)
+  expect label_middle(square("C10"), 100.0, Set()) == center_of(square("C10")).shifted(0.0, -1.5)
+  expect label_middle(square("B10"), 100.0, Set()) == center_of(square("B10")).shifted(0.0, 1.5)
 }
 
 test "a label is on the sheet and covers no lit square" (

@@ -1,4 +1,4 @@
-import ./grid { Fix, square }
+import ./grid { Fix, square_at }
 import ./plan { Plan, VoyageNumber, first_ticket }
 
 fn begun(number: VoyageNumber) -> Entry {
@@ -7,7 +7,7 @@ fn begun(number: VoyageNumber) -> Entry {
 
 test "a deed replaces its voyage's entry, and leaves the others" {
   var journal = Journal { entries: [begun(1), begun(2)] }
-  drop = Order.drop_mail(Fix { square: square(10, 23), wind: Wind { east: 1, south: 0 } })
+  drop = Order.drop_mail(Fix { square: square_at(10, 23), wind: Wind { east: 1, south: 0 } })
   expect journal.record(first_ticket, Plan(first_ticket).voyage, :give(drop, 1))
   expect journal.entries
     == [begun(2), Entry { ..begun(1), orders: [:sound, drop], is_delivered: true }]
@@ -71,11 +71,11 @@ test "taking back is saved as one more order, so an old logbook is never taken f
 test "the pin goes back with the move, and can't be put at the hour that was given back" {
   var journal = Journal { entries: [begun(1)] }
   fresh = Plan(first_ticket).voyage
-  pin = Pin { hour: 1, square: square(5, 5) }
+  pin = Pin { hour: 1, square: square_at(5, 5) }
   for deed in [Deed.give(:steer(:north), 1), :pin(pin), :give(:take_back, 2)] {
     expect journal.record(first_ticket, fresh, deed)
   }
 
   expect not journal.record(first_ticket, fresh, :pin(pin))
-  expect journal.entry(first_ticket).tracing.pin == Pin { hour: 0, square: square(5, 7) }
+  expect journal.entry(first_ticket).tracing.pin == Pin { hour: 0, square: square_at(5, 7) }
 }

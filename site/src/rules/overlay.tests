@@ -3,7 +3,7 @@ import ./terrain
 
 // Flat sea, but for a summit of 9 at F11, and a hill of 4 three squares east and one south of it.
 fn two_islands() -> Chart {
-  Chart.of(place => if place == square(10, 5) { 9 } else if place == square(13, 6) { 4 } else { 0 })
+  Chart.of(place => if place == square("F11") { 9 } else if place == square("G14") { 4 } else { 0 })
 }
 
 // A sounding of the summit, a move, and then a sounding of the hill.
@@ -23,15 +23,15 @@ test "one sounding may give the place, but it can't give the wind" {
   var log = Logbook()
   log.note_sounding(9)
   found = matches(two_islands(), :gale, log)
-  expect found.size == 25 and found.all(fix => fix.square == square(10, 5))
+  expect found.size == 25 and found.all(fix => fix.square == square("F11"))
 }
 
 test "a second sounding gives the wind, and the match moves on with the whale" {
   var log = summit_then_hill(:east)
   wind = Wind { east: 1, south: 1 }
-  expect matches(two_islands(), :gale, log) == [Fix { square: square(13, 6), wind }]
+  expect matches(two_islands(), :gale, log) == [Fix { square: square("G14"), wind }]
   log.note_move(:north)
-  expect matches(two_islands(), :gale, log) == [Fix { square: square(14, 5), wind }]
+  expect matches(two_islands(), :gale, log) == [Fix { square: square("F15"), wind }]
 }
 
 test "a wind that's too strong for the weather isn't kept" {

@@ -1,7 +1,7 @@
 import ./grid { Heading, Wind, square }
 
-const ayr = Town { name: "Ayr", square: square(10, 10) }
-const bude = Town { name: "Bude", square: square(17, 10) }
+const ayr = Town { name: "Ayr", square: square("K11") }
+const bude = Town { name: "Bude", square: square("K18") }
 
 test "a town's reach is its own square and the eight around it" {
   reach = grid.all_squares().filter(place => ayr.reaches(place)).map(place => place.name())
@@ -16,7 +16,7 @@ test "a town takes the first parcel in its reach, and a lost one doesn't use up 
   }
 
   log.note_parcel()
-  parcels = along([ayr, bude], log, Fix { square: square(16, 9), wind: Wind { east: 1, south: 0 } })
+  parcels = along([ayr, bude], log, Fix { square: square("J17"), wind: Wind { east: 1, south: 0 } })
   expect parcels.map(parcel => (parcel.hour, parcel.square.name(), parcel.fate)) == [
     (0, "J9", :out_of_reach),
     (1, "J10", :arrived(ayr)),

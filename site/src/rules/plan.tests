@@ -16,9 +16,9 @@ fn summary(number: VoyageNumber, weather: Weather) -> Text {
   plan = plan_for(number, weather)
   var voyage = copy plan.voyage
   voyage.obey(:sound)
-  voyage.obey(:drop_mail(Fix { square: grid.square(0, 0), wind: grid.calm }))
+  voyage.obey(:drop_mail(Fix { square: grid.square_at(0, 0), wind: grid.calm }))
   Fix { square, wind } = voyage.verdict?.truth else panic("the mail has gone")
-  row = List.filled_by(36, column => "{voyage.ground.height(grid.square(column, 12))}").join("")
+  row = List.filled_by(36, column => "{voyage.ground.height(grid.square_at(column, 12))}").join("")
   "{square.name()} {wind.east} {wind.south}, par {plan.par}, {plan.towns[0].name}, {row}"
 }
 

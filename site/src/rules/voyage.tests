@@ -1,14 +1,15 @@
-import ./grid { Heading, Wind, calm, square }
+import ./grid { Heading, Wind, calm, square, square_at }
 
 const wind = Wind { east: 1, south: -1 }
 
 // The ground rises by one for every four columns, to 8. The square A1 is a lone summit.
 fn slope() -> Chart {
-  Chart.of(place => if place == square(0, 0) { 9 } else { place.column / 4 })
+  Chart.of(place => if place == square("A1") { 9 } else { place.column / 4 })
 }
 
 fn fresh() -> Voyage {
-  Voyage.begin(slope(), :breeze, Fix { square: square(6, 10), wind }) else panic("96 squares match")
+  Voyage.begin(slope(), :breeze, Fix { square: square_at(6, 10), wind })
+    else panic("96 squares match")
 }
 
 fn after(orders: [Order]) -> Voyage {
@@ -18,8 +19,8 @@ fn after(orders: [Order]) -> Voyage {
 }
 
 test "a voyage can't start where one sounding would give it away, or in too strong a wind" {
-  expect Voyage.begin(slope(), :gale, Fix { square: square(0, 0), wind: calm }) is none
-  strong = Fix { square: square(6, 10), wind: Wind { east: 2, south: 0 } }
+  expect Voyage.begin(slope(), :gale, Fix { square: square("A1"), wind: calm }) is none
+  strong = Fix { square: square_at(6, 10), wind: Wind { east: 2, south: 0 } }
   expect Voyage.begin(slope(), :breeze, strong) is none
   expect Voyage.begin(slope(), :gale, strong) is not none
 }
@@ -27,7 +28,7 @@ test "a voyage can't start where one sounding would give it away, or in too stro
 test "the line measures the ground that the stroke and the wind have led to" {
   voyage = after([:sound, :steer(:east), :sound, :steer(:drift), :steer(:east), :sound])
   expect voyage.log.soundings.map(it => (it.hour, it.height)) == [(0, 1), (1, 2), (3, 3)]
-  expect voyage.truth == Fix { square: square(13, 7), wind }
+  expect voyage.truth == Fix { square: square_at(13, 7), wind }
 }
 
 test "the day begins with a sounding, and no hour has two" {
@@ -51,9 +52,9 @@ fn is_delivered_by(named: Fix) -> Bool? {
 }
 
 test "the mail arrives only if both the position and the wind are right" {
-  expect is_delivered_by(Fix { square: square(7, 11), wind }) == true
-  expect is_delivered_by(Fix { square: square(7, 11), wind: calm }) == false
-  expect is_delivered_by(Fix { square: square(6, 10), wind }) == false
+  expect is_delivered_by(Fix { square: square_at(7, 11), wind }) == true
+  expect is_delivered_by(Fix { square: square_at(7, 11), wind: calm }) == false
+  expect is_delivered_by(Fix { square: square_at(6, 10), wind }) == false
 }
 
 test "nothing more can be done once the mail has gone" (order: Order) {

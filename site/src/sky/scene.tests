@@ -2,7 +2,7 @@ import ../rules/grid { Fix, Weather, Wind, square }
 import ../rules/chart { Chart }
 
 fn sailed_in(wind: Wind) -> Voyage {
-  var voyage = Voyage.begin(Chart.of(_ => 3), :gale, Fix { square: square(4, 4), wind })
+  var voyage = Voyage.begin(Chart.of(_ => 3), :gale, Fix { square: square("E5"), wind })
     else panic("every square matches")
   voyage.obey(:sound)
   voyage.obey(:steer(:northwest))

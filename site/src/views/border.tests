@@ -1,6 +1,6 @@
 import test_tabs { BoundingBox, BrowserTab, css, wait }
 import ../player { click_square, inside_border, open_game, point_at_square, sail_like_the_pilot }
-import ../rules/grid { Square, square }
+import ../rules/grid { Square, square, square_at }
 
 with test_tabs
 
@@ -28,10 +28,13 @@ fn expect_lettered(tab: BrowserTab) {
       .filled_by(if is_row { rows } else { columns }, i => if is_row {
         (
           grid.row_letter(i),
-          BoundingBox { ..box_of(chart, square(0, i)), x: frame.x, width: frame.width },
+          BoundingBox { ..box_of(chart, square_at(0, i)), x: frame.x, width: frame.width },
         )
       } else {
-        ("{i + 1}", BoundingBox { ..box_of(chart, square(i, 0)), y: frame.y, height: frame.height })
+        (
+          "{i + 1}",
+          BoundingBox { ..box_of(chart, square_at(i, 0)), y: frame.y, height: frame.height },
+        )
       })
       .filter(((_, band)) => band.overlaps(inside))
 
@@ -49,20 +52,20 @@ test "a zoomed chart keeps its letters and numbers, in line and off the pin, as 
   tab = open_game()
   sail_like_the_pilot(tab)
   for _ in 0..2 { tab.click("Zoom in") }
-  click_square(tab, square(17, 11))
+  click_square(tab, square("L18"))
   expect_lettered(tab)
   expect tab.texts(css(".chart-border .west")) == ["J", "K", "L", "M", "N", "O"]
 
   wait(1s)
   tab.pointer_down()
-  point_at_square(tab, square(19, 12))
+  point_at_square(tab, square("M20"))
   expect_lettered(tab)
   tab.pointer_up()
   expect tab.texts(css(".chart-border .west"))[0] == "I"
 
   for presses in 1..=18 {
     tab.press("left")
-    pin = box_of(tab.bounding_box(css("#country")), square(17, 11).moved(-presses, 0))
+    pin = box_of(tab.bounding_box(css("#country")), square("L18").moved(-presses, 0))
     expect tab.bounding_boxes(css(".chart-border text")).all(name => not name.overlaps(pin))
     expect_lettered(tab)
   }
@@ -97,8 +100,8 @@ test "the border hides no label: that keeps inside it, or goes on it if the over
   for _ in 0..2 { tab.click("Zoom in") }
 
   // J is the top row, so the label goes below it.
-  point_at_square(tab, square(17, 9))
-  below = sheet.center_of(square(17, 9)).shifted(0.0, 1.15)
+  point_at_square(tab, square("J18"))
+  below = sheet.center_of(square("J18")).shifted(0.0, 1.15)
   expect player.color_on(tab, "#tracing", below) == inks.night
   expect tab.count(css(".border-label")) == 0
 

@@ -28,10 +28,10 @@ test "the overlay lights what fits, and narrows to the truth" {
   finish = open_game(browser: "another", moves: true)
   sail_like_the_pilot(finish)
   expect finish.texts(css("#tally")) == ["1 place and 1 wind fit."]
-  expect lit_squares(finish) == [square(13, 19)]
+  expect lit_squares(finish) == [square("T14")]
   finish.click("Swim north")
-  expect lit_squares(finish) == [square(14, 17)]
-  expect color_on(finish, "#lanterns", sheet.center_of(square(14, 17)).shifted(0.3, 0.0))
+  expect lit_squares(finish) == [square("R15")]
+  expect color_on(finish, "#lanterns", sheet.center_of(square("R15")).shifted(0.3, 0.0))
     == inks.gold
 }
 
@@ -42,7 +42,7 @@ test "a spark's place in its square tells its wind" {
   wait(1s)
 
   // F28 is 2 high and H28 isn't, so a wind to the south leads to G28, and one to the north doesn't.
-  middle = sheet.center_of(square(27, 6))
+  middle = sheet.center_of(square("G28"))
   expect color_on(tab, "#lanterns", middle.shifted(0.0, 0.25)) == inks.gold
   expect color_on(tab, "#lanterns", middle.shifted(0.0, -0.25)) == "clear"
 }
@@ -55,8 +55,8 @@ test "with the overlay off, nothing on the page tells what fits" {
   tab.click("Overlay")
   wait(1s)
   expect tab.count(css("#tally")) == 0 and not tab.screen().contains("T14")
-  expect color_on(tab, "#lanterns", sheet.center_of(square(13, 19))) == "clear"
-  expect color_on(tab, "#lanterns", sheet.center_of(square(3, 3))) == "clear"
+  expect color_on(tab, "#lanterns", sheet.center_of(square("T14"))) == "clear"
+  expect color_on(tab, "#lanterns", sheet.center_of(square("D4"))) == "clear"
 }
 
 test "another voyage draws its own country" {
@@ -87,7 +87,7 @@ test "spot heights take the place of the towns' names, and leave their dots clea
   tab = open_game()
   tab.resize(1400, 900, pixel_ratio: 2.0)
   towns = Plan(first_ticket).towns
-  expect towns.size == 6 and towns.has(Town { name: "Heathergate", square: square(14, 16) })
+  expect towns.size == 6 and towns.has(Town { name: "Heathergate", square: square("Q15") })
   for shows_heights in [false, true] {
     if shows_heights { tab.click("Spot heights") }
     for town in towns {
@@ -108,7 +108,7 @@ test "once the mail has gone, the chart names the postcard's town, with spot hei
   tab = open_game()
   if each(false, true) { tab.click("Spot heights") }
   sail_like_the_pilot(tab)
-  player.click_square(tab, each(square(13, 19), square(13, 18)))
+  player.click_square(tab, each(square("T14"), square("S14")))
   tab.click("Wind: 1 east")
   tab.click("Drop the mail")
   expect tab.has_text(css(".postcard h2"), "Heathergate")
@@ -122,7 +122,7 @@ test "a last match is a dark lantern in a gold frame, with its spark on the side
   set_time_limit(120s)
   tab = open_game()
   sail_like_the_pilot(tab)
-  middle = sheet.center_of(square(13, 19))
+  middle = sheet.center_of(square("T14"))
   expect color_on(tab, "#lanterns", middle.shifted(0.35, 0.0)) == inks.gold
   expect color_on(tab, "#lanterns", middle.shifted(-0.35, 0.0)) == inks.night
   expect color_on(tab, "#lanterns", middle.shifted(-0.48, 0.0)) == inks.gold
@@ -150,7 +150,7 @@ test "each town's reach is outlined, with spot heights or without, and keeps its
 
   // These are the squares in Heathergate's reach that are clear of its name and the coast.
   tab.click("Spot heights")
-  for place in [square(13, 15), square(14, 15), square(13, 17)] {
+  for place in [square("P14"), square("P15"), square("R14")] {
     tint = inks.tint(plan.voyage.ground.height(place))
     expect color_on(tab, "#country", sheet.center_of(place)) == tint
   }

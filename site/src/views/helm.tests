@@ -112,26 +112,26 @@ test "the helm gives each move's square by the answer, right or wrong, and marks
   set_time_limit(120s)
   tab = open_game()
   play(tab, "lqlclelalql")
-  click_square(tab, square(13, 19))
+  click_square(tab, square("T14"))
   expect destinations(tab) == "" and marked(tab).is_empty()
   tab.click("Wind: 1 east")
   expect destinations(tab) == "R13 R15 R17 T13 T15 T17 V13 V15 V17" and marked(tab) == ["R15"]
   expect tab.attribute("Swim north", "aria-description")
     == "to R15, where Heathergate is waiting for a parcel"
-  click_square(tab, square(5, 5))
+  click_square(tab, square("F6"))
   expect destinations(tab) == "D5 D7 D9 F5 F7 F9 H5 H7 H9" and marked(tab) == ["D9", "F9"]
 }
 
 test "a town that has had a parcel by the answer is no longer marked" {
   set_time_limit(120s)
-  tab = open_with_answer(square(13, 19))
+  tab = open_with_answer(square("T14"))
   play(tab, "w")
   expect marked(tab) == ["P14", "P16", "R14", "R16"]
   play(tab, "p")
   expect marked(tab).is_empty()
 
   // By this answer the parcel was lost, and Heathergate is still waiting.
-  click_square(tab, square(13, 19))
+  click_square(tab, square("T14"))
   expect marked(tab) == ["R15"]
 }
 
@@ -143,7 +143,7 @@ test "the advice asks for the overlay's last answer, except while that's the pla
   tab = open_game()
   play(tab, "lqlclelalql")
   expect tab.is_visible(asking)
-  click_square(tab, square(13, 19))
+  click_square(tab, square("T14"))
   expect tab.is_visible(asking)
   tab.click("Wind: 1 east")
   expect tab.is_visible(agreeing) and not tab.is_visible(asking)
@@ -152,7 +152,7 @@ test "the advice asks for the overlay's last answer, except while that's the pla
     expect tab.is_visible(agreeing)
   }
 
-  if each(false, true) { tab.click("Wind: calm") } else { click_square(tab, square(14, 19)) }
+  if each(false, true) { tab.click("Wind: calm") } else { click_square(tab, square("T15")) }
   expect tab.is_visible(asking) and not tab.is_visible(agreeing)
 }
 
@@ -160,7 +160,7 @@ test "without the overlay the advice never agrees with an answer, and taking bac
   set_time_limit(120s)
   tab = open_game()
   play(tab, "olqlclelalql")
-  click_square(tab, square(13, 19))
+  click_square(tab, square("T14"))
   for control in ["Wind: 1 east", "Swim south", "Take back"] {
     tab.click(control)
     expect not tab.screen().contains(agreeing)

@@ -20,11 +20,11 @@ test "the logbook places the parcels once there's an answer, by that alone, and 
   set_time_limit(120s)
   tab = open_game()
   play(tab, "olqlclelalqldpqp")
-  click_square(tab, square(7, 3))
+  click_square(tab, square("D8"))
   expect logged_parcels(tab) == ["12:00", "13:00"]
   tab.click("Wind: 1 east")
   expect logged_parcels(tab) == ["12:00 F9 Rookgate", "13:00 D8 lost"]
-  click_square(tab, square(15, 17))
+  click_square(tab, square("R16"))
   expect logged_parcels(tab) == ["12:00 T17 lost", "13:00 R16 Heathergate"]
   tab.click("Drop the mail")
   expect tab.texts(css(".earned")) == ["Delivered", "Within par", "No overlay"]

@@ -23,7 +23,7 @@ test "the right position and wind deliver the mail to the nearest town" {
   expect tab.is_visible("We were over T14 (as you said), and the wind was 1 east (as you said).")
   expect tab.is_visible("You took 6 soundings, and par is 6. Your logbook left no doubt.")
   expect seals_earned(tab) == ["Delivered", "Within par"]
-  expect color_on(tab, "#reveal", sheet.center_of(square(14, 16)).shifted(-0.3, 0.25)) == "#ffffff"
+  expect color_on(tab, "#reveal", sheet.center_of(square("Q15")).shifted(-0.3, 0.25)) == "#ffffff"
   expect tab.count(css(".log-note")) == 0
   expect not tab.is_visible("Drop the mail") and not tab.is_visible("Lower the line")
 }
@@ -32,7 +32,7 @@ test "the right position with the wrong wind loses the mail" {
   set_time_limit(120s)
   tab = open_game()
   sail_like_the_pilot(tab)
-  click_square(tab, square(13, 19))
+  click_square(tab, square("T14"))
   tab.click("Wind: calm")
   tab.click("Drop the mail")
   expect tab.is_visible("No post for Heathergate today")
@@ -44,14 +44,14 @@ test "the right position with the wrong wind loses the mail" {
 test "a wild guess is answered with the true track" {
   tab = open_game()
   tab.click("Lower the line")
-  click_square(tab, square(20, 9))
+  click_square(tab, square("J21"))
   tab.click("Wind: 1 east")
   tab.click("Drop the mail")
   expect tab.is_visible("We were over X11 (not J21), and the wind was 1 east (as you said).")
   expect tab.is_visible(
     "You took 1 sounding, and par is 6. Your logbook still allowed 1,170 answers."
   )
-  expect color_on(tab, "#reveal", sheet.center_of(square(10, 23)).shifted(-0.4, 0.0))
+  expect color_on(tab, "#reveal", sheet.center_of(square("X11")).shifted(-0.4, 0.0))
     == tracks.agrees
 }
 
@@ -89,24 +89,22 @@ fn lose_mail(tab: BrowserTab, named: Square, wind: Str) {
   tab.click("Drop the mail")
 }
 
-// X11, V10, X13, V16, V15 and T14.
 const true_track: List<Square> = [
-  square(10, 23), square(9, 21), square(12, 23), square(15, 21), square(14, 21), square(13, 19),
+  square("X11"), square("V10"), square("X13"), square("V16"), square("V15"), square("T14"),
 ]
 
 test "after lost mail the chart has the named track too, and the logbook says that it checks that" {
   set_time_limit(120s)
   tab = open_game(moves: each(false, true))
-  lose_mail(tab, square(5, 5), "1 east")
+  lose_mail(tab, square("F6"), "1 east")
   wait(3s)
-  named = [square(2, 9), square(1, 7), square(4, 9), square(7, 7), square(6, 7), square(5, 5)]
-  expect named.map(place => place.name()) == ["J3", "H2", "J5", "H8", "H7", "F6"]
+  named = [square("J3"), square("H2"), square("J5"), square("H8"), square("H7"), square("F6")]
   expect rings_at(tab, named[..1]) == ["pale green"]
   expect rings_at(tab, named[1..]) == List.filled(5, "pale red")
   expect rings_at(tab, true_track) == List.filled(6, "green")
 
   // These are halfway along each track's third leg.
-  expect marks_at(tab, [square(5, 8), square(13, 22)], 0.5, 0.0) == ["pale line", "true line"]
+  expect marks_at(tab, [square("I6"), square("W14")], 0.5, 0.0) == ["pale line", "true line"]
   expect tab.texts(css(".check")) == ["fits", "map 4", "map 1", "map 2", "map 2", "map 4"]
   expect tab.texts(css(".logbook .log-note"))
     == ["These cards check the answer that you named: F6 and 1 east. Its track is the paler one."]
@@ -116,7 +114,7 @@ test "after lost mail the chart has the named track too, and the logbook says th
 test "the named track lies beneath the true one" {
   set_time_limit(120s)
   tab = open_game()
-  lose_mail(tab, square(14, 19), "1 east")
+  lose_mail(tab, square("T15"), "1 east")
   expect tab.texts(css(".check"))[4] == "map 0"
   expect rings_at(tab, true_track) == List.filled(6, "green")
 }
@@ -125,9 +123,9 @@ test "the named track lies beneath the true one" {
 test "the labels cover no ring of the named track, even where only its wind is wrong" {
   set_time_limit(120s)
   (named, wind, beads) = each(
-    (square(11, 15), "1 east", [square(12, 17), square(13, 17)]),
-    (square(11, 16), "1 east", [square(12, 18), square(13, 18)]),
-    (square(13, 19), "1 east, 1 south", [square(10, 18), square(9, 17)]),
+    (square("P12"), "1 east", [square("R13"), square("R14")]),
+    (square("Q12"), "1 east", [square("S13"), square("S14")]),
+    (square("T14"), "1 east, 1 south", [square("S11"), square("R10")]),
   )
 
   tab = open_game()
@@ -159,10 +157,10 @@ test "a miss by one square has two labels that can be read" {
   set_time_limit(120s)
   tab = open_game()
   sail_like_the_pilot(tab)
-  click_square(tab, square(14, 19))
+  click_square(tab, square("T15"))
   tab.click("Wind: 1 east")
   tab.click("Drop the mail")
-  expect label_heights(tab, sheet.center_of(square(13, 19)).x, square(13, 19)) == [40, 40]
+  expect label_heights(tab, sheet.center_of(square("T14")).x, square("T14")) == [40, 40]
 }
 
 // These keys leave the first voyage at the bottom edge, near the top and the bottom, and in the
@@ -170,10 +168,10 @@ test "a miss by one square has two labels that can be read" {
 test "wherever a near miss lands, both labels are whole and neither covers a mark" {
   set_time_limit(120s)
   (keys, truth) = each(
-    ("l", square(10, 23)),
-    ("lx", square(11, 1)),
-    ("lw", square(11, 21)),
-    ("lwww", square(13, 17)),
+    ("l", square("X11")),
+    ("lx", square("B12")),
+    ("lw", square("V12")),
+    ("lwww", square("R14")),
   )
   var rng = random.new(rows * each(0..3) + truth.row)
   near = grid.all_squares().filter(place => {
@@ -198,7 +196,7 @@ test "wherever a near miss lands, both labels are whole and neither covers a mar
 test "the mail can't be dropped until both the position and the wind are named" {
   tab = open_game()
   tab.click("Lower the line")
-  click_square(tab, square(20, 9))
+  click_square(tab, square("J21"))
   expect tab.is_disabled("Drop the mail")
   tab.click("Wind: calm")
   expect tab.is_enabled("Drop the mail")
@@ -223,7 +221,7 @@ test "one sounding over par costs its seal" {
   set_time_limit(120s)
   tab = open_game()
   sail_like_the_pilot(tab)
-  click_square(tab, square(13, 19))
+  click_square(tab, square("T14"))
   tab.click("Wind: 1 east")
   tab.click("Drift")
   tab.click("Lower the line")
@@ -239,7 +237,7 @@ fn parcels_at(tab: BrowserTab, places: [Square]) -> List<Text> {
 
 test "three parcels to three towns, the last at dusk, make a full round" {
   set_time_limit(120s)
-  tab = open_with_answer(square(13, 19))
+  tab = open_with_answer(square("T14"))
   play(tab, "wpdewpqqqp")
   expect tab.texts(css("#position")) == ["H19"]
   tab.click("Drop the mail")
@@ -254,7 +252,7 @@ test "three parcels to three towns, the last at dusk, make a full round" {
 
 test "a full round earns nothing if the mail is lost" {
   set_time_limit(120s)
-  tab = open_with_answer(square(13, 19))
+  tab = open_with_answer(square("T14"))
   play(tab, "wpdewpqqqp")
   tab.press("left")
   tab.click("Drop the mail")
@@ -264,7 +262,7 @@ test "a full round earns nothing if the mail is lost" {
 
 test "a parcel is lost at a town that has had one, and out of reach" {
   set_time_limit(120s)
-  tab = open_with_answer(square(13, 19))
+  tab = open_with_answer(square("T14"))
   play(tab, "wpspsps")
   expect tab.is_disabled("Drop a parcel") and tab.texts(css("#position")) == ["R18"]
   tab.click("Drop the mail")
@@ -274,21 +272,21 @@ test "a parcel is lost at a town that has had one, and out of reach" {
     "13:00 R16 lost: Heathergate had had one",
     "14:00 R17 lost: out of reach",
   ]
-  expect parcels_at(tab, [square(14, 17), square(15, 17), square(16, 17)])
+  expect parcels_at(tab, [square("R15"), square("R16"), square("R17")])
     == ["arrived", "lost", "lost"]
   expect seals_earned(tab) == ["Delivered", "Within par"]
 }
 
 test "after a wrong answer the postcard has the truth, and the logbook says what it said before" {
   set_time_limit(120s)
-  tab = open_with_answer(square(5, 5))
+  tab = open_with_answer(square("F6"))
   play(tab, "dpqp")
   reckoned: List<Text> = ["12:00 F9 Rookgate", "13:00 D8 lost"]
   expect logged_parcels(tab) == reckoned and tab.texts(css("#position")) == ["D8"]
   tab.click("Drop the mail")
   expect round(tab)[1..] == ["12:00 T17 lost: out of reach", "13:00 R16 Heathergate"]
   expect seals_earned(tab).is_empty() and logged_parcels(tab) == reckoned
-  expect parcels_at(tab, [square(16, 19), square(15, 17), square(8, 5)])
+  expect parcels_at(tab, [square("T17"), square("R16"), square("F9")])
     == ["lost", "arrived", "none"]
 }
 
@@ -296,7 +294,7 @@ test "matching a round of two, over the chart's edge, is a full round with a par
   set_time_limit(120s)
   tab = open_game("/?voyage=2")
   play(tab, "lelqlzldl")
-  click_square(tab, square(8, 20))
+  click_square(tab, square("U9"))
   tab.click("Wind: 1 west")
   play(tab, "wqqqpczaqp")
   expect tab.texts(css("#parcels-left, #position")) == ["1", "O27"]
@@ -314,8 +312,8 @@ test "lost mail's labels keep off the parcels" {
   set_time_limit(120s)
   tab = open_game()
   play(tab, "lwpx")
-  click_square(tab, square(30, 10))
+  click_square(tab, square("K31"))
   tab.click("Wind: calm")
   tab.click("Drop the mail")
-  expect tab.has_text(css("#truth"), "X13") and parcels_at(tab, [square(11, 21)]) == ["lost"]
+  expect tab.has_text(css("#truth"), "X13") and parcels_at(tab, [square("V12")]) == ["lost"]
 }

@@ -19,16 +19,16 @@ test "the true position and wind make every sounding fit" {
   set_time_limit(120s)
   tab = open_game()
   sail_like_the_pilot(tab)
-  click_square(tab, square(13, 19))
+  click_square(tab, square("T14"))
   tab.click("Wind: 1 east")
   expect position(tab) == "T14" and tab.texts(css("#wind")) == ["1 east"]
   expect tab.texts(css(".check")) == List.filled(6, "fits")
-  for place in [square(10, 23), square(9, 21), square(12, 23), square(15, 21), square(13, 19)] {
+  for place in [square("X11"), square("V10"), square("X13"), square("V16"), square("T14")] {
     expect ring_at(tab, place) == tracks.agrees
   }
 
   // This is halfway along the leg from X13 to V16.
-  expect color_on(tab, "#tracing", sheet.center_of(square(13, 22)).shifted(0.5, 0.0))
+  expect color_on(tab, "#tracing", sheet.center_of(square("W14")).shifted(0.5, 0.0))
     == tracks.pencil
 }
 
@@ -36,13 +36,13 @@ test "with the wrong wind, each card gives the chart's height under its bead" {
   set_time_limit(120s)
   tab = open_game()
   sail_like_the_pilot(tab)
-  click_square(tab, square(13, 19))
+  click_square(tab, square("T14"))
 
   // In a calm the track runs X16, V14, X16, V18, V16 and T14.
   expect tab.texts(css(".check")) == ["map 1", "map 2", "map 1", "fits", "map 0", "fits"]
   tab.hover("Drift")
-  expect ring_at(tab, square(15, 23)) == tracks.differs
-  expect ring_at(tab, square(17, 21)) == tracks.agrees
+  expect ring_at(tab, square("X16")) == tracks.differs
+  expect ring_at(tab, square("V18")) == tracks.agrees
 }
 
 test "a pin for an earlier sounding is reckoned forward, in whichever wind is named" {
@@ -53,17 +53,17 @@ test "a pin for an earlier sounding is reckoned forward, in whichever wind is na
   expect tab.is_visible("Pin where we were at 06:00. Height 2 is outlined.")
 
   // F28 is 2 high. So is the square north of it, but not the one to its south.
-  middle = sheet.center_of(square(27, 5))
+  middle = sheet.center_of(square("F28"))
   expect color_on(tab, "#tracing", middle.shifted(0.0, 0.5)) == tracks.pencil
   expect color_on(tab, "#tracing", middle.shifted(0.0, -0.5)) == "clear"
-  click_square(tab, square(10, 23))
+  click_square(tab, square("X11"))
   expect position(tab) == "T9"
   tab.click("Wind: 1 east")
   expect position(tab) == "T14"
 
   // A second press lets go, and pins are for the present again.
   tab.click(css(".log > :first-child button"))
-  click_square(tab, square(3, 3))
+  click_square(tab, square("D4"))
   expect position(tab) == "D4"
 }
 
@@ -71,29 +71,29 @@ test "the named position moves on with the whale, and a move lets go of the soun
   tab = open_game()
   tab.click("Lower the line")
   tab.click(css(".sounding"))
-  click_square(tab, square(0, 0))
+  click_square(tab, square("A1"))
   tab.click("Wind: 1 west, 1 south")
   tab.click("Swim north")
   expect position(tab) == "X36"
-  click_square(tab, square(5, 5))
+  click_square(tab, square("F6"))
   expect position(tab) == "F6"
 }
 
 test "pointing only previews, and nothing is pinned before the first sounding or in the margin" {
   tab = open_game()
-  click_square(tab, square(5, 5))
+  click_square(tab, square("F6"))
   tab.click("Lower the line")
-  point_at_square(tab, square(20, 9))
-  expect ring_at(tab, square(20, 9)) != "clear"
+  point_at_square(tab, square("J21"))
+  expect ring_at(tab, square("J21")) != "clear"
   tab.point_at(css("#tracing"), 4.0, 200.0)
   tab.pointer_down()
   tab.pointer_up()
-  expect ring_at(tab, square(20, 9)) == "clear" and position(tab) == "pin the chart"
+  expect ring_at(tab, square("J21")) == "clear" and position(tab) == "pin the chart"
 }
 
 // The tracing paper from D28 to F32, at every sixth of a square.
 fn picture(tab: BrowserTab) -> List<Text> {
-  corner = sheet.center_of(square(27, 3)).shifted(-0.4, -0.4)
+  corner = sheet.center_of(square("D28")).shifted(-0.4, -0.4)
   points = List.filled_by(30 * 18, i => corner.shifted(F64(i % 30) / 6.0, F64(i / 30) / 6.0))
   player.colors_on(tab, "#tracing", points)
 }
@@ -103,18 +103,18 @@ test "the pointer adds only its label to the track that it has just pinned" {
   set_time_limit(120s)
   tab = open_game("/?voyage=33")
   for key in "ldlslxlql".chars { tab.press("{key}") }
-  click_square(tab, square(28, 3))
+  click_square(tab, square("D29"))
   if each(false, true) { tab.click(css(".log > :first-child button")) }
-  point_at_square(tab, square(28, 3))
-  label = sheet.center_of(square(28, 3)).shifted(0.0, -1.85)
+  point_at_square(tab, square("D29"))
+  label = sheet.center_of(square("D29")).shifted(0.0, -1.85)
   expect position(tab) == "D29" and color_on(tab, "#tracing", label) == inks.night
   pointed = picture(tab)
   tab.hover("Drift")
   expect color_on(tab, "#tracing", label) == "clear" and picture(tab) == pointed
 
   // Anywhere else, there's still a preview.
-  point_at_square(tab, square(10, 15))
-  expect ring_at(tab, square(10, 15)) != "clear"
+  point_at_square(tab, square("P11"))
+  expect ring_at(tab, square("P11")) != "clear"
 }
 
 test "on a zoomed chart a click pins the square under it, and a drag only pans" {
@@ -122,12 +122,12 @@ test "on a zoomed chart a click pins the square under it, and a drag only pans" 
   tab.click("Lower the line")
   tab.click("Zoom in")
   wait(1s)
-  click_square(tab, square(20, 9))
+  click_square(tab, square("J21"))
   expect position(tab) == "J21"
   wait(1s)
-  point_at_square(tab, square(15, 12))
+  point_at_square(tab, square("M16"))
   tab.pointer_down()
-  point_at_square(tab, square(18, 13))
+  point_at_square(tab, square("N19"))
   tab.pointer_up()
   expect position(tab) == "J21"
 }
@@ -137,7 +137,7 @@ test "a double click pins that square and zooms, as the help says" {
   tab = open_game()
   tab.click("Lower the line")
   whole = tab.bounding_box(css("#tracing"))
-  for _ in 0..2 { click_square(tab, square(20, 9)) }
+  for _ in 0..2 { click_square(tab, square("J21")) }
   wait(1s)
   expect position(tab) == "J21" and tab.bounding_box(css("#tracing")).width > 1.5 * whole.width
   tab.click("How to play")
@@ -172,10 +172,10 @@ fn magnification(tab: BrowserTab) -> Text {
 test "at full zoom, a double click or a double tap pins that square and shows the whole chart" {
   set_time_limit(120s)
   (place, name, is_phone) = each(
-    (square(15, 10), "K16", false),
-    (square(20, 13), "N21", false),
-    (square(21, 9), "J22", false),
-    (square(15, 10), "K16", true),
+    (square("K16"), "K16", false),
+    (square("N21"), "N21", false),
+    (square("J22"), "J22", false),
+    (square("K16"), "K16", true),
   )
 
   tab = open_game()
@@ -191,7 +191,7 @@ test "three double clicks zoom in, in again and all the way out, and each pins t
   tab = open_game()
   tab.press("l")
   for expected in ["2.0", "4.0", "1.0"] {
-    strike(tab, on_screen(tab, square(15, 10)), 2)
+    strike(tab, on_screen(tab, square("K16")), 2)
     expect position(tab) == "K16" and magnification(tab) == expected
   }
 }
@@ -202,7 +202,7 @@ test "at full zoom, a double click on a right answer keeps it, with a sounding h
   play(tab, "lqlclelalql")
   is_held = each(false, true)
   if is_held { tab.click(css(".log > :first-child button")) }
-  place = if is_held { square(10, 23) } else { square(13, 19) }
+  place = if is_held { square("X11") } else { square("T14") }
   click_square(tab, place)
   tab.click("Wind: 1 east")
   for _ in 0..2 { tab.click("Zoom in") }
@@ -280,9 +280,7 @@ test "the wind rose lights just the winds that fit, and only with the overlay" {
 test "the pointer's label has room for a town's name on P14 and R16, and not on R17" {
   set_time_limit(120s)
   tab = open_game()
-  for (place, has_town) in [
-    (square(13, 15), true), (square(15, 17), true), (square(16, 17), false),
-  ] {
+  for (place, has_town) in [(square("P14"), true), (square("R16"), true), (square("R17"), false)] {
     point_at_square(tab, place)
     end = color_on(tab, "#tracing", sheet.center_of(place).shifted(3.0, -1.85))
     expect (place, end == inks.night) == (place, has_town)
@@ -293,18 +291,18 @@ test "once a wind is named, the pinned track marks each parcel as that answer ha
   set_time_limit(120s)
   tab = open_game()
   play(tab, "lqlclelalqldpqp")
-  click_square(tab, square(7, 3))
-  (rookgate, here) = (sheet.center_of(square(8, 5)), sheet.center_of(square(7, 3)))
+  click_square(tab, square("D8"))
+  (rookgate, here) = (sheet.center_of(square("F9")), sheet.center_of(square("D8")))
   expect parcel_mark(tab, "#tracing", here) == "none"
   tab.click("Wind: 1 east")
   expect [rookgate, here].map(at => parcel_mark(tab, "#tracing", at)) == ["arrived", "lost"]
-  expect parcel_mark(tab, "#tracing", sheet.center_of(square(16, 19))) == "none"
+  expect parcel_mark(tab, "#tracing", sheet.center_of(square("T17"))) == "none"
 }
 
 test "a parcel that was dropped with a sounding is marked beside its bead" {
   set_time_limit(120s)
-  tab = player.open_with_answer(square(13, 19))
+  tab = player.open_with_answer(square("T14"))
   play(tab, "p")
-  expect parcel_mark(tab, "#tracing", sheet.center_of(square(13, 19)).shifted(0.55, 0.55)) == "lost"
-  expect ring_at(tab, square(13, 19)) == tracks.agrees
+  expect parcel_mark(tab, "#tracing", sheet.center_of(square("T14")).shifted(0.55, 0.55)) == "lost"
+  expect ring_at(tab, square("T14")) == tracks.agrees
 }
