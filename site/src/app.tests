@@ -1,13 +1,13 @@
 import test_tabs { BrowserTab, TabStorageArea, css }
-import ./player { click_square, deliver, open_game, sail_like_the_pilot }
+import ./player {
+  deliver, drop_mail_at, heights, name_fix, open_game, play, sail_like_the_pilot, seals_earned,
+}
 import ./rules/grid { Fix, Weather, calm, square }
 import ./rules/plan { Plan, Ticket }
 import ./rules/voyage { Order }
 import ./words
 
 with test_tabs
-
-fn heights(tab: BrowserTab) -> List<Text> { tab.texts(css(".log .height")) }
 
 fn voyage_line(tab: BrowserTab) -> Text { tab.texts(css("#voyage")).join("") }
 
@@ -17,11 +17,10 @@ test "a reload keeps the logbook, the tracing and the switches" {
   tab.click("Lower the line")
   tab.click("Swim northwest")
   tab.click("Lower the line")
-  click_square(tab, square("D4"))
-  tab.click("Wind: 1 west")
+  name_fix(tab, square("D4"), "1 west")
   tab.click("Overlay")
   tab.reload()
-  expect heights(tab) == ["2", "1"] and not tab.is_checked("Overlay")
+  expect heights(tab) == [2, 1] and not tab.is_checked("Overlay")
   expect tab.texts(css("#position, #wind")) == ["D4", "1 west"]
 }
 
@@ -32,7 +31,7 @@ test "a delivery is counted once, and the next voyage starts clean" {
   deliver(tab)
   tab.reload()
   expect voyage_line(tab) == "Voyage 1 · Breeze · Par 6 · Pilot's round 3 · 1 delivered"
-  expect tab.texts(css(".earned")) == ["Delivered", "Within par"]
+  expect seals_earned(tab) == ["Delivered", "Within par"]
   tab.click("Copy link")
   expect (tab.copied() else "").ends_with("/?voyage=1&weather=breeze")
   tab.click("Next voyage")
@@ -52,7 +51,7 @@ test "a chosen voyage goes in the address, and the one that was left is kept" {
   tab.visit("/")
   expect voyage_line(tab).starts_with("Voyage 77 · Gale") and heights(tab).is_empty()
   tab.visit("/?voyage=1")
-  expect heights(tab) == ["2"]
+  expect heights(tab) == [2]
 }
 
 // The page plans a voyage in JavaScript, while the tests that pin the voyages run as native code.
@@ -68,13 +67,11 @@ test "a link opens the very voyage that its number was published with" {
   voyage.obey(:drop_mail(Fix { square: square("A1"), wind: calm }))
   verdict = voyage.verdict else panic("the mail has gone")
 
-  for key in ["l", "d", "l", "x", "l"] { tab.press(key) }
-  click_square(tab, square("A1"))
-  tab.click("Wind: calm")
-  tab.click("Drop the mail")
+  play(tab, "l d l x l")
+  drop_mail_at(tab, square("A1"), "calm")
   expect voyage_line(tab)
     == "Voyage {number} · {weather.label} · Par {planned.par} · Pilot's round {planned.round}"
-  expect heights(tab) == voyage.log.soundings.map(sounding => "{sounding.height}")
+  expect heights(tab) == voyage.log.soundings.map(sounding => sounding.height)
   expect tab.texts(css("#truth")) == [words.truth(verdict)]
   expect tab.has_text(css("#score"), words.doubt(answers))
   expect tab.is_visible("No post for {planned.town_nearest(verdict.truth.square).name} today")
@@ -104,7 +101,7 @@ test "a garbled address or a damaged journal gives the first voyage" {
   tab.store(area, "whale.journal", `{"entries": [{"ticket": {"number": 0}}]}`)
   tab.reload()
   tab.click("Lower the line")
-  expect heights(tab) == ["2"]
+  expect heights(tab) == [2]
 }
 
 test "two tabs on one voyage share its soundings, and a third voyage disturbs neither" {
@@ -114,7 +111,7 @@ test "two tabs on one voyage share its soundings, and a third voyage disturbs ne
   third.click("Lower the line")
   second.click("Swim northwest")
   first.click("Lower the line")
-  expect heights(first) == ["2", "1"] and heights(second) == ["2", "1"]
+  expect heights(first) == [2, 1] and heights(second) == [2, 1]
   expect heights(third).size == 1
 }
 
@@ -124,7 +121,7 @@ test "the game goes on when nothing can be saved" {
   tab.click("Lower the line")
   tab.click("Swim northwest")
   tab.click("Lower the line")
-  expect heights(tab) == ["2", "1"]
+  expect heights(tab) == [2, 1]
 }
 
 test "on a phone the page fits the screen, and a tap pins the chart" {
@@ -146,11 +143,7 @@ test "the controls stay in a laptop's window, however long the logbook grows" {
   tab = open_game()
   tab.resize(1280, 720)
   before = tab.bounding_box("Drop the mail")
-  for _ in 0..12 {
-    tab.press("l")
-    tab.press("d")
-  }
-
+  play(tab, "l d ".repeat(12))
   expect tab.bounding_box("Drop the mail") == before and before.y + before.height < 720.0
 }
 
@@ -169,10 +162,10 @@ test "the fullest helm, logbook and postcard fit a laptop's window, and a phone'
   tab = open_game()
   tab.resize(width, height)
   expect_to_fit(tab, height, width < 400)
-  player.play(tab, "lqlclelalqlwpl")
-  click_square(tab, square("W28"))
-  tab.click("Wind: 1 west, 1 south")
-  player.play(tab, "splzpssss")
+  sail_like_the_pilot(tab)
+  play(tab, "w parcel l")
+  name_fix(tab, square("W28"), "1 west, 1 south")
+  play(tab, "s parcel l z parcel s s s s")
   expect_to_fit(tab, height, width < 400)
   tab.click("Drop the mail")
   expect tab.count(css(".sounding, .move")) == 20 and tab.count(css(".parcels li")) == 6

@@ -1,7 +1,10 @@
 import json
 import random
 import test_tabs { BrowserTab, TabStorageArea, css, wait }
-import ./player { click_square, deliver, open_game, sail_like_the_pilot }
+import ./player {
+  choose_voyage, click_square, deliver, drop_mail_at, heights, lit_squares, name_fix, open_game,
+  open_with_answer, play, sail_like_the_pilot, seals_earned,
+}
 import ./rules/grid { square }
 
 with test_tabs
@@ -16,8 +19,6 @@ fn unheard_by(tab: BrowserTab, steps: fn()) {
   tab.store(:unsent, "whale.journal", after, is_heard: false)
 }
 
-fn heights(tab: BrowserTab) -> List<Text> { tab.texts(css(".log .height")) }
-
 test "a tab that missed a glimpse of the overlay can't win its seal back" {
   set_time_limit(120s)
   tab = open_game()
@@ -29,15 +30,14 @@ test "a tab that missed a glimpse of the overlay can't win its seal back" {
   })
 
   deliver(tab)
-  expect tab.texts(css(".earned")) == ["Delivered", "Within par"]
+  expect seals_earned(tab) == ["Delivered", "Within par"]
 }
 
 test "a tab that missed the drop doesn't get a second try" {
   set_time_limit(120s)
   tab = open_game()
   sail_like_the_pilot(tab)
-  click_square(tab, square("T14"))
-  tab.click("Wind: calm")
+  name_fix(tab, square("T14"), "calm")
   unheard_by(tab, () => tab.click("Drop the mail"))
   tab.click(each("Wind: 1 east", "Drift"))
   expect tab.is_visible("No post for Heathergate today")
@@ -50,29 +50,28 @@ test "a tab that missed the delivery can't take away a seal that it earned" {
   sail_like_the_pilot(tab)
   unheard_by(tab, () => deliver(tab))
   tab.click("Overlay")
-  expect tab.texts(css(".earned")) == ["Delivered", "Within par", "No overlay"]
+  expect seals_earned(tab) == ["Delivered", "Within par", "No overlay"]
 }
 
 test "a tab that missed a sounding catches up, and gives no order on an old logbook" {
   set_time_limit(120s)
   tab = open_game()
   tab.click("Lower the line")
-  click_square(tab, square("X11"))
-  tab.click("Wind: calm")
+  name_fix(tab, square("X11"), "calm")
   unheard_by(tab, () => {
     tab.click("Swim northwest")
     tab.click("Lower the line")
   })
 
   tab.click(each("Swim east", "Drop the mail", "Drop a parcel"))
-  expect heights(tab) == ["2", "1"] and tab.texts(css("#hours-left, #parcels-left")) == ["11", "3"]
+  expect heights(tab) == [2, 1] and tab.texts(css("#hours-left, #parcels-left")) == ["11", "3"]
 }
 
 test "a tab that missed a take-back catches up, and takes back no move that it hasn't seen" {
   set_time_limit(120s)
   tab = open_game()
-  player.play(tab, "lw")
-  unheard_by(tab, () => player.play(tab, "ud"))
+  play(tab, "l w")
+  unheard_by(tab, () => play(tab, "u d"))
   tab.click("Take back")
   expect tab.count(css(".move")) == 1 and tab.attribute(css(".move"), "aria-label") == "Swim east"
 }
@@ -103,10 +102,7 @@ test "a parcel is kept by a reload, and shared with a second tab" {
 
 test "the logbook checks the answer that was dropped, whatever another tab has traced" {
   set_time_limit(120s)
-  tab = open_game()
-  sail_like_the_pilot(tab)
-  click_square(tab, square("T14"))
-  tab.click("Wind: 1 east")
+  tab = open_with_answer(square("T14"))
   unheard_by(tab, () => tab.click("Wind: calm"))
   tab.click("Drop the mail")
   expect tab.is_visible("Delivered to Heathergate")
@@ -121,11 +117,9 @@ test "a glimpse in one tab costs the seal in another, and on that voyage alone" 
   other.click("Overlay")
   if glimpsed != 1 { tab.click("Lower the line") }
   tab.reload()
-  click_square(tab, square("X11"))
-  tab.click("Wind: 1 east")
-  tab.click("Drop the mail")
-  expect tab.texts(css(".earned")).has("Delivered")
-  expect tab.texts(css(".earned")).has("No overlay") == (glimpsed == 2)
+  drop_mail_at(tab, square("X11"), "1 east")
+  expect seals_earned(tab).has("Delivered")
+  expect seals_earned(tab).has("No overlay") == (glimpsed == 2)
 }
 
 test "the overlay on one voyage doesn't cost the seal of another, in a tab that's out of sight" {
@@ -139,13 +133,7 @@ test "the overlay on one voyage doesn't cost the seal of another, in a tab that'
   other.click("Overlay")
   tab.show()
   deliver(tab)
-  expect tab.texts(css(".earned")) == ["Delivered", "Within par", "No overlay"]
-}
-
-fn choose_voyage(tab: BrowserTab, number: Int) {
-  tab.click("Voyages")
-  tab.type(css("dialog input[inputmode]"), "{number}")
-  tab.click("Set sail")
+  expect seals_earned(tab) == ["Delivered", "Within par", "No overlay"]
 }
 
 type Detour = in_another_tab | by_link | by_chooser
@@ -155,44 +143,42 @@ test "whatever is done on another voyage, one without the overlay is found as it
   detour = each(Detour.in_another_tab, Detour.by_link, Detour.by_chooser)
   var rng = random.new(3 * each(0..2) + Int(detour))
   tab = open_game()
-  for key in ["o", "l"] { tab.press(key) }
-  click_square(tab, square("X11"))
-  tab.click("Wind: 1 east")
+  play(tab, "o l")
+  name_fix(tab, square("X11"), "1 east")
   left = tab.texts(css(".bridge, .log"))
 
   other = if detour == :in_another_tab { open_game() } else { tab }
   if detour == :by_link { other.visit("/?voyage=2") } else { choose_voyage(other, 2) }
   var keys: List<Text> = ["o", "o", "o", "h", "l", "l", "w", "d", "up", "shift+left"]
   rng.shuffle(edit keys)
-  for key in keys { other.press(key) }
+  play(other, keys.join(" "))
   if detour == :by_link { tab.visit("/?voyage=1") }
   if detour == :by_chooser { choose_voyage(tab, 1) }
 
   expect tab.texts(css(".bridge, .log")) == left and not tab.is_checked("Overlay")
   tab.click("Drop the mail")
-  expect tab.texts(css(".earned")) == ["Delivered", "Within par", "No overlay"]
+  expect seals_earned(tab) == ["Delivered", "Within par", "No overlay"]
 }
 
 test "a voyage that was left without the overlay shows it when asked, and that costs its seal" {
   set_time_limit(120s)
   tab = open_game()
-  for key in ["o", "l"] { tab.press(key) }
+  play(tab, "o l")
   choose_voyage(tab, 2)
   tab.press("o")
   choose_voyage(tab, 1)
   if each(false, true) { tab.press("o") } else { tab.click("Overlay") }
   tab.reload()
   expect tab.is_checked("Overlay") and tab.texts(css("#tally")) == ["130 places and 9 winds fit."]
-  click_square(tab, square("X11"))
-  tab.click("Wind: 1 east")
-  tab.click("Drop the mail")
-  expect tab.texts(css(".earned")) == ["Delivered", "Within par"]
+  drop_mail_at(tab, square("X11"), "1 east")
+  expect seals_earned(tab) == ["Delivered", "Within par"]
 }
 
 // The pilot's voyage without the overlay, which has since been turned on in another.
 fn open_with_overlay_on_elsewhere() -> BrowserTab {
   tab = open_game()
-  player.play(tab, "olqlclelalql")
+  tab.press("o")
+  sail_like_the_pilot(tab)
   choose_voyage(tab, 9)
   tab.click("Overlay")
   expect tab.is_checked("Overlay")
@@ -204,22 +190,18 @@ test "mail that's delivered or lost leaves the overlay off, and the next voyage 
   set_time_limit(120s)
   is_delivered = each(true, false)
   tab = open_with_overlay_on_elsewhere()
-  click_square(tab, square(if is_delivered { "T14" } else { "T15" }))
-  tab.click("Wind: 1 east")
-  tab.click("Drop the mail")
+  drop_mail_at(tab, square(if is_delivered { "T14" } else { "T15" }), "1 east")
   expect not tab.is_checked("Overlay")
-  expect tab.texts(css(".earned")).has("No overlay") == is_delivered
+  expect seals_earned(tab).has("No overlay") == is_delivered
 
   if is_delivered { tab.reload() }
   tab.click("Next voyage")
   expect tab.address() == "/?voyage=2&weather=breeze" and not tab.is_checked("Overlay")
   tab.press("l")
-  expect player.lit_squares(tab).is_empty()
-  player.play(tab, "elqlzldl")
-  click_square(tab, square("U9"))
-  tab.click("Wind: 1 west")
-  tab.click("Drop the mail")
-  expect tab.texts(css(".earned")) == ["Delivered", "Within par", "No overlay"]
+  expect lit_squares(tab).is_empty()
+  play(tab, "e l q l z l d l")
+  drop_mail_at(tab, square("U9"), "1 west")
+  expect seals_earned(tab) == ["Delivered", "Within par", "No overlay"]
 }
 
 test "mail that's dropped with the overlay on leaves it on for the next voyage" {
@@ -268,7 +250,7 @@ test "a journal in the published form opens as it was left" {
   tab.store(each(TabStorageArea.local, TabStorageArea.unsent), "whale.journal", published_journal)
   tab.visit("/")
   expect tab.texts(css("#voyage")) == ["Voyage 1 · Breeze · Par 6 · Pilot's round 3 · 1 delivered"]
-  expect tab.texts(css(".earned")) == ["Delivered", "Within par", "No overlay"]
+  expect seals_earned(tab) == ["Delivered", "Within par", "No overlay"]
   tab.visit("/?voyage=75&weather=gale")
   expect tab.texts(css(".log time")) == ["06:00", "08:00"]
   expect tab.texts(css("#position, #wind")) == ["E4", "2 west, 1 south"]
@@ -280,7 +262,7 @@ test "a voyage that was delivered before there were parcels keeps its seals, and
   saved = published_journal.replace(`"has_seen_overlay": false`, `"has_seen_overlay": true`)
   tab.store(:unsent, "whale.journal", saved)
   tab.visit("/")
-  expect tab.texts(css(".earned")) == ["Delivered", "Within par"]
+  expect seals_earned(tab) == ["Delivered", "Within par"]
   expect tab.has_text(css("#voyage"), "· 1 delivered") and tab.is_visible("No parcels dropped")
   expect tab.texts(css("#round")) == ["0 parcels arrived, against the pilot's 3."]
 }
@@ -310,7 +292,7 @@ test "a killed browser loses no sounding" {
   }
 
   tab.reload()
-  expect heights(tab) == ["2", "1", "3", "0", "1", "1"]
+  expect heights(tab) == [2, 1, 3, 0, 1, 1]
 }
 
 const voyage_notice = "A saved voyage couldn't be read, so it starts afresh. The others are kept."
@@ -331,7 +313,7 @@ test "a damaged voyage starts afresh, the page says so, and the others keep thei
   tab.store(:unsent, "whale.journal", saved.replace(`["sound"]`, `["sond"]`), is_heard: false)
 
   tab.visit("/?voyage=1")
-  expect tab.texts(css(".earned")) == ["Delivered", "Within par"]
+  expect seals_earned(tab) == ["Delivered", "Within par"]
   expect tab.texts(css("#voyage")) == ["Voyage 1 · Breeze · Par 6 · Pilot's round 3 · 1 delivered"]
   expect tab.is_visible(voyage_notice)
   first_voyage = tab.texts(css(".masthead, .bridge, .log"))
@@ -377,7 +359,7 @@ test "however a voyage is damaged, and wherever it's saved, the others are just 
     tab.visit("/?voyage=1")
     expect tab.texts(css("#voyage"))
       == ["Voyage 1 · Breeze · Par 6 · Pilot's round 3 · 1 delivered"]
-    expect tab.texts(css(".earned")) == ["Delivered", "Within par", "No overlay"]
+    expect seals_earned(tab) == ["Delivered", "Within par", "No overlay"]
     expect tab.is_visible(notice) == not has_saved
     tab.visit("/?voyage=75&weather=gale")
     expect tab.texts(css(".log time")) == ["06:00", "08:00"] and tab.is_checked("Overlay")
@@ -403,9 +385,9 @@ test "a journal that can't be read at all is kept aside, and the page says so un
     expect tab.is_visible(journal_notice) and heights(tab).is_empty()
   }
 
-  for key in ["l", "q", "l"] { tab.press(key) }
+  play(tab, "l q l")
   tab.reload()
-  expect heights(tab) == ["2", "1"] and not tab.screen().contains("couldn't be read")
+  expect heights(tab) == [2, 1] and not tab.screen().contains("couldn't be read")
   expect is_kept(tab, area, text)
 }
 
@@ -433,10 +415,10 @@ test "with full storage a damaged journal plays on, and is saved and kept aside 
   tab = open_game("/?voyage=2")
   tab.store(:unsent, "whale.journal", text)
   tab.set_storage_full(true)
-  for key in ["l", "d", "l"] { tab.press(key) }
+  play(tab, "l d l")
   expect heights(tab).size == 2 and is_kept(tab, :unsent, text)
   tab.set_storage_full(false)
-  for key in ["d", "l"] { tab.press(key) }
+  play(tab, "d l")
   tab.reload()
   expect heights(tab).size == 3 and is_kept(tab, :unsent, text)
 }

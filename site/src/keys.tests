@@ -1,7 +1,9 @@
 import random
 import test_tabs { BoundingBox, BrowserTab, css, role, wait }
 import ./paint/sheet
-import ./player { click_square, deliver, inside_border, open_game, sail_like_the_pilot }
+import ./player {
+  click_square, deliver, heights, inside_border, name_fix, open_game, play, sail_like_the_pilot,
+}
 import ./rules/grid { Square, Wind, square, square_at }
 import ./words
 
@@ -10,15 +12,14 @@ with test_tabs
 test "a whole voyage can be sailed from the keyboard" {
   set_time_limit(120s)
   tab = open_game()
-  for key in ["l", "q", "l", "c", "l", "e", "l", "a", "l", "q", "l", "up"] { tab.press(key) }
-  expect tab.texts(css(".log .height")) == ["2", "1", "3", "0", "1", "1"]
+  sail_like_the_pilot(tab)
+  tab.press("up")
+  expect heights(tab) == [2, 1, 3, 0, 1, 1]
   expect tab.texts(css("#position")) == ["M19"]
-  for _ in 0..7 { tab.press("down") }
-  for _ in 0..5 { tab.press("left") }
+  play(tab, "down ".repeat(7) + "left ".repeat(5))
 
   // The second press would be too strong for a breeze.
-  tab.press("shift+right")
-  tab.press("shift+right")
+  play(tab, "shift+right shift+right")
   tab.press_in("Drop the mail", "enter")
   expect tab.is_visible("Delivered to Heathergate")
 }
@@ -33,17 +34,15 @@ test "the arrow keys move a pin that was placed by a click" {
 
 test "a key for an order that isn't allowed spends nothing" {
   tab = open_game()
-  for key in ["w", "l", "l", "l"] { tab.press(key) }
+  play(tab, "w l l l")
   expect tab.texts(css("#soundings-left, #hours-left")) == ["7", "12"]
 }
 
 test "the switches have keys, and no key reaches the game through the help" {
   tab = open_game()
-  tab.press("o")
-  tab.press("h")
+  play(tab, "o h")
   expect not tab.is_checked("Overlay") and tab.is_checked("Spot heights")
-  tab.press("?")
-  tab.press("l")
+  play(tab, "? l")
   tab.click("Back to the chart")
   expect tab.texts(css("#soundings-left")) == ["8"]
 }
@@ -108,11 +107,10 @@ test "wherever the focus is, at any zoom, each arrow does its job and pans only 
   var rng = random.new(2 * each(0..3) + if is_held { 1 } else { 0 })
   tab = open_game("/?voyage=3&weather=gale")
   if rng.below(2) == 0 { tab.resize(390, 1400) }
-  for key in ["o", "l", "s"] { tab.press(key) }
+  play(tab, "o l s")
   if is_held { tab.click(css(".sounding")) }
   var pin = square_at(rng.below(grid.columns), rng.below(grid.rows)), wind = grid.calm
-  click_square(tab, pin)
-  tab.click("Wind: calm")
+  name_fix(tab, pin, "calm")
   targets: List<Text> = [role(:group, "Chart"), "Zoom in", "Show all", "Wind: calm", "Overlay"]
   for zoom_key in ["+", "+", "", "", "-", "", "0"] {
     if zoom_key != "" { tab.press_in(role(:group, "Chart"), zoom_key) }
@@ -166,7 +164,7 @@ test "only an arrow brings back a pin that was zoomed out of view, and a new voy
   whole = chart_box(tab)
   tab.press("l")
   click_square(tab, square("B2"))
-  for key in ["+", "+", "d", "l", "h"] { tab.press(key) }
+  play(tab, "+ + d l h")
   expect is_same_zoom(chart_box(tab), BoundingBox { ..whole, width: 4.0 * whole.width })
   expect not is_in_view(tab, chart_box(tab), square("B2"))
   tab.press("shift+down")
@@ -179,7 +177,7 @@ test "only an arrow brings back a pin that was zoomed out of view, and a new voy
 test "on a zoomed chart a held arrow keeps moving the pin, but turns the wind only once" {
   set_time_limit(120s)
   tab = open_game("/?weather=gale&voyage=1")
-  for key in ["l", "up"] { tab.press(key) }
+  play(tab, "l up")
   tab.press_in(role(:group, "Chart"), "+")
   before = chart_box(tab)
   for with_shift in [false, true] {

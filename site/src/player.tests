@@ -46,15 +46,17 @@ pub fn lit_squares(tab: BrowserTab) -> List<Square> {
   })
 }
 
-// The first voyage starts at X11, in a wind of 1 east. These moves lead by V10, X13, V16 and V15 to
-// T14, and the chart has the heights 2, 1, 3, 0, 1 and 1 at those six squares.
-pub fn sail_like_the_pilot(tab: BrowserTab) {
-  tab.click("Lower the line")
-  for heading in ["northwest", "southeast", "northeast", "west", "northwest"] {
-    tab.click("Swim {heading}")
-    tab.click("Lower the line")
+// Takes steps that have spaces between them, such as "l q shift+up". Each is a key to press, but
+// for "parcel", which drops one.
+pub fn play(tab: BrowserTab, steps: Str) {
+  for step in steps.split(' ') {
+    if step == "parcel" { tab.click("Drop a parcel") } else if step != "" { tab.press(step) }
   }
 }
+
+// The pilot's voyage is voyage 1 in a breeze, until 11:00. It starts at X11, in a wind of 1 east,
+// and leads by V10, X13, V16 and V15 to T14. Those six squares are 2, 1, 3, 0, 1 and 1 high.
+pub fn sail_like_the_pilot(tab: BrowserTab) { play(tab, "l q l c l e l a l q l") }
 
 pub fn point_at_square(tab: BrowserTab, square: Square) {
   scale = tab.bounding_box(css("#tracing")).width / sheet.width
@@ -68,29 +70,40 @@ pub fn click_square(tab: BrowserTab, square: Square) {
   tab.pointer_up()
 }
 
-// Names the truth, as it is after `sail_like_the_pilot`.
-pub fn deliver(tab: BrowserTab) {
-  click_square(tab, square("T14"))
-  tab.click("Wind: 1 east")
+// The wind is in the page's words, such as "1 east".
+pub fn name_fix(tab: BrowserTab, place: Square, wind: Str) {
+  click_square(tab, place)
+  tab.click("Wind: {wind}")
+}
+
+pub fn drop_mail_at(tab: BrowserTab, place: Square, wind: Str) {
+  name_fix(tab, place, wind)
   tab.click("Drop the mail")
 }
 
-// Each character is a key to press, but for "p", which drops a parcel.
-pub fn play(tab: BrowserTab, steps: Str) {
-  for step in steps.chars {
-    if step == 'p' { tab.click("Drop a parcel") } else { tab.press("{step}") }
-  }
-}
+// Names the truth, as it is after the pilot's voyage.
+pub fn deliver(tab: BrowserTab) { drop_mail_at(tab, square("T14"), "1 east") }
 
-// The first voyage at 11:00, as the pilot sails it, with this square pinned and the true wind
-// named.
-pub fn open_with_answer(square: Square) -> BrowserTab {
+// The pilot's voyage, with this square pinned and the true wind named.
+pub fn open_with_answer(place: Square) -> BrowserTab {
   tab = open_game()
-  play(tab, "lqlclelalql")
-  click_square(tab, square)
-  tab.click("Wind: 1 east")
+  sail_like_the_pilot(tab)
+  name_fix(tab, place, "1 east")
   tab
 }
+
+pub fn choose_voyage(tab: BrowserTab, number: Int) {
+  tab.click("Voyages")
+  tab.type(css("dialog input[inputmode]"), "{number}")
+  tab.click("Set sail")
+}
+
+// The logbook's soundings.
+pub fn heights(tab: BrowserTab) -> List<Int> {
+  tab.texts(css(".log .height")).map(height => height.to_int() else panic("it's a digit"))
+}
+
+pub fn seals_earned(tab: BrowserTab) -> List<Text> { tab.texts(css(".earned")) }
 
 pub fn logged_parcels(tab: BrowserTab) -> List<Text> { tab.texts(css(".logbook .parcels li")) }
 

@@ -3,7 +3,8 @@ import test_tabs { BrowserTab, css, wait }
 import ./paint/sheet { center_of }
 import ./paint/tracks
 import ./player {
-  click_square, color_on, colors_on, lit_squares, logged_parcels, open_game, open_with_answer, play,
+  color_on, colors_on, deliver, drop_mail_at, heights, lit_squares, logged_parcels, name_fix,
+  open_game, open_with_answer, play, sail_like_the_pilot, seals_earned,
 }
 import ./rules/grid { square, square_at }
 
@@ -50,7 +51,7 @@ test "a move that's taken back gives back its hour, its place in the logbook and
 test "U takes back one move however long it's held, and none that a sounding has followed" {
   set_time_limit(120s)
   tab = open_game()
-  play(tab, "lqldx")
+  play(tab, "l q l d x")
   expect shown(tab, "#clock, #tally").starts_with("09:00 155 places")
   tab.key_down("u")
   tab.key_repeat("u")
@@ -62,12 +63,12 @@ test "U takes back one move however long it's held, and none that a sounding has
     expect shown(tab, "#clock, #tally").starts_with("07:00 73 places")
   }
 
-  play(tab, "clelalql")
-  expect shown(tab, ".log .height") == "2 1 3 0 1 1"
+  play(tab, "c l e l a l q l")
+  expect heights(tab) == [2, 1, 3, 0, 1, 1]
   expect shown(tab, ".log time") == "06:00 07:00 08:00 09:00 10:00 11:00"
-  player.deliver(tab)
+  deliver(tab)
   expect tab.has_text(css("#truth"), "We were over T14 (as you said)")
-  expect tab.texts(css(".earned")) == ["Delivered", "Within par"]
+  expect seals_earned(tab) == ["Delivered", "Within par"]
 }
 
 test "the position and the helm's squares go back with the move" {
@@ -83,9 +84,9 @@ test "the position and the helm's squares go back with the move" {
 test "a pin at the end of the leg goes back to its start, and the track then turns about that" {
   set_time_limit(120s)
   tab = open_game()
-  play(tab, "lqlclelalqlx")
-  click_square(tab, square("V16"))
-  tab.click("Wind: 1 east")
+  sail_like_the_pilot(tab)
+  tab.press("x")
+  name_fix(tab, square("V16"), "1 east")
   first_ring = center_of(square("X12")).shifted(-0.4, 0.0)
   ring = color_on(tab, "#tracing", first_ring)
   expect ring == tracks.agrees or ring == tracks.differs
@@ -100,14 +101,14 @@ test "a pin at the end of the leg goes back to its start, and the track then tur
 test "the day's last move can be taken back at dusk, and the true track doesn't have it" {
   set_time_limit(120s)
   tab = open_with_answer(square("T14"))
-  play(tab, "sssssss")
+  play(tab, "s s s s s s s")
   expect shown(tab, "#clock, #position") == "18:00 T21" and tab.is_disabled("Swim north")
   tab.click("Take back")
   expect shown(tab, "#clock, #position") == "17:00 T20" and tab.is_enabled("Swim north")
   tab.click("Swim north")
   tab.click("Drop the mail")
   expect tab.is_visible("Delivered to Larkford") and tab.has_text(css("#truth"), "over R21")
-  expect tab.texts(css(".earned")) == ["Delivered", "Within par"]
+  expect seals_earned(tab) == ["Delivered", "Within par"]
 
   // These are halfway from T20 to R21, and at T21.
   points = [center_of(square("S20")).shifted(0.5, 0.0), center_of(square("T21"))]
@@ -120,10 +121,9 @@ test "the day's last move can be taken back at dusk, and the true track doesn't 
 test "a move across the chart's edge is taken back, in every tab and after a reload" {
   set_time_limit(120s)
   (tab, other) = (open_game("/?voyage=2"), open_game("/?voyage=2"))
-  play(tab, "lelqlzldl")
-  click_square(tab, square("U9"))
-  tab.click("Wind: 1 west")
-  play(tab, "wqqq")
+  play(tab, "l e l q l z l d l")
+  name_fix(tab, square("U9"), "1 west")
+  play(tab, "w q q q")
   expect shown(tab, "#position") == "M35"
   tab.click("Take back")
   for is_reloaded in [false, true] {
@@ -140,21 +140,19 @@ test "a move across the chart's edge is taken back, in every tab and after a rel
 test "taking back is free, however often" {
   set_time_limit(120s)
   tab = open_game("/?voyage=1&weather=gale")
-  play(tab, "l" + "cu".repeat(20))
+  play(tab, "l" + " c u".repeat(20))
   expect shown(tab, "#tally, #hours-left") == "90 places and 25 winds fit. 12"
-  play(tab, "zlelelwlcl")
-  click_square(tab, square("W19"))
-  tab.click("Wind: 2 south")
-  tab.click("Drop the mail")
+  play(tab, "z l e l e l w l c l")
+  drop_mail_at(tab, square("W19"), "2 south")
   expect tab.is_visible("We were over W19 (as you said), and the wind was 2 south (as you said).")
-  expect tab.texts(css(".earned")) == ["Delivered", "Within par"]
+  expect seals_earned(tab) == ["Delivered", "Within par"]
 }
 
 test "a move that a parcel has followed stands, and a later one goes without disturbing it" {
   set_time_limit(120s)
   tab = open_with_answer(square("T14"))
-  play(tab, "wp")
-  for steps in ["u", "duu"] {
+  play(tab, "w parcel")
+  for steps in ["u", "d u u"] {
     play(tab, steps)
     expect tab.is_disabled("Take back") and tab.is_disabled("Drop a parcel")
     expect shown(tab, "#clock, #parcels-left, #position") == "12:00 2 R15"
@@ -165,14 +163,12 @@ test "a move that a parcel has followed stands, and a later one goes without dis
 test "taking a move back lets go of a sounding, and doesn't undo a glimpse of the overlay" {
   set_time_limit(120s)
   tab = open_game()
-  play(tab, "olwoo")
+  play(tab, "o l w o o")
   tab.click(css(".sounding"))
   tab.press("u")
   expect tab.attribute(css(".sounding"), "aria-pressed") == "false"
-  click_square(tab, square("X11"))
-  tab.click("Wind: 1 east")
-  tab.click("Drop the mail")
-  expect tab.texts(css(".earned")) == ["Delivered", "Within par"]
+  drop_mail_at(tab, square("X11"), "1 east")
+  expect seals_earned(tab) == ["Delivered", "Within par"]
 }
 
 test "a voyage with thousands of moves taken back opens, and plays on" {
@@ -182,6 +178,6 @@ test "a voyage with thousands of moves taken back opens, and plays on" {
   entry = `{"ticket":{"number":1,"weather":"breeze"},"has_seen_overlay":true,"orders":` + orders
   tab.store(:unsent, "whale.journal", `{"entries":[` + entry + "}]}")
   tab.reload()
-  play(tab, "wuql")
-  expect shown(tab, ".log .height, #hours-left") == "11 2 1"
+  play(tab, "w u q l")
+  expect heights(tab) == [2, 1] and shown(tab, "#hours-left") == "11"
 }

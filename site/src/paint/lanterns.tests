@@ -1,6 +1,9 @@
 import random
 import test_tabs { BrowserTab, css, wait }
-import ../player { click_square, lit_squares, open_game }
+import ../player {
+  click_square, color_on, colors_on, drop_mail_at, heights, levels, lit_squares, open_game, play,
+  point_at_square, seals_earned,
+}
 import ../rules/chart { Height }
 import ../rules/grid { Weather, Wind, square }
 import ../rules/plan { Plan, Ticket, last_number }
@@ -152,23 +155,19 @@ fn answers_shown(tab: BrowserTab, weather: Weather) -> List<Text> {
   })
 }
 
-fn heights(tab: BrowserTab) -> Text { tab.texts(css(".log .height")).join(" ") }
-
 test "a calm shows beside another wind, and naming it delivers the mail" {
   set_time_limit(120s)
   tab = sail(75, :breeze, [:north, :north, :north, :drift, :east])
-  expect heights(tab) == "2 2 3 3 3 2"
+  expect heights(tab) == [2, 2, 3, 3, 3, 2]
   expect answers_shown(tab, :breeze) == ["T23: calm; 1 east, 1 south"]
-  click_square(tab, square("T23"))
-  tab.click("Wind: calm")
-  tab.click("Drop the mail")
-  expect tab.texts(css(".earned")).has("Delivered")
+  drop_mail_at(tab, square("T23"), "calm")
+  expect seals_earned(tab).has("Delivered")
 }
 
 test "a calm shows alone and among others, and not where it doesn't fit" {
   set_time_limit(120s)
   tab = sail(75, :breeze, [:east])
-  expect heights(tab) == "2 8" and tab.texts(css("#tally")) == ["3 places and 4 winds fit."]
+  expect heights(tab) == [2, 8] and tab.texts(css("#tally")) == ["3 places and 4 winds fit."]
   expect answers_shown(tab, :breeze)
     == ["B23: calm; 1 east; 1 south", "P31: 1 east, 1 south", "W7: calm"]
 }
@@ -176,29 +175,29 @@ test "a calm shows alone and among others, and not where it doesn't fit" {
 test "a calm shows in a gale" {
   set_time_limit(120s)
   tab = sail(68, :gale, [:southwest, :north, :northwest, :north, :north])
-  expect heights(tab) == "3 1 2 1 1 1"
+  expect heights(tab) == [3, 1, 2, 1, 1, 1]
   expect answers_shown(tab, :gale) == ["K28: calm; 1 west, 2 south"]
 }
 
 test "a wind's strength shows at the chart's edge" {
   set_time_limit(120s)
   strong = sail(53, :gale, [:northwest, :east, :south, :north, :north])
-  expect heights(strong) == "1 0 1 1 4 5" and answers_shown(strong, :gale) == ["A26: 2 north"]
+  expect heights(strong) == [1, 0, 1, 1, 4, 5] and answers_shown(strong, :gale) == ["A26: 2 north"]
   weak = sail(100, :gale, [:southwest, :north, :west, :northeast])
-  expect heights(weak) == "1 3 1 5 3" and answers_shown(weak, :gale) == ["A32: 1 north"]
+  expect heights(weak) == [1, 3, 1, 5, 3] and answers_shown(weak, :gale) == ["A32: 1 north"]
 }
 
 test "squares side by side keep their own winds, which differ only in strength" {
   set_time_limit(120s)
   tab = sail(100, :gale, [:south, :east, :drift, :northeast])
-  expect heights(tab) == "1 1 2 2 8"
+  expect heights(tab) == [1, 1, 2, 2, 8]
   expect answers_shown(tab, :gale) == ["B2: 2 north", "C2: 2 north; 1 north"]
 }
 
 test "a calm shows at the edge, with a wind that blows off the chart" {
   set_time_limit(120s)
   tab = sail(29, :breeze, [:southwest, :west, :southeast, :northwest])
-  expect heights(tab) == "1 1 0 5 0"
+  expect heights(tab) == [1, 1, 0, 5, 0]
   expect answers_shown(tab, :breeze) == ["A17: 1 east, 1 north; calm", "C16: 1 south"]
 }
 
@@ -206,7 +205,7 @@ test "after the first sounding, each square of its height shows all nine winds" 
   set_time_limit(120s)
   tab = sail(1, :breeze, [])
   lit = lit_squares(tab)
-  expect heights(tab) == "2" and lit.size == 130
+  expect heights(tab) == [2] and lit.size == 130
   for place in lit { expect winds_shown(tab, :breeze, place).size == 9 }
 }
 
@@ -230,7 +229,7 @@ test "a bead on a lit square adds nothing that looks like a wind" {
 test "the label for a square that's pointed at hides no wind" {
   set_time_limit(120s)
   tab = sail(100, :gale, [:south, :east, :drift, :northeast])
-  player.point_at_square(tab, square("C2"))
+  point_at_square(tab, square("C2"))
   expect winds_shown(tab, :gale, square("B2")) == [Wind { east: 0, south: -2 }]
 }
 
@@ -255,7 +254,7 @@ test "no track, preview, outline or label changes the winds that a square shows"
     tab.click("Wind: {words.wind_name(winds[rng.below(winds.size)])}")
     click_square(tab, pin)
     if rng.below(2) == 0 { tab.click(css(".log > :first-child button")) }
-    player.point_at_square(tab, pin.moved(rng.below(5) - 2, rng.below(5) - 2))
+    point_at_square(tab, pin.moved(rng.below(5) - 2, rng.below(5) - 2))
 
     nearest = overlay.places(matches).keys().sorted_by(place => place.distance_to(pin))
     for place in nearest[..min(nearest.size, 12)] {
@@ -319,7 +318,7 @@ test "a summit's white bead neither hides a calm nor looks like one" {
   var voyage = Plan(Ticket { number, weather }).voyage
   for order in [Order.sound, :steer(:northwest), :sound] { voyage.obey(order) }
   tab = sail(number, weather, [:northwest])
-  expect heights(tab).ends_with("9")
+  expect heights(tab).last() == 9
   matches = voyage.matches()
   for place in overlay.places(matches) {
     click_square(tab, place)
@@ -356,12 +355,11 @@ test "with motion on, the chart comes to rest on just the winds that fit" {
 test "an overlay that's turned off in the middle of a move leaves nothing behind" {
   set_time_limit(120s)
   tab = open_game("/?voyage=75", moves: true)
-  for key in ["l", "d", "l", "w"] { tab.press(key) }
+  play(tab, "l d l w")
   wait(300ms)
   tab.press("o")
   wait(1s)
-  expect grid.all_squares()
-    .all(place => player.color_on(tab, "#lanterns", center_of(place)) == "clear")
+  expect grid.all_squares().all(place => color_on(tab, "#lanterns", center_of(place)) == "clear")
   tab.press("o")
   expect answers_shown(tab, :breeze)
     == ["A23: 1 south", "O32: 1 east, 1 south", "U7: calm", "X23: calm", "X24: 1 east"]
@@ -372,7 +370,7 @@ test "what another tab does never brings back a match that's been ruled out" {
   set_time_limit(120s)
   tab = open_game("/?voyage=75", moves: true)
   other = open_game("/?voyage=75", moves: true)
-  for key in ["l", "d"] { tab.press(key) }
+  play(tab, "l d")
   wait(1s)
   ruled_out = center_of(square("A24"))
   lit_alpha = alpha_at(tab, ruled_out)
@@ -401,7 +399,7 @@ test "the help says how to read each kind of mark" {
   }
 }
 
-fn tint_levels(height: Height) -> List<Int> { player.levels(inks.tint(height)) }
+fn tint_levels(height: Height) -> List<Int> { levels(inks.tint(height)) }
 
 test "unlit squares have the legend's tints, with the overlay on or off" {
   set_time_limit(120s)
@@ -420,7 +418,7 @@ fn is_bare(tab: BrowserTab, weather: Weather, place: Square) -> Bool {
   gap = if weather == :gale { 0.094 } else { 0.146 }
   spots = [(gap, gap), (-0.49, gap), (0.49, gap), (gap, -0.49), (gap, 0.49)]
   points = spots.map(((east, south)) => center_of(place).shifted(east, south))
-  player.colors_on(tab, "#lanterns", points).all(color => color == "clear")
+  colors_on(tab, "#lanterns", points).all(color => color == "clear")
 }
 
 // Whether the spark that has just moved to `fix` may have flown over a square.
@@ -497,7 +495,7 @@ test "each of a crowd of lit squares has a frame that's plain to see on pale gro
   set_time_limit(120s)
   tab = sail(5, :breeze, [])
   lit = lit_squares(tab)
-  expect heights(tab) == "4" and lit.size == 90
+  expect heights(tab) == [4] and lit.size == 90
   for place in lit {
     expect (place, has_plain_frame(tab, place, 4)) == (place, true)
     expect winds_shown(tab, :breeze, place).size == 9
@@ -529,7 +527,7 @@ test "a reach's outline shows over a crowd's frames, and hides none of its spark
   expect corners.size >= 3
   for place in corners {
     edges = [center_of(place).shifted(0.48, 0.0), center_of(place).shifted(0.0, 0.48)]
-    expect player.colors_on(tab, "#lanterns", edges) == List<Text>.filled(2, country.reach_ink)
+    expect colors_on(tab, "#lanterns", edges) == List<Text>.filled(2, country.reach_ink)
     fitting = matches.filter(fix => fix.square == place).map(fix => fix.wind)
     expect (place, winds_shown(tab, weather, place)) == (place, fitting)
   }
@@ -552,7 +550,7 @@ test "a parcel's mark changes none of the winds that a square shows" {
   weather = each(Weather.breeze, Weather.gale)
   matches = Plan(Ticket { number: 1, weather }).voyage.after([:sound, :steer(:drift)]).matches()
   tab = sail(1, weather, [])
-  player.play(tab, "psp")
+  play(tab, "parcel s parcel")
   tab.click("Wind: 1 east")
   pin = matches[matches.size / 2].square
   click_square(tab, pin)

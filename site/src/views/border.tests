@@ -1,5 +1,7 @@
 import test_tabs { BoundingBox, BrowserTab, css, wait }
-import ../player { click_square, inside_border, open_game, point_at_square, sail_like_the_pilot }
+import ../player {
+  click_square, color_on, inside_border, open_game, play, point_at_square, sail_like_the_pilot,
+}
 import ../rules/grid { Square, square, square_at }
 
 with test_tabs
@@ -102,10 +104,10 @@ test "the border hides no label: that keeps inside it, or goes on it if the over
   // J is the top row, so the label goes below it.
   point_at_square(tab, square("J18"))
   below = sheet.center_of(square("J18")).shifted(0.0, 1.15)
-  expect player.color_on(tab, "#tracing", below) == inks.night
+  expect color_on(tab, "#tracing", below) == inks.night
   expect tab.count(css(".border-label")) == 0
 
-  for key in ["l", "s", "s"] { tab.press(key) }
+  play(tab, "l s s")
   expect tab.texts(css(".border-label")) == ["J18 · height 2"]
   expect not tab.bounding_box(css(".border-label")).overlaps(inside_border(tab))
   if each(false, true) { tab.hover("Drift") } else { tab.press_in("Zoom out", "enter") }

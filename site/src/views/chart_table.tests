@@ -1,6 +1,8 @@
 import test_tabs { BrowserTab, css, wait }
 import ../paint/sheet { Point }
-import ../player { color_on, lit_squares, open_game, sail_like_the_pilot }
+import ../player {
+  color_on, colors_on, drop_mail_at, levels, lit_squares, open_game, sail_like_the_pilot,
+}
 import ../rules/grid { square }
 import ../rules/plan { Plan, first_ticket }
 import ../rules/towns { Town }
@@ -72,7 +74,7 @@ test "another voyage draws its own country" {
 // The colors along a line through a point, a pixel apart, and `reach` of them to each side.
 fn colors_across(tab: BrowserTab, canvas: Str, at: Point, reach: Int) -> List<List<Int>> {
   points = List.filled_by(2 * reach + 1, i => Point { ..at, x: at.x + F64(i - reach) })
-  player.colors_on(tab, canvas, points).filter(color => color != "clear").map(player.levels)
+  colors_on(tab, canvas, points).filter(color => color != "clear").map(levels)
 }
 
 // Whether there's lettering to the east of a town's dot and above it, between two rows of digits.
@@ -108,9 +110,7 @@ test "once the mail has gone, the chart names the postcard's town, with spot hei
   tab = open_game()
   if each(false, true) { tab.click("Spot heights") }
   sail_like_the_pilot(tab)
-  player.click_square(tab, each(square("T14"), square("S14")))
-  tab.click("Wind: 1 east")
-  tab.click("Drop the mail")
+  drop_mail_at(tab, each(square("T14"), square("S14")), "1 east")
   expect tab.has_text(css(".postcard h2"), "Heathergate")
   for town in Plan(first_ticket).towns {
     expect has_name(tab, "#reveal", town) == (town.name == "Heathergate")
@@ -143,7 +143,7 @@ test "each town's reach is outlined, with spot heights or without, and keeps its
   for shows_heights in [false, true] {
     if shows_heights { tab.click("Spot heights") }
     for town in plan.towns {
-      outline = player.colors_on(tab, "#country", reach_edges(town))
+      outline = colors_on(tab, "#country", reach_edges(town))
       expect outline == List<Text>.filled(4, country.reach_ink)
     }
   }

@@ -1,5 +1,8 @@
 import test_tabs { BrowserTab, css, role, wait }
-import ../player { click_square, logged_parcels, open_game, open_with_answer, play }
+import ../player {
+  click_square, heights, logged_parcels, open_game, open_with_answer, play, sail_like_the_pilot,
+  seals_earned,
+}
 import ../rules/grid { square }
 
 with test_tabs
@@ -14,6 +17,20 @@ test "the whale can't be steered until the first sounding, and no hour has two" 
   expect tab.is_visible("We swam north, and the wind had its say.")
   expect tab.is_enabled("Lower the line")
   expect tab.texts(css("#soundings-left, #hours-left")) == ["7", "11"]
+}
+
+test "the buttons sail the pilot's voyage, as the keys do" {
+  set_time_limit(120s)
+  (tab, by_keys) = (open_game(), open_game(browser: "another"))
+  tab.click("Lower the line")
+  for heading in ["northwest", "southeast", "northeast", "west", "northwest"] {
+    tab.click("Swim {heading}")
+    tab.click("Lower the line")
+  }
+
+  sail_like_the_pilot(by_keys)
+  expect heights(tab) == [2, 1, 3, 0, 1, 1]
+  expect tab.stored(:unsent, "whale.journal") == by_keys.stored(:unsent, "whale.journal")
 }
 
 test "the line runs out after eight soundings" {
@@ -97,7 +114,7 @@ test "the advice mentions parcels until the last has gone, even while a sounding
 test "one parcel can go at dusk, and then the advice forgets the others" {
   set_time_limit(120s)
   tab = open_game()
-  play(tab, "oldddddddddddd")
+  play(tab, "o l" + " d".repeat(12))
   expect tab.is_visible(parcel_advice)
   tab.click("Drop a parcel")
   expect stores(tab) == ["7", "0", "2"] and tab.is_disabled("Drop a parcel")
@@ -111,7 +128,7 @@ fn marked(tab: BrowserTab) -> List<Text> { tab.texts(css(".helm button.waiting:h
 test "the helm gives each move's square by the answer, right or wrong, and marks a waiting town" {
   set_time_limit(120s)
   tab = open_game()
-  play(tab, "lqlclelalql")
+  sail_like_the_pilot(tab)
   click_square(tab, square("T14"))
   expect destinations(tab) == "" and marked(tab).is_empty()
   tab.click("Wind: 1 east")
@@ -125,9 +142,9 @@ test "the helm gives each move's square by the answer, right or wrong, and marks
 test "a town that has had a parcel by the answer is no longer marked" {
   set_time_limit(120s)
   tab = open_with_answer(square("T14"))
-  play(tab, "w")
+  tab.press("w")
   expect marked(tab) == ["P14", "P16", "R14", "R16"]
-  play(tab, "p")
+  tab.click("Drop a parcel")
   expect marked(tab).is_empty()
 
   // By this answer the parcel was lost, and Heathergate is still waiting.
@@ -141,17 +158,16 @@ const agreeing = "That's our fix."
 test "the advice asks for the overlay's last answer, except while that's the player's own" {
   set_time_limit(120s)
   tab = open_game()
-  play(tab, "lqlclelalql")
+  sail_like_the_pilot(tab)
   expect tab.is_visible(asking)
   click_square(tab, square("T14"))
   expect tab.is_visible(asking)
   tab.click("Wind: 1 east")
   expect tab.is_visible(agreeing) and not tab.is_visible(asking)
-  for key in ["x", "u"] {
-    tab.press(key)
-    expect tab.is_visible(agreeing)
-  }
-
+  tab.press("x")
+  expect tab.is_visible(agreeing)
+  tab.press("u")
+  expect tab.is_visible(agreeing)
   if each(false, true) { tab.click("Wind: calm") } else { click_square(tab, square("T15")) }
   expect tab.is_visible(asking) and not tab.is_visible(agreeing)
 }
@@ -159,7 +175,8 @@ test "the advice asks for the overlay's last answer, except while that's the pla
 test "without the overlay the advice never agrees with an answer, and taking back costs no seal" {
   set_time_limit(120s)
   tab = open_game()
-  play(tab, "olqlclelalql")
+  tab.press("o")
+  sail_like_the_pilot(tab)
   click_square(tab, square("T14"))
   for control in ["Wind: 1 east", "Swim south", "Take back"] {
     tab.click(control)
@@ -167,5 +184,5 @@ test "without the overlay the advice never agrees with an answer, and taking bac
   }
 
   tab.click("Drop the mail")
-  expect tab.texts(css(".earned")) == ["Delivered", "Within par", "No overlay"]
+  expect seals_earned(tab) == ["Delivered", "Within par", "No overlay"]
 }

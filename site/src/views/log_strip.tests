@@ -1,5 +1,7 @@
 import test_tabs { css }
-import ../player { click_square, logged_parcels, open_game, play, sail_like_the_pilot }
+import ../player {
+  click_square, heights, logged_parcels, open_game, play, sail_like_the_pilot, seals_earned,
+}
 import ../rules/grid { square }
 
 with test_tabs
@@ -10,7 +12,7 @@ test "the logbook lists each sounding with its time, and the moves between them"
   expect tab.count(css(".sounding")) == 0 and tab.count(css(".unspent")) == 8
   sail_like_the_pilot(tab)
   tab.click("Drift")
-  expect tab.texts(css(".log .height")) == ["2", "1", "3", "0", "1", "1"]
+  expect heights(tab) == [2, 1, 3, 0, 1, 1]
   expect tab.texts(css(".log time")) == ["06:00", "07:00", "08:00", "09:00", "10:00", "11:00"]
   expect tab.count(css(".move")) == 6 and tab.count(css(".unspent")) == 2
   expect tab.attribute(css(".log > :nth-child(4)"), "aria-label") == "Swim southeast"
@@ -19,7 +21,9 @@ test "the logbook lists each sounding with its time, and the moves between them"
 test "the logbook places the parcels once there's an answer, by that alone, and costs no seal" {
   set_time_limit(120s)
   tab = open_game()
-  play(tab, "olqlclelalqldpqp")
+  tab.press("o")
+  sail_like_the_pilot(tab)
+  play(tab, "d parcel q parcel")
   click_square(tab, square("D8"))
   expect logged_parcels(tab) == ["12:00", "13:00"]
   tab.click("Wind: 1 east")
@@ -27,5 +31,5 @@ test "the logbook places the parcels once there's an answer, by that alone, and 
   click_square(tab, square("R16"))
   expect logged_parcels(tab) == ["12:00 T17 lost", "13:00 R16 Heathergate"]
   tab.click("Drop the mail")
-  expect tab.texts(css(".earned")) == ["Delivered", "Within par", "No overlay"]
+  expect seals_earned(tab) == ["Delivered", "Within par", "No overlay"]
 }

@@ -4,14 +4,12 @@ import ../paint/inks
 import ../paint/sheet
 import ../paint/tracks
 import ../player {
-  click_square, color_on, deliver, levels, logged_parcels, open_game, open_with_answer, play,
-  sail_like_the_pilot,
+  click_square, color_on, colors_on, deliver, drop_mail_at, levels, logged_parcels, name_fix,
+  open_game, open_with_answer, parcel_mark, play, sail_like_the_pilot, seals_earned,
 }
 import ../rules/grid { Square, rows, square }
 
 with test_tabs
-
-fn seals_earned(tab: BrowserTab) -> List<Text> { tab.texts(css(".earned")) }
 
 test "the right position and wind deliver the mail to the nearest town" {
   set_time_limit(120s)
@@ -32,9 +30,7 @@ test "the right position with the wrong wind loses the mail" {
   set_time_limit(120s)
   tab = open_game()
   sail_like_the_pilot(tab)
-  click_square(tab, square("T14"))
-  tab.click("Wind: calm")
-  tab.click("Drop the mail")
+  drop_mail_at(tab, square("T14"), "calm")
   expect tab.is_visible("No post for Heathergate today")
   expect tab.is_visible("We were over T14 (as you said), and the wind was 1 east (not calm).")
   expect seals_earned(tab).is_empty()
@@ -44,9 +40,7 @@ test "the right position with the wrong wind loses the mail" {
 test "a wild guess is answered with the true track" {
   tab = open_game()
   tab.click("Lower the line")
-  click_square(tab, square("J21"))
-  tab.click("Wind: 1 east")
-  tab.click("Drop the mail")
+  drop_mail_at(tab, square("J21"), "1 east")
   expect tab.is_visible("We were over X11 (not J21), and the wind was 1 east (as you said).")
   expect tab.is_visible(
     "You took 1 sounding, and par is 6. Your logbook still allowed 1,170 answers."
@@ -77,17 +71,10 @@ fn mark(color: Str) -> Text {
 
 fn marks_at(tab: BrowserTab, places: [Square], east: F64, south: F64) -> List<Text> {
   points = places.map(place => sheet.center_of(place).shifted(east, south))
-  player.colors_on(tab, "#reveal", points).map(color => mark(color))
+  colors_on(tab, "#reveal", points).map(color => mark(color))
 }
 
 fn rings_at(tab: BrowserTab, places: [Square]) -> List<Text> { marks_at(tab, places, -0.4, 0.0) }
-
-fn lose_mail(tab: BrowserTab, named: Square, wind: Str) {
-  sail_like_the_pilot(tab)
-  click_square(tab, named)
-  tab.click("Wind: {wind}")
-  tab.click("Drop the mail")
-}
 
 const true_track: List<Square> = [
   square("X11"), square("V10"), square("X13"), square("V16"), square("V15"), square("T14"),
@@ -96,7 +83,8 @@ const true_track: List<Square> = [
 test "after lost mail the chart has the named track too, and the logbook says that it checks that" {
   set_time_limit(120s)
   tab = open_game(moves: each(false, true))
-  lose_mail(tab, square("F6"), "1 east")
+  sail_like_the_pilot(tab)
+  drop_mail_at(tab, square("F6"), "1 east")
   wait(3s)
   named = [square("J3"), square("H2"), square("J5"), square("H8"), square("H7"), square("F6")]
   expect rings_at(tab, named[..1]) == ["pale green"]
@@ -114,7 +102,8 @@ test "after lost mail the chart has the named track too, and the logbook says th
 test "the named track lies beneath the true one" {
   set_time_limit(120s)
   tab = open_game()
-  lose_mail(tab, square("T15"), "1 east")
+  sail_like_the_pilot(tab)
+  drop_mail_at(tab, square("T15"), "1 east")
   expect tab.texts(css(".check"))[4] == "map 0"
   expect rings_at(tab, true_track) == List.filled(6, "green")
 }
@@ -129,7 +118,8 @@ test "the labels cover no ring of the named track, even where only its wind is w
   )
 
   tab = open_game()
-  lose_mail(tab, named, wind)
+  sail_like_the_pilot(tab)
+  drop_mail_at(tab, named, wind)
   expect rings_at(tab, beads).all(ring => ring is "pale green" | "pale red")
 }
 
@@ -138,7 +128,7 @@ test "the labels cover no ring of the named track, even where only its wind is w
 fn label_heights(tab: BrowserTab, x: F64, near: Square) -> List<Int> {
   middle = sheet.center_of(near).y.to_int_clamped()
   ys = List.filled_by(288, i => middle - 288 + 2 * i).filter(y => 0.0 < F64(y) < sheet.height)
-  colors = player.colors_on(tab, "#reveal", ys.map(y => sheet.Point { x, y: F64(y) + 0.5 }))
+  colors = colors_on(tab, "#reveal", ys.map(y => sheet.Point { x, y: F64(y) + 0.5 }))
   var dark = List<Int>(), heights = List<Int>()
   for i, y in ys {
     if colors[i] == inks.night { dark.push(y) }
@@ -157,9 +147,7 @@ test "a miss by one square has two labels that can be read" {
   set_time_limit(120s)
   tab = open_game()
   sail_like_the_pilot(tab)
-  click_square(tab, square("T15"))
-  tab.click("Wind: 1 east")
-  tab.click("Drop the mail")
+  drop_mail_at(tab, square("T15"), "1 east")
   expect label_heights(tab, sheet.center_of(square("T14")).x, square("T14")) == [40, 40]
 }
 
@@ -169,9 +157,9 @@ test "wherever a near miss lands, both labels are whole and neither covers a mar
   set_time_limit(120s)
   (keys, truth) = each(
     ("l", square("X11")),
-    ("lx", square("B12")),
-    ("lw", square("V12")),
-    ("lwww", square("R14")),
+    ("l x", square("B12")),
+    ("l w", square("V12")),
+    ("l w w w", square("R14")),
   )
   var rng = random.new(rows * each(0..3) + truth.row)
   near = grid.all_squares().filter(place => {
@@ -182,10 +170,8 @@ test "wherever a near miss lands, both labels are whole and neither covers a mar
 
   named = near[rng.below(near.size)]
   tab = open_game()
-  for key in keys.chars { tab.press("{key}") }
-  click_square(tab, named)
-  tab.click("Wind: calm")
-  tab.click("Drop the mail")
+  play(tab, keys)
+  drop_mail_at(tab, named, "calm")
   between = (sheet.center_of(truth).x + sheet.center_of(named).x) / 2.0
   expect (named, label_heights(tab, between, truth)) == (named, [40, 40])
   for place in [named, truth] {
@@ -219,10 +205,7 @@ test "one glimpse of the overlay costs its seal" {
 
 test "one sounding over par costs its seal" {
   set_time_limit(120s)
-  tab = open_game()
-  sail_like_the_pilot(tab)
-  click_square(tab, square("T14"))
-  tab.click("Wind: 1 east")
+  tab = open_with_answer(square("T14"))
   tab.click("Drift")
   tab.click("Lower the line")
   tab.click("Drop the mail")
@@ -232,13 +215,13 @@ test "one sounding over par costs its seal" {
 fn round(tab: BrowserTab) -> List<Text> { tab.texts(css("#round, .postcard .parcels li")) }
 
 fn parcels_at(tab: BrowserTab, places: [Square]) -> List<Text> {
-  places.map(place => player.parcel_mark(tab, "#reveal", sheet.center_of(place)))
+  places.map(place => parcel_mark(tab, "#reveal", sheet.center_of(place)))
 }
 
 test "three parcels to three towns, the last at dusk, make a full round" {
   set_time_limit(120s)
   tab = open_with_answer(square("T14"))
-  play(tab, "wpdewpqqqp")
+  play(tab, "w parcel d e w parcel q q q parcel")
   expect tab.texts(css("#position")) == ["H19"]
   tab.click("Drop the mail")
   expect round(tab) == [
@@ -253,7 +236,7 @@ test "three parcels to three towns, the last at dusk, make a full round" {
 test "a full round earns nothing if the mail is lost" {
   set_time_limit(120s)
   tab = open_with_answer(square("T14"))
-  play(tab, "wpdewpqqqp")
+  play(tab, "w parcel d e w parcel q q q parcel")
   tab.press("left")
   tab.click("Drop the mail")
   expect round(tab)[0] == "3 parcels arrived, against the pilot's 3."
@@ -263,7 +246,7 @@ test "a full round earns nothing if the mail is lost" {
 test "a parcel is lost at a town that has had one, and out of reach" {
   set_time_limit(120s)
   tab = open_with_answer(square("T14"))
-  play(tab, "wpspsps")
+  play(tab, "w parcel s parcel s parcel s")
   expect tab.is_disabled("Drop a parcel") and tab.texts(css("#position")) == ["R18"]
   tab.click("Drop the mail")
   expect round(tab) == [
@@ -280,7 +263,7 @@ test "a parcel is lost at a town that has had one, and out of reach" {
 test "after a wrong answer the postcard has the truth, and the logbook says what it said before" {
   set_time_limit(120s)
   tab = open_with_answer(square("F6"))
-  play(tab, "dpqp")
+  play(tab, "d parcel q parcel")
   reckoned: List<Text> = ["12:00 F9 Rookgate", "13:00 D8 lost"]
   expect logged_parcels(tab) == reckoned and tab.texts(css("#position")) == ["D8"]
   tab.click("Drop the mail")
@@ -293,10 +276,9 @@ test "after a wrong answer the postcard has the truth, and the logbook says what
 test "matching a round of two, over the chart's edge, is a full round with a parcel aboard" {
   set_time_limit(120s)
   tab = open_game("/?voyage=2")
-  play(tab, "lelqlzldl")
-  click_square(tab, square("U9"))
-  tab.click("Wind: 1 west")
-  play(tab, "wqqqpczaqp")
+  play(tab, "l e l q l z l d l")
+  name_fix(tab, square("U9"), "1 west")
+  play(tab, "w q q q parcel c z a q parcel")
   expect tab.texts(css("#parcels-left, #position")) == ["1", "O27"]
   tab.click("Drop the mail")
   expect round(tab) == [
@@ -311,9 +293,7 @@ test "matching a round of two, over the chart's edge, is a full round with a par
 test "lost mail's labels keep off the parcels" {
   set_time_limit(120s)
   tab = open_game()
-  play(tab, "lwpx")
-  click_square(tab, square("K31"))
-  tab.click("Wind: calm")
-  tab.click("Drop the mail")
+  play(tab, "l w parcel x")
+  drop_mail_at(tab, square("K31"), "calm")
   expect tab.has_text(css("#truth"), "X13") and parcels_at(tab, [square("V12")]) == ["lost"]
 }

@@ -2,7 +2,8 @@ import random
 import test_tabs { BoundingBox, BrowserTab, css, wait }
 import ../paint/inks
 import ../player {
-  click_square, color_on, open_game, parcel_mark, play, point_at_square, sail_like_the_pilot,
+  click_square, color_on, colors_on, name_fix, open_game, open_with_answer, parcel_mark, play,
+  point_at_square, sail_like_the_pilot,
 }
 import ../rules/grid { square }
 
@@ -17,10 +18,7 @@ fn ring_at(tab: BrowserTab, place: Square) -> Text {
 
 test "the true position and wind make every sounding fit" {
   set_time_limit(120s)
-  tab = open_game()
-  sail_like_the_pilot(tab)
-  click_square(tab, square("T14"))
-  tab.click("Wind: 1 east")
+  tab = open_with_answer(square("T14"))
   expect position(tab) == "T14" and tab.texts(css("#wind")) == ["1 east"]
   expect tab.texts(css(".check")) == List.filled(6, "fits")
   for place in [square("X11"), square("V10"), square("X13"), square("V16"), square("T14")] {
@@ -71,8 +69,7 @@ test "the named position moves on with the whale, and a move lets go of the soun
   tab = open_game()
   tab.click("Lower the line")
   tab.click(css(".sounding"))
-  click_square(tab, square("A1"))
-  tab.click("Wind: 1 west, 1 south")
+  name_fix(tab, square("A1"), "1 west, 1 south")
   tab.click("Swim north")
   expect position(tab) == "X36"
   click_square(tab, square("F6"))
@@ -95,14 +92,14 @@ test "pointing only previews, and nothing is pinned before the first sounding or
 fn picture(tab: BrowserTab) -> List<Text> {
   corner = sheet.center_of(square("D28")).shifted(-0.4, -0.4)
   points = List.filled_by(30 * 18, i => corner.shifted(F64(i % 30) / 6.0, F64(i / 30) / 6.0))
-  player.colors_on(tab, "#tracing", points)
+  colors_on(tab, "#tracing", points)
 }
 
 // The track runs D29, D31, D31, F31 and D29, so that a click there pins it by either end.
 test "the pointer adds only its label to the track that it has just pinned" {
   set_time_limit(120s)
   tab = open_game("/?voyage=33")
-  for key in "ldlslxlql".chars { tab.press("{key}") }
+  play(tab, "l d l s l x l q l")
   click_square(tab, square("D29"))
   if each(false, true) { tab.click(css(".log > :first-child button")) }
   point_at_square(tab, square("D29"))
@@ -199,14 +196,13 @@ test "three double clicks zoom in, in again and all the way out, and each pins t
 test "at full zoom, a double click on a right answer keeps it, with a sounding held or not" {
   set_time_limit(120s)
   tab = open_game()
-  play(tab, "lqlclelalql")
+  sail_like_the_pilot(tab)
   is_held = each(false, true)
   if is_held { tab.click(css(".log > :first-child button")) }
   place = if is_held { square("X11") } else { square("T14") }
-  click_square(tab, place)
-  tab.click("Wind: 1 east")
+  name_fix(tab, place, "1 east")
   for _ in 0..2 { tab.click("Zoom in") }
-  for key in ["up", "down"] { tab.press(key) }
+  play(tab, "up down")
   wait(1s)
   strike(tab, on_screen(tab, place), 2)
   expect position(tab) == "T14" and magnification(tab) == "1.0"
@@ -241,7 +237,7 @@ test "at any zoom and any point, a double click or tap pins just what a single o
   var rng = random.new(2 * each(0..2) + if by_finger { 1 } else { 0 })
   tab = open_game()
   if by_finger { tab.resize(390, 1400) }
-  play(tab, "oldl")
+  play(tab, "o l d l")
   frame = tab.bounding_box(css(".zoomable-frame"))
   var pinned = Set<Text>()
   for round in 0..8 {
@@ -290,7 +286,8 @@ test "the pointer's label has room for a town's name on P14 and R16, and not on 
 test "once a wind is named, the pinned track marks each parcel as that answer has it" {
   set_time_limit(120s)
   tab = open_game()
-  play(tab, "lqlclelalqldpqp")
+  sail_like_the_pilot(tab)
+  play(tab, "d parcel q parcel")
   click_square(tab, square("D8"))
   (rookgate, here) = (sheet.center_of(square("F9")), sheet.center_of(square("D8")))
   expect parcel_mark(tab, "#tracing", here) == "none"
@@ -301,8 +298,8 @@ test "once a wind is named, the pinned track marks each parcel as that answer ha
 
 test "a parcel that was dropped with a sounding is marked beside its bead" {
   set_time_limit(120s)
-  tab = player.open_with_answer(square("T14"))
-  play(tab, "p")
+  tab = open_with_answer(square("T14"))
+  tab.click("Drop a parcel")
   expect parcel_mark(tab, "#tracing", sheet.center_of(square("T14")).shifted(0.55, 0.55)) == "lost"
   expect ring_at(tab, square("T14")) == tracks.agrees
 }
