@@ -1,7 +1,5 @@
 import test_tabs { BrowserTab, TabStorageArea, css }
-import ./player {
-  deliver, drop_mail_at, heights, name_fix, open_game, play, sail_like_the_pilot, seals_earned,
-}
+import ./player { deliver, drop_mail_at, heights, name_fix, open_game, play, sail_like_the_pilot, seals_earned }
 import ./rules/grid { Fix, Weather, calm, square }
 import ./rules/plan { Plan, Ticket }
 import ./rules/voyage { Order }

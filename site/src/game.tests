@@ -1,10 +1,8 @@
 import json
 import random
 import test_tabs { BrowserTab, TabStorageArea, css, wait }
-import ./player {
-  choose_voyage, click_square, deliver, drop_mail_at, heights, lit_squares, name_fix, open_game,
-  open_with_answer, play, sail_like_the_pilot, seals_earned,
-}
+import ./pixels { lit_squares }
+import ./player { choose_voyage, click_square, deliver, drop_mail_at, heights, name_fix, open_game, open_with_answer, play, sail_like_the_pilot, seals_earned }
 import ./rules/grid { square }
 
 with test_tabs

@@ -1,9 +1,7 @@
 import random
 import test_tabs { BoundingBox, BrowserTab, css, role, wait }
-import ./paint/sheet
-import ./player {
-  click_square, deliver, heights, inside_border, name_fix, open_game, play, sail_like_the_pilot,
-}
+import ./pixels { box_of, chart_box, inside_border }
+import ./player { click_square, deliver, heights, name_fix, open_game, play, sail_like_the_pilot }
 import ./rules/grid { Square, Wind, square, square_at }
 import ./words
 
@@ -60,19 +58,14 @@ test "a held key steers only once, but keeps moving the pin" {
   expect tab.texts(css("#hours-left, #position")) == ["11", "M21"]
 }
 
-// Where the whole chart lies on the screen, including what its frame cuts off.
-fn chart_box(tab: BrowserTab) -> BoundingBox { tab.bounding_box(css("#country")) }
-
 // Whether all of a square is inside the chart's border, when the chart lies at `chart`. At the
 // map's edge the two share a line, which the browser measures to within a hundredth of a pixel.
 fn is_in_view(tab: BrowserTab, chart: BoundingBox, place: Square) -> Bool {
-  frame = inside_border(tab)
-  (across, down) = (chart.width / sheet.width, chart.height / sheet.height)
-  [-0.5, 0.5].all(half => {
-    corner = sheet.center_of(place).shifted(half, half)
-    frame.x - 0.01 <= chart.x + corner.x * across <= frame.x + frame.width + 0.01
-      and frame.y - 0.01 <= chart.y + corner.y * down <= frame.y + frame.height + 0.01
-  })
+  (frame, box) = (inside_border(tab), box_of(chart, place))
+  frame.x - 0.01 <= box.x
+    and frame.y - 0.01 <= box.y
+    and box.x + box.width <= frame.x + frame.width + 0.01
+    and box.y + box.height <= frame.y + frame.height + 0.01
 }
 
 fn is_same_zoom(one: BoundingBox, other: BoundingBox) -> Bool {

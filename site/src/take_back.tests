@@ -2,9 +2,10 @@
 import test_tabs { BrowserTab, css, wait }
 import ./paint/sheet { center_of }
 import ./paint/tracks
+import ./pixels { color_on, colors_on, lit_squares }
 import ./player {
-  color_on, colors_on, deliver, drop_mail_at, heights, lit_squares, logged_parcels, name_fix,
-  open_game, open_with_answer, play, sail_like_the_pilot, seals_earned,
+  deliver, drop_mail_at, heights, logged_parcels, name_fix, open_game, open_with_answer, play,
+  sail_like_the_pilot, seals_earned,
 }
 import ./rules/grid { square, square_at }
 

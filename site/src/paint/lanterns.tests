@@ -1,8 +1,8 @@
 import random
 import test_tabs { BrowserTab, css, wait }
+import ../pixels { chart_box, color_on, color_seen, colors_on, levels, lit_squares, pixels_on }
 import ../player {
-  click_square, color_on, colors_on, drop_mail_at, heights, levels, lit_squares, open_game, play,
-  point_at_square, seals_earned,
+  click_square, drop_mail_at, heights, open_game, play, point_at_square, seals_earned,
 }
 import ../rules/chart { Height }
 import ../rules/grid { Weather, Wind, square }
@@ -31,12 +31,10 @@ fn sail(number: Int, weather: Weather, headings: [Heading]) -> BrowserTab {
 fn picture(tab: BrowserTab, place: Square) -> List<Bool> {
   top_left = center_of(place).shifted(-0.5, -0.5)
   points = List.filled_by(22 * 22, i => {
-    sheet.Point { x: top_left.x + 2.5 + 2.0 * F64(i % 22), y: top_left.y + 2.5 + 2.0 * F64(i / 22) }
+    Point { x: top_left.x + 2.5 + 2.0 * F64(i % 22), y: top_left.y + 2.5 + 2.0 * F64(i / 22) }
   })
 
-  scale = tab.bounding_box(css("#lanterns")).width / sheet.width
-  colors = points.map(point => tab.color_at(css("#lanterns"), point.x * scale, point.y * scale))
-  colors.map(color => color.a == 255 and color.g > 160)
+  pixels_on(tab, "#lanterns", points).map(pixel => pixel.a == 255 and pixel.g > 160)
 }
 
 fn difference(one: [Bool], other: [Bool]) -> Int {
@@ -68,20 +66,6 @@ test "a wind looks the same beside a lit square as alone at the edge, and stays 
   expect difference(picture(pair, square("A2")), picture(pair, square("M21"))) == 0
 }
 
-// The color that a player sees at a point: the map, under the overlay, under the tracing paper.
-fn color_seen(tab: BrowserTab, x: F64, y: F64) -> List<Int> {
-  var seen = [0.0; 3], uncovered = 1.0
-  for canvas in ["#tracing", "#lanterns", "#country"] {
-    color = tab.color_at(css(canvas), x, y)
-    share = uncovered * F64(color.a) / 255.0
-    for i, level in [color.r, color.g, color.b] { seen[i] += share * F64(level) }
-    uncovered -= share
-    if color.a == 255 { break }
-  }
-
-  seen.map(level => level.round().to_int_clamped())
-}
-
 test "the three sheets lie exactly on top of each other, in that order" {
   tab = open_game()
   expect tab.count(css("#country + #lanterns + #tracing")) == 1
@@ -98,11 +82,11 @@ fn color_for(wind: Wind) -> List<Int> {
 // Reads a square as the help says to: a wind fits if there's a spark of its color where it sits on
 // the wind rose. Blending two sheets may round a color by a little.
 fn winds_shown(tab: BrowserTab, weather: Weather, place: Square) -> List<Wind> {
-  scale = tab.bounding_box(css("#lanterns")).width / sheet.width
+  box = chart_box(tab)
   step = if weather == :gale { 0.19 } else { 0.29 }
   weather.winds().filter(wind => {
     at = center_of(place).shifted(step * F64(wind.east), step * F64(wind.south))
-    (seen, color) = (color_seen(tab, at.x * scale, at.y * scale), color_for(wind))
+    (seen, color) = (color_seen(tab, box, at), color_for(wind))
     [0, 1, 2].all(i => (seen[i] - color[i]).abs() <= 2)
   })
 }
@@ -267,13 +251,13 @@ test "no track, preview, outline or label changes the winds that a square shows"
 // A summit is as white as a calm, and so is the digit 8. So what an eye goes by is a white patch
 // with a darker rim all the way round it, and here any nearly white patch will do.
 fn looks_like_a_calm(tab: BrowserTab, place: Square) -> Bool {
-  scale = tab.bounding_box(css("#lanterns")).width / sheet.width
+  box = chart_box(tab)
   middle = center_of(place)
   var patch = Set<(Int, Int)>(), tried = Set<(Int, Int)>()
   var to_try: List<(Int, Int)> = [(0, 0)]
   while to_try.pop() is some((x, y)) {
     if not tried.add((x, y)) { continue }
-    color = color_seen(tab, (middle.x + F64(x) + 0.5) * scale, (middle.y + F64(y) + 0.5) * scale)
+    color = color_seen(tab, box, Point { x: middle.x + F64(x) + 0.5, y: middle.y + F64(y) + 0.5 })
     if color.any(level => level < 200) { continue }
     if max(x.abs(), y.abs()) > 7 { return false }
     patch.add((x, y))
@@ -385,10 +369,7 @@ test "what another tab does never brings back a match that's been ruled out" {
   }
 }
 
-fn alpha_at(tab: BrowserTab, point: sheet.Point) -> Int {
-  scale = tab.bounding_box(css("#lanterns")).width / sheet.width
-  tab.color_at(css("#lanterns"), point.x * scale, point.y * scale).a
-}
+fn alpha_at(tab: BrowserTab, point: Point) -> Int { pixels_on(tab, "#lanterns", [point])[0].a }
 
 test "the help says how to read each kind of mark" {
   tab = open_game()
@@ -406,9 +387,9 @@ test "unlit squares have the legend's tints, with the overlay on or off" {
   tab = sail(1, :breeze, [:northwest, :southeast, :northeast])
   expect lit_squares(tab).map(place => place.name()) == ["S16", "T16", "U15", "U16", "V16", "W16"]
   if each(false, true) { tab.click("Overlay") }
-  scale = tab.bounding_box(css("#lanterns")).width / sheet.width
+  box = chart_box(tab)
   places = [square("H7"), square("F7"), square("C11"), square("I22"), square("K24")]
-  seen = places.map(center_of).map(middle => color_seen(tab, middle.x * scale, middle.y * scale))
+  seen = places.map(center_of).map(middle => color_seen(tab, box, middle))
   expect seen == [tint_levels(2), tint_levels(3), tint_levels(5), tint_levels(6), tint_levels(9)]
 }
 
@@ -480,12 +461,12 @@ fn brightness(color: [Int]) -> F64 {
 // Whether each side of a square has a line that's three times as bright or as dark as its tint,
 // which is what those guidelines ask of a mark. It's read between a breeze's sparks.
 fn has_plain_frame(tab: BrowserTab, place: Square, height: Height) -> Bool {
-  scale = tab.bounding_box(css("#lanterns")).width / sheet.width
+  box = chart_box(tab)
   ground = brightness(tint_levels(height))
   [(1.0, 0.0), (0.0, 1.0), (-1.0, 0.0), (0.0, -1.0)].all(((east, south)) => {
     [0.47, 0.425].any(out => {
       at = center_of(place).shifted(out * east + 0.146 * south, out * south + 0.146 * east)
-      line = brightness(color_seen(tab, at.x * scale, at.y * scale))
+      line = brightness(color_seen(tab, box, at))
       max(line, ground) >= 3.0 * min(line, ground)
     })
   })

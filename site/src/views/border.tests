@@ -1,28 +1,14 @@
 import test_tabs { BoundingBox, BrowserTab, css, wait }
-import ../player {
-  click_square, color_on, inside_border, open_game, play, point_at_square, sail_like_the_pilot,
-}
+import ../pixels { box_of, chart_box, color_on, inside_border }
+import ../player { click_square, open_game, play, point_at_square, sail_like_the_pilot }
 import ../rules/grid { Square, square, square_at }
 
 with test_tabs
 
-// Where a square lies on the screen, in view or not.
-fn box_of(chart: BoundingBox, place: Square) -> BoundingBox {
-  scale = chart.width / sheet.width
-  corner = sheet.center_of(place).shifted(-0.5, -0.5)
-  side = square_size * scale
-  BoundingBox {
-    x: chart.x + corner.x * scale,
-    y: chart.y + corner.y * scale,
-    width: side,
-    height: side,
-  }
-}
-
 // Each side has a name for just the rows or columns in view. Each name is in line with its own,
 // inside the frame, and off the map.
 fn expect_lettered(tab: BrowserTab) {
-  (chart, inside) = (tab.bounding_box(css("#country")), inside_border(tab))
+  (chart, inside) = (chart_box(tab), inside_border(tab))
   frame = tab.bounding_box(css(".zoomable-frame"))
   for side in ["north", "south", "west", "east"] {
     is_row = side is "west" | "east"
@@ -67,7 +53,7 @@ test "a zoomed chart keeps its letters and numbers, in line and off the pin, as 
 
   for presses in 1..=18 {
     tab.press("left")
-    pin = box_of(tab.bounding_box(css("#country")), square("L18").moved(-presses, 0))
+    pin = box_of(chart_box(tab), square("L18").moved(-presses, 0))
     expect tab.bounding_boxes(css(".chart-border text")).all(name => not name.overlaps(pin))
     expect_lettered(tab)
   }

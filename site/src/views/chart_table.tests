@@ -1,8 +1,7 @@
 import test_tabs { BrowserTab, css, wait }
 import ../paint/sheet { Point }
-import ../player {
-  color_on, colors_on, drop_mail_at, levels, lit_squares, open_game, sail_like_the_pilot,
-}
+import ../pixels { color_on, colors_on, levels, lit_squares }
+import ../player { drop_mail_at, open_game, sail_like_the_pilot }
 import ../rules/grid { square }
 import ../rules/plan { Plan, first_ticket }
 import ../rules/towns { Town }

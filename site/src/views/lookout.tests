@@ -1,6 +1,7 @@
 import test_tabs { BrowserTab, css, wait }
 import ../paint/inks
-import ../player { color_at, open_game }
+import ../pixels { color_name }
+import ../player { open_game }
 import ../rules/chart { Height }
 
 with test_tabs
@@ -9,7 +10,7 @@ with test_tabs
 fn color_below(tab: BrowserTab, height: Height) -> Text {
   box = tab.bounding_box(css("#sky"))
   y = (below.ground_level(height) + 7.0) * box.height / air.height
-  color_at(tab, "#sky", box.width * 0.47, y)
+  color_name(tab.color_at(css("#sky"), box.width * 0.47, y))
 }
 
 test "the line finds the ground at the sounded height, and a move leaves it behind" {

@@ -3,9 +3,10 @@ import test_tabs { BrowserTab, css, wait }
 import ../paint/inks
 import ../paint/sheet
 import ../paint/tracks
+import ../pixels { color_on, colors_on, levels, parcel_mark }
 import ../player {
-  click_square, color_on, colors_on, deliver, drop_mail_at, levels, logged_parcels, name_fix,
-  open_game, open_with_answer, parcel_mark, play, sail_like_the_pilot, seals_earned,
+  click_square, deliver, drop_mail_at, logged_parcels, name_fix, open_game, open_with_answer, play,
+  sail_like_the_pilot, seals_earned,
 }
 import ../rules/grid { Square, rows, square }
 

@@ -1,9 +1,9 @@
 import random
 import test_tabs { BoundingBox, BrowserTab, css, wait }
 import ../paint/inks
+import ../pixels { chart_box, color_on, colors_on, on_screen, parcel_mark }
 import ../player {
-  click_square, color_on, colors_on, name_fix, open_game, open_with_answer, parcel_mark, play,
-  point_at_square, sail_like_the_pilot,
+  click_square, name_fix, open_game, open_with_answer, play, point_at_square, sail_like_the_pilot,
 }
 import ../rules/grid { square }
 
@@ -133,10 +133,10 @@ test "a double click pins that square and zooms, as the help says" {
   set_time_limit(120s)
   tab = open_game()
   tab.click("Lower the line")
-  whole = tab.bounding_box(css("#tracing"))
+  whole = chart_box(tab)
   for _ in 0..2 { click_square(tab, square("J21")) }
   wait(1s)
-  expect position(tab) == "J21" and tab.bounding_box(css("#tracing")).width > 1.5 * whole.width
+  expect position(tab) == "J21" and chart_box(tab).width > 1.5 * whole.width
   tab.click("How to play")
   expect tab.has_text(css("dialog"), "A double click on a square pins it and zooms.")
 }
@@ -155,14 +155,14 @@ fn strike(tab: BrowserTab, at: Point, times: Int, by_finger: Bool = false) {
 }
 
 // Where a square's middle now is in the chart's frame.
-fn on_screen(tab: BrowserTab, place: Square) -> Point {
-  (chart, frame) = (tab.bounding_box(css("#tracing")), tab.bounding_box(css(".zoomable-frame")))
-  (middle, scale) = (sheet.center_of(place), chart.width / sheet.width)
-  Point { x: chart.x - frame.x + middle.x * scale, y: chart.y - frame.y + middle.y * scale }
+fn in_frame(tab: BrowserTab, place: Square) -> Point {
+  (chart, frame) = (chart_box(tab), tab.bounding_box(css(".zoomable-frame")))
+  middle = on_screen(chart, sheet.center_of(place))
+  Point { x: chart.x - frame.x + middle.x, y: chart.y - frame.y + middle.y }
 }
 
 fn magnification(tab: BrowserTab) -> Text {
-  (chart, frame) = (tab.bounding_box(css("#tracing")), tab.bounding_box(css(".zoomable-frame")))
+  (chart, frame) = (chart_box(tab), tab.bounding_box(css(".zoomable-frame")))
   (chart.width / frame.width).to_fixed(1)
 }
 
@@ -179,7 +179,7 @@ test "at full zoom, a double click or a double tap pins that square and shows th
   if is_phone { tab.resize(390, 844) }
   tab.press("l")
   for _ in 0..2 { tab.click("Zoom in") }
-  strike(tab, on_screen(tab, place), 2, by_finger: is_phone)
+  strike(tab, in_frame(tab, place), 2, by_finger: is_phone)
   expect position(tab) == name and magnification(tab) == "1.0"
 }
 
@@ -188,7 +188,7 @@ test "three double clicks zoom in, in again and all the way out, and each pins t
   tab = open_game()
   tab.press("l")
   for expected in ["2.0", "4.0", "1.0"] {
-    strike(tab, on_screen(tab, square("K16")), 2)
+    strike(tab, in_frame(tab, square("K16")), 2)
     expect position(tab) == "K16" and magnification(tab) == expected
   }
 }
@@ -204,7 +204,7 @@ test "at full zoom, a double click on a right answer keeps it, with a sounding h
   for _ in 0..2 { tab.click("Zoom in") }
   play(tab, "up down")
   wait(1s)
-  strike(tab, on_screen(tab, place), 2)
+  strike(tab, in_frame(tab, place), 2)
   expect position(tab) == "T14" and magnification(tab) == "1.0"
   expect is_held or tab.has_text(css(".report"), "That's our fix.")
   tab.click("Drop the mail")
