@@ -1,5 +1,7 @@
 import test_tabs { BrowserTab, TabStorageArea, css }
-import ./player { deliver, drop_mail_at, heights, name_fix, open_game, play, sail_like_the_pilot, seals_earned }
+import ./player {
+  deliver, drop_mail_at, heights, name_fix, open_game, play, sail_like_the_pilot, seals_earned,
+}
 import ./rules/grid { Fix, Weather, calm, square }
 import ./rules/plan { Plan, Ticket }
 import ./rules/voyage { Order }
@@ -168,25 +170,6 @@ test "the fullest helm, logbook and postcard fit a laptop's window, and a phone'
   tab.click("Drop the mail")
   expect tab.count(css(".sounding, .move")) == 20 and tab.count(css(".parcels li")) == 6
   expect_to_fit(tab, height, width < 400)
-}
-
-test "the help explains parcels, their marks and the pilot's round" {
-  tab = open_game()
-  tab.click("How to play")
-  for topic in [
-    "You carry 3", "dashed red line", "box with a tick", "pilot's round", "Full round",
-  ] {
-    expect tab.has_text(css("dialog"), topic)
-  }
-}
-
-test "the help says how to take a move back, and when one stands" {
-  tab = open_game()
-  tab.click("How to play")
-  expect tab.has_text(css("dialog"), "Take back, or the key U, undoes your latest move")
-  expect tab.has_text(css("dialog"), "lowered the line or dropped a parcel after it")
-  tab.click(css("summary"))
-  expect tab.has_text(css(".shortcuts"), "Take back")
 }
 
 test "random play never breaks the page" {

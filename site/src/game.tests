@@ -2,7 +2,10 @@ import json
 import random
 import test_tabs { BrowserTab, TabStorageArea, css, wait }
 import ./pixels { lit_squares }
-import ./player { choose_voyage, click_square, deliver, drop_mail_at, heights, name_fix, open_game, open_with_answer, play, sail_like_the_pilot, seals_earned }
+import ./player {
+  choose_voyage, click_square, deliver, drop_mail_at, heights, name_fix, open_game,
+  open_with_answer, play, sail_like_the_pilot, seals_earned,
+}
 import ./rules/grid { square }
 
 with test_tabs

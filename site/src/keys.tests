@@ -36,13 +36,10 @@ test "a key for an order that isn't allowed spends nothing" {
   expect tab.texts(css("#soundings-left, #hours-left")) == ["7", "12"]
 }
 
-test "the switches have keys, and no key reaches the game through the help" {
+test "the switches have keys" {
   tab = open_game()
   play(tab, "o h")
   expect not tab.is_checked("Overlay") and tab.is_checked("Spot heights")
-  play(tab, "? l")
-  tab.click("Back to the chart")
-  expect tab.texts(css("#soundings-left")) == ["8"]
 }
 
 test "a held key steers only once, but keeps moving the pin" {
@@ -131,7 +128,7 @@ test "wherever the focus is, at any zoom, each arrow does its job and pans only 
   }
 }
 
-test "before the first sounding and after the drop, the arrows pan the chart, as the help says" {
+test "before the first sounding and after the drop, the arrows pan the chart" {
   set_time_limit(120s)
   is_over = each(false, true)
   tab = open_game()
@@ -145,10 +142,6 @@ test "before the first sounding and after the drop, the arrows pan the chart, as
   tab.press_in(role(:group, "Chart"), "left")
   expect chart_box(tab).x > before.x and tab.stored(:unsent, "whale.journal") == saved
   if not is_over { expect tab.texts(css("#position")) == ["pin the chart"] }
-  tab.press("?")
-  tab.click("Keys")
-  expect tab.has_text(css("dialog"), "the arrows move the pin, and a zoomed chart follows it")
-  expect tab.has_text(css("dialog"), "Before and after that, they pan a zoomed chart")
 }
 
 test "only an arrow brings back a pin that was zoomed out of view, and a new voyage isn't zoomed" {

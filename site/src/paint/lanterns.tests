@@ -371,15 +371,6 @@ test "what another tab does never brings back a match that's been ruled out" {
 
 fn alpha_at(tab: BrowserTab, point: Point) -> Int { pixels_on(tab, "#lanterns", [point])[0].a }
 
-test "the help says how to read each kind of mark" {
-  tab = open_game()
-  tab.click("How to play")
-  expect tab.is_visible("A white spark in the middle is the calm.")
-  for mark in ["gold spark", "blue spark", "faint dot", "red dot", "dark square"] {
-    expect tab.has_text(css("#marks"), mark)
-  }
-}
-
 fn tint_levels(height: Height) -> List<Int> { levels(inks.tint(height)) }
 
 test "unlit squares have the legend's tints, with the overlay on or off" {

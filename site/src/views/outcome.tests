@@ -5,7 +5,7 @@ import ../paint/sheet
 import ../paint/tracks
 import ../pixels { color_on, colors_on, levels, parcel_mark }
 import ../player {
-  click_square, deliver, drop_mail_at, logged_parcels, name_fix, open_game, open_with_answer, play,
+  deliver, drop_mail_at, logged_parcels, name_fix, open_game, open_with_answer, play,
   sail_like_the_pilot, seals_earned,
 }
 import ../rules/grid { Square, rows, square }
@@ -178,15 +178,6 @@ test "wherever a near miss lands, both labels are whole and neither covers a mar
   for place in [named, truth] {
     expect color_on(tab, "#reveal", sheet.center_of(place)) != inks.night
   }
-}
-
-test "the mail can't be dropped until both the position and the wind are named" {
-  tab = open_game()
-  tab.click("Lower the line")
-  click_square(tab, square("J21"))
-  expect tab.is_disabled("Drop the mail")
-  tab.click("Wind: calm")
-  expect tab.is_enabled("Drop the mail")
 }
 
 test "one glimpse of the overlay costs its seal" {

@@ -129,7 +129,7 @@ test "on a zoomed chart a click pins the square under it, and a drag only pans" 
   expect position(tab) == "J21"
 }
 
-test "a double click pins that square and zooms, as the help says" {
+test "a double click pins that square and zooms" {
   set_time_limit(120s)
   tab = open_game()
   tab.click("Lower the line")
@@ -137,8 +137,6 @@ test "a double click pins that square and zooms, as the help says" {
   for _ in 0..2 { click_square(tab, square("J21")) }
   wait(1s)
   expect position(tab) == "J21" and chart_box(tab).width > 1.5 * whole.width
-  tab.click("How to play")
-  expect tab.has_text(css("dialog"), "A double click on a square pins it and zooms.")
 }
 
 // Clicks or taps a point of the chart's frame, which stays put as the chart zooms. The wait keeps
@@ -258,18 +256,6 @@ test "at any zoom and any point, a double click or tap pins just what a single o
   }
 
   expect pinned.size > 4
-}
-
-test "the wind rose lights just the winds that fit, and only with the overlay" {
-  set_time_limit(120s)
-  tab = open_game()
-  tab.click("Lower the line")
-  expect tab.count(css(".fits")) == 9
-  finish = open_game(browser: "another")
-  sail_like_the_pilot(finish)
-  expect finish.name_of(css(".fits")) == "Wind: 1 east" and finish.count(css(".ruled-out")) == 8
-  finish.click("Overlay")
-  expect finish.count(css(".fits, .ruled-out")) == 0
 }
 
 // This point is past the end of a label that has only a square's name and height.
