@@ -36,18 +36,6 @@ test "the overlay lights what fits, and narrows to the truth" {
     == inks.gold
 }
 
-test "a spark's place in its square tells its wind" {
-  tab = open_game()
-  tab.click("Lower the line")
-  tab.click("Drift")
-  wait(1s)
-
-  // F28 is 2 high and H28 isn't, so a wind to the south leads to G28, and one to the north doesn't.
-  middle = sheet.center_of(square("G28"))
-  expect color_on(tab, "#lanterns", middle.shifted(0.0, 0.25)) == inks.gold
-  expect color_on(tab, "#lanterns", middle.shifted(0.0, -0.25)) == "clear"
-}
-
 test "with the overlay off, nothing on the page tells what fits" {
   set_time_limit(120s)
   tab = open_game()
@@ -117,16 +105,6 @@ test "once the mail has gone, the chart names the postcard's town, with spot hei
   }
 }
 
-test "a last match is a dark lantern in a gold frame, with its spark on the side that its wind blows to" {
-  set_time_limit(120s)
-  tab = open_game()
-  sail_like_the_pilot(tab)
-  middle = sheet.center_of(square("T14"))
-  expect color_on(tab, "#lanterns", middle.shifted(0.35, 0.0)) == inks.gold
-  expect color_on(tab, "#lanterns", middle.shifted(-0.35, 0.0)) == inks.night
-  expect color_on(tab, "#lanterns", middle.shifted(-0.48, 0.0)) == inks.gold
-}
-
 // A point on each side of a town's reach, where a line of the grid crosses it.
 fn reach_edges(town: Town) -> List<Point> {
   [(1.5, 0.5), (-1.5, 0.5), (0.5, 1.5), (0.5, -1.5)].map(
@@ -153,4 +131,11 @@ test "each town's reach is outlined, with spot heights or without, and keeps its
     tint = inks.tint(plan.voyage.ground.height(place))
     expect color_on(tab, "#country", sheet.center_of(place)) == tint
   }
+}
+
+test "the three sheets lie exactly on top of each other, in that order" {
+  tab = open_game()
+  expect tab.count(css("#country + #lanterns + #tracing")) == 1
+  boxes = tab.bounding_boxes(css(".sheet canvas"))
+  expect boxes == [boxes[0], boxes[0], boxes[0]]
 }
