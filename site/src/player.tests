@@ -73,3 +73,16 @@ pub fn heights(tab: BrowserTab) -> List<Int> {
 pub fn seals_earned(tab: BrowserTab) -> List<Text> { tab.texts(css(".earned")) }
 
 pub fn logged_parcels(tab: BrowserTab) -> List<Text> { tab.texts(css(".logbook .parcels li")) }
+
+// Takes some steps that are saved without this tab hearing of them, as when it's frozen in the
+// background while another tab plays on.
+pub fn unheard_by(tab: BrowserTab, steps: fn()) {
+  before = tab.stored(:unsent, "whale.journal")
+  steps()
+  after = tab.stored(:unsent, "whale.journal")
+  tab.store(:unsent, "whale.journal", before)
+  tab.store(:unsent, "whale.journal", after, is_heard: false)
+}
+
+// What the masthead says of the voyage.
+pub fn voyage_line(tab: BrowserTab) -> Text { tab.texts(css("#voyage")).join("") }

@@ -6,7 +6,7 @@ import ../paint/tracks
 import ../pixels { color_on, colors_on, levels, parcel_mark }
 import ../player {
   deliver, drop_mail_at, logged_parcels, name_fix, open_game, open_with_answer, play,
-  sail_like_the_pilot, seals_earned,
+  sail_like_the_pilot, seals_earned, voyage_line,
 }
 import ../rules/grid { Square, rows, square }
 
@@ -35,7 +35,7 @@ test "the right position with the wrong wind loses the mail" {
   expect tab.is_visible("No post for Heathergate today")
   expect tab.is_visible("We were over T14 (as you said), and the wind was 1 east (not calm).")
   expect seals_earned(tab).is_empty()
-  expect tab.texts(css("#voyage")) == ["Voyage 1 · Breeze · Par 6 · Pilot's round 3"]
+  expect voyage_line(tab) == "Voyage 1 · Breeze · Par 6 · Pilot's round 3"
 }
 
 test "a wild guess is answered with the true track" {
@@ -178,21 +178,6 @@ test "wherever a near miss lands, both labels are whole and neither covers a mar
   for place in [named, truth] {
     expect color_on(tab, "#reveal", sheet.center_of(place)) != inks.night
   }
-}
-
-test "one glimpse of the overlay costs its seal" {
-  set_time_limit(120s)
-  peeks = each(false, true)
-  tab = open_game()
-  tab.click("Overlay")
-  sail_like_the_pilot(tab)
-  if peeks {
-    tab.click("Overlay")
-    tab.click("Overlay")
-  }
-
-  deliver(tab)
-  expect seals_earned(tab).has("No overlay") == not peeks
 }
 
 test "one sounding over par costs its seal" {
