@@ -30,6 +30,20 @@ test "the arrow keys move a pin that was placed by a click" {
   expect tab.texts(css("#position")) == ["F36"]
 }
 
+test "Shift with an arrow turns the wind as far as the weather allows, and pins nothing" {
+  tab = open_game()
+  tab.press("l")
+  for (keys, wind) in [
+    ("shift+left", "1 west"),
+    ("shift+up shift+up", "1 west, 1 north"),
+    ("shift+right shift+down", "calm"),
+  ] {
+    play(tab, keys)
+    expect tab.texts(css("#position, #wind")) == ["pin the chart", wind]
+    expect tab.is_disabled("Drop the mail")
+  }
+}
+
 test "a key for an order that isn't allowed spends nothing" {
   tab = open_game()
   play(tab, "w l l l")

@@ -119,6 +119,19 @@ test "mail that's delivered or lost leaves the overlay off, and the next voyage 
   expect seals_earned(tab) == ["Delivered", "Within par", "No overlay"]
 }
 
+test "both switches last through a reload, a delivery and the next voyage" {
+  set_time_limit(120s)
+  tab = open_game()
+  play(tab, "o h")
+  sail_like_the_pilot(tab)
+  tab.reload()
+  expect tab.is_checked("Spot heights") and not tab.is_checked("Overlay")
+  deliver(tab)
+  expect seals_earned(tab) == ["Delivered", "Within par", "No overlay"]
+  tab.click("Next voyage")
+  expect tab.is_checked("Spot heights") and not tab.is_checked("Overlay")
+}
+
 test "mail that's dropped with the overlay on leaves it on for the next voyage" {
   set_time_limit(120s)
   tab = open_game()

@@ -25,6 +25,22 @@ test "a delivery is counted once, and the next voyage starts clean" {
   expect tab.texts(css("#position, #wind")) == ["pin the chart", "pick an arrow"]
 }
 
+test "after the last voyage comes the first that hasn't been begun, in the same weather" {
+  set_time_limit(120s)
+  tab = open_game("/?voyage=1&weather=gale")
+  tab.press("l")
+  tab.visit("/?voyage=9999&weather=gale")
+  tab.press("l")
+  drop_mail_at(tab, square("P11"), "2 west")
+  expect tab.is_visible("Delivered to Sorrelcombe")
+  expect tab.has_text(css("#score"), "Your logbook still allowed 2,750 answers.")
+  tab.click("Next voyage")
+  expect voyage_line(tab).starts_with("Voyage 2 · Gale")
+  tab.click("Voyages")
+  expect tab.value(css("dialog input[inputmode]")) == "3"
+  expect tab.is_checked("Gale: one of 25 winds")
+}
+
 test "a chosen voyage goes in the address, and the one that was left is kept" {
   set_time_limit(120s)
   tab = open_game()

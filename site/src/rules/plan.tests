@@ -56,3 +56,10 @@ test "towns stand on land, and each is the nearest to itself" {
     expect plan.town_nearest(town.square.moved(1, -1)) == town
   }
 }
+
+test "a chart may have room for only five towns" {
+  plan = plan_for(2116, :gale)
+  expect plan.par == 5 and plan.round == 2
+  expect plan.towns.map(town => "{town.name} {town.square.name()}").sorted()
+    == ["Gullmere T5", "Marlford H31", "Nethercombe E18", "Rookmere G6", "Wrenhaven R18"]
+}

@@ -1,7 +1,7 @@
 import test_tabs { BrowserTab, css, role, wait }
 import ../player {
-  click_square, heights, logged_parcels, open_game, open_with_answer, play, sail_like_the_pilot,
-  seals_earned,
+  click_square, heights, logged_parcels, name_fix, open_game, open_with_answer, play,
+  sail_like_the_pilot, seals_earned,
 }
 import ../rules/grid { square }
 
@@ -31,6 +31,29 @@ test "the buttons sail the pilot's voyage, as the keys do" {
   sail_like_the_pilot(by_keys)
   expect heights(tab) == [2, 1, 3, 0, 1, 1]
   expect tab.stored(:unsent, "whale.journal") == by_keys.stored(:unsent, "whale.journal")
+}
+
+test "the report says what the line brings up" {
+  set_time_limit(120s)
+  (number, keys, news) = each(
+    (1, "l", "Height 2. The line comes up grassy."),
+    (1, "l q l", "Height 1. The line comes up muddy."),
+    (1, "l q l c l e l", "Height 0. The line comes up dripping."),
+    (5, "l", "Height 4. The line comes up with heather."),
+    (75, "l d l", "Height 8. The line comes up gritty."),
+    (122, "l q l", "Height 9. The line comes up with snow."),
+  )
+
+  tab = open_game("/?voyage={number}")
+  play(tab, keys)
+  expect tab.is_visible(news)
+}
+
+test "the report tells of a drift, and the advice offers a sounding" {
+  tab = open_game()
+  play(tab, "l q l c l e l s")
+  expect tab.is_visible("We drifted for an hour on the wind.")
+  expect tab.is_visible("Sound here, or save the line and steer on.")
 }
 
 test "the line runs out after eight soundings" {
@@ -170,6 +193,18 @@ test "the advice asks for the overlay's last answer, except while that's the pla
   expect tab.is_visible(agreeing)
   if each(false, true) { tab.click("Wind: calm") } else { click_square(tab, square("T15")) }
   expect tab.is_visible(asking) and not tab.is_visible(agreeing)
+}
+
+test "while a sounding is held, the advice asks for that pin, even if the answer is right" {
+  set_time_limit(120s)
+  tab = open_game()
+  sail_like_the_pilot(tab)
+  tab.click(css(".log > :first-child button"))
+  name_fix(tab, square("X11"), "1 east")
+  expect tab.is_visible("Pin where we were at 06:00. Height 2 is outlined.")
+  expect not tab.is_visible(agreeing) and tab.texts(css("#position")) == ["T14"]
+  tab.click(css(".log > :first-child button"))
+  expect tab.is_visible(agreeing) and tab.texts(css("#position")) == ["T14"]
 }
 
 test "without the overlay the advice never agrees with an answer, and taking back costs no seal" {

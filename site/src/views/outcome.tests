@@ -5,7 +5,7 @@ import ../paint/sheet
 import ../paint/tracks
 import ../pixels { color_on, colors_on, levels, parcel_mark }
 import ../player {
-  deliver, drop_mail_at, logged_parcels, name_fix, open_game, open_with_answer, play,
+  deliver, drop_mail_at, heights, logged_parcels, name_fix, open_game, open_with_answer, play,
   sail_like_the_pilot, seals_earned, voyage_line,
 }
 import ../rules/grid { Square, rows, square }
@@ -195,9 +195,11 @@ fn parcels_at(tab: BrowserTab, places: [Square]) -> List<Text> {
   places.map(place => parcel_mark(tab, "#reveal", sheet.center_of(place)))
 }
 
+// This is the voyage that README.md works through.
 test "three parcels to three towns, the last at dusk, make a full round" {
   set_time_limit(120s)
   tab = open_with_answer(square("T14"))
+  expect heights(tab) == [2, 1, 3, 0, 1, 1]
   play(tab, "w parcel d e w parcel q q q parcel")
   expect tab.texts(css("#position")) == ["H19"]
   tab.click("Drop the mail")
@@ -207,6 +209,7 @@ test "three parcels to three towns, the last at dusk, make a full round" {
     "15:00 N22 Larkford",
     "18:00 H19 Ottermere",
   ]
+  expect tab.is_visible("Delivered to Ottermere")
   expect seals_earned(tab) == ["Delivered", "Within par", "Full round"]
 }
 
