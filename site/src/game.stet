@@ -3,49 +3,32 @@
 import json { Json }
 import router
 import storage
-import widgets/toasts
 import ./paint/lanterns { Change }
 import ./rules/grid { Fix, Square, Weather, Wind }
-import ./rules/journal { Deed, Journal }
+import ./rules/journal { Deed }
 import ./rules/logbook { Sounding }
 import ./rules/parcels { Parcel, along }
 import ./rules/plan { Plan, Ticket, VoyageNumber }
 import ./rules/tracing { Pin }
 import ./rules/voyage { Order }
-import ./words
+import ./saved_journal { saved_journal }
 
 data Switches { shows_overlay: Bool = true, shows_heights: Bool = false }
 Switches is Json
 
-// Earlier versions of the page saved here. It's only read, until the journal below is first saved.
-live earlier_journal = storage.slot(
-  "whale.journal",
-  Journal(),
-  from_text: Journal.from_text,
-  on.outside_change: settle(),
-)
-
-// Only this area outlasts a browser that's killed. When a save replaces text that couldn't all be
-// read, the slot keeps a copy of it under another key.
-live saved_journal = storage.slot(
-  "whale.journal",
-  @earlier_journal.value,
-  from_text: Journal.from_text,
-  area: :unsent,
-  on.outside_change: settle(),
-)
+live saved = saved_journal(on.outside_change: settle())
 
 live saved_switches =
   storage.slot("whale.switches", Switches {}, on.outside_change: @change = :settled)
 
-pub var ticket = ticket_in_address() else @saved_journal.value.latest()
+pub var ticket = ticket_in_address() else @saved.value.latest()
 
 // The sounding that the next pin is for. With none, a pin marks where the whale is now.
 pub var held: Sounding? = none
 
 pub var change = Change.settled
 
-pub live journal = @saved_journal.value
+pub live journal = @saved.value
 pub live shows_heights = @saved_switches.value.shows_heights
 
 pub live entry = @journal.entry(@ticket)
@@ -90,41 +73,7 @@ task keep_address {
   router.replace("?voyage={@ticket.number}&weather={@ticket.weather.name}")
 }
 
-live is_unreadable =
-  @saved_journal.is_unreadable or (@saved_journal.found is none and @earlier_journal.is_unreadable)
-
-// What there is to say about saved text that can't be read, until a save has replaced it.
-live damage: Text? = if @is_unreadable {
-  words.unreadable_journal
-} else {
-  words.damaged_voyages(@journal.damaged_count)
-}
-
-var damage_told: Text? = none
-
-task watch_for_damage {
-  restart on @damage
-
-  tell_of_damage()
-}
-
-fn tell_of_damage() {
-  if @damage is some(notice) and @damage != @damage_told {
-    toasts.show(notice, kind: :warning, duration: 0s)
-  }
-
-  @damage_told = @damage
-}
-
-// Adds a deed to the newest saved journal, which this tab may not have heard of yet.
-fn record(deed: Deed) -> ignorable Bool {
-  // Damage that this tab hasn't heard of would otherwise be saved over in silence.
-  @saved_journal.read_again()
-  tell_of_damage()
-
-  (voyage_ticket, fresh) = (@ticket, @plan.voyage)
-  @saved_journal.change(newest => newest.record(voyage_ticket, fresh, deed))
-}
+fn record(deed: Deed) -> ignorable Bool { @saved.record(@ticket, @plan.voyage, deed) }
 
 // Forgets what this tab was in the middle of. Its last change would otherwise be played again, with
 // matches that have since been ruled out.
