@@ -1,8 +1,7 @@
-// The page's state, and all the ways to change it. Nearly all of it is worked out from the saved
-// journal, so a reload or a second tab always agrees.
-import json { Json }
+// The state of the game, and all the ways to change it. Nearly all of it is worked out from the
+// saved journal, so a reload or a second tab always agrees. What only one view needs, such as the
+// chart's zoom, is kept beside that view.
 import router
-import storage
 import ./paint/lanterns { Change }
 import ./rules/grid { Fix, Square, Weather, Wind }
 import ./rules/journal { Deed }
@@ -13,13 +12,9 @@ import ./rules/tracing { Pin }
 import ./rules/voyage { Order }
 import ./saved_journal { saved_journal }
 
-data Switches { shows_overlay: Bool = true, shows_heights: Bool = false }
-Switches is Json
+part switches
 
 live saved = saved_journal(on.outside_change: settle())
-
-live saved_switches =
-  storage.slot("whale.switches", Switches {}, on.outside_change: @change = :settled)
 
 pub var ticket = ticket_in_address() else @saved.value.latest()
 
@@ -29,7 +24,6 @@ pub var held: Sounding? = none
 pub var change = Change.settled
 
 pub live journal = @saved.value
-pub live shows_heights = @saved_switches.value.shows_heights
 
 pub live entry = @journal.entry(@ticket)
 pub live plan = Plan(@ticket)
@@ -46,11 +40,6 @@ pub live reckoned_parcels: List<Parcel> = if @answer is some(fix) {
 } else {
   []
 }
-
-// All voyages share the switch. One that's under way without the overlay stays so, and keeps its
-// seal, until the overlay is asked for on that very voyage.
-pub live shows_overlay =
-  @saved_switches.value.shows_overlay and (@entry.has_seen_overlay or not @can_trace)
 
 // The matches that are on show. Before the first sounding everything fits, and that isn't drawn.
 pub live lanterns: List<Fix> = if @shows_overlay and @can_trace { @voyage.matches() } else { [] }
@@ -90,9 +79,7 @@ pub fn embark(ticket: Ticket) {
 
 pub fn give(order: Order) {
   shown = copy @lanterns
-  begins_with_overlay = @shows_overlay and not @voyage.has_begun()
-  if not record(:give(order, @entry.orders.size)) { return }
-  if begins_with_overlay { record(:see_overlay) }
+  if not record_keeping_switch(order) { return }
   @held = none
   match order {
     :steer(heading) => @change = :moved(heading)
@@ -102,14 +89,7 @@ pub fn give(order: Order) {
   }
 }
 
-pub fn drop_mail() {
-  fix = @tracing.fix(@voyage.log) else return
-  was_off = not @shows_overlay
-  give(:drop_mail(fix))
-
-  // A finished voyage goes by the shared switch, which another voyage may have turned on.
-  if was_off and @voyage.verdict is not none { show_overlay(false) }
-}
+pub fn drop_mail() { give(:drop_mail(@answer else return)) }
 
 pub fn pin(square: Square) { record(:pin(Pin { hour: @pin_hour, square })) }
 
@@ -135,14 +115,4 @@ pub fn toggle_hold(sounding: Sounding) {
   if @can_trace {
     @held = if @held == sounding { none } else { sounding }
   }
-}
-
-pub fn show_overlay(is_shown: Bool) {
-  @change = :sifted(@lanterns)
-  if is_shown { record(:see_overlay) }
-  @saved_switches.change(switches => switches.shows_overlay = is_shown)
-}
-
-pub fn show_heights(is_shown: Bool) {
-  @saved_switches.change(switches => switches.shows_heights = is_shown)
 }

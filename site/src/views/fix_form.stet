@@ -24,11 +24,7 @@ pub view FixForm() {
           </dd>
         </div>
       </dl>
-      <button
-        class="primary"
-        disabled={game.tracing.fix(game.voyage.log) is none}
-        on.click={game.drop_mail()}
-      >
+      <button class="primary" disabled={game.answer is none} on.click={game.drop_mail()}>
         <Icon name={icons.mail}/>
         "Drop the mail"
       </button>
