@@ -3,7 +3,7 @@ import browser
 import widgets/shortcuts { Command }
 import ./game
 import ./rules/grid { Heading }
-import ./views/chart_table
+import ./views/chart_frame
 import ./views/helm
 import ./views/help
 
@@ -69,7 +69,7 @@ pub fn run(action: Action, is_repeat: Bool) {
     :help => help.open()
   }
 
-  if action.is_arrow() { chart_table.show_pin() }
+  if action.is_arrow() { chart_frame.show_pin() }
 }
 
 // A zoomed chart would pan with the arrows, and the page would never hear them. So while there's a

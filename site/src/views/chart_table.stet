@@ -1,52 +1,35 @@
 // The chart, with its legend and switches. A reset of the browser's graphics wipes every canvas, so
 // each paints itself again once it's restored, at rest and without replaying its last change.
 import browser
-import extra/zoomable { Zoomable }
 import ../game
 import ../keys
 import ../paint/country
 import ../paint/ending
-import ../paint/inks
 import ../paint/lanterns
 import ../paint/motion
-import ../paint/panning
 import ../paint/sheet
-import ../rules/chart { Height, highest }
+import ../rules/chart { highest }
 import ../rules/parcels
 import ../rules/voyage { Verdict }
-import ./border { Border }
+import ./chart_frame { ChartFrame }
+import ./height_chip { HeightChip }
 import ./tracing_paper { TracingPaper }
 
 const zoomed_scale = 1.5
-
-var zoom = zoomable.Zoom.new()
-
-task show_all_of_each_voyage {
-  restart on game.ticket
-
-  @zoom = zoomable.Zoom.new()
-}
-
-pub fn show_pin() {
-  if game.can_trace and game.tracing.pin is some(pin) { @zoom = panning.showing(@zoom, pin.square) }
-}
 
 pub view ChartTable() {
   var border_label: Text? = none
 
   <section class="chart-table" aria-label="Chart" on.mount={keys.intercept_arrows(element)}>
-    <Zoomable label="Chart" most={4.0} zoom={edit @zoom}>
-      <div class="sheet">
-        <Country is_zoomed={@zoom.scale > 1.0}/>
-        <Lanterns/>
-        if game.voyage.verdict is some(verdict) {
-          <Reveal verdict={verdict}/>
-        } else {
-          <TracingPaper zoom={@zoom} border_label={edit @border_label}/>
-        }
-      </div>
-    </Zoomable>
-    if @zoom.scale > 1.0 { <Border zoom={@zoom}/> }
+    <ChartFrame>
+      <Country is_zoomed={chart_frame.is_zoomed}/>
+      <Lanterns/>
+      if game.voyage.verdict is some(verdict) {
+        <Reveal verdict={verdict}/>
+      } else {
+        <TracingPaper zoom={chart_frame.zoom} border_label={edit @border_label}/>
+      }
+    </ChartFrame>
     if game.voyage.verdict is none and @border_label is some(label) {
       <p class="border-label">{label}</p>
     }
@@ -176,10 +159,4 @@ view Legend() {
     for height in 0..=highest { <HeightChip height={height}/> }
     <span>"Summit"</span>
   </div>
-}
-
-pub view HeightChip(height: Height) {
-  <span class="height" style.background-color={inks.tint(height)} style.color={inks.ink_on(height)}>
-    "{height}"
-  </span>
 }

@@ -5,6 +5,7 @@ import ../player { drop_mail_at, open_game, sail_like_the_pilot }
 import ../rules/grid { square }
 import ../rules/plan { Plan, first_ticket }
 import ../rules/towns { Town }
+import ../paint/inks
 
 with test_tabs
 

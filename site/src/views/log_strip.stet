@@ -5,7 +5,7 @@ import ../rules/logbook { Sounding }
 import ../rules/parcels { Parcel }
 import ../rules/voyage { soundings_allowed }
 import ../words
-import ./chart_table { HeightChip }
+import ./height_chip { HeightChip }
 import ./helm { Arrow }
 
 pub view LogStrip() {
