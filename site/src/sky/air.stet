@@ -46,7 +46,8 @@ fn Light.at(self, scene: Scene) -> Text {
   "rgb({channels.join(" ")})"
 }
 
-pub fn paint_sky(pen: Pen, shown: Area, scene: Scene) {
+// The sky and the sun, which lie behind all else.
+pub fn paint_backdrop(pen: Pen, shown: Area, scene: Scene) {
   sky = pen.create_linear_gradient(0, 0, 0, horizon)
   sky.add_color_stop(0, zenith.at(scene))
   sky.add_color_stop(1, haze.at(scene))

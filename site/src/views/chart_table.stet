@@ -1,17 +1,17 @@
-// The chart, with its legend and switches. A reset of the browser's graphics wipes every canvas, so
-// each paints itself again once it's restored, at rest and without replaying its last change.
+// The chart, with its legend and switches.
 import browser
 import ../game
 import ../keys
 import ../paint/country
 import ../paint/ending
 import ../paint/lanterns
-import ../paint/motion
 import ../paint/sheet
+import ../paint/strokes { Pen }
 import ../rules/chart { highest }
 import ../rules/parcels
 import ../rules/voyage { Verdict }
 import ./chart_frame { ChartFrame }
+import ./easel { easel }
 import ./height_chip { HeightChip }
 import ./tracing_paper { TracingPaper }
 
@@ -70,11 +70,11 @@ view Country(is_zoomed: Bool) {
     @screen_width = F64(canvas.client_width) * window.device_pixel_ratio
   }
 
-  fn paint() {
-    canvas = document.element("canvas#country")
-    canvas.width = (sheet.width * @scale).round()
-    canvas.height = (sheet.height * @scale).round()
-    pen = canvas.get_context("2d") else return
+  live picture = easel((pen, _) => paint(pen))
+
+  fn paint(pen: Pen) {
+    pen.canvas.width = (sheet.width * @scale).round()
+    pen.canvas.height = (sheet.height * @scale).round()
     pen.scale(@scale, @scale)
     country.paint(pen, game.plan.voyage.ground, game.plan.towns, game.shows_heights)
   }
@@ -83,7 +83,7 @@ view Country(is_zoomed: Bool) {
     restart on game.shows_heights, @scale
 
     await next_draw()
-    paint()
+    @picture.repaint()
   }
 
   <canvas
@@ -91,16 +91,17 @@ view Country(is_zoomed: Bool) {
     role="img"
     aria-label="A terrain map"
     on.mount={
+      @picture.hold(element)
       measure(element)
       ResizeObserver(_ => measure(element)).observe(element)
-      element.on_contextrestored(_ => paint())
     }
   ></canvas>
 }
 
 view Lanterns() {
-  fn paint(progress: F64) {
-    pen = document.element("canvas#lanterns").get_context("2d") else return
+  live picture = easel(paint)
+
+  fn paint(pen: Pen, progress: F64) {
     country.over_map(
       pen,
       () => lanterns.paint(
@@ -113,7 +114,7 @@ view Lanterns() {
     restart on game.lanterns
 
     await next_draw()
-    await motion.play(900ms, progress => paint(progress))
+    await @picture.play(900ms)
   }
 
   <canvas
@@ -121,16 +122,16 @@ view Lanterns() {
     width={sheet.width}
     height={sheet.height}
     aria-hidden="true"
-    on.mount={element.on_contextrestored(_ => paint(1.0))}
+    on.mount={@picture.hold(element)}
   ></canvas>
 }
 
 view Reveal(verdict: Verdict) {
   live town = game.plan.town_nearest(verdict.truth.square)
   live dropped = parcels.along(game.plan.towns, game.voyage.log, verdict.truth)
+  live picture = easel(paint)
 
-  fn paint(progress: F64) {
-    pen = document.element("canvas#reveal").get_context("2d") else return
+  fn paint(pen: Pen, progress: F64) {
     country.over_map(pen, () => ending.paint(pen, game.voyage, verdict, @town, @dropped, progress))
   }
 
@@ -147,8 +148,8 @@ view Reveal(verdict: Verdict) {
       }
     }
     on.mount={
-      element.on_contextrestored(_ => paint(1.0))
-      await motion.play(2500ms, progress => paint(progress))
+      @picture.hold(element)
+      await @picture.play(2500ms)
     }
   ></canvas>
 }

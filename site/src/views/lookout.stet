@@ -10,19 +10,21 @@ import ../sky/below
 import ../sky/scene { Scene }
 import ../sky/whale
 import ../words
+import ./easel { easel }
 
 const most_pixels_across = 1120.0
 
 pub view Lookout() {
   var scene = Scene.of(game.voyage)
+  live picture = easel((pen, _) => fill_frame(pen))
 
   // The frame has whatever room the controls leave, and the canvas takes its shape.
-  fn paint_sky() {
-    canvas = document.element("canvas#sky")
-    frame = canvas.get_bounding_client_rect()
+  fn fill_frame(pen: Pen) {
+    frame = pen.canvas.get_bounding_client_rect()
     if frame.width == 0.0 or frame.height == 0.0 { return }
     shown = air.framed(frame.width / frame.height)
-    paint(pen_for(canvas, frame.width, shown) else return, shown, @scene, game.voyage)
+    fit_canvas(pen, frame.width, shown)
+    paint(pen, shown, @scene, game.voyage)
   }
 
   task animate {
@@ -32,12 +34,12 @@ pub view Lookout() {
     goal = Scene.of(game.voyage)
     if motion.is_reduced() {
       @scene = goal
-      return paint_sky()
+      return @picture.repaint()
     }
 
     var last_frame = await Window.next_frame()
     loop {
-      paint_sky()
+      @picture.repaint()
       now = await Window.next_frame()
 
       // A hidden tab gets no frames, so a long gap counts as a short one.
@@ -52,33 +54,32 @@ pub view Lookout() {
       role="img"
       aria-label="A city on a whale, above the clouds"
       on.mount={
-        ResizeObserver(_ => paint_sky()).observe(element)
-        element.on_contextrestored(_ => paint_sky())
+        @picture.hold(element)
+        ResizeObserver(_ => @picture.repaint()).observe(element)
       }
     ></canvas>
     <time id="clock">{words.clock(game.voyage.log.hour())}</time>
   </div>
 }
 
-// Returns a pen that fills the canvas with what's shown. The gauge's small digits break up if the
+// Sets the pen to fill its canvas with what's shown. The gauge's small digits break up if the
 // browser shrinks the canvas by more than half, so its size goes by the frame's.
-fn pen_for(canvas: HTMLCanvasElement, frame_width: F64, shown: Area) -> Pen? {
+fn fit_canvas(pen: Pen, frame_width: F64, shown: Area) {
+  canvas = pen.canvas
   across = min(frame_width * max(2.0, window.device_pixel_ratio), most_pixels_across)
   scale = across / shown.width()
   (width, height) = ((shown.width() * scale).round(), (shown.height() * scale).round())
   if F64(canvas.width) != width { canvas.width = width }
   if F64(canvas.height) != height { canvas.height = height }
-  pen = try canvas.get_context("2d")
   pen.reset_transform()
   pen.scale(width / shown.width(), height / shown.height())
   pen.translate(-shown.left, -shown.top)
-  pen
 }
 
 fn paint(pen: Pen, shown: Area, scene: Scene, voyage: Voyage) {
   center = Point { x: air.middle, y: 248.0 + 7.0 * (0.9 * scene.seconds).sin() }
   winch = Point { x: center.x + whale.winch.x, y: center.y + whale.winch.y }
-  air.paint_sky(pen, shown, scene)
+  air.paint_backdrop(pen, shown, scene)
   below.paint_gloom(pen, shown, scene)
   below.paint_sounding(pen, scene)
   if voyage.verdict is some(verdict) {

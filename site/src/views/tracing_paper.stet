@@ -14,6 +14,7 @@ import ../rules/overlay
 import ../rules/parcels { Parcel }
 import ../rules/tracing { Pin, Tracing }
 import ../words
+import ./easel { easel }
 
 // `border_label` gets the pointer's label when a zoomed chart has no room for it.
 pub view TracingPaper(zoom: Zoom, edit border_label: Text?) {
@@ -31,8 +32,9 @@ pub view TracingPaper(zoom: Zoom, edit border_label: Text?) {
     @pointed = none
   }
 
-  fn paint_all() {
-    pen = document.element("canvas#tracing").get_context("2d") else return
+  live picture = easel((pen, _) => paint_all(pen))
+
+  fn paint_all(pen: Pen) {
     paint(pen, @pointed)
     @border_label = if @pointed is some(square) { paint_label(pen, square, zoom) } else { none }
   }
@@ -41,7 +43,7 @@ pub view TracingPaper(zoom: Zoom, edit border_label: Text?) {
     restart on game.voyage, game.lanterns, game.tracing, game.held, @pointed
 
     await next_draw()
-    paint_all()
+    @picture.repaint()
   }
 
   <canvas
@@ -55,7 +57,7 @@ pub view TracingPaper(zoom: Zoom, edit border_label: Text?) {
     on.pointerleave={@pointed = none}
     on.pointerdown={@at_press = Placing(event, @shown)}
     on.click={if @at_press?.square_of(event) is some(square) { game.pin(square) }}
-    on.mount={element.on_contextrestored(_ => paint_all())}
+    on.mount={@picture.hold(element)}
   ></canvas>
 }
 
