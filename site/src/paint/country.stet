@@ -156,9 +156,25 @@ pub fn paint_town_name(pen: Pen, town: Town) {
   write(pen, town.name, at, "italic bold 27px", ink, halo: "rgb(246 238 219 / 0.8)")
 }
 
-// The squares that the longest of names would reach, with its dot.
+// A town's name runs along the line of the grid that's north of it. Even the longest stays within
+// this many columns of the town's own.
+const name_spread = 2
+
+// The room for a name as whole squares, on both sides of that line, which is how a label sees it.
 pub fn squares_lettered(town: Town) -> List<Square> {
-  List.filled_by(10, i => town.square.moved(i % 5 - 2, -(i / 5)))
+  columns_spanned = 2 * name_spread + 1
+  [0, -1].flat_map(south => {
+    List.filled_by(columns_spanned, i => town.square.moved(i - name_spread, south))
+  })
+}
+
+// The same room as the corners where those squares meet. A parcel's mark sits at the middle or a
+// corner of its square, and only the corners are on that line.
+pub fn corners_lettered(town: Town) -> List<Point> {
+  List.filled_by(
+    2 * name_spread,
+    i => center_of(town.square).shifted(F64(i - name_spread) + 0.5, -0.5),
+  )
 }
 
 fn paint_border(pen: Pen) {

@@ -8,6 +8,7 @@ import ../rules/towns { Town }
 import ../rules/voyage { Verdict, Voyage }
 import ./country
 import ./inks { night }
+import ./labels { Label }
 import ./motion { ease }
 import ./parcel_marks
 import ./sheet { Point, center_of }
@@ -63,16 +64,21 @@ fn marked_squares(log: Logbook, verdict: Verdict) -> List<Square> {
 fn points_taken(log: Logbook, verdict: Verdict, town: Town) -> List<Point> {
   var squares = [verdict.named, verdict.truth].flat_map(fix => tracks.beaded(log, fix))
   if verdict.is_delivered() { squares.push(town.square) }
-  squares.map(center_of)
-    + List.filled_by(4, i => center_of(town.square).shifted(F64(i) - 1.5, -0.5))
+  squares.map(center_of) + country.corners_lettered(town)
 }
 
 // The two answers may be side by side, so each label keeps off the other, as well as the marks.
 fn paint_labels(pen: Pen, verdict: Verdict, marked: [Square]) {
   (named, truth) = (verdict.named.square, verdict.truth.square)
-  covered = tracks.paint_label(pen, truth, "We were at {truth.name()}", Set.of(marked))
-  if named != truth {
-    tracks.paint_label(pen, named, "You named {named.name()}", Set.of(covered + marked))
+  var labels: List<Label> = [Label(pen, truth, "We were at {truth.name()}")]
+  if named != truth { labels.push(Label(pen, named, "You named {named.name()}")) }
+  var taken = Set.of(marked)
+  for label in labels {
+    at = label.room_on_sheet(taken)
+    label.paint(pen, at)
+    for square in grid.all_squares() {
+      if label.covers(square, at) { taken.add(square) }
+    }
   }
 }
 

@@ -3,9 +3,9 @@ import browser
 import ../rules/chart { Chart, Height }
 import ../rules/grid { Fix, Square }
 import ../rules/logbook { Logbook }
-import ./inks { night, paper }
-import ./sheet { Area, Point, center_of, square_size }
-import ./strokes { Pen, apart, disc, line, ring, write }
+import ./inks { paper }
+import ./sheet { Point, center_of }
+import ./strokes { Pen, disc, line, ring, write }
 
 pub const pencil = "#24357a"
 pub const agrees = "#12813f"
@@ -41,7 +41,7 @@ pub fn paint(
 
 // No leg is over four squares long, so all of a track's ink is within this many of one of its
 // stops.
-pub const reach = 2
+pub const ink_spread = 2
 
 // Where the track that ends at `fix` is at each hour.
 pub fn stops(log: Logbook, fix: Fix) -> List<Square> {
@@ -86,91 +86,5 @@ fn paint_bead(pen: Pen, at: Point, height: Height, is_agreed: Bool, has_digit: B
   // The cross is for those who can't tell the rings' colors apart.
   if not is_agreed {
     write(pen, "×", at.shifted(0.45, -0.42), "bold 38px", differs, halo: paper)
-  }
-}
-
-// Draws round the edge of a set of squares, as boldly as it can without hiding a gale's spark.
-pub fn outline_region(pen: Pen, region: Set<Square>) {
-  pen.begin_path()
-  for square in region {
-    for (east, south) in [(1, 0), (0, 1), (-1, 0), (0, -1)] {
-      if region.has(square.moved(east, south)) { continue }
-      from = center_of(square).shifted(0.5 * F64(east - south), 0.5 * F64(south - east))
-      to = center_of(square).shifted(0.5 * F64(east + south), 0.5 * F64(south + east))
-      pen.move_to(from.x, from.y)
-      pen.line_to(to.x, to.y)
-    }
-  }
-
-  strokes.stroke(pen, pencil, 4.5)
-}
-
-// Gives a square a label that stays inside the chart and off the `taken` squares. Returns those
-// that it covers.
-pub fn paint_label(
-  pen: Pen,
-  square: Square,
-  text: Str,
-  taken: Set<Square>,
-) -> ignorable List<Square> {
-  half = half_label(pen, text)
-  at = label_middle(square, half, taken)
-  write_label(pen, text, at, half)
-  grid.all_squares().filter(other => is_under_label(other, at, half))
-}
-
-// The same for a part of the map. Returns false, and paints nothing, if there's no room in it.
-pub fn paint_label_in(pen: Pen, area: Area, square: Square, text: Str, taken: Set<Square>) -> Bool {
-  half = half_label(pen, text)
-  write_label(pen, text, room_in(area, square, half, taken) else return false, half)
-  true
-}
-
-fn half_label(pen: Pen, text: Str) -> F64 {
-  pen.font = "bold 26px {inks.serif}"
-  pen.measure_text(text).width / 2.0 + 14.0
-}
-
-fn write_label(pen: Pen, text: Str, at: Point, half_width: F64) {
-  pen.begin_path()
-  pen.round_rect(at.x - half_width, at.y - 21.0, 2.0 * half_width, 40.0, 10.0)
-  pen.fill_style = night
-  pen.fill()
-  write(pen, text, at, "bold 26px", paper)
-}
-
-fn is_under_label(square: Square, label: Point, half_width: F64) -> Bool {
-  middle = center_of(square)
-  (middle.x - label.x).abs() < half_width + square_size / 2.0
-    and (middle.y - label.y).abs() < square_size
-}
-
-// Just above or below the square if there's room, or else on the nearest row that has some.
-fn room_in(area: Area, square: Square, half_width: F64, taken: Set<Square>) -> Point? {
-  if area.left + half_width > area.right - half_width { return none }
-  middle = center_of(square)
-  x = middle.x.clamp(area.left + half_width, area.right - half_width)
-  for gap in 1..=grid.rows {
-    for side in [-1.0, 1.0] {
-      y = middle.shifted(0.0, side * max(1.5, F64(gap))).y
-      is_inside = area.top + 21.0 <= y <= area.bottom - 21.0
-      if is_inside and not taken.any(other => is_under_label(other, Point { x, y }, half_width)) {
-        return Point { x, y }
-      }
-    }
-  }
-
-  none
-}
-
-// If the map has no room, the border always has.
-fn label_middle(square: Square, half_width: F64, taken: Set<Square>) -> Point {
-  room_in(sheet.map, square, half_width, taken) else Point {
-    x: center_of(square).x.clamp(sheet.map.left + half_width, sheet.map.right - half_width),
-    y: if square.row < grid.rows / 2 {
-      0.5 * sheet.margin
-    } else {
-      sheet.height - 0.5 * sheet.margin
-    },
   }
 }

@@ -3,9 +3,11 @@ import browser
 import extra/zoomable { Zoom }
 import ../game
 import ../paint/country
+import ../paint/labels { Label }
 import ../paint/lanterns
 import ../paint/panning
 import ../paint/parcel_marks
+import ../paint/regions
 import ../paint/sheet { Area, Point }
 import ../paint/strokes { Pen, apart }
 import ../paint/tracks
@@ -36,7 +38,7 @@ pub view TracingPaper(zoom: Zoom, edit border_label: Text?) {
 
   fn paint_all(pen: Pen) {
     paint(pen, @pointed)
-    @border_label = if @pointed is some(square) { paint_label(pen, square, zoom) } else { none }
+    @border_label = if @pointed is some(square) { label_pointer(pen, square, zoom) } else { none }
   }
 
   task repaint {
@@ -85,7 +87,7 @@ fn paint(pen: Pen, pointed: Square?) {
   lit = overlay.places(game.lanterns)
   country.over_map(pen, () => {
     if game.held is some(sounding) {
-      tracks.outline_region(pen, Set.of(ground.squares_at(sounding.height)))
+      regions.outline(pen, Set.of(ground.squares_at(sounding.height)), tracks.pencil)
     }
 
     if game.sketch is some(fix) { paint_track(pen, fix, game.reckoned_parcels, lit, 1.0) }
@@ -93,16 +95,19 @@ fn paint(pen: Pen, pointed: Square?) {
   })
 }
 
-// Returns the label if it has to go in a zoomed chart's border, which lies over this sheet.
-fn paint_label(pen: Pen, square: Square, zoom: Zoom) -> Text? {
+// A zoomed chart's border lies over this sheet's. So if the label has to go there, this returns its
+// text, and paints nothing.
+fn label_pointer(pen: Pen, square: Square, zoom: Zoom) -> Text? {
   text = words.label(game.voyage.ground, game.plan.towns, square)
-  lit = overlay.places(game.lanterns)
-  if zoom.scale == 1.0 {
-    tracks.paint_label(pen, square, text, lit)
-    return none
+  (label, lit) = (Label(pen, square, text), overlay.places(game.lanterns))
+  at = if zoom.scale == 1.0 {
+    label.room_on_sheet(lit)
+  } else {
+    label.room_in(panning.in_view(zoom), lit) else return text
   }
 
-  if tracks.paint_label_in(pen, panning.in_view(zoom), square, text, lit) { none } else { text }
+  label.paint(pen, at)
+  none
 }
 
 // How the track would lie if it were pinned here, unless that's how it lies already.
@@ -122,6 +127,6 @@ fn paint_track(pen: Pen, fix: Fix, parcels: [Parcel], lit: Set<Square>, opacity:
 
   stops = tracks.stops(game.voyage.log, fix)
   lanterns.paint_through(pen, game.voyage.weather, game.lanterns, square => {
-    stops.any(stop => stop.distance_to(square) <= tracks.reach)
+    stops.any(stop => stop.distance_to(square) <= tracks.ink_spread)
   })
 }
