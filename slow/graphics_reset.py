@@ -9,6 +9,7 @@ import time
 
 sys.path.insert(0, "test")
 from chromium import open_tab, wait_until
+from player import CHART, PILOTS_KEYS, SKY, WHALE_SKIN, drop_mail, open_voyage, pin
 
 # These put the canvases on a GPU that's drawn in software, and may be reset any number of times.
 # The last keeps a smoothed edge from depending on what was drawn there before.
@@ -23,18 +24,10 @@ GPU_FLAGS = [
     "--disable-partial-raster",
 ]
 
-PILOT = "lqlclelalql"
-CHART, SKY = ".zoomable-frame", ".lookout"
-
 
 def begin(tab, motion):
     tab.set_media({"prefers-reduced-motion": motion})
-    tab.visit("/?voyage=1&weather=breeze")
-
-
-def pin_t14(tab):
-    tab.click_square(13, 19)
-    assert tab.texts("#position") == ["T14"]
+    open_voyage(tab, 1, "breeze")
 
 
 def at_rest(tab, selector):
@@ -62,7 +55,7 @@ def is_alike(picture, other):
 
 
 def has_whale(tab):
-    return sum(row.count((0x41, 0x64, 0x9B)) for row in tab.pixels(SKY)) > 200
+    return sum(row.count(WHALE_SKIN) for row in tab.pixels(SKY)) > 200
 
 
 def expect_to_recover(tab, motion):
@@ -83,7 +76,7 @@ for motion in ["reduce", "no-preference"]:
     with open_tab(GPU_FLAGS) as tab:
         begin(tab, motion)
         tab.press("l")
-        pin_t14(tab)
+        pin(tab, "T14")
         expect_to_recover(tab, motion)
         assert tab.texts("#tally, #soundings-left") == ["130 places and 9 winds fit.", "7"]
 
@@ -93,9 +86,7 @@ for motion in ["reduce", "no-preference"]:
             expect_to_recover(tab, motion)
 
         tab.click("[aria-label='Show all']")
-        tab.press(PILOT[1:])
-        pin_t14(tab)
-        tab.click("[aria-label='Wind: 1 east']")
-        tab.click(".fix .primary")
+        tab.press(PILOTS_KEYS[1:])
+        drop_mail(tab, "T14", "1 east")
         assert tab.texts(".postcard h2") == ["Delivered to Heathergate"]
         expect_to_recover(tab, motion)

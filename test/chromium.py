@@ -14,12 +14,6 @@ import threading
 import time
 import zlib
 
-# The map's, from the sea to the summit.
-TINTS = [
-    tuple(bytes.fromhex(tint))
-    for tint in "a5cddb 74a97c 9fc284 cbd996 f3e9ad efc985 de9f66 bf7657 87586a fdfbf7".split()
-]
-
 
 class QuietFiles(http.server.SimpleHTTPRequestHandler):
     def log_message(self, *_):
@@ -125,10 +119,6 @@ class Tab:
         for kind in ["mousePressed", "mouseReleased"]:
             self.call("Input.dispatchMouseEvent", type=kind, button="left", clickCount=1, **at)
         self.point_at(0, 0)
-
-    def click_square(self, column, row):
-        # The sheet has squares of 48 pixels, inside a margin of 44.
-        self.click("#tracing", (68 + 48 * column) / 1816, (68 + 48 * row) / 1240)
 
     def each(self, selector, value):
         """The value of a JavaScript expression, with `it` as each element that matches."""

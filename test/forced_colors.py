@@ -3,7 +3,8 @@
 import random
 from collections import Counter
 
-from chromium import TINTS, open_tab
+from chromium import open_tab
+from player import TINTS, drop_mail, name_wind, open_voyage
 
 
 def luminance(color):
@@ -52,7 +53,7 @@ def marked_winds(tab):
 
 
 def try_the_first_voyage(tab):
-    tab.visit("/?voyage=1&weather=breeze")
+    open_voyage(tab, 1, "breeze")
     tab.press("lqlclel")
     assert "".join(tab.texts(".height")) == "0123456789" + "2130"
     expect_tints(tab)
@@ -61,7 +62,7 @@ def try_the_first_voyage(tab):
 
     fitting = dict.fromkeys(["1 east, 1 north", "1 east", "1 south", "1 east, 1 south"], "ringed")
     assert marked_winds(tab) == fitting
-    tab.click("[aria-label='Wind: 1 east']")
+    name_wind(tab, "1 east")
     assert marked_winds(tab) == fitting | {"1 east": "filled"}
     tab.press("o")
     assert marked_winds(tab) == {"1 east": "filled"}
@@ -69,7 +70,7 @@ def try_the_first_voyage(tab):
 
 def try_a_random_voyage(tab, rng, weather):
     """Each wind looks as a screen reader is told that it is, and each height has its tint to the end."""
-    tab.visit(f"/?voyage={rng.randrange(2, 10000)}&weather={weather}")
+    open_voyage(tab, rng.randrange(2, 10000), weather)
 
     # The pointer rests on a control while it's read, and a tooltip would cover the next one.
     tab.evaluate("document.styleSheets[0].insertRule('.tip { display: none !important }')")
@@ -84,9 +85,7 @@ def try_a_random_voyage(tab, rng, weather):
         assert marked_winds(tab) == expected
         expect_tints(tab)
 
-    tab.click("#tracing")
-    tab.click(".fix .primary")
-    assert tab.texts(".postcard")
+    drop_mail(tab)
     expect_tints(tab)
 
 

@@ -3,10 +3,27 @@
 import math
 import random
 
-from chromium import TINTS, open_tab
+from chromium import open_tab
+from player import SKY, TINTS, WHALE_SKIN, drop_mail, open_voyage
 
-SKIN, SPIRE, LEAD, GAUGE = (0x41, 0x64, 0x9B), (0xB4, 0x48, 0x3A), (0xFF, 0xD2, 0x4D), (0xB4, 0xC0, 0xDC)
+SPIRE, LEAD, GAUGE = (0xB4, 0x48, 0x3A), (0xFF, 0xD2, 0x4D), (0xB4, 0xC0, 0xDC)
 PARACHUTE = (0xC8, 0x37, 0x2D)
+
+# Several parts of the picture share a color, so each is only looked for where it should be. These
+# are shares of the frame, from its top or its left. The comments give places in the scene, which is
+# 720 high and about fills the frame's height (see site/src/sky/).
+SPIRE_ROWS = (0, 0.2)  # Down to 144, which is above the whale's red harness.
+WHALE_ROWS = (0.22, 0.5)  # From 158 to 360, since the whale's middle is at 248.
+NEAR_CLOUDS_TOP = 0.65  # 468, where the nearest and brightest bank has begun.
+FALLEN_MAIL_TOP = 2 / 3  # 480. The navigator's coat is the same red, but higher up than that.
+LEAD_ROWS = (0.7, 1)  # From 504. On a summit the lead's top is at 540.
+SOUNDING_ROWS = (0.755, 1)  # From 544. The clouds end at 542, and the gauge's 9 begins at about 550.
+LEAD_COLUMNS = (0.47, 0.53)  # The line hangs in the middle.
+GAUGE_COLUMNS = (0, 0.4)  # Its digits are left of the core of ground that the line has found.
+
+# These two are shares of the frame's height.
+PAST_CORE = 0.1  # 72 right of the middle. The core ends at 60, and its badge, in the same tint, begins at 82.
+DIGIT_GAP = 1 / 60  # 12, which is about half of the space between two of the gauge's digits.
 
 
 def find(picture, color, name, across=(0, 1), down=(0, 1)):
@@ -25,26 +42,29 @@ def find(picture, color, name, across=(0, 1), down=(0, 1)):
     return columns, rows
 
 
+def below(picture, share):
+    return picture[int(share * len(picture)) :]
+
+
 def expect_whole_city(picture):
-    find(picture, SKIN, "whale", down=(0.22, 0.5))
-    find(picture, SPIRE, "tallest spire", down=(0, 0.2))
+    find(picture, WHALE_SKIN, "whale", down=WHALE_ROWS)
+    find(picture, SPIRE, "tallest spire", down=SPIRE_ROWS)
 
 
 def expect_whole_sounding(picture, height):
-    below_clouds = (0.755, 1)
-    find(picture, LEAD, "lead", across=(0.47, 0.53), down=(0.7, 1))
+    find(picture, LEAD, "lead", across=LEAD_COLUMNS, down=LEAD_ROWS)
 
-    beside_core = 0.5 + 0.1 * len(picture) / len(picture[0])
-    columns, rows = find(picture, TINTS[height], "badge", across=(beside_core, 1), down=below_clouds)
+    beside_core = 0.5 + PAST_CORE * len(picture) / len(picture[0])
+    columns, rows = find(picture, TINTS[height], "badge", across=(beside_core, 1), down=SOUNDING_ROWS)
     assert abs(len(columns) - len(rows)) <= 2, "the badge isn't round"
 
-    _, rows = find(picture, GAUGE, "gauge", across=(0, 0.4), down=below_clouds)
-    gaps = [after - before for before, after in zip(rows, rows[1:]) if after - before > len(picture) / 60]
+    _, rows = find(picture, GAUGE, "gauge", across=GAUGE_COLUMNS, down=SOUNDING_ROWS)
+    gaps = [after - before for before, after in zip(rows, rows[1:]) if after - before > DIGIT_GAP * len(picture)]
     assert len(gaps) == 3, "the gauge hasn't four digits"
 
-    # The clouds reach both sides, so the picture fills its frame.
+    # The clouds reach both sides, so the picture fills its frame. Nothing behind it is so bright.
     for side in [2, -3]:
-        assert any(row[side][0] > 220 for row in picture[len(picture) * 65 // 100 :]), "a side is bare"
+        assert any(row[side][0] > 220 for row in below(picture, NEAR_CLOUDS_TOP)), "a side is bare"
 
 
 def look(tab, width, height):
@@ -54,9 +74,9 @@ def look(tab, width, height):
     tab.call("Emulation.setTouchEmulationEnabled", enabled=min(width, height) < 500)
     tab.evaluate("scrollTo(0, 0)")
     tab.next_frames()
-    _, top, _, frame_height = tab.boxes(".lookout")[0]
+    _, top, _, frame_height = tab.boxes(SKY)[0]
     assert top + frame_height <= height, "the sky runs off the screen"
-    return tab.pixels(".lookout", scale=2)
+    return tab.pixels(SKY, scale=2)
 
 
 def any_window(rng):
@@ -68,7 +88,7 @@ def any_window(rng):
 
 
 def try_a_random_voyage(tab, rng, weather):
-    tab.visit(f"/?voyage={rng.randrange(2, 10000)}&weather={weather}")
+    open_voyage(tab, rng.randrange(2, 10000), weather)
     for _ in range(6):
         tab.press("l")
         picture = look(tab, *any_window(rng))
@@ -78,24 +98,26 @@ def try_a_random_voyage(tab, rng, weather):
 
     # The postcard leaves the frame another shape. The country fills it, and lost mail has left it.
     look(tab, 1280, 680)
-    for control in ["#tracing", "[aria-label='Wind: calm']", ".fix .primary"]:
-        tab.click(control)
+    drop_mail(tab)
     assert tab.texts(".postcard.lost")
     for window in [(1280, 680), any_window(rng)]:
         picture = look(tab, *window)
         expect_whole_city(picture)
+        # The frame's corners are rounded, so the ends of its last rows are left out.
         assert set(picture[-3][30:-30]) == {TINTS[0]}, "the sea stops short"
-        assert not any(PARACHUTE in row for row in picture[len(picture) * 2 // 3 :]), "lost mail is in view"
+        assert not any(PARACHUTE in row for row in below(picture, FALLEN_MAIL_TOP)), "lost mail is in view"
 
 
 with open_tab() as tab:
     tab.set_media({"prefers-reduced-motion": "reduce"})
-    tab.visit("/?voyage=1&weather=breeze")
+    open_voyage(tab, 1, "breeze")
     tab.press("lqlclel")
     for width, height in [(1280, 680), (1366, 680), (1536, 730), (390, 844)]:
         picture = look(tab, width, height)
         expect_whole_city(picture)
         expect_whole_sounding(picture, 0)
+
+        # The sky makes no laptop scroll, and takes no room from the chart.
         assert width == 390 or tab.evaluate("document.documentElement.scrollHeight") == height
         assert width != 1280 or round(tab.boxes("#tracing")[0][2]) == 705
 

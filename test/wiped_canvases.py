@@ -6,6 +6,7 @@ slow/graphics_reset.py has Chromium do the real thing.
 import random
 
 from chromium import open_tab
+from player import CHART, drop_mail, open_voyage
 
 WIPE = """(it.getContext("2d").reset(), it.dispatchEvent(new Event("contextrestored")))"""
 
@@ -26,7 +27,7 @@ def expect_to_recover(tab, canvases="canvas"):
 def take_a_step(tab, rng):
     kind = rng.randrange(6)
     if kind == 0:
-        tab.click(".zoomable-frame", rng.random(), rng.random())
+        tab.click(CHART, rng.random(), rng.random())
     elif kind == 1:
         tab.click(rng.choice([".sounding", "[aria-label='Zoom in']", "[aria-label='Zoom out']"]))
     elif kind == 2:
@@ -38,18 +39,11 @@ def take_a_step(tab, rng):
     tab.next_frames()
 
 
-def drop_mail(tab):
-    tab.click(".zoomable-frame")
-    tab.click("[aria-label='Wind: calm']")
-    tab.click(".fix .primary")
-    assert tab.texts(".postcard")
-
-
 with open_tab() as tab:
     tab.set_media({"prefers-reduced-motion": "reduce"})
     for seed, weather in enumerate(["breeze", "gale"]):
         rng = random.Random(seed)
-        tab.visit(f"/?voyage={rng.randrange(1, 10000)}&weather={weather}")
+        open_voyage(tab, rng.randrange(1, 10000), weather)
         expect_to_recover(tab)
         tab.press("l")
         for _ in range(10):
