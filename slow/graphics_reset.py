@@ -12,7 +12,6 @@ from chromium import open_tab, wait_until
 from player import CHART, PILOTS_KEYS, SKY, WHALE_SKIN, drop_mail, open_voyage, pin
 
 # These put the canvases on a GPU that's drawn in software, and may be reset any number of times.
-# The last keeps a smoothed edge from depending on what was drawn there before.
 GPU_FLAGS = [
     "--enable-gpu",
     "--use-gl=angle",
@@ -21,7 +20,12 @@ GPU_FLAGS = [
     "--ignore-gpu-blocklist",
     "--enable-gpu-rasterization",
     "--disable-gpu-process-crash-limit",
+    # This keeps a smoothed edge from depending on what was drawn there before.
     "--disable-partial-raster",
+    # Chromium has two ways to smooth edges, and picks one for each batch of strokes. Where a batch
+    # ends varies from run to run, so the overlay's frames could differ by 10. These leave it one way.
+    "--msaa_is_slow",
+    "--msaa_is_slow_2",
 ]
 
 
@@ -58,18 +62,35 @@ def has_whale(tab):
     return sum(row.count(WHALE_SKIN) for row in tab.pixels(SKY)) > 200
 
 
-def expect_to_recover(tab, motion):
+def pictures_at_rest(tab, motion):
     assert all(tab.each("canvas", f"!!it.closest('{CHART}, {SKY}')")), "a canvas isn't looked at"
 
     # With motion the sky never rests, so it's only looked at for its whale.
-    pictures = {part: at_rest(tab, part) for part in ([CHART, SKY] if motion == "reduce" else [CHART])}
+    return {part: at_rest(tab, part) for part in ([CHART, SKY] if motion == "reduce" else [CHART])}
+
+
+def is_back(tab, pictures):
+    return has_whale(tab) and all(is_alike(tab.pixels(part), was) for part, was in pictures.items())
+
+
+def expect_to_recover(tab, motion):
+    pictures = pictures_at_rest(tab, motion)
     words_and_saves = "[document.body.innerText, JSON.stringify(Object.entries(localStorage).sort())]"
     before = tab.evaluate(words_and_saves)
     reset(tab)
-    for part, picture in pictures.items():
-        wait_until(lambda: is_alike(tab.pixels(part), picture), f"{part} came back")
-    wait_until(lambda: has_whale(tab), "the whale came back")
+    wait_until(lambda: is_back(tab, pictures), "the chart and the sky came back")
     assert tab.evaluate(words_and_saves) == before
+
+
+def expect_to_notice_blanks(tab, motion, canvases):
+    """The checks above would fail if any one of these canvases stayed blank."""
+    pictures = pictures_at_rest(tab, motion)
+    for canvas in canvases:
+        tab.each(canvas, "it.style.opacity = 0")
+        tab.next_frames()
+        assert not is_back(tab, pictures), f"a blank {canvas} would go unnoticed"
+        tab.each(canvas, "it.style.opacity = ''")
+        wait_until(lambda: is_back(tab, pictures), f"{canvas} was shown again")
 
 
 for motion in ["reduce", "no-preference"]:
@@ -79,6 +100,7 @@ for motion in ["reduce", "no-preference"]:
         pin(tab, "T14")
         expect_to_recover(tab, motion)
         assert tab.texts("#tally, #soundings-left") == ["130 places and 9 winds fit.", "7"]
+        expect_to_notice_blanks(tab, motion, ["#sky", "#country", "#lanterns", "#tracing"])
 
         tab.press("h")
         tab.click("[aria-label='Zoom in']")
@@ -90,3 +112,4 @@ for motion in ["reduce", "no-preference"]:
         drop_mail(tab, "T14", "1 east")
         assert tab.texts(".postcard h2") == ["Delivered to Heathergate"]
         expect_to_recover(tab, motion)
+        expect_to_notice_blanks(tab, motion, ["#reveal"])
