@@ -1,7 +1,7 @@
 #!/usr/bin/env python3
 """Has Chromium restart its GPU process, which wipes every canvas, and expects the same picture back.
 
-It takes two minutes. Run it from the project's top, after `stet build`.
+It takes over a minute. Run it from the project's top, after `stet build`.
 """
 import math
 import sys
